@@ -1,0 +1,33 @@
+// Places and lengths along a seam.
+
+// In tenths of a millimetre. The range is what a recording can hold.
+pub type Distance = Int where 0 <= it <= 0xffff_fffe
+
+// The part of a seam between two points, which may be the same point.
+pub data Span { low: Distance, high: Distance } where low <= high
+
+pub fn Span.between(a: Distance, b: Distance) -> Span { Span { low: min(a, b), high: max(a, b) } }
+
+pub fn Span.length(self) -> Distance { @high - @low }
+
+// Whether the span includes the tenth of a millimetre that begins at `spot`.
+pub spec fn Span.covers(self, spot: Int) -> Bool { @low <= spot < @high }
+
+// Whether the spans share a point, even if it's only an end.
+pub fn Span.touches(self, other: Span) -> Bool { @low <= other.high and other.low <= @high }
+
+// The length that the spans share.
+pub fn Span.overlap(self, other: Span) -> Distance {
+  max(min(@high, other.high) - max(@low, other.low), 0)
+}
+
+// The smallest span that includes both.
+pub fn Span.joined(self, other: Span) -> Span {
+  Span { low: min(@low, other.low), high: max(@high, other.high) }
+}
+
+expect Span.between(30, 10) == Span { low: 10, high: 30 }
+expect Span.between(0, 20).overlap(Span.between(15, 40)) == 5
+expect Span.between(0, 20).overlap(Span.between(30, 40)) == 0
+expect Span.between(0, 20).touches(Span.between(20, 20))
+expect not Span.between(0, 20).touches(Span.between(21, 40))

@@ -10,6 +10,8 @@ pub fn Span.between(a: Distance, b: Distance) -> Span { Span { low: min(a, b), h
 
 pub fn Span.length(self) -> Distance { @high - @low }
 
+pub fn Span.includes(self, point: Distance) -> Bool { @low <= point <= @high }
+
 // Whether the span includes the tenth of a millimetre that begins at `spot`.
 pub spec fn Span.covers(self, spot: Int) -> Bool { @low <= spot < @high }
 

@@ -1,0 +1,103 @@
+// Reads a machine's recording. FORMAT.md has the layout.
+import crc
+import ./burst { Burst, Head, Interval, Sample }
+import ./span { Distance }
+
+const opening = "WELD\u{1}"
+const head_bytes = 40
+const sample_bytes = 8
+const checksum_bytes = 4
+const closing_bytes = 8
+const no_reading = 0xffff
+
+pub data Recording { bursts: List<Burst> = [], damage: List<Damage> = [] }
+
+pub type Damage =
+  | lost_samples(burst: u32)
+  | unreadable(offset: Size, size: Size)
+  | no_closing
+  | wrong_count(written: u32, found: Size)
+
+pub type NotARecording {}
+
+// A head that passed its checksum, and where it begins in the file.
+data FoundHead { offset: Size, head: Head, sample_count: u32 }
+
+// Returns what comes before the checksum at the end of `bytes`, if the two agree.
+fn verified(bytes: [u8]) -> [u8]? {
+  content = try bytes.slice(0, bytes.size - checksum_bytes)
+  if bytes.le32(content.size) == crc.crc32(0, content) { content } else { none }
+}
+
+fn head_at(bytes: [u8], offset: Size) -> FoundHead? {
+  fields = try verified(try bytes.slice(offset, offset + head_bytes))
+  head = Head {
+    machine: try fields.le16(4),
+    number: try fields.le32(6),
+    seam: try fields.le32(10),
+    started: try Moment.checked_from_ms(try Int.of(try fields.le64(14))),
+    interval_ms: try Interval.of(try fields.le16(22)),
+    from: try Distance.of(try fields.le32(24)),
+    to: try Distance.of(try fields.le32(28)),
+  }
+
+  FoundHead { offset, head, sample_count: try fields.le32(32) }
+}
+
+fn next_head(bytes: [u8], from: Size) -> FoundHead? {
+  var offset = from
+  loop {
+    offset += try bytes[offset..].find_bytes("BRST")
+    if head_at(bytes, offset) is some(found) { return found }
+    offset += 1
+  }
+}
+
+fn read_sample(bytes: [u8]) -> Sample? {
+  centivolts = try bytes.le16(0)
+  deciamps = try bytes.le16(2)
+  if centivolts == no_reading or deciamps == no_reading { return none }
+  Sample { centivolts, deciamps, distance: try Distance.of(try bytes.le32(4)) }
+}
+
+// `room` ends at the next head, so a burst that was cut short can't swallow the ones after it.
+// Returns how many of its bytes belong to this burst.
+fn Recording.add_burst(edit self, found: FoundHead, room: [u8]) -> Size {
+  size = Int(found.sample_count) * sample_bytes + checksum_bytes
+  if size <= room.size and verified(room[..size]) is some(samples) {
+    @bursts.push(Burst(found.head, samples.chunks(sample_bytes).map(read_sample)))
+  } else {
+    @bursts.push(Burst(found.head, []))
+    @damage.push(:lost_samples(found.head.number))
+  }
+
+  min(size, room.size)
+}
+
+fn Recording.skip(edit self, from: Size, to: Size) {
+  if from < to { @damage.push(:unreadable(from, to - from)) }
+}
+
+pub fn parse(bytes: [u8]) -> Recording {
+  if not bytes.starts_with(opening) { fail NotARecording {} }
+  written = bytes[opening.size..].last_items(closing_bytes).strip_prefix("DONE")?.le32(0)
+  body = if written is none { bytes } else { bytes[..bytes.size - closing_bytes] }
+
+  var recording = Recording {}, offset = opening.size, next = next_head(body, offset)
+  while next is some(found) {
+    recording.skip(offset, found.offset)
+    offset = found.offset + head_bytes
+    next = next_head(body, offset)
+    offset += recording.add_burst(found, body[offset..(next?.offset else body.size)])
+  }
+
+  recording.skip(offset, body.size)
+  match written {
+    none => recording.damage.push(:no_closing)
+    some(count) => if count != recording.bursts.size {
+      recording.damage.push(:wrong_count(count, recording.bursts.size))
+    }
+  }
+
+  recording
+}

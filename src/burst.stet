@@ -39,3 +39,13 @@ pub fn Burst.new(head: Head, take samples: List<Sample?>) -> Burst {
 
   Burst { head, samples: Frozen.of(samples), span }
 }
+
+// When the last sample's interval ended.
+pub fn Burst.ended(self) -> Moment {
+  @head.started + Duration.from_ms(@head.interval_ms) * @samples.size
+}
+
+// The pause between two bursts, which is zero if they burned at the same time.
+pub fn Burst.time_apart(self, other: Burst) -> Duration {
+  max(max(@head.started - other.ended(), other.head.started - @ended()), 0s)
+}

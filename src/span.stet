@@ -12,6 +12,10 @@ pub fn Span.length(self) -> Distance { @high - @low }
 
 pub fn Span.includes(self, point: Distance) -> Bool { @low <= point <= @high }
 
+pub fn Span.distance_to(self, point: Distance) -> Distance {
+  max(max(@low - point, point - @high), 0)
+}
+
 // Whether the span includes the tenth of a millimetre that begins at `spot`.
 pub spec fn Span.covers(self, spot: Int) -> Bool { @low <= spot < @high }
 

@@ -1,0 +1,113 @@
+// Assembles one seam's bursts into layered passes.
+import ./burst { Burst }
+import ./coverage { Coverage }
+import ./span { Distance, Span }
+
+pub type Pass { pub readonly bursts: List<Burst>, pub readonly coverage: Coverage }
+  claim every spot: Int {
+    @coverage.covers(spot) == (any burst in @bursts { burst.span.covers(spot) })
+  }
+
+pub fn Pass.new() -> Pass { Pass { bursts: [], coverage: Coverage() } }
+
+pub fn Pass.add(edit self, burst: Burst) {
+  @coverage.add(burst.span)
+  @bursts.push(burst)
+}
+
+// Whether `span` overlaps the pass by more than a restart would. Each run is measured by itself,
+// since a burst that closes a gap has a short overlap at both of its ends.
+fn Pass.lies_under(self, span: Span, restart_overlap: Distance) -> Bool {
+  @coverage.runs.any(run => run.overlap(span) > restart_overlap)
+}
+
+// Why a burst is in no pass.
+pub table Reason | description: Str {
+  stray          | "too short to be a layer, and not at a restart"
+}
+
+pub data Unassigned { burst: Burst, reason: Reason }
+
+// The first pass is the root.
+pub data Assembly { passes: List<Pass> = [], unassigned: List<Unassigned> = [] }
+
+pub spec fn Assembly.times_listed(self, burst: Burst) -> Int {
+  @passes.sum(pass => pass.bursts.count_of(burst))
+    + @unassigned.count(entry => entry.burst == burst)
+}
+
+// A burst this short overlaps everything by no more than a restart would, so where it lies can't
+// show which layer it's in.
+fn is_short(burst: Burst, restart_overlap: Distance) -> Bool {
+  burst.span.length() <= restart_overlap
+}
+
+// The layer just above the highest pass that lies under `span`.
+fn layer_for(passes: [Pass], span: Span, restart_overlap: Distance) -> Size {
+  claim result <= passes.size
+  claim result == 0 or passes[result - 1].lies_under(span, restart_overlap)
+  claim every i in result..passes.size { not passes[i].lies_under(span, restart_overlap) }
+
+  below = passes.find_last_where(pass => pass.lies_under(span, restart_overlap)) else return 0
+  below + 1
+}
+
+data Placed { burst: Burst, layer: Size }
+
+// A short burst is a stutter at the start or the end of a longer one. Of those that have an end
+// within reach, it belongs with the nearest in time.
+fn layer_for_short(short: Burst, placed: [Placed], restart_overlap: Distance) -> Size? {
+  neighbours = placed.filter(other => {
+    min(short.span.distance_to(other.burst.head.from), short.span.distance_to(other.burst.head.to))
+      <= restart_overlap
+  })
+
+  neighbours.min_by(other => short.time_apart(other.burst))?.layer
+}
+
+fn Assembly.place(edit self, burst: Burst, layer: Size) {
+  claim every other: Burst {
+    @times_listed(other) == (old self).times_listed(other) + if other == burst { 1 } else { 0 }
+  }
+
+  if layer == @passes.size { @passes.push(Pass()) }
+  @passes[layer].add(burst)
+}
+
+// Takes the bursts in the order that they were laid.
+pub fn assemble(bursts: [Burst], restart_overlap: Distance) -> Assembly {
+  // Every burst belongs to exactly one pass or is listed as unassigned.
+  claim every burst: Burst { result.times_listed(burst) == bursts.count_of(burst) }
+
+  var assembly = Assembly {}, placed = List<Placed>()
+  for at, burst in bursts {
+    invariant every other: Burst {
+      assembly.times_listed(other)
+        == if is_short(other, restart_overlap) { 0 } else { bursts[..at].count_of(other) }
+    }
+
+    if is_short(burst, restart_overlap) { continue }
+    layer = layer_for(assembly.passes, burst.span, restart_overlap)
+    assembly.place(burst, layer)
+    placed.push(Placed { burst, layer })
+  }
+
+  for at, burst in bursts {
+    invariant every other: Burst {
+      assembly.times_listed(other)
+        == if is_short(other, restart_overlap) {
+          bursts[..at].count_of(other)
+        } else {
+          bursts.count_of(other)
+        }
+    }
+
+    if not is_short(burst, restart_overlap) { continue }
+    match layer_for_short(burst, placed, restart_overlap) {
+      some(layer) => assembly.place(burst, layer)
+      none => assembly.unassigned.push(Unassigned { burst, reason: :stray })
+    }
+  }
+
+  assembly
+}

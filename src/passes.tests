@@ -1,0 +1,81 @@
+import ./fixtures { weld }
+
+const overlap = 200  // 20 mm
+
+// Each pass's bursts, by their place in `bursts`.
+fn layers_of(bursts: [Burst]) -> List<List<Int>> {
+  assemble(bursts, overlap).passes
+    .map(pass => pass.bursts.filter_map(burst => bursts.find(burst)).sorted())
+}
+
+// The same, for bursts that run between these millimetres, five minutes apart.
+fn layers(ends: [(Int, Int)]) -> List<List<Int>> {
+  layers_of(List.filled_by(ends.size, i => weld(ends[i].0, ends[i].1, second: i * 300)))
+}
+
+test "whole passes stack up, in either direction" {
+  expect layers([(0, 300), (300, 0), (0, 300)]) == [[0], [1], [2]]
+  expect layers([]) == []
+}
+
+test "a restart stays in its pass up to the allowed overlap, and no further" {
+  expect layers([(0, 150), (130, 300)]) == [[0, 1]]
+  expect layers([(0, 150), (129, 300)]) == [[0], [1]]
+  expect layers([(0, 300), (0, 150), (130, 300)]) == [[0], [1, 2]]
+}
+
+test "a burst that closes a gap may overlap at both ends" {
+  expect layers([(0, 100), (200, 300), (80, 220)]) == [[0, 1, 2]]
+}
+
+test "back-step welding is one pass" {
+  expect layers([(100, 0), (200, 95), (300, 195)]) == [[0, 1, 2]]
+}
+
+test "a seam that's filled a block at a time has one root" {
+  expect layers([(0, 150), (0, 150), (140, 300), (140, 300)]) == [[0, 2], [1, 3]]
+}
+
+test "a bead across a joint in the pass below is on top of it" {
+  expect layers([(0, 150), (150, 300), (135, 165)]) == [[0, 1], [2]]
+}
+
+test "a stutter joins the pass that was being welded, though the root restarted there too" {
+  expect layers([(0, 150), (145, 300), (0, 150), (148, 155), (153, 160), (158, 300)])
+    == [[0, 1], [2, 3, 4, 5]]
+}
+
+test "a crater fill joins the pass before it, and a false start the pass after it" {
+  expect layers_of([weld(0, 300, 0), weld(300, 300, 65), weld(300, 295, 900), weld(298, 0, 910)])
+    == [[0, 1], [2, 3]]
+}
+
+test "a short burst away from any restart is unassigned" {
+  touch_up = weld(140, 160, 900)
+  expect assemble([weld(0, 300), touch_up], overlap).unassigned
+    == [Unassigned { burst: touch_up, reason: :stray }]
+  expect assemble([touch_up], overlap).passes.is_empty()
+}
+
+data Leg { advance: Advance, back: Back }
+type Advance = Int where 21 <= it <= 80
+type Back = Int where 0 <= it <= 20
+data Plan { legs: List<Leg>, is_reversed: Bool }
+
+test "passes come back as the welder made them, however they were restarted" (plans: List<Plan>) {
+  var ends = List<(Int, Int)>(), expected = List<List<Int>>()
+  for plan in plans {
+    var reached = 0, members = List<Int>()
+    while reached < 300 {
+      leg = plan.legs.get(members.size) else Leg { advance: 80, back: 20 }
+      from = max(reached - leg.back, 0)
+      reached = if reached + leg.advance >= 280 { 300 } else { reached + leg.advance }
+      members.push(ends.size)
+      ends.push(if plan.is_reversed { (300 - from, 300 - reached) } else { (from, reached) })
+    }
+
+    expected.push(members)
+  }
+
+  expect layers(ends) == expected
+}

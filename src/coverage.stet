@@ -48,6 +48,19 @@ pub fn Coverage.add(edit self, span: Span) {
     @reaches(other) == ((old self).reaches(other) or span.touches(other))
   }
 
+  // Runs only grow, and no further than `span` takes them.
+  claim every was in old @runs {
+    any run in @runs { run.low <= was.low and was.high <= run.high }
+  }
+
+  claim every run in @runs {
+    run.low == span.low or any was in old @runs { run.low == was.low }
+  }
+
+  claim every run in @runs {
+    run.high == span.high or any was in old @runs { run.high == was.high }
+  }
+
   first = @first_reaching(span.low)
   end = @first_beyond(span.high)
   merged = if first < end { span.joined(@runs[first]).joined(@runs[end - 1]) } else { span }

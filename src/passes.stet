@@ -7,6 +7,12 @@ pub type Pass { pub readonly bursts: List<Burst>, pub readonly coverage: Coverag
   claim every spot: Int {
     @coverage.covers(spot) == (any burst in @bursts { burst.span.covers(spot) })
   }
+  claim every run in @coverage.runs {
+    any burst in @bursts { burst.span.low == run.low }
+  }
+  claim every run in @coverage.runs {
+    any burst in @bursts { burst.span.high == run.high }
+  }
 
 pub fn Pass.new() -> Pass { Pass { bursts: [], coverage: Coverage() } }
 
@@ -34,6 +40,22 @@ pub data Assembly { passes: List<Pass> = [], unassigned: List<Unassigned> = [] }
 pub spec fn Assembly.times_listed(self, burst: Burst) -> Int {
   @passes.sum(pass => pass.bursts.count_of(burst))
     + @unassigned.count(entry => entry.burst == burst)
+}
+
+// Whether each pass after the root has a burst that overlaps the pass below by more than `overlap`.
+spec fn Assembly.is_stacked(self, overlap: Distance) -> Bool {
+  every layer in 1..@passes.size {
+    any burst in @passes[layer].bursts { @passes[layer - 1].lies_under(burst.span, overlap) }
+  }
+}
+
+// Whether each burst carries the weld on at one end or the other, going back over no more than
+// `overlap` of it.
+spec fn are_restarts(bursts: [Burst], overlap: Distance) -> Bool {
+  every at, next in bursts {
+    (every earlier in bursts[..at] { earlier.span.high - next.span.low <= overlap })
+      or (every earlier in bursts[..at] { next.span.high - earlier.span.low <= overlap })
+  }
 }
 
 // A burst this short overlaps everything by no more than a restart would, so where it lies can't
@@ -79,8 +101,19 @@ pub fn assemble(bursts: [Burst], restart_overlap: Distance) -> Assembly {
   // Every burst belongs to exactly one pass or is listed as unassigned.
   claim every burst: Burst { result.times_listed(burst) == bursts.count_of(burst) }
 
+  // A short overlap at a restart never counts as a new layer.
+  claim result.is_stacked(restart_overlap)
+  claim if are_restarts(bursts, restart_overlap) { result.passes.size <= 1 }
+
   var assembly = Assembly {}, placed = List<Placed>()
   for at, burst in bursts {
+    invariant assembly.is_stacked(restart_overlap)
+    invariant if are_restarts(bursts, restart_overlap) { assembly.passes.size <= 1 }
+    invariant every entry in placed { entry.layer < assembly.passes.size }
+    invariant every pass in assembly.passes {
+      every laid in pass.bursts { bursts[..at].has(laid) }
+    }
+
     invariant every other: Burst {
       assembly.times_listed(other)
         == if is_short(other, restart_overlap) { 0 } else { bursts[..at].count_of(other) }
@@ -93,6 +126,9 @@ pub fn assemble(bursts: [Burst], restart_overlap: Distance) -> Assembly {
   }
 
   for at, burst in bursts {
+    invariant assembly.is_stacked(restart_overlap)
+    invariant if are_restarts(bursts, restart_overlap) { assembly.passes.size <= 1 }
+    invariant every entry in placed { entry.layer < assembly.passes.size }
     invariant every other: Burst {
       assembly.times_listed(other)
         == if is_short(other, restart_overlap) {

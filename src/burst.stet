@@ -49,3 +49,73 @@ pub fn Burst.ended(self) -> Moment {
 pub fn Burst.time_apart(self, other: Burst) -> Duration {
   max(max(@head.started - other.ended(), other.head.started - @ended()), 0s)
 }
+
+// In microjoules, which is what centivolts, deciamps and milliseconds multiply to.
+pub fn Sample.energy(self, interval_ms: Interval) -> Size {
+  Int(@centivolts) * @deciamps * interval_ms
+}
+
+// Where the torch was last known to be before sample `at`.
+spec fn Burst.known_before(self, at: Int) -> Distance {
+  if at <= 0 or at > @samples.size { return @head.from }
+  @samples[at - 1]?.distance else @known_before(at - 1)
+}
+
+// Where the torch is next known to be, from sample `at` on.
+spec fn Burst.known_from(self, at: Int) -> Distance {
+  decreases @samples.size - at
+
+  if at < 0 or at >= @samples.size { return @head.to }
+  @samples[at]?.distance else @known_from(at + 1)
+}
+
+// Whether sample `at` is missing. One past the last sample is too, if there are none, or if they
+// stop short of where the arc went out.
+spec fn Burst.is_missing(self, at: Int) -> Bool {
+  if 0 <= at < @samples.size {
+    @samples[at] is none
+  } else {
+    @samples.size == 0 or @known_before(at) != @head.to
+  }
+}
+
+// Whether a missing sample belongs anywhere in `span`, going by the known distances around it.
+pub spec fn Burst.lacks_samples_in(self, span: Span) -> Bool {
+  any at in 0..@samples.size + 1 {
+    @is_missing(at) and Span.between(@known_before(at), @known_from(at)).touches(span)
+  }
+}
+
+// The parts of the seam that the torch crossed while samples were missing.
+pub fn Burst.blind_spans(self) -> List<Span> {
+  claim every span: Span {
+    @lacks_samples_in(span) == (any blind in result { blind.touches(span) })
+  }
+
+  var spans = List<Span>(), last_known = @head.from
+  for at, sample in @samples.value {
+    invariant last_known == @known_before(at)
+    invariant every i in 0..at {
+      if @is_missing(i) {
+        spans.has(Span.between(@known_before(i), @known_from(i)))
+          or (@is_missing(at - 1)
+            and @known_before(i) == last_known
+            and @known_from(i) == @known_from(at))
+      }
+    }
+
+    invariant every blind in spans {
+      any i in 0..at {
+        @is_missing(i) and blind == Span.between(@known_before(i), @known_from(i))
+      }
+    }
+
+    known = sample else continue
+    if at > 0 and @samples[at - 1] is none { spans.push(Span.between(last_known, known.distance)) }
+    last_known = known.distance
+  }
+
+  is_sampled_to_end = @samples.last() is some(some(_)) and last_known == @head.to
+  if not is_sampled_to_end { spans.push(Span.between(last_known, @head.to)) }
+  spans
+}

@@ -1,0 +1,155 @@
+// Divides a pass into stretches, and adds up the energy that went into each.
+import ./burst { Burst }
+import ./coverage { Coverage }
+import ./limits { Band }
+import ./passes { Pass }
+import ./span { Distance, Span }
+
+pub type StretchLength = Distance where it > 0
+
+// `energy` is in microjoules, and is none if any samples are missing.
+pub data Stretch { span: Span, energy: i128? }
+
+pub table Verdict | description: Str {
+  within          | "within limits"
+  too_cold        | "too cold"
+  too_hot         | "too hot"
+  missing_samples | "missing samples"
+  no_travel       | "no travel"
+}
+
+// 1 J/mm is this many microjoules in each tenth of a millimetre.
+const energy_per_heat_unit = 100_000
+
+// Compares energies, so that no rounding of the heat input can bring a stretch within limits.
+pub fn Stretch.verdict(self, band: Band) -> Verdict {
+  claim (result == :within)
+    == (@energy is some(microjoules)
+      and @span.low < @span.high
+      and band.min.units * 1_000_000 * (@span.high - @span.low)
+        <= microjoules * 10
+        <= band.max.units * 1_000_000 * (@span.high - @span.low))
+
+  energy = @energy else return :missing_samples
+  scale = i128(@span.length()) * energy_per_heat_unit
+  if scale == 0 { return :no_travel }
+  if energy < scale * band.min.units { return :too_cold }
+  if energy > scale * band.max.units { return :too_hot }
+  :within
+}
+
+// In J/mm. It's none if samples are missing, or if the torch didn't move.
+pub fn Stretch.heat_input(self, rounding: Round) -> i128? {
+  (try @energy).div_round(@span.length() * energy_per_heat_unit, rounding)
+}
+
+// Cuts a run into the fewest equal stretches that are short enough. A fixed grid would leave
+// slivers at the ends, where a moment's pause looks like an enormous heat input.
+fn divide(run: Span, longest: StretchLength) -> List<Span> {
+  claim every part in result { part.length() <= longest }
+  claim every spot: Int {
+    run.covers(spot) == (any part in result { part.covers(spot) })
+  }
+
+  var parts = List<Span>(), rest = run
+  while rest.length() > longest {
+    invariant every spot: Int {
+      run.covers(spot) == (rest.covers(spot) or any part in parts { part.covers(spot) })
+    }
+
+    cut = rest.low + rest.length() / rest.length().ceil_div(longest)
+    parts.push(Span { low: rest.low, high: cut })
+    rest = Span { low: cut, high: rest.high }
+  }
+
+  parts.push(rest)
+  parts
+}
+
+// The part of `energy` that falls in `span`, if it's spread evenly along `travel`. Rounding the
+// running total, and not each part, makes the parts add up.
+fn share(energy: Size, travel: Span, span: Span) -> i128 {
+  before = max(span.low, travel.low) - travel.low
+  through = before + span.overlap(travel)
+  i128(energy) * through / travel.length() - i128(energy) * before / travel.length()
+}
+
+// Adds one sample's energy to the stretches that the torch crossed. `spans` are in order, and cover
+// all of `travel`.
+fn deposit(edit energies: List<i128>, spans: [Span], travel: Span, energy: Size) {
+  var at = spans.partition_point(span => span.high < travel.low)
+  if travel.high <= spans[at].high {
+    energies[at] += energy
+    return
+  }
+
+  while at < spans.size and spans[at].low < travel.high {
+    energies[at] += share(energy, travel, spans[at])
+    at += 1
+  }
+}
+
+fn energies_in(spans: [Span], bursts: [Burst]) -> List<i128> {
+  var energies = List.filled(spans.size, i128(0))
+  for burst in bursts {
+    var from = burst.head.from
+    for sample in burst.samples.value {
+      known = sample else continue
+      deposit(
+        edit energies,
+        spans,
+        Span.between(from, known.distance),
+        known.energy(burst.head.interval_ms),
+      )
+      from = known.distance
+    }
+  }
+
+  energies
+}
+
+fn blind_coverage(bursts: [Burst]) -> Coverage {
+  claim every span: Span {
+    result.reaches(span) == (any burst in bursts { burst.lacks_samples_in(span) })
+  }
+
+  var blind = Coverage()
+  for at, burst in bursts {
+    invariant every span: Span {
+      blind.reaches(span) == (any done in bursts[..at] { done.lacks_samples_in(span) })
+    }
+
+    spec before = blind
+    spans = burst.blind_spans()
+    for i, next in spans {
+      invariant every span: Span {
+        blind.reaches(span)
+          == (before.reaches(span) or any done in spans[..i] { done.touches(span) })
+      }
+
+      blind.add(next)
+    }
+  }
+
+  blind
+}
+
+pub fn measure(pass: Pass, longest: StretchLength) -> List<Stretch> {
+  claim every stretch in result {
+    (stretch.energy is none) == (any burst in pass.bursts { burst.lacks_samples_in(stretch.span) })
+  }
+
+  // All that was welded is measured, and no average is taken over more than `longest`.
+  claim every spot: Int {
+    pass.coverage.covers(spot) == (any stretch in result { stretch.span.covers(spot) })
+  }
+
+  claim every stretch in result { stretch.span.length() <= longest }
+
+  spans = pass.coverage.runs.flat_map(run => divide(run, longest))
+  energies = energies_in(spans, pass.bursts)
+  blind = blind_coverage(pass.bursts)
+  List.filled_by(spans.size, i => {
+    Stretch { span: spans[i], energy: if blind.touches(spans[i]) { none } else { energies[i] } }
+  })
+}

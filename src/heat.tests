@@ -1,0 +1,118 @@
+import ./burst { Head, Sample }
+import ./fixtures { weld }
+
+fn pass_of(bursts: [Burst]) -> Pass {
+  var pass = Pass()
+  for burst in bursts { pass.add(burst) }
+  pass
+}
+
+// The heat input in J/mm of each stretch, where none is over 50 mm.
+fn heat_inputs(bursts: [Burst]) -> List<Int?> {
+  measure(pass_of(bursts), 500)
+    .map(stretch => stretch.heat_input(:half_even).map(heat => Int(heat)))
+}
+
+test "25 V and 200 A at 5 mm/s is 1 kJ/mm, in either direction" {
+  expect heat_inputs([weld(0, 110)]) == [1000, 1000, 1000]
+  expect heat_inputs([weld(100, 50, amps: 300), weld(50, 0)]) == [1000, 1500]
+}
+
+test "a run is cut into equal stretches, with no sliver at its end" {
+  expect divide(Span.between(0, 1001), 500).map(part => part.length()) == [333, 334, 334]
+  expect divide(Span.between(0, 1000), 500).map(part => part.length()) == [500, 500]
+}
+
+test "a restart's overlap and a pause both add heat" {
+  expect heat_inputs([weld(0, 80), weld(70, 100)]) == [1000, 1200]
+  expect heat_inputs([weld(0, 100), weld(50, 50)]) == [1020, 1000]
+}
+
+test "a missing sample spoils only the stretches that it may belong to" {
+  expect heat_inputs([weld(0, 150, missing: [70])]) == [1000, none, 1000]
+  expect heat_inputs([weld(0, 150, missing: [49])]) == [none, none, 1000]
+  expect heat_inputs([weld(0, 150, missing: [0, 149])]) == [none, 1000, none]
+}
+
+test "a restart doesn't make up for the samples that are missing under it" {
+  expect heat_inputs([weld(0, 80, missing: [79]), weld(70, 100)]) == [1000, none]
+}
+
+test "samples that stop short of where the arc went out are missing" {
+  whole = weld(0, 150)
+  expect heat_inputs([Burst(whole.head, whole.samples[..70])]) == [1000, none, none]
+  expect heat_inputs([whole, Burst(weld(150, 150).head, [])]) == [1000, 1000, none]
+}
+
+test "limits are inclusive, and a microjoule beyond them is outside" {
+  (energy, verdict) = each(
+    (49_999_999_999, Verdict.too_cold),
+    (50_000_000_000, Verdict.within),
+    (100_000_000_000, Verdict.within),
+    (100_000_000_001, Verdict.too_hot),
+  )
+
+  expect Stretch { span: Span.between(0, 500), energy: i128(energy) }.verdict(Band {
+    min: 1,
+    max: 2,
+  }) == verdict
+}
+
+test "a spot with no length has no heat input, and isn't within limits" {
+  expect heat_inputs([weld(5, 5)]) == [none]
+  expect measure(pass_of([weld(5, 5)]), 500)[0].verdict(Band { min: 0, max: 9 }) == :no_travel
+}
+
+type Point = Int where 0 <= it <= 60
+type Longest = Int where 1 <= it <= 20
+data Wander { from: Point, steps: List<(u16, u16, Point)> } where steps.size > 0
+
+// Hands out each sample's energy a tenth of a millimetre at a time, in floating point.
+fn plain_energies(wanders: [Wander], spans: [Span]) -> List<F64> {
+  var energies = List.filled(spans.size, 0.0)
+  for wander in wanders {
+    var from = wander.from
+    for (volts, amps, to) in wander.steps {
+      energy = F64(volts) * F64(amps) * 200.0
+      if from == to {
+        energies[
+          spans.find_where(span => span.low <= to <= span.high) else panic("unmeasured")
+        ] += energy
+      }
+
+      for spot in min(from, to)..max(from, to) {
+        at = spans.find_where(span => span.low <= spot < span.high) else panic("unmeasured")
+        energies[at] += energy / F64((to - from).abs())
+      }
+
+      from = to
+    }
+  }
+
+  energies
+}
+
+test "all the energy lands where the torch was, however it wanders" (
+  wanders: List<Wander>,
+  longest: Longest,
+) {
+  bursts = wanders.map(wander => {
+    head = Head { ..weld(0, 1).head, from: wander.from, to: wander.steps[wander.steps.size - 1].2 }
+    Burst(head, wander.steps.map(((centivolts, deciamps, distance)) => some(Sample {
+      centivolts,
+      deciamps,
+      distance,
+    })))
+  })
+
+  stretches = measure(pass_of(bursts), longest)
+  energies = stretches.map(stretch => Int(stretch.energy else panic("no sample is missing")))
+  expect energies.sum()
+    == wanders.sum(wander => wander.steps.sum(step => Int(step.0) * step.1 * 200))
+
+  // Each sample's share is a whole number of microjoules.
+  rounding = F64(wanders.sum(wander => wander.steps.size))
+  for i, expected in plain_energies(wanders, stretches.map(stretch => stretch.span)) {
+    expect (F64(energies[i]) - expected).abs() <= rounding
+  }
+}

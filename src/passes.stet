@@ -30,6 +30,11 @@ fn Pass.lies_under(self, span: Span, restart_overlap: Distance) -> Bool {
 // Why a burst is in no pass.
 pub table Reason | description: Str {
   stray          | "too short to be a layer, and not at a restart"
+  no_seam        | "no seam number was entered"
+  unknown_seam   | "its seam isn't in the limits"
+  off_seam       | "runs past the end of the seam"
+  duplicate      | "a copy of another burst"
+  conflicting    | "differs from another copy of the same burst"
 }
 
 pub data Unassigned { burst: Burst, reason: Reason }

@@ -1,0 +1,32 @@
+import ./fixtures { weld }
+
+fn keeps_one(kept: Burst, burst: Burst, reason: Reason) -> Screened {
+  Screened { kept: [kept], unassigned: [Unassigned { burst, reason }] }
+}
+
+test "bursts from several machines are put in order of time" {
+  bursts = [weld(0, 50, 0, machine: 2), weld(50, 90, 60), weld(200, 90, 60, machine: 2)]
+  expect screen(bursts.reversed(), 3000) == Screened { kept: bursts }
+}
+
+test "a burst that was exported twice is used once" {
+  burst = weld(0, 50)
+  expect screen([burst, burst], 3000) == keeps_one(burst, burst, :duplicate)
+}
+
+test "a whole copy is preferred to a damaged one" {
+  whole = weld(0, 50)
+  damaged = Burst(whole.head, [])
+  expect screen(each([whole, damaged], [damaged, whole]), 3000)
+    == keeps_one(whole, damaged, :duplicate)
+}
+
+test "copies that disagree aren't passed off as duplicates" {
+  other = each(weld(0, 50, amps: 300), weld(0, 40))
+  expect screen([weld(0, 50), other], 3000) == keeps_one(weld(0, 50), other, :conflicting)
+}
+
+test "a burst that goes too far is off the seam" {
+  expect screen([weld(0, 300), weld(0, 301, 90)], 3000)
+    == keeps_one(weld(0, 300), weld(0, 301, 90), :off_seam)
+}

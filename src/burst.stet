@@ -119,3 +119,12 @@ pub fn Burst.blind_spans(self) -> List<Span> {
   if not is_sampled_to_end { spans.push(Span.between(last_known, @head.to)) }
   spans
 }
+
+// When the torch first reached `point`, or when the samples ended if they don't show it.
+pub fn Burst.time_at(self, point: Distance) -> Moment {
+  at = @samples.find_where(sample => {
+    sample is some(known) and Span.between(@head.from, known.distance).includes(point)
+  }) else return @ended()
+
+  @head.started + Duration.from_ms(@head.interval_ms) * (at + 1)
+}

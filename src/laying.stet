@@ -1,0 +1,46 @@
+// Works out which burst lies on which. Starting times aren't enough when one welder follows
+// another, since the leader may restart after the follower has struck an arc.
+import ./burst { Burst }
+import ./span { Distance }
+
+fn is_beneath(lower: Burst, upper: Burst, restart_overlap: Distance) -> Bool {
+  overlap = lower.span.overlap(upper.span)
+  if overlap <= restart_overlap { return false }
+  if lower.head.machine == upper.head.machine {
+    return (lower.head.started, lower.head.number) < (upper.head.started, upper.head.number)
+  }
+
+  middle = max(lower.span.low, upper.span.low) + overlap / 2
+  lower.time_at(middle) < upper.time_at(middle)
+}
+
+// `waiting` has the earliest start last.
+fn find_beneath(upper: Burst, waiting: [Burst], restart_overlap: Distance) -> Size? {
+  for at, burst in reverse waiting {
+    if burst.head.started > upper.ended() { break }
+    if is_beneath(burst, upper, restart_overlap) { return at }
+  }
+
+  none
+}
+
+// Takes bursts in order of starting time, and holds each one back until those beneath it are out.
+pub fn bottom_up(bursts: [Burst], restart_overlap: Distance) -> List<Burst> {
+  claim every burst: Burst { result.count_of(burst) == bursts.count_of(burst) }
+
+  var waiting = bursts.reversed(), held = List<Burst>(), ordered = List<Burst>()
+  loop {
+    invariant every other: Burst {
+      waiting.count_of(other) + held.count_of(other) + ordered.count_of(other)
+        == bursts.count_of(other)
+    }
+
+    burst = held.pop() else waiting.pop() else return ordered
+    if find_beneath(burst, waiting, restart_overlap) is some(at) {
+      held.push(burst)
+      held.push(waiting.remove(at))
+    } else {
+      ordered.push(burst)
+    }
+  }
+}

@@ -16,25 +16,31 @@ pub table Verdict | description: Str {
   too_hot         | "too hot"
   missing_samples | "missing samples"
   no_travel       | "no travel"
+  no_limits       | "no limits"
 }
 
 // 1 J/mm is this many microjoules in each tenth of a millimetre.
 const energy_per_heat_unit = 100_000
 
+// min <= joules / millimetres <= max, multiplied out. A limit's units are J/mm.
+spec fn Stretch.is_within(self, band: Band) -> Bool {
+  microjoules = @energy else return false
+  tenths = @span.high - @span.low
+  tenths > 0
+    and band.min.units * tenths * 1_000_000 <= microjoules * 10
+    and microjoules * 10 <= band.max.units * tenths * 1_000_000
+}
+
 // Compares energies, so that no rounding of the heat input can bring a stretch within limits.
-pub fn Stretch.verdict(self, band: Band) -> Verdict {
-  claim (result == :within)
-    == (@energy is some(microjoules)
-      and @span.low < @span.high
-      and band.min.units * 1_000_000 * (@span.high - @span.low)
-        <= microjoules * 10
-        <= band.max.units * 1_000_000 * (@span.high - @span.low))
+pub fn Stretch.verdict(self, band: Band?) -> Verdict {
+  claim (result == :within) == (band is some(allowed) and @is_within(allowed))
 
   energy = @energy else return :missing_samples
+  if @span.length() == 0 { return :no_travel }
+  allowed = band else return :no_limits
   scale = i128(@span.length()) * energy_per_heat_unit
-  if scale == 0 { return :no_travel }
-  if energy < scale * band.min.units { return :too_cold }
-  if energy > scale * band.max.units { return :too_hot }
+  if energy < scale * allowed.min.units { return :too_cold }
+  if energy > scale * allowed.max.units { return :too_hot }
   :within
 }
 

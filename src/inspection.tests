@@ -1,0 +1,64 @@
+import ./fixtures { weld }
+import ./heat { Verdict }
+
+// Seam 7 is 100 mm long, and has a root of about 1 kJ/mm and a cap of about 1.5.
+fn inspected(bursts: [Burst]) -> Inspection {
+  allowed = SeamLimits {
+    length: 1000,
+    bands: [Band { min: 0.8, max: 1.2 }, Band { min: 1.3, max: 1.7 }],
+  }
+
+  inspect(bursts, Map.of_pairs([(u32(7), allowed)]), Settings {
+    restart_overlap: 200,
+    stretch_length: 500,
+  })
+}
+
+fn verdicts(bursts: [Burst]) -> List<List<Verdict>> {
+  inspected(bursts).seams[0].passes
+    .map(pass => pass.stretches.map(stretch => stretch.verdict(pass.band)))
+}
+
+test "each pass is held to its own limits, and an extra pass has none" {
+  expect verdicts([weld(0, 100, 60, amps: 300), weld(0, 100)])
+    == [[:within, :within], [:within, :within]]
+  expect verdicts([weld(0, 100, amps: 300), weld(0, 100, 60), weld(0, 50, 120)])
+    == [[:too_hot, :too_hot], [:too_cold, :too_cold], [:no_limits]]
+}
+
+test "a pass that nobody welded is one long gap" {
+  expect inspected([weld(0, 60)]).seams[0].passes.map(pass => pass.gaps)
+    == [[Span.between(600, 1000)], [Span.between(0, 1000)]]
+}
+
+test "a root that lost its samples is still the root" {
+  expect verdicts([Burst(weld(0, 100).head, []), weld(0, 100, 60, amps: 300)])
+    == [[:missing_samples, :missing_samples], [:within, :within]]
+}
+
+test "a welder who follows another lays the second pass" {
+  expect verdicts([weld(0, 50), weld(0, 100, 8, amps: 300, machine: 2), weld(50, 100, 12)])
+    == [[:within, :within], [:within, :within]]
+}
+
+test "a burst may run off the end of the seam by as much as a restart overlaps" {
+  expect inspected([weld(0, 120)]).seams[0].unassigned.is_empty()
+  expect inspected([weld(0, 121)]).seams[0].unassigned[0].reason == :off_seam
+}
+
+test "bursts with no seam or an unknown one are unassigned" {
+  expect inspected([weld(0, 50, seam: 0), weld(0, 50, seam: 8)]).seamless.map(entry => entry.reason)
+    == [:no_seam, :unknown_seam]
+}
+
+type Point = Int where 0 <= it <= 130
+
+test "neither the order of the recordings nor a second copy changes a pass" (
+  ends: List<(Point, Point, Point)>,
+) {
+  bursts = List.filled_by(ends.size, i => {
+    weld(ends[i].0, ends[i].1, i / 2 * 30, machine: u16(i % 2), missing: [ends[i].2])
+  })
+
+  expect inspected(bursts.reversed() + bursts).seams[0].passes == inspected(bursts).seams[0].passes
+}

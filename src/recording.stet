@@ -18,6 +18,9 @@ pub type Damage =
   | no_closing
   | wrong_count(written: u32, found: Size)
 
+// Whether whole bursts may be gone, so that there's no telling which seams are affected.
+pub fn Damage.may_hide_bursts(self) -> Bool { self is not :lost_samples(_) }
+
 pub type NotARecording {}
 
 // A head that passed its checksum, and where it begins in the file.

@@ -1,0 +1,161 @@
+// Puts an inspection into words: a report for each seam, and a summary of the run.
+import unicode
+import ./burst { Burst }
+import ./heat { Stretch, Verdict }
+import ./inspection { CheckedPass, Inspection, Seam, Settings }
+import ./passes { Unassigned }
+import ./recording { Damage }
+import ./span { Distance, Span }
+
+pub data DamagedFile { name: Text, damage: Damage }
+
+fn millimetres(distance: Distance) -> Text { "{distance / 10}.{distance % 10}" }
+
+fn extent(span: Span) -> Text { "{millimetres(span.low)} to {millimetres(span.high)} mm" }
+
+// In kJ/mm. A value that's outside its limits is rounded away from them, so that it looks it.
+fn heat_text(stretch: Stretch, verdict: Verdict) -> Text? {
+  rounding: Round = match verdict {
+    :too_hot => :up
+    :too_cold => :down
+    else => :half_even
+  }
+
+  joules = try stretch.heat_input(rounding)
+  "{joules / 1000}.{Int(joules % 1000).zero_pad(3)}"
+}
+
+fn stretch_finding(stretch: Stretch, verdict: Verdict) -> Text {
+  amount = heat_text(stretch, verdict).map(text => " at {text} kJ/mm") else ""
+  "{extent(stretch.span)}: {verdict.description}{amount}"
+}
+
+fn pass_findings(pass: CheckedPass) -> List<Text> {
+  pass.gaps.map(gap => "{extent(gap)}: gap")
+    + pass.flagged().map(stretch => stretch_finding(stretch, stretch.verdict(pass.band)))
+}
+
+// What someone has to look into before the seam is accepted.
+fn findings(seam: Seam, damaged: [DamagedFile]) -> List<Text> {
+  claim result.is_empty()
+    == ((every pass in seam.passes {
+      pass.gaps.is_empty()
+        and every stretch in pass.stretches { stretch.verdict(pass.band) == :within }
+    })
+      and (every entry in seam.unassigned { entry.reason == :duplicate })
+      and (every file in damaged { file.damage is :lost_samples(_) }))
+
+  var lines = List<Text>()
+  for layer, pass in seam.passes {
+    lines += pass_findings(pass).map(finding => "pass {layer + 1}, {finding}")
+  }
+
+  unplaced = seam.unassigned.count(entry => entry.reason != :duplicate)
+  if unplaced > 0 {
+    lines.push("{unplaced.with_noun("burst", "bursts")} couldn't be placed in a pass")
+  }
+
+  if damaged.any(file => file.damage.may_hide_bursts()) {
+    lines.push("a damaged recording may have held more bursts of this seam")
+  }
+
+  lines
+}
+
+// Whether the run found nothing to look into.
+pub fn is_all_clear(inspected: Inspection, damaged: [DamagedFile]) -> Bool {
+  damaged.is_empty()
+    and inspected.seamless.is_empty()
+    and inspected.seams.all(seam => findings(seam, damaged).is_empty())
+}
+
+fn indented(lines: [Text]) -> Text { lines.map(line => "  {line}\n").join("") }
+
+// Is empty if there are no lines.
+fn section(title: Str, lines: [Text]) -> Text {
+  if lines.is_empty() { "" } else { "\n{title}\n{indented(lines)}" }
+}
+
+fn outcome(seam: Seam, damaged: [DamagedFile]) -> Text {
+  lines = findings(seam, damaged)
+  status = if lines.is_empty() { "complete and within limits" } else { "NEEDS REVIEW" }
+  "Seam {seam.number}: {status}\n{indented(lines)}"
+}
+
+fn burst_table(bursts: [Burst]) -> Text {
+  var rows: List<List<Text>> = [["machine", "burst", "from mm", "to mm", "started"]]
+  for head in bursts.map(burst => burst.head).sorted_by(head => head.started) {
+    rows.push([
+      "{head.machine}",
+      "{head.number}",
+      millimetres(head.from),
+      millimetres(head.to),
+      "{head.started}",
+    ])
+  }
+
+  unicode.format_table(rows, [:right, :right, :right, :right])
+}
+
+fn stretch_table(pass: CheckedPass) -> Text {
+  var rows: List<List<Text>> = [["from mm", "to mm", "kJ/mm", "result"]]
+  for stretch in pass.stretches {
+    verdict = stretch.verdict(pass.band)
+    rows.push([
+      millimetres(stretch.span.low),
+      millimetres(stretch.span.high),
+      heat_text(stretch, verdict) else "?",
+      verdict.description,
+    ])
+  }
+
+  unicode.format_table(rows, [:right, :right, :right])
+}
+
+fn pass_section(number: Int, pass: CheckedPass) -> Text {
+  allowed = pass.band.map(band => "limits {band.min} to {band.max} kJ/mm") else "not in the limits"
+  body = if pass.bursts.is_empty() {
+    "No bursts.\n"
+  } else {
+    "{burst_table(pass.bursts)}\n{stretch_table(pass)}"
+  }
+
+  "\nPass {number} ({allowed})\n{body}"
+}
+
+fn unassigned_line(entry: Unassigned) -> Text {
+  head = entry.burst.head
+  place = "seam {head.seam}, {extent(entry.burst.span)}"
+  "machine {head.machine} burst {head.number} ({place}, {head.started}): {entry.reason.description}"
+}
+
+fn damage_line(file: DamagedFile) -> Text {
+  description = match file.damage {
+    :lost_samples(number) => "the samples of burst {number} can't be read"
+    :unreadable(offset, size) =>
+      "{size.with_noun("byte", "bytes")} at offset {offset} can't be read"
+    :no_closing => "the end of the recording is missing"
+    :wrong_count(written, found) =>
+      "it should hold {Int(written).with_noun("burst", "bursts")}, but has {found}"
+  }
+
+  "{file.name}: {description}"
+}
+
+pub fn seam_report(seam: Seam, damaged: [DamagedFile], settings: Settings) -> Text {
+  var text = outcome(seam, damaged)
+  text += "\nLength {millimetres(seam.length)} mm, "
+  text += "restart overlaps up to {millimetres(settings.restart_overlap)} mm, "
+  text += "stretches up to {millimetres(settings.stretch_length)} mm\n"
+  for layer, pass in seam.passes { text += pass_section(layer + 1, pass) }
+  text + section("Unassigned bursts", seam.unassigned.map(unassigned_line))
+}
+
+pub fn summary(inspected: Inspection, damaged: [DamagedFile]) -> Text {
+  placed = inspected.seams.sum(seam => seam.passes.sum(pass => pass.bursts.size))
+  unassigned = inspected.seamless.size + inspected.seams.sum(seam => seam.unassigned.size)
+  inspected.seams.map(seam => outcome(seam, damaged)).join("")
+    + section("Unassigned bursts of no listed seam", inspected.seamless.map(unassigned_line))
+    + section("Damaged recordings", damaged.map(damage_line))
+    + "\nBursts: {placed} in passes, {unassigned} unassigned\n"
+}

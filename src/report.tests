@@ -1,0 +1,75 @@
+import ./fixtures { weld }
+import ./limits { Band, SeamLimits }
+
+const settings = Settings { restart_overlap: 200, stretch_length: 500 }
+
+fn inspected(bursts: [Burst], pass_count: Size = 1) -> Inspection {
+  allowed = SeamLimits { length: 1500, bands: List.filled(pass_count, Band { min: 0.8, max: 1.2 }) }
+  inspection.inspect(bursts, Map.of_pairs([(u32(7), allowed)]), settings)
+}
+
+test "a seam's report has its findings, its passes and its unassigned bursts" {
+  bursts = [
+    weld(0, 100, missing: [70]),
+    weld(140, 110, 60, amps: 300, machine: 2),
+    weld(45, 50, 120),
+  ]
+  expect seam_report(inspected(bursts, 2).seams[0], [], settings) == """
+    Seam 7: NEEDS REVIEW
+      pass 1, 100.0 to 110.0 mm: gap
+      pass 1, 140.0 to 150.0 mm: gap
+      pass 1, 50.0 to 100.0 mm: missing samples
+      pass 1, 110.0 to 140.0 mm: too hot at 1.500 kJ/mm
+      pass 2, 0.0 to 150.0 mm: gap
+      1 burst couldn't be placed in a pass
+
+    Length 150.0 mm, restart overlaps up to 20.0 mm, stretches up to 50.0 mm
+
+    Pass 1 (limits 0.800 to 1.200 kJ/mm)
+    machine  burst  from mm  to mm  started
+          1      0      0.0  100.0  2027-01-08T08:00:00.000Z
+          2     60    140.0  110.0  2027-01-08T08:01:00.000Z
+
+    from mm  to mm  kJ/mm  result
+        0.0   50.0  1.000  within limits
+       50.0  100.0      ?  missing samples
+      110.0  140.0  1.500  too hot
+
+    Pass 2 (limits 0.800 to 1.200 kJ/mm)
+    No bursts.
+
+    Unassigned bursts
+      machine 1 burst 120 (seam 7, 45.0 to 50.0 mm, 2027-01-08T08:02:00.000Z): too short to be a layer, and not at a restart
+
+    """
+}
+
+test "a heat input that's barely outside the limits isn't printed as on them" {
+  span = Span.between(0, 500)
+  expect heat_text(Stretch { span, energy: i128(60_000_000_001) }, :too_hot) == "1.201"
+  expect heat_text(Stretch { span, energy: i128(39_999_999_999) }, :too_cold) == "0.799"
+}
+
+test "a duplicate is harmless, but a burst with no seam isn't" {
+  expect is_all_clear(inspected([weld(0, 150), weld(0, 150)]), [])
+  expect not is_all_clear(inspected([weld(0, 150), weld(0, 150, seam: 0)]), [])
+}
+
+test "no seam is cleared while bursts may have been lost" {
+  (damage, words) = each(
+    (Damage.unreadable(5, 68), "68 bytes at offset 5 can't be read"),
+    (Damage.no_closing, "the end of the recording is missing"),
+    (Damage.wrong_count(2, 1), "it should hold 2 bursts, but has 1"),
+  )
+
+  expect summary(inspected([weld(0, 150)]), [DamagedFile { name: "a.wld", damage }]) == """
+    Seam 7: NEEDS REVIEW
+      a damaged recording may have held more bursts of this seam
+
+    Damaged recordings
+      a.wld: {words}
+
+    Bursts: 1 in passes, 0 unassigned
+
+    """
+}

@@ -1,4 +1,5 @@
 // Puts an inspection into words: a report for each seam, and a summary of the run.
+import printf
 import unicode
 import ./burst { Burst }
 import ./heat { Stretch, Verdict }
@@ -139,7 +140,7 @@ fn damage_line(file: DamagedFile) -> Text {
       "it should hold {Int(written).with_noun("burst", "bursts")}, but has {found}"
   }
 
-  "{file.name}: {description}"
+  "{printf.replace_control_chars(file.name)}: {description}"
 }
 
 pub fn seam_report(seam: Seam, damaged: [DamagedFile], settings: Settings) -> Text {

@@ -119,22 +119,15 @@ fn blind_coverage(bursts: [Burst]) -> Coverage {
     result.reaches(span) == (any burst in bursts { burst.lacks_samples_in(span) })
   }
 
+  // In this order, each span is added at the end, and no run has to move to make room for it.
+  spans = bursts.flat_map(burst => burst.blind_spans()).sorted_by(span => span.low)
   var blind = Coverage()
-  for at, burst in bursts {
+  for at, next in spans {
     invariant every span: Span {
-      blind.reaches(span) == (any done in bursts[..at] { done.lacks_samples_in(span) })
+      blind.reaches(span) == (any done in spans[..at] { done.touches(span) })
     }
 
-    spec before = blind
-    spans = burst.blind_spans()
-    for i, next in spans {
-      invariant every span: Span {
-        blind.reaches(span)
-          == (before.reaches(span) or any done in spans[..i] { done.touches(span) })
-      }
-
-      blind.add(next)
-    }
+    blind.add(next)
   }
 
   blind

@@ -20,10 +20,17 @@ pub fn Span.distance_to(self, point: Distance) -> Distance {
 pub spec fn Span.covers(self, spot: Int) -> Bool { @low <= spot < @high }
 
 // Whether the spans share a point, even if it's only an end.
-pub fn Span.touches(self, other: Span) -> Bool { @low <= other.high and other.low <= @high }
+pub fn Span.touches(self, other: Span) -> Bool {
+  claim result == (@includes(other.low) or other.includes(@low))
+
+  @low <= other.high and other.low <= @high
+}
 
 // The length that the spans share.
 pub fn Span.overlap(self, other: Span) -> Distance {
+  claim result
+    == if @touches(other) { @length() + other.length() - @joined(other).length() } else { 0 }
+
   max(min(@high, other.high) - max(@low, other.low), 0)
 }
 

@@ -5,10 +5,13 @@
   factor for the process's thermal efficiency. Limits that assume one must be divided by it first.
 - **Should a restart's overlap count twice?** Both bursts' energy goes into the same length of
   seam, so a restart raises its stretch's heat input.
-- **How short is a short overlap, and how long is a stretch?** The department says, in its limits.
+- **How short is a short overlap, and how long is a stretch?** They're options. Their defaults, 20 mm
+  and 100 mm, are guesses.
 - **Are there tack welds, or beads side by side in one layer?** A recording can't show either. Every
   bead counts as a layer, and so does a tack that's longer than the restart overlap.
 - **Do the machines' clocks agree?** They're trusted to say which of two bursts lies on top.
+- **What should a wholly lost burst do to a report?** Nothing says where it was, so every seam in the
+  run needs review, but each stretch keeps the result that its surviving bursts give.
 
 ## Rules that must always hold
 1. Every burst belongs to exactly one pass or is listed as unassigned.
@@ -18,3 +21,22 @@
 5. Every part of a seam that a pass left unwelded is listed as a gap.
 6. Damage to a recording is never taken for good data, or passed over in silence.
 7. A run writes all of its reports or none, and never overwrites a file.
+
+## Other rules
+- A burst that's no longer than the restart overlap never makes a layer. It joins the pass of the
+  longer burst nearest in time, among those with an end within that distance, or else is unassigned.
+- When two machines weld the same length at once, the first to pass its middle is underneath.
+- Bursts of a seam with the same machine, number and starting time are copies. The one with the most
+  samples is used, or the first given if that's a tie. The rest are unassigned, and need review only
+  if they disagree with it.
+- A burst may run past its seam's end by as much as the restart overlap. Beyond that it's unassigned.
+- A burst with no seam, or one that isn't in the limits, is listed in the summary alone. It makes the
+  exit code 1, as any damage does, but holds up no seam.
+- A pass in the limits that nobody welded is one long gap. A pass beyond them has no limits, and
+  needs review. A gap is listed however short it is.
+- Limits are inclusive. A sample's energy is spread evenly along the torch's travel, to the
+  microjoule. A pause exactly between two stretches counts for the one nearer the seam's start.
+- A missing sample spoils every stretch that touches the length between the known distances around it.
+  Samples also count as missing if they stop short of where the arc went out.
+- A spot of a pass with no length has no heat input, and needs review as "no travel".
+- A heat input outside its limits is printed rounded away from them.

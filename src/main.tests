@@ -96,3 +96,45 @@ test "two runs at once don't mix their reports" with scenarios {
     "busy", "in progress",
   ]))
 }
+
+const example_limits: [u8] = embed "../examples/limits.csv"
+const example_one: [u8] = embed "../examples/machine-1.wld"
+const example_two: [u8] = embed "../examples/machine-2.wld"
+
+test "the example recordings hold these bursts" {
+  expect example_one == recorded([
+    weld(0, 220, 0, seam: 101),
+    weld(400, 0, 600, amps: 300, seam: 101),
+    weld(0, 100, 900, seam: 102),
+    weld(115, 300, 960, seam: 102),
+  ])
+
+  expect example_two == recorded([
+    weld(0, 30, 30, machine: 2, seam: 0),
+    weld(210, 400, 120, machine: 2, seam: 101),
+    weld(0, 200, 1500, amps: 300, machine: 2, seam: 102, missing: [40, 41]),
+    weld(195, 300, 1560, amps: 400, machine: 2, seam: 102),
+  ])
+}
+
+test "the README's example" with scenarios {
+  with_tool(() => {
+    write_file("limits.csv", example_limits)
+    write_file("a.wld", example_one)
+    write_file("b.wld", example_two)
+    stdout = """
+      Seam 101: complete and within limits
+      Seam 102: NEEDS REVIEW
+        pass 1, 100.0 to 115.0 mm: gap
+        pass 2, 0.0 to 100.0 mm: missing samples
+        pass 2, 200.0 to 300.0 mm: too hot at 2.000 kJ/mm
+
+      Unassigned bursts of no listed seam
+        machine 2 burst 30 (seam 0, 0.0 to 30.0 mm, 2027-01-08T08:00:30.000Z): no seam number was entered
+
+      Bursts: 7 in passes, 1 unassigned
+
+      """
+    expect run_command("{command} a.wld b.wld") == CommandResult { exit_code: 1, stdout }
+  })
+}

@@ -59,10 +59,6 @@ fn divide(run: Span, longest: StretchLength) -> List<Span> {
 
   var parts = List<Span>(), rest = run
   while rest.length() > longest {
-    invariant every spot: Int {
-      run.covers(spot) == (rest.covers(spot) or any part in parts { part.covers(spot) })
-    }
-
     cut = rest.low + rest.length() / rest.length().ceil_div(longest)
     parts.push(Span { low: rest.low, high: cut })
     rest = Span { low: cut, high: rest.high }

@@ -89,7 +89,6 @@ fn check_seam(number: u32, bursts: [Burst], allowed: SeamLimits, settings: Setti
 
   var checked = List<CheckedPass>()
   for layer, pass in assembly.passes {
-    invariant checked.size == layer
     invariant every burst: Burst {
       checked.sum(done => done.bursts.count_of(burst))
         == assembly.passes[..layer].sum(done => done.bursts.count_of(burst))

@@ -68,6 +68,7 @@ These are proved for all bursts, once they've been read:
 - A seam has no findings exactly when it has no gaps, every stretch is within limits, its only
   unassigned bursts are copies, and no damage was found that could hide a burst.
 
-These are only tested: reading recordings and limits, noticing damage, which bursts are set aside,
-the order that the rest stack in and so which pass each gets, adding up a stretch's energy (against a
-plain model), the reports' text, and saving all of the reports or none despite a crash or a full disk.
+These are only tested: reading recordings and limits, passing on the options, noticing damage, which
+bursts are set aside, the order that the rest stack in and so which pass each gets, adding up a
+stretch's energy (against a plain model), the reports' text, and saving all of the reports or none
+despite a crash or a failing disk.

@@ -66,15 +66,17 @@ spec fn Seam.times_listed(self, burst: Burst) -> Int {
     + @unassigned.count(entry => entry.burst == burst)
 }
 
+// Whether each pass that the limits call for is checked against its own, even if nobody welded it.
+spec fn Seam.is_held_to(self, allowed: SeamLimits) -> Bool {
+  @passes.size >= allowed.bands.size and every layer, pass in @passes {
+    pass.band == allowed.bands.get(layer) and pass.has_true_gaps(allowed.length)
+  }
+}
+
 fn check_seam(number: u32, bursts: [Burst], allowed: SeamLimits, settings: Settings) -> Seam {
   claim result.number == number
   claim every burst: Burst { result.times_listed(burst) == bursts.count_of(burst) }
-
-  // Each pass that the limits call for is checked against its own, even if nobody welded it.
-  claim result.passes.size >= allowed.bands.size
-  claim every layer, pass in result.passes {
-    pass.band == allowed.bands.get(layer) and pass.has_true_gaps(allowed.length)
-  }
+  claim result.is_held_to(allowed)
 
   overlap = settings.restart_overlap
   screened = screening.screen(bursts, allowed.length + overlap)
@@ -123,6 +125,10 @@ pub fn inspect(bursts: [Burst], allowed: Map<u32, SeamLimits>, settings: Setting
 
   claim result.seamless.map(entry => entry.burst)
     == bursts.filter(burst => not allowed.has(burst.head.seam))
+
+  claim every seam in result.seams {
+    allowed.get(seam.number) is some(own) and seam.is_held_to(own)
+  }
 
   by_seam = bursts.group_by(burst => burst.head.seam)
   seams = allowed.entry_list()

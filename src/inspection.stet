@@ -80,7 +80,7 @@ fn check_seam(number: u32, bursts: [Burst], allowed: SeamLimits, settings: Setti
 
   overlap = settings.restart_overlap
   screened = screening.screen(bursts, allowed.length + overlap)
-  var assembly = passes.assemble(laying.bottom_up(screened.kept, overlap), overlap)
+  var assembly = passes.assemble(laying.bottom_up(screened.kept), overlap)
   while assembly.passes.size < allowed.bands.size {
     invariant every burst: Burst {
       assembly.times_listed(burst) == screened.kept.count_of(burst)

@@ -1,11 +1,12 @@
 // Works out which burst lies on which. Starting times aren't enough when one welder follows
 // another, since the leader may restart after the follower has struck an arc.
 import ./burst { Burst }
-import ./span { Distance }
 
-fn is_beneath(lower: Burst, upper: Burst, restart_overlap: Distance) -> Bool {
+// Even a short overlap counts, since a burst across a restart may lie on each side by only a
+// little.
+fn is_beneath(lower: Burst, upper: Burst) -> Bool {
   overlap = lower.span.overlap(upper.span)
-  if overlap <= restart_overlap { return false }
+  if overlap == 0 { return false }
   if lower.head.machine == upper.head.machine {
     return (lower.head.started, lower.head.number) < (upper.head.started, upper.head.number)
   }
@@ -15,17 +16,17 @@ fn is_beneath(lower: Burst, upper: Burst, restart_overlap: Distance) -> Bool {
 }
 
 // `waiting` has the earliest start last.
-fn find_beneath(upper: Burst, waiting: [Burst], restart_overlap: Distance) -> Size? {
+fn find_beneath(upper: Burst, waiting: [Burst]) -> Size? {
   for at, burst in reverse waiting {
     if burst.head.started > upper.ended() { break }
-    if is_beneath(burst, upper, restart_overlap) { return at }
+    if is_beneath(burst, upper) { return at }
   }
 
   none
 }
 
 // Takes bursts in order of starting time, and holds each one back until those beneath it are out.
-pub fn bottom_up(bursts: [Burst], restart_overlap: Distance) -> List<Burst> {
+pub fn bottom_up(bursts: [Burst]) -> List<Burst> {
   claim every burst: Burst { result.count_of(burst) == bursts.count_of(burst) }
 
   var waiting = bursts.reversed(), held = List<Burst>(), ordered = List<Burst>()
@@ -36,7 +37,7 @@ pub fn bottom_up(bursts: [Burst], restart_overlap: Distance) -> List<Burst> {
     }
 
     burst = held.pop() else waiting.pop() else return ordered
-    if find_beneath(burst, waiting, restart_overlap) is some(at) {
+    if find_beneath(burst, waiting) is some(at) {
       held.push(burst)
       held.push(waiting.remove(at))
     } else {

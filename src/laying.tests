@@ -1,26 +1,99 @@
+import ./burst { Head }
 import ./fixtures { weld }
+import ./inspection { Settings }
+import ./limits { SeamLimits }
+import ./span { Span }
 
 test "bursts that take turns stay in order" {
   bursts = [weld(0, 300, 0), weld(300, 150, 100, machine: 2), weld(160, 0, 200)]
-  expect bottom_up(bursts, 200) == bursts
+  expect bottom_up(bursts) == bursts
 }
 
 test "a leader who restarts stays beneath the follower" {
   leader = [weld(0, 200, 0), weld(195, 400, 45), weld(395, 600, 90)]
   follower = weld(0, 600, 30, machine: 2)
-  expect bottom_up([leader[0], follower, leader[1], leader[2]], 200)
+  expect bottom_up([leader[0], follower, leader[1], leader[2]])
     == [leader[0], leader[1], leader[2], follower]
 }
 
 test "a follower who restarts stays on top of the leader" {
   bursts = [weld(0, 600, 0), weld(0, 200, 30, machine: 2), weld(195, 600, 75, machine: 2)]
-  expect bottom_up(bursts, 200) == bursts
+  expect bottom_up(bursts) == bursts
 }
 
 test "three welders in a line come out as root, fill and cap" {
   root = [weld(0, 300, 0), weld(295, 600, 62)]
   fill = [weld(0, 300, 20, machine: 2), weld(295, 600, 82, machine: 2)]
   cap = weld(0, 600, 40, machine: 3)
-  expect bottom_up([root[0], fill[0], cap, root[1], fill[1]], 200)
-    == [root[0], fill[0], root[1], fill[1], cap]
+  expect bottom_up([root[0], fill[0], cap, root[1], fill[1]])
+    == [root[0], root[1], fill[0], fill[1], cap]
+}
+
+test "a follower's short burst across the leader's restart is on top of both sides" {
+  leader = [weld(0, 150, 0), weld(150, 300, 31)]
+  follower = weld(135, 165, 30, machine: 2)
+  expect bottom_up([leader[0], follower, leader[1]]) == [leader[0], leader[1], follower]
+}
+
+const seam_mm = 200
+
+// One burst of a welder's pass. It goes `back` over the last one, and carries the weld on by
+// `advance`, in millimetres. `wait_ms` is how much later it starts than it could have.
+data Leg { advance: Advance, back: Back, ms_per_mm: Pace, wait_ms: Wait }
+type Advance = Int where 21 <= it <= 80
+type Back = Int where 0 <= it <= 20
+type Pace = u16 where 100 <= it <= 400
+type Wait = Int where 10 <= it <= 20_000
+
+const usual_leg = Leg { advance: 80, back: 5, ms_per_mm: 200, wait_ms: 500 }
+
+type Welders = List<List<Leg>> where it.size <= 4
+
+fn burst_of(leg: Leg, from: Int, to: Int, machine: u16, start_ms: Int) -> Burst {
+  steady = weld(from, to, machine: machine)
+  started = steady.head.started + Duration.from_ms(start_ms)
+  Burst(Head { ..steady.head, started, interval_ms: leg.ms_per_mm }, steady.samples.value)
+}
+
+// Each welder lays a pass, as close behind the one before as the legs say, and never overtakes.
+fn passes_by(welders: Welders, is_reversed: Bool) -> List<List<Burst>> {
+  var laid = List<List<Burst>>(), last_visit_ms = List.filled(seam_mm + 1, 0)
+  for machine, legs in welders {
+    var pass = List<Burst>(), reached = 0, free_ms = 0
+    while reached < seam_mm {
+      leg = legs.get(pass.size) else usual_leg
+      from = max(reached - leg.back, 0)
+      var start_ms = free_ms
+      reached = if reached + leg.advance >= seam_mm - 20 { seam_mm } else { reached + leg.advance }
+      for mm in from..=reached {
+        start_ms = max(start_ms, last_visit_ms[mm] - (mm - from) * leg.ms_per_mm)
+      }
+
+      start_ms += leg.wait_ms
+      for mm in from..=reached { last_visit_ms[mm] = start_ms + (mm - from) * leg.ms_per_mm }
+      free_ms = last_visit_ms[reached]
+      ends = if is_reversed { (seam_mm - from, seam_mm - reached) } else { (from, reached) }
+      pass.push(burst_of(leg, ends.0, ends.1, u16(machine), start_ms))
+    }
+
+    laid.push(pass)
+  }
+
+  laid
+}
+
+// The machine and the span of each burst, which keeps a failure short enough to read.
+fn outline(pass: [Burst]) -> List<(u16, Span)> {
+  pass.map(burst => (burst.head.machine, burst.span))
+}
+
+test "welders who follow one another each get their own pass" (
+  welders: Welders,
+  is_reversed: Bool,
+) {
+  laid = passes_by(welders, is_reversed)
+  limits = Map.of_pairs([(u32(7), SeamLimits { length: seam_mm * 10, bands: [] })])
+  settings = Settings { restart_overlap: 200, stretch_length: 500 }
+  seam = inspection.inspect(laid.flat_map(pass => pass), limits, settings).seams[0]
+  expect seam.passes.map(pass => outline(pass.bursts)) == laid.map(pass => outline(pass))
 }

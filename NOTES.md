@@ -25,7 +25,9 @@
 ## Other rules
 - A burst that's no longer than the restart overlap never makes a layer. It joins the pass of the
   longer burst nearest in time, among those with an end within that distance, or else is unassigned.
-- When two machines weld the same length at once, the first to pass its middle is underneath.
+- When two machines weld the same length at once, the first to pass its middle is underneath,
+  however short that length is. Where samples are missing or lost, the torch is taken to have moved
+  steadily, for as long as its head says.
 - Bursts of a seam with the same machine, number and starting time are copies. The one with the most
   samples is used, or the first given if that's a tie. The rest are unassigned, and need review only
   if they disagree with it.

@@ -10,6 +10,7 @@ pub data Head {
   interval_ms: Interval,
   from: Distance,
   to: Distance,
+  sample_count: u32,  // as recorded, even if the samples were then lost
 }
 
 pub type Interval = u16 where it > 0
@@ -41,8 +42,10 @@ pub fn Burst.new(head: Head, take samples: List<Sample?>) -> Burst {
 }
 
 // When the last sample's interval ended.
-pub fn Burst.ended(self) -> Moment {
-  @head.started + Duration.from_ms(@head.interval_ms) * @samples.size
+pub fn Burst.ended(self) -> Moment { @time_after(@head.sample_count) }
+
+fn Burst.time_after(self, sample_count: Size) -> Moment {
+  @head.started + Duration.from_ms(@head.interval_ms) * sample_count
 }
 
 // The pause between two bursts, which is zero if they burned at the same time.
@@ -120,11 +123,29 @@ pub fn Burst.blind_spans(self) -> List<Span> {
   spans
 }
 
-// When the torch first reached `point`, or when the samples ended if they don't show it.
-pub fn Burst.time_at(self, point: Distance) -> Moment {
-  at = @samples.find_where(sample => {
-    sample is some(known) and Span.between(@head.from, known.distance).includes(point)
-  }) else return @ended()
+// Where the torch is known to have been, and when.
+data Waypoint { distance: Distance, time: Moment }
 
-  @head.started + Duration.from_ms(@head.interval_ms) * (at + 1)
+// When a torch that moved steadily between two waypoints passed `point`, if it did.
+fn time_of_passing(point: Distance, from: Waypoint, to: Waypoint) -> Moment? {
+  travel = Span.between(from.distance, to.distance)
+  if not travel.includes(point) { return none }
+  if point == from.distance { return from.time }
+  elapsed_ms = i128((to.time - from.time).ms()) * (point - from.distance).abs() / travel.length()
+  from.time + Duration.from_ms(Int(elapsed_ms))
+}
+
+// When the torch first reached `point`, or when the burst ended if it never did. Where samples are
+// missing, it's taken to have moved steadily.
+pub fn Burst.time_at(self, point: Distance) -> Moment {
+  var last_known = Waypoint { distance: @head.from, time: @head.started }
+  for at, sample in @samples.value {
+    known = sample else continue
+    next = Waypoint { distance: known.distance, time: @time_after(at + 1) }
+    if time_of_passing(point, last_known, next) is some(time) { return time }
+    last_known = next
+  }
+
+  end = Waypoint { distance: @head.to, time: @ended() }
+  time_of_passing(point, last_known, end) else end.time
 }

@@ -21,10 +21,11 @@ pub fn weld(
     interval_ms: 200,
     from: from * 10,
     to: to * 10,
+    sample_count: u32(max((to - from).abs(), 1)),
   }
 
   var samples = List<Sample?>()
-  for i in 0..max((to - from).abs(), 1) {
+  for i in 0..Int(head.sample_count) {
     distance = (from + (i + 1) * (to - from).sign()) * 10
     sample = Sample { centivolts: 2500, deciamps: u16(amps * 10), distance }
     samples.push(if missing.has(i) { none } else { sample })

@@ -35,24 +35,53 @@ test "a follower's short burst across the leader's restart is on top of both sid
   expect bottom_up([leader[0], follower, leader[1]]) == [leader[0], leader[1], follower]
 }
 
+test "a follower whose samples were lost stays on top of the leader" {
+  leader = [weld(0, 200, 0), weld(195, 600, 45)]
+  follower = Burst(weld(0, 600, 30, machine: 2).head, [])
+  expect bottom_up([leader[0], follower, leader[1]]) == [leader[0], leader[1], follower]
+}
+
+test "a leader whose samples are missing stays beneath the follower" {
+  bursts = [weld(0, 100, 0, missing: List.filled_by(50, i => 40 + i)), weld(0, 100, 5, machine: 2)]
+  expect bottom_up(bursts) == bursts
+}
+
+test "of two welders who cross, the first to pass the middle is underneath" {
+  first = weld(0, 300, 0)
+  (later, sooner) = (weld(200, 0, 1, machine: 2), weld(200, 100, 1, machine: 2))
+  expect bottom_up([first, later]) == [first, later]
+  expect bottom_up([first, sooner]) == [sooner, first]
+}
+
 const seam_mm = 200
 
 // One burst of a welder's pass. It goes `back` over the last one, and carries the weld on by
 // `advance`, in millimetres. `wait_ms` is how much later it starts than it could have.
-data Leg { advance: Advance, back: Back, ms_per_mm: Pace, wait_ms: Wait }
+data Leg { advance: Advance, back: Back, ms_per_mm: Pace, wait_ms: Wait, loss: Loss? = none }
 type Advance = Int where 21 <= it <= 80
 type Back = Int where 0 <= it <= 20
 type Pace = u16 where 100 <= it <= 400
 type Wait = Int where 10 <= it <= 20_000
+
+// The samples that a burst's recording lacks: those in a range, or all of them, lost to damage.
+type Loss = missing(Place, Place) | damaged
+type Place = Int where 0 <= it <= 120
 
 const usual_leg = Leg { advance: 80, back: 5, ms_per_mm: 200, wait_ms: 500 }
 
 type Welders = List<List<Leg>> where it.size <= 4
 
 fn burst_of(leg: Leg, from: Int, to: Int, machine: u16, start_ms: Int) -> Burst {
-  steady = weld(from, to, machine: machine)
+  missing = if leg.loss is some(:missing(a, b)) {
+    List.filled_by((a - b).abs(), i => min(a, b) + i)
+  } else {
+    []
+  }
+
+  steady = weld(from, to, machine: machine, missing: missing)
   started = steady.head.started + Duration.from_ms(start_ms)
-  Burst(Head { ..steady.head, started, interval_ms: leg.ms_per_mm }, steady.samples.value)
+  head = Head { ..steady.head, started, interval_ms: leg.ms_per_mm }
+  Burst(head, if leg.loss is some(:damaged) { [] } else { steady.samples.value })
 }
 
 // Each welder lays a pass, as close behind the one before as the legs say, and never overtakes.

@@ -24,7 +24,7 @@ pub fn Damage.may_hide_bursts(self) -> Bool { self is not :lost_samples(_) }
 pub type NotARecording {}
 
 // A head that passed its checksum, and where it begins in the file.
-data FoundHead { offset: Size, head: Head, sample_count: u32 }
+data FoundHead { offset: Size, head: Head }
 
 // Returns what comes before the checksum at the end of `bytes`, if the two agree.
 fn verified(bytes: [u8]) -> [u8]? {
@@ -42,9 +42,10 @@ fn head_at(bytes: [u8], offset: Size) -> FoundHead? {
     interval_ms: try Interval.of(try fields.le16(22)),
     from: try Distance.of(try fields.le32(24)),
     to: try Distance.of(try fields.le32(28)),
+    sample_count: try fields.le32(32),
   }
 
-  FoundHead { offset, head, sample_count: try fields.le32(32) }
+  FoundHead { offset, head }
 }
 
 fn next_head(bytes: [u8], from: Size) -> FoundHead? {
@@ -66,7 +67,7 @@ fn read_sample(bytes: [u8]) -> Sample? {
 // `room` ends at the next head, so a burst that was cut short can't swallow the ones after it.
 // Returns how many of its bytes belong to this burst.
 fn Recording.add_burst(edit self, found: FoundHead, room: [u8]) -> Size {
-  size = Int(found.sample_count) * sample_bytes + checksum_bytes
+  size = Int(found.head.sample_count) * sample_bytes + checksum_bytes
   if size <= room.size and verified(room[..size]) is some(samples) {
     @bursts.push(Burst(found.head, samples.chunks(sample_bytes).map(read_sample)))
   } else {

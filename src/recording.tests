@@ -5,12 +5,11 @@ fn three_bursts() -> List<Burst> { [weld(0, 3, 1), weld(3, 6, 2, missing: [1]), 
 
 test "a recording reads back as it was written" (parts: List<(Head, List<Sample?>)>) {
   // The format counts whole milliseconds from 1970, and a reading with every bit set is missing.
-  bursts = parts.map(
-    ((head, samples)) => Burst(
-      Head { ..head, started: Moment.from_ms(max(head.started.ms(), 0)) },
-      samples.filter(sample => sample?.centivolts != 0xffff and sample?.deciamps != 0xffff),
-    )
-  )
+  bursts = parts.map(((head, drawn)) => {
+    samples = drawn.filter(sample => sample?.centivolts != 0xffff and sample?.deciamps != 0xffff)
+    started = Moment.from_ms(max(head.started.ms(), 0))
+    Burst(Head { ..head, started, sample_count: u32(samples.size) }, samples)
+  })
 
   expect parse(recorded(bursts)) == Recording { bursts }
 }

@@ -12,11 +12,16 @@
 - **Do the machines' clocks agree?** They're trusted to say which of two bursts lies on top.
 - **What should a wholly lost burst do to a report?** Nothing says where it was, so every seam in the
   run needs review, but each stretch keeps the result that its surviving bursts give.
+- **Should an unassigned burst's missing samples count?** Nothing says which pass it was part of, so
+  they count for every pass there. That's the safe reading of rule 3, but it hides those stretches'
+  figures. An unassigned burst's energy counts for no pass, though its seam needs review.
 
 ## Rules that must always hold
 1. Every burst belongs to exactly one pass or is listed as unassigned.
 2. A short overlap at a restart never counts as a new layer.
-3. A stretch with missing samples is never reported as within limits.
+3. A stretch with missing samples is never reported as within limits, whether they're missing from a
+   burst of its own pass or from an unassigned burst of its seam. A damaged copy of a burst that was
+   also read whole lacks nothing.
 4. A stretch that's too hot or too cold, however slightly, is never reported as within limits.
 5. Every part of a seam that a pass left unwelded is listed as a gap.
 6. Damage to a recording is never taken for good data, or passed over in silence.

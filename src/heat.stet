@@ -110,7 +110,8 @@ fn energies_in(spans: [Span], bursts: [Burst]) -> List<i128> {
   energies
 }
 
-fn blind_coverage(bursts: [Burst]) -> Coverage {
+// The parts of the seam where any of these bursts lacks samples.
+pub fn blind_coverage(bursts: [Burst]) -> Coverage {
   claim every span: Span {
     result.reaches(span) == (any burst in bursts { burst.lacks_samples_in(span) })
   }
@@ -129,9 +130,12 @@ fn blind_coverage(bursts: [Burst]) -> Coverage {
   blind
 }
 
-pub fn measure(pass: Pass, longest: StretchLength) -> List<Stretch> {
+// `in_doubt` is where samples are missing from bursts that are in no pass, and may be this one's.
+pub fn measure(pass: Pass, longest: StretchLength, in_doubt: Coverage) -> List<Stretch> {
   claim every stretch in result {
-    (stretch.energy is none) == (any burst in pass.bursts { burst.lacks_samples_in(stretch.span) })
+    (stretch.energy is none)
+      == (in_doubt.reaches(stretch.span)
+        or any burst in pass.bursts { burst.lacks_samples_in(stretch.span) })
   }
 
   // All that was welded is measured, and no average is taken over more than `longest`.
@@ -145,6 +149,7 @@ pub fn measure(pass: Pass, longest: StretchLength) -> List<Stretch> {
   energies = energies_in(spans, pass.bursts)
   blind = blind_coverage(pass.bursts)
   List.filled_by(spans.size, i => {
-    Stretch { span: spans[i], energy: if blind.touches(spans[i]) { none } else { energies[i] } }
+    lacks_samples = blind.touches(spans[i]) or in_doubt.touches(spans[i])
+    Stretch { span: spans[i], energy: if lacks_samples { none } else { energies[i] } }
   })
 }

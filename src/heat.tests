@@ -9,7 +9,7 @@ fn pass_of(bursts: [Burst]) -> Pass {
 
 // The heat input in J/mm of each stretch, where none is over 50 mm.
 fn heat_inputs(bursts: [Burst]) -> List<Int?> {
-  measure(pass_of(bursts), 500)
+  measure(pass_of(bursts), 500, Coverage())
     .map(stretch => stretch.heat_input(:half_even).map(heat => Int(heat)))
 }
 
@@ -60,7 +60,8 @@ test "limits are inclusive, and a microjoule beyond them is outside" {
 
 test "a spot with no length has no heat input, and isn't within limits" {
   expect heat_inputs([weld(5, 5)]) == [none]
-  expect measure(pass_of([weld(5, 5)]), 500)[0].verdict(Band { min: 0, max: 9 }) == :no_travel
+  expect measure(pass_of([weld(5, 5)]), 500, Coverage())[0].verdict(Band { min: 0, max: 9 })
+    == :no_travel
 }
 
 type Point = Int where 0 <= it <= 60
@@ -105,7 +106,7 @@ test "all the energy lands where the torch was, however it wanders" (
     })))
   })
 
-  stretches = measure(pass_of(bursts), longest)
+  stretches = measure(pass_of(bursts), longest, Coverage())
   energies = stretches.map(stretch => Int(stretch.energy else panic("no sample is missing")))
   expect energies.sum()
     == wanders.sum(wander => wander.steps.sum(step => Int(step.0) * step.1 * 200))

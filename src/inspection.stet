@@ -1,9 +1,10 @@
 // Checks every seam in the limits against the bursts that were recorded.
 import ./burst { Burst }
+import ./coverage { Coverage }
 import ./heat { Stretch, StretchLength }
 import ./laying
 import ./limits { Band, SeamLimits }
-import ./passes { Pass, Unassigned }
+import ./passes { Assembly, Pass, Unassigned }
 import ./screening
 import ./span { Distance, Span }
 
@@ -31,9 +32,20 @@ spec fn CheckedPass.has_true_gaps(self, length: Distance) -> Bool {
   }
 }
 
-fn check_pass(pass: Pass, band: Band?, length: Distance, longest: StretchLength) -> CheckedPass {
+fn check_pass(
+  pass: Pass,
+  band: Band?,
+  length: Distance,
+  longest: StretchLength,
+  in_doubt: Coverage,
+) -> CheckedPass {
   claim result.bursts == pass.bursts and result.band == band
   claim result.has_true_gaps(length)
+  claim every stretch in result.stretches {
+    (stretch.energy is none)
+      == (in_doubt.reaches(stretch.span)
+        or any burst in pass.bursts { burst.lacks_samples_in(stretch.span) })
+  }
 
   // No part of the seam goes unmentioned.
   claim every spot in 0..length {
@@ -44,7 +56,7 @@ fn check_pass(pass: Pass, band: Band?, length: Distance, longest: StretchLength)
   CheckedPass {
     bursts: pass.bursts,
     band,
-    stretches: heat.measure(pass, longest),
+    stretches: heat.measure(pass, longest, in_doubt),
     gaps: pass.coverage.gaps(length),
   }
 }
@@ -73,12 +85,38 @@ spec fn Seam.is_held_to(self, allowed: SeamLimits) -> Bool {
   }
 }
 
-fn check_seam(number: u32, bursts: [Burst], allowed: SeamLimits, settings: Settings) -> Seam {
-  claim result.number == number
-  claim every burst: Burst { result.times_listed(burst) == bursts.count_of(burst) }
-  claim result.is_held_to(allowed)
+// Whether a stretch is judged as missing samples exactly when a burst of its pass lacks some there,
+// or one that's in no pass does, and isn't just a copy.
+spec fn Seam.flags_missing_samples(self) -> Bool {
+  every pass in @passes {
+    every stretch in pass.stretches {
+      (stretch.verdict(pass.band) == :missing_samples)
+        == ((any burst in pass.bursts { burst.lacks_samples_in(stretch.span) })
+          or any entry in @unassigned {
+            entry.reason != :duplicate and entry.burst.lacks_samples_in(stretch.span)
+          })
+    }
+  }
+}
 
-  overlap = settings.restart_overlap
+// Nothing says which pass an unassigned burst was part of, so its missing samples count for all.
+fn lengths_in_doubt(unassigned: [Unassigned]) -> Coverage {
+  claim every span: Span {
+    result.reaches(span) == any entry in unassigned {
+      entry.reason != :duplicate and entry.burst.lacks_samples_in(span)
+    }
+  }
+
+  heat.blind_coverage(
+    unassigned.filter(entry => entry.reason != :duplicate).map(entry => entry.burst)
+  )
+}
+
+// The result has every pass that the limits call for, even if nobody welded it.
+fn assemble_seam(bursts: [Burst], allowed: SeamLimits, overlap: Distance) -> Assembly {
+  claim every burst: Burst { result.times_listed(burst) == bursts.count_of(burst) }
+  claim result.passes.size >= allowed.bands.size
+
   screened = screening.screen(bursts, allowed.length + overlap)
   var assembly = passes.assemble(laying.bottom_up(screened.kept), overlap)
   while assembly.passes.size < allowed.bands.size {
@@ -89,6 +127,17 @@ fn check_seam(number: u32, bursts: [Burst], allowed: SeamLimits, settings: Setti
     assembly.passes.push(Pass())
   }
 
+  Assembly { ..assembly, unassigned: screened.unassigned + assembly.unassigned }
+}
+
+fn check_seam(number: u32, bursts: [Burst], allowed: SeamLimits, settings: Settings) -> Seam {
+  claim result.number == number
+  claim every burst: Burst { result.times_listed(burst) == bursts.count_of(burst) }
+  claim result.is_held_to(allowed)
+  claim result.flags_missing_samples()
+
+  assembly = assemble_seam(bursts, allowed, settings.restart_overlap)
+  in_doubt = lengths_in_doubt(assembly.unassigned)
   var checked = List<CheckedPass>()
   for layer, pass in assembly.passes {
     invariant every burst: Burst {
@@ -97,16 +146,11 @@ fn check_seam(number: u32, bursts: [Burst], allowed: SeamLimits, settings: Setti
     }
 
     checked.push(
-      check_pass(pass, allowed.bands.get(layer), allowed.length, settings.stretch_length)
+      check_pass(pass, allowed.bands.get(layer), allowed.length, settings.stretch_length, in_doubt)
     )
   }
 
-  Seam {
-    number,
-    length: allowed.length,
-    passes: checked,
-    unassigned: screened.unassigned + assembly.unassigned,
-  }
+  Seam { number, length: allowed.length, passes: checked, unassigned: assembly.unassigned }
 }
 
 // `seamless` has the bursts that belong to none of the seams.
@@ -129,6 +173,9 @@ pub fn inspect(bursts: [Burst], allowed: Map<u32, SeamLimits>, settings: Setting
   claim every seam in result.seams {
     allowed.get(seam.number) is some(own) and seam.is_held_to(own)
   }
+
+  // A stretch with missing samples is never within limits.
+  claim every seam in result.seams { seam.flags_missing_samples() }
 
   by_seam = bursts.group_by(burst => burst.head.seam)
   seams = allowed.entry_list()

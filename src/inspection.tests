@@ -1,5 +1,6 @@
 import ./fixtures { weld }
 import ./heat { Verdict }
+import ./passes { Reason }
 
 // Seam 7 is 100 mm long, and has a root of about 1 kJ/mm and a cap of about 1.5.
 fn inspected(bursts: [Burst]) -> Inspection {
@@ -34,6 +35,23 @@ test "a pass that nobody welded is one long gap" {
 test "a root that lost its samples is still the root" {
   expect verdicts([Burst(weld(0, 100).head, []), weld(0, 100, 60, amps: 300)])
     == [[:missing_samples, :missing_samples], [:within, :within]]
+}
+
+test "the missing samples of an unassigned burst count for every pass" {
+  sound = [weld(0, 100), weld(0, 100, 60, amps: 300)]
+  (burst, reason) = each(
+    (Burst(weld(60, 70, 120).head, []), Reason.stray),
+    (weld(60, 130, 120, missing: [5]), Reason.off_seam),
+    (weld(0, 100, missing: [70]), Reason.conflicting),
+  )
+
+  expect inspected(sound + [burst]).seams[0].unassigned == [Unassigned { burst, reason }]
+  expect verdicts(sound + [burst]) == [[:within, :missing_samples], [:within, :missing_samples]]
+}
+
+test "a damaged copy of a whole burst, or an unassigned burst with all its samples, spoils nothing" {
+  other = each(Burst(weld(0, 100).head, []), weld(60, 70, 120))
+  expect verdicts([weld(0, 100), other]) == [[:within, :within], []]
 }
 
 test "a welder who follows another lays the second pass" {

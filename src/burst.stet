@@ -29,8 +29,19 @@ pub type Burst {
   claim every sample in @samples.value {
     if sample is some(known) { @span.includes(known.distance) }
   }
+  // A span that was any wider would hide a gap.
+  claim was_visited(@span.low, @head, @samples.value)
+  claim was_visited(@span.high, @head, @samples.value)
+
+spec fn was_visited(point: Int, head: Head, samples: [Sample?]) -> Bool {
+  point == head.from
+    or point == head.to
+    or any sample in samples { sample is some(known) and known.distance == point }
+}
 
 pub fn Burst.new(head: Head, take samples: List<Sample?>) -> Burst {
+  claim result.head == head and result.samples.value == old samples
+
   var span = Span.between(head.from, head.to)
   for sample in samples {
     if sample is some(known) {

@@ -1,6 +1,7 @@
 // Assembles one seam's bursts into layered passes.
 import ./burst { Burst }
 import ./coverage { Coverage }
+import ./layering { Placed }
 import ./span { Distance, Span }
 
 pub type Pass { pub readonly bursts: List<Burst>, pub readonly coverage: Coverage }
@@ -39,8 +40,17 @@ pub table Reason | description: Str {
 
 pub data Unassigned { burst: Burst, reason: Reason }
 
-// The first pass is the root.
-pub data Assembly { passes: List<Pass> = [], unassigned: List<Unassigned> = [] }
+// The first pass is the root. `laid` has the bursts that make layers, in the order they were laid.
+pub data Assembly {
+  passes: List<Pass> = [],
+  unassigned: List<Unassigned> = [],
+  laid: List<Placed> = [],
+}
+
+pub spec fn Assembly.is_layered(self, overlap: Distance) -> Bool {
+  layering.is_layered(@laid, overlap)
+    and layering.are_passes_of(@passes.map(pass => pass.bursts), @laid, overlap)
+}
 
 pub spec fn Assembly.times_listed(self, burst: Burst) -> Int {
   @passes.sum(pass => pass.bursts.count_of(burst))
@@ -69,6 +79,44 @@ fn is_short(burst: Burst, restart_overlap: Distance) -> Bool {
   burst.span.length() <= restart_overlap
 }
 
+proof fn lies_under_means_lies_on(
+  pass: Pass,
+  laid: [Placed],
+  layer: Int,
+  span: Span,
+  overlap: Distance,
+) {
+  require every spot: Int {
+    pass.coverage.covers(spot) == layering.is_welded(laid, layer, spot)
+  }
+
+  claim pass.lies_under(span, overlap) == layering.lies_on(span, laid, layer, overlap)
+
+  prove every run in pass.coverage.runs {
+    if run.overlap(span) > overlap { layering.lies_on(span, laid, layer, overlap) }
+  } by {
+    spec start = max(run.low, span.low)
+    prove every spot in start..start + overlap + 1 { layering.is_welded(laid, layer, spot) } by {
+      prove pass.coverage.covers(spot)
+    }
+
+    prove layering.is_welded_along(laid, layer, start, overlap + 1)
+  }
+
+  prove every start in span.low..span.high - overlap {
+    if layering.is_welded_along(laid, layer, start, overlap + 1) { pass.lies_under(span, overlap) }
+  } by {
+    prove layering.is_welded(laid, layer, start)
+    prove pass.coverage.covers(start)
+    prove every run in pass.coverage.runs {
+      if run.covers(start) { run.overlap(span) > overlap }
+    } by {
+      prove not pass.coverage.covers(run.high)
+      prove not layering.is_welded(laid, layer, run.high)
+    }
+  }
+}
+
 // The layer just above the highest pass that lies under `span`.
 fn layer_for(passes: [Pass], span: Span, restart_overlap: Distance) -> Size {
   claim result <= passes.size
@@ -79,11 +127,19 @@ fn layer_for(passes: [Pass], span: Span, restart_overlap: Distance) -> Size {
   below + 1
 }
 
-data Placed { burst: Burst, layer: Size }
-
 // A short burst is a stutter at the start or the end of a longer one. Of those that have an end
 // within reach, it belongs with the nearest in time.
 fn layer_for_short(short: Burst, placed: [Placed], restart_overlap: Distance) -> Size? {
+  claim if result is some(layer) {
+    layering.is_stutter_of(short, placed, layer, restart_overlap)
+  }
+
+  claim if result is none {
+    every other in placed {
+      not layering.is_at_end_of(short, other.burst, restart_overlap)
+    }
+  }
+
   neighbours = placed.filter(other => {
     min(short.span.distance_to(other.burst.head.from), short.span.distance_to(other.burst.head.to))
       <= restart_overlap
@@ -101,20 +157,36 @@ fn Assembly.place(edit self, burst: Burst, layer: Size) {
   @passes[layer].add(burst)
 }
 
-// Takes the bursts in the order that they were laid.
-pub fn assemble(bursts: [Burst], restart_overlap: Distance) -> Assembly {
-  // Every burst belongs to exactly one pass or is listed as unassigned.
-  claim every burst: Burst { result.times_listed(burst) == bursts.count_of(burst) }
-
-  // A short overlap at a restart never counts as a new layer.
+// Stacks up the bursts that are long enough to make layers, and leaves out the rest.
+fn stack(bursts: [Burst], restart_overlap: Distance) -> Assembly {
+  claim result.laid.map(entry => entry.burst)
+    == bursts.filter(burst => layering.is_long(burst, restart_overlap))
+  claim result.is_layered(restart_overlap) and result.unassigned.is_empty()
   claim result.is_stacked(restart_overlap)
   claim if are_restarts(bursts, restart_overlap) { result.passes.size <= 1 }
+  claim every burst: Burst {
+    result.times_listed(burst)
+      == if is_short(burst, restart_overlap) { 0 } else { bursts.count_of(burst) }
+  }
 
-  var assembly = Assembly {}, placed = List<Placed>()
+  var assembly = Assembly {}
   for at, burst in bursts {
+    invariant assembly.unassigned.is_empty()
+    invariant assembly.laid.map(entry => entry.burst)
+      == bursts[..at].filter(done => layering.is_long(done, restart_overlap))
+    invariant layering.is_layered(assembly.laid, restart_overlap)
+    invariant every entry in assembly.laid {
+      entry.layer < assembly.passes.size and assembly.passes[entry.layer].bursts.has(entry.burst)
+    }
+
+    invariant every layer, pass in assembly.passes {
+      every done in pass.bursts {
+        any entry in assembly.laid { entry.layer == layer and entry.burst == done }
+      }
+    }
+
     invariant assembly.is_stacked(restart_overlap)
     invariant if are_restarts(bursts, restart_overlap) { assembly.passes.size <= 1 }
-    invariant every entry in placed { entry.layer < assembly.passes.size }
     invariant every pass in assembly.passes {
       every laid in pass.bursts { bursts[..at].has(laid) }
     }
@@ -125,15 +197,54 @@ pub fn assemble(bursts: [Burst], restart_overlap: Distance) -> Assembly {
     }
 
     if is_short(burst, restart_overlap) { continue }
+    prove every i, pass in assembly.passes {
+      pass.lies_under(burst.span, restart_overlap)
+        == layering.lies_on(burst.span, assembly.laid, i, restart_overlap)
+    } by {
+      lies_under_means_lies_on(pass, assembly.laid, i, burst.span, restart_overlap)
+    }
+
     layer = layer_for(assembly.passes, burst.span, restart_overlap)
+    prove layering.is_on_top(Placed { burst, layer }, assembly.laid, restart_overlap)
     assembly.place(burst, layer)
-    placed.push(Placed { burst, layer })
+    assembly.laid.push(Placed { burst, layer })
   }
 
+  assembly
+}
+
+// Takes the bursts in the order that they were laid.
+pub fn assemble(bursts: [Burst], restart_overlap: Distance) -> Assembly {
+  // Every burst belongs to exactly one pass or is listed as unassigned.
+  claim every burst: Burst { result.times_listed(burst) == bursts.count_of(burst) }
+
+  // A short overlap at a restart never counts as a new layer.
+  claim result.is_stacked(restart_overlap)
+  claim if are_restarts(bursts, restart_overlap) { result.passes.size <= 1 }
+
+  // Each burst gets the very pass that the rule gives it, and only a stray gets none.
+  claim result.laid.map(entry => entry.burst)
+    == bursts.filter(burst => layering.is_long(burst, restart_overlap))
+  claim result.is_layered(restart_overlap)
+  claim every entry in result.unassigned {
+    entry.reason == :stray and layering.is_stray(entry.burst, result.laid, restart_overlap)
+  }
+
+  var assembly = stack(bursts, restart_overlap)
+  spec laid = assembly.laid
   for at, burst in bursts {
+    invariant assembly.laid == laid
+    invariant layering.are_passes_of(
+      assembly.passes.map(pass => pass.bursts),
+      laid,
+      restart_overlap,
+    )
+    invariant every entry in assembly.unassigned {
+      entry.reason == :stray and layering.is_stray(entry.burst, laid, restart_overlap)
+    }
+
     invariant assembly.is_stacked(restart_overlap)
     invariant if are_restarts(bursts, restart_overlap) { assembly.passes.size <= 1 }
-    invariant every entry in placed { entry.layer < assembly.passes.size }
     invariant every other: Burst {
       assembly.times_listed(other)
         == if is_short(other, restart_overlap) {
@@ -144,7 +255,7 @@ pub fn assemble(bursts: [Burst], restart_overlap: Distance) -> Assembly {
     }
 
     if not is_short(burst, restart_overlap) { continue }
-    match layer_for_short(burst, placed, restart_overlap) {
+    match layer_for_short(burst, assembly.laid, restart_overlap) {
       some(layer) => assembly.place(burst, layer)
       none => assembly.unassigned.push(Unassigned { burst, reason: :stray })
     }

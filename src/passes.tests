@@ -36,6 +36,11 @@ test "a seam that's filled a block at a time has one root" {
   expect layers([(0, 150), (0, 150), (140, 300), (140, 300)]) == [[0, 2], [1, 3]]
 }
 
+test "a restart in the second pass stays there, though a third has been begun" {
+  restart = each((130, 300), (300, 130))
+  expect layers([(0, 300), (0, 150), (0, 150), restart]) == [[0], [1, 3], [2]]
+}
+
 test "a bead across a joint in the pass below is on top of it" {
   expect layers([(0, 150), (150, 300), (135, 165)]) == [[0, 1], [2]]
 }

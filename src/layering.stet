@@ -1,0 +1,90 @@
+// The rule for layers, as the claims state it. It speaks only of bursts and the spots that they
+// cover, so that it shares no mistake with the code in passes.stet.
+import ./burst { Burst }
+import ./span { Span }
+
+// A burst and its pass. The root is layer 0.
+pub data Placed { burst: Burst, layer: Size }
+
+pub spec fn is_long(burst: Burst, overlap: Int) -> Bool {
+  burst.span.high - burst.span.low > overlap
+}
+
+pub spec fn is_welded(laid: [Placed], layer: Int, spot: Int) -> Bool {
+  any entry in laid { entry.layer == layer and entry.burst.span.covers(spot) }
+}
+
+pub spec fn is_welded_along(laid: [Placed], layer: Int, start: Int, length: Int) -> Bool {
+  every spot in start..start + length { is_welded(laid, layer, spot) }
+}
+
+// Whether `span` has an unbroken length of more than `overlap` that's already welded in `layer`.
+pub spec fn lies_on(span: Span, laid: [Placed], layer: Int, overlap: Int) -> Bool {
+  any start in span.low..span.high - overlap { is_welded_along(laid, layer, start, overlap + 1) }
+}
+
+// Whether `entry` is just above the highest layer that it lies on, or else in the root.
+pub spec fn is_on_top(entry: Placed, earlier: [Placed], overlap: Int) -> Bool {
+  (entry.layer == 0 or lies_on(entry.burst.span, earlier, entry.layer - 1, overlap))
+    and every other in earlier {
+      other.layer < entry.layer or not lies_on(entry.burst.span, earlier, other.layer, overlap)
+    }
+}
+
+// Whether each burst is in the layer that the ones before it call for.
+pub spec fn is_layered(laid: [Placed], overlap: Int) -> Bool {
+  every at, entry in laid {
+    is_long(entry.burst, overlap) and is_on_top(entry, laid[..at], overlap)
+  }
+}
+
+// Whether `short` comes within `overlap` of where the arc of `other` was struck or went out.
+pub spec fn is_at_end_of(short: Burst, other: Burst, overlap: Int) -> Bool {
+  short.span.low - overlap <= other.head.from <= short.span.high + overlap
+    or short.span.low - overlap <= other.head.to <= short.span.high + overlap
+}
+
+// Whether `layer` has the burst that's nearest in time, of those that `short` is at an end of.
+pub spec fn is_stutter_of(short: Burst, laid: [Placed], layer: Int, overlap: Int) -> Bool {
+  any nearest in laid {
+    nearest.layer == layer and is_at_end_of(short, nearest.burst, overlap) and every other in laid {
+      if is_at_end_of(short, other.burst, overlap) {
+        short.time_apart(nearest.burst) <= short.time_apart(other.burst)
+      }
+    }
+  }
+}
+
+// Whether `burst` is too short to be a layer, and at the end of no burst that is one.
+pub spec fn is_stray(burst: Burst, laid: [Placed], overlap: Int) -> Bool {
+  not is_long(burst, overlap)
+    and every other in laid { not is_at_end_of(burst, other.burst, overlap) }
+}
+
+// Whether the passes hold the bursts of `laid`, each in its layer, and otherwise only stutters.
+pub spec fn are_passes_of(passes: [List<Burst>], laid: [Placed], overlap: Int) -> Bool {
+  (every entry in laid {
+    entry.layer < passes.size and passes[entry.layer].has(entry.burst)
+  })
+    and every layer, pass in passes {
+      every burst in pass {
+        if is_long(burst, overlap) {
+          any entry in laid { entry.layer == layer and entry.burst == burst }
+        } else {
+          is_stutter_of(burst, laid, layer, overlap)
+        }
+      }
+    }
+}
+
+// Weld that's laid over weld is never taken for one pass, or for a pass beneath it.
+pub proof fn rewelding_is_higher(laid: [Placed], overlap: Size, first: Size, second: Size) {
+  require is_layered(laid, overlap), first < second < laid.size
+  require laid[first].burst.span.overlap(laid[second].burst.span) > overlap
+  claim laid[first].layer < laid[second].layer
+
+  spec start = max(laid[first].burst.span.low, laid[second].burst.span.low)
+  prove laid[..second][first] == laid[first]
+  prove is_welded_along(laid[..second], laid[first].layer, start, overlap + 1)
+  prove lies_on(laid[second].burst.span, laid[..second], laid[first].layer, overlap)
+}

@@ -25,9 +25,17 @@ fn find_beneath(upper: Burst, waiting: [Burst]) -> Size? {
   none
 }
 
+// Whether each burst began after all those before it had ended.
+pub spec fn take_turns(bursts: [Burst]) -> Bool {
+  every j, later in bursts {
+    every i in 0..j { bursts[i].ended() < later.head.started }
+  }
+}
+
 // Takes bursts in order of starting time, and holds each one back until those beneath it are out.
 pub fn bottom_up(bursts: [Burst]) -> List<Burst> {
   claim every burst: Burst { result.count_of(burst) == bursts.count_of(burst) }
+  claim if take_turns(bursts) { result == bursts }
 
   var waiting = bursts.reversed(), held = List<Burst>(), ordered = List<Burst>()
   loop {
@@ -35,6 +43,8 @@ pub fn bottom_up(bursts: [Burst]) -> List<Burst> {
       waiting.count_of(other) + held.count_of(other) + ordered.count_of(other)
         == bursts.count_of(other)
     }
+
+    invariant if take_turns(bursts) { held.is_empty() and ordered + waiting.reversed() == bursts }
 
     burst = held.pop() else waiting.pop() else return ordered
     if find_beneath(burst, waiting) is some(at) {

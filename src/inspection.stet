@@ -2,6 +2,7 @@
 import ./burst { Burst }
 import ./coverage { Coverage }
 import ./heat { Stretch, StretchLength }
+import ./layering { Placed }
 import ./laying
 import ./limits { Band, SeamLimits }
 import ./passes { Assembly, Pass, Unassigned }
@@ -66,11 +67,15 @@ pub fn CheckedPass.flagged(self) -> List<Stretch> {
   @stretches.filter(stretch => stretch.verdict(@band) != :within)
 }
 
+// `kept` has the bursts that weren't set aside, and `laid` those of them that make layers, in the
+// order that they were stacked.
 pub data Seam {
   number: u32,
   length: Distance,
   passes: List<CheckedPass>,
   unassigned: List<Unassigned>,
+  kept: ProofOnly<List<Burst>>,
+  laid: ProofOnly<List<Placed>>,
 }
 
 spec fn Seam.times_listed(self, burst: Burst) -> Int {
@@ -80,9 +85,45 @@ spec fn Seam.times_listed(self, burst: Burst) -> Int {
 
 // Whether each pass that the limits call for is checked against its own, even if nobody welded it.
 spec fn Seam.is_held_to(self, allowed: SeamLimits) -> Bool {
-  @passes.size >= allowed.bands.size and every layer, pass in @passes {
-    pass.band == allowed.bands.get(layer) and pass.has_true_gaps(allowed.length)
-  }
+  @length == allowed.length
+    and @passes.size >= allowed.bands.size
+    and every layer, pass in @passes {
+      pass.band == allowed.bands.get(layer) and pass.has_true_gaps(allowed.length)
+    }
+}
+
+// Whether each burst is in the pass that the rule gives it, and they were stacked in order of time,
+// if no two burned at once.
+spec fn Seam.is_layered(self, overlap: Distance) -> Bool {
+  layering.is_layered(@laid, overlap)
+    and layering.are_passes_of(@passes.map(pass => pass.bursts), @laid, overlap)
+    and follows_turns(@laid, @kept, overlap)
+}
+
+spec fn follows_turns(laid: [Placed], kept: [Burst], overlap: Distance) -> Bool {
+  not laying.take_turns(kept)
+    or laid.map(entry => entry.burst) == kept.filter(burst => layering.is_long(burst, overlap))
+}
+
+// Whether the bursts that were kept are those in passes and the strays, and each unassigned burst
+// has a true reason.
+spec fn Seam.is_fairly_screened(self, overlap: Distance) -> Bool {
+  screening.are_screened(@kept, @length + overlap)
+    and (every burst: Burst {
+      @kept.count_of(burst)
+        == @passes.sum(pass => pass.bursts.count_of(burst)) + times_stray(@unassigned, burst)
+    })
+    and every entry in @unassigned {
+      if entry.reason == :stray {
+        layering.is_stray(entry.burst, @laid, overlap)
+      } else {
+        screening.is_fairly_set_aside(entry, @kept, @length + overlap)
+      }
+    }
+}
+
+spec fn times_stray(unassigned: [Unassigned], burst: Burst) -> Int {
+  unassigned.count(entry => entry.burst == burst and entry.reason == :stray)
 }
 
 // Whether a stretch is judged as missing samples exactly when a burst of its pass lacks some there,
@@ -112,22 +153,24 @@ fn lengths_in_doubt(unassigned: [Unassigned]) -> Coverage {
   )
 }
 
-// The result has every pass that the limits call for, even if nobody welded it.
-fn assemble_seam(bursts: [Burst], allowed: SeamLimits, overlap: Distance) -> Assembly {
-  claim every burst: Burst { result.times_listed(burst) == bursts.count_of(burst) }
-  claim result.passes.size >= allowed.bands.size
+// The result has at least `pass_count` passes, even if nobody welded them.
+fn assemble_seam(kept: [Burst], pass_count: Size, overlap: Distance) -> Assembly {
+  claim every burst: Burst { result.times_listed(burst) == kept.count_of(burst) }
+  claim result.passes.size >= pass_count
+  claim result.is_layered(overlap) and follows_turns(result.laid, kept, overlap)
+  claim every entry in result.unassigned {
+    entry.reason == :stray and layering.is_stray(entry.burst, result.laid, overlap)
+  }
 
-  screened = screening.screen(bursts, allowed.length + overlap)
-  var assembly = passes.assemble(laying.bottom_up(screened.kept), overlap)
-  while assembly.passes.size < allowed.bands.size {
-    invariant every burst: Burst {
-      assembly.times_listed(burst) == screened.kept.count_of(burst)
-    }
+  var assembly = passes.assemble(laying.bottom_up(kept), overlap)
+  while assembly.passes.size < pass_count {
+    invariant every burst: Burst { assembly.times_listed(burst) == kept.count_of(burst) }
+    invariant assembly.is_layered(overlap)
 
     assembly.passes.push(Pass())
   }
 
-  Assembly { ..assembly, unassigned: screened.unassigned + assembly.unassigned }
+  assembly
 }
 
 fn check_seam(number: u32, bursts: [Burst], allowed: SeamLimits, settings: Settings) -> Seam {
@@ -135,11 +178,28 @@ fn check_seam(number: u32, bursts: [Burst], allowed: SeamLimits, settings: Setti
   claim every burst: Burst { result.times_listed(burst) == bursts.count_of(burst) }
   claim result.is_held_to(allowed)
   claim result.flags_missing_samples()
+  claim result.is_layered(settings.restart_overlap)
+  claim result.is_fairly_screened(settings.restart_overlap)
 
-  assembly = assemble_seam(bursts, allowed, settings.restart_overlap)
-  in_doubt = lengths_in_doubt(assembly.unassigned)
+  overlap = settings.restart_overlap
+  screened = screening.screen(bursts, allowed.length + overlap)
+  assembly = assemble_seam(screened.kept, allowed.bands.size, overlap)
+  unassigned = copy screened.unassigned + copy assembly.unassigned
+  in_doubt = lengths_in_doubt(unassigned)
+  prove every burst: Burst { times_stray(screened.unassigned, burst) == 0 }
+  prove every burst: Burst {
+    times_stray(assembly.unassigned, burst)
+      == assembly.unassigned.count(entry => entry.burst == burst)
+  }
+
+  prove every burst: Burst {
+    times_stray(unassigned, burst) == times_stray(assembly.unassigned, burst)
+  }
+
   var checked = List<CheckedPass>()
   for layer, pass in assembly.passes {
+    invariant checked.size == layer
+      and every i, done in checked { done.bursts == assembly.passes[i].bursts }
     invariant every burst: Burst {
       checked.sum(done => done.bursts.count_of(burst))
         == assembly.passes[..layer].sum(done => done.bursts.count_of(burst))
@@ -150,7 +210,15 @@ fn check_seam(number: u32, bursts: [Burst], allowed: SeamLimits, settings: Setti
     )
   }
 
-  Seam { number, length: allowed.length, passes: checked, unassigned: assembly.unassigned }
+  prove checked.map(pass => pass.bursts) == assembly.passes.map(pass => pass.bursts)
+  Seam {
+    number,
+    length: allowed.length,
+    passes: checked,
+    unassigned,
+    kept: proof_only(screened.kept),
+    laid: proof_only(assembly.laid),
+  }
 }
 
 // `seamless` has the bursts that belong to none of the seams.
@@ -173,6 +241,12 @@ pub fn inspect(bursts: [Burst], allowed: Map<u32, SeamLimits>, settings: Setting
   claim every seam in result.seams {
     allowed.get(seam.number) is some(own) and seam.is_held_to(own)
   }
+
+  // A short overlap at a restart never counts as a new layer, and a longer one always does.
+  claim every seam in result.seams { seam.is_layered(settings.restart_overlap) }
+
+  // No burst is left out of the passes without cause.
+  claim every seam in result.seams { seam.is_fairly_screened(settings.restart_overlap) }
 
   // A stretch with missing samples is never within limits.
   claim every seam in result.seams { seam.flags_missing_samples() }

@@ -49,6 +49,27 @@ pub fn Stretch.heat_input(self, rounding: Round) -> i128? {
   (try @energy).div_round(@span.length() * energy_per_heat_unit, rounding)
 }
 
+spec fn are_in_order(spans: [Span]) -> Bool {
+  every j, later in spans {
+    every i in 0..j { spans[i].high <= later.low }
+  }
+}
+
+// The fewest stretches that `run` can be cut into.
+spec fn fewest_stretches(run: Span, longest: StretchLength) -> Int {
+  max((run.high - run.low + longest - 1) / longest, 1)
+}
+
+// Whether the spans cover just what was welded, in order, and are as few as `longest` allows.
+pub spec fn is_divided(welded: Coverage, spans: [Span], longest: StretchLength) -> Bool {
+  (every spot: Int {
+    welded.covers(spot) == any span in spans { span.covers(spot) }
+  })
+    and (every span in spans { span.length() <= longest })
+    and are_in_order(spans)
+    and spans.size == welded.runs.sum(run => fewest_stretches(run, longest))
+}
+
 // Cuts a run into the fewest equal stretches that are short enough. A fixed grid would leave
 // slivers at the ends, where a moment's pause looks like an enormous heat input.
 fn divide(run: Span, longest: StretchLength) -> List<Span> {
@@ -57,8 +78,15 @@ fn divide(run: Span, longest: StretchLength) -> List<Span> {
     run.covers(spot) == (any part in result { part.covers(spot) })
   }
 
+  claim result.size == fewest_stretches(run, longest) and are_in_order(result)
+  claim every part in result { run.low <= part.low and part.high <= run.high }
+
   var parts = List<Span>(), rest = run
   while rest.length() > longest {
+    invariant parts.size + fewest_stretches(rest, longest) == fewest_stretches(run, longest)
+    invariant are_in_order(parts) and rest.high == run.high and run.low <= rest.low
+    invariant every part in parts { run.low <= part.low and part.high <= rest.low }
+
     cut = rest.low + rest.length() / rest.length().ceil_div(longest)
     parts.push(Span { low: rest.low, high: cut })
     rest = Span { low: cut, high: rest.high }
@@ -66,6 +94,29 @@ fn divide(run: Span, longest: StretchLength) -> List<Span> {
 
   parts.push(rest)
   parts
+}
+
+fn divide_all(welded: Coverage, longest: StretchLength) -> List<Span> {
+  claim is_divided(welded, result, longest)
+
+  var spans = List<Span>()
+  for at, run in welded.runs {
+    invariant every spot: Int {
+      (any done in welded.runs[..at] { done.covers(spot) })
+        == any span in spans { span.covers(spot) }
+    }
+
+    invariant every span in spans {
+      span.length() <= longest and at > 0 and span.high <= welded.runs[at - 1].high
+    }
+
+    invariant are_in_order(spans)
+    invariant spans.size == welded.runs[..at].sum(done => fewest_stretches(done, longest))
+
+    spans += divide(run, longest)
+  }
+
+  spans
 }
 
 // The part of `energy` that falls in `span`, if it's spread evenly along `travel`. Rounding the
@@ -139,17 +190,16 @@ pub fn measure(pass: Pass, longest: StretchLength, in_doubt: Coverage) -> List<S
   }
 
   // All that was welded is measured, and no average is taken over more than `longest`.
-  claim every spot: Int {
-    pass.coverage.covers(spot) == (any stretch in result { stretch.span.covers(spot) })
-  }
+  claim is_divided(pass.coverage, result.map(stretch => stretch.span), longest)
 
-  claim every stretch in result { stretch.span.length() <= longest }
-
-  spans = pass.coverage.runs.flat_map(run => divide(run, longest))
+  spans = divide_all(pass.coverage, longest)
   energies = energies_in(spans, pass.bursts)
   blind = blind_coverage(pass.bursts)
-  List.filled_by(spans.size, i => {
+  stretches = List.filled_by(spans.size, i => {
     lacks_samples = blind.touches(spans[i]) or in_doubt.touches(spans[i])
     Stretch { span: spans[i], energy: if lacks_samples { none } else { energies[i] } }
   })
+
+  prove stretches.map(stretch => stretch.span) == spans
+  stretches
 }

@@ -17,7 +17,11 @@ pub type CheckedPass {
   pub readonly band: Band?,
   pub readonly stretches: List<Stretch>,
   pub readonly gaps: List<Span>,
+  coverage: Coverage,
 }
+  claim every spot: Int {
+    @coverage.covers(spot) == (any burst in @bursts { burst.span.covers(spot) })
+  }
   // A stretch with missing samples is never within limits.
   claim every stretch in @stretches {
     every burst in @bursts {
@@ -33,6 +37,10 @@ spec fn CheckedPass.has_true_gaps(self, length: Distance) -> Bool {
   }
 }
 
+spec fn CheckedPass.is_divided(self, longest: StretchLength) -> Bool {
+  heat.is_divided(@coverage, @stretches.map(stretch => stretch.span), longest)
+}
+
 fn check_pass(
   pass: Pass,
   band: Band?,
@@ -41,7 +49,7 @@ fn check_pass(
   in_doubt: Coverage,
 ) -> CheckedPass {
   claim result.bursts == pass.bursts and result.band == band
-  claim result.has_true_gaps(length)
+  claim result.has_true_gaps(length) and result.is_divided(longest)
   claim every stretch in result.stretches {
     (stretch.energy is none)
       == (in_doubt.reaches(stretch.span)
@@ -59,6 +67,7 @@ fn check_pass(
     band,
     stretches: heat.measure(pass, longest, in_doubt),
     gaps: pass.coverage.gaps(length),
+    coverage: pass.coverage,
   }
 }
 
@@ -178,6 +187,7 @@ fn check_seam(number: u32, bursts: [Burst], allowed: SeamLimits, settings: Setti
   claim every burst: Burst { result.times_listed(burst) == bursts.count_of(burst) }
   claim result.is_held_to(allowed)
   claim result.flags_missing_samples()
+  claim every pass in result.passes { pass.is_divided(settings.stretch_length) }
   claim result.is_layered(settings.restart_overlap)
   claim result.is_fairly_screened(settings.restart_overlap)
 
@@ -247,6 +257,11 @@ pub fn inspect(bursts: [Burst], allowed: Map<u32, SeamLimits>, settings: Setting
 
   // No burst is left out of the passes without cause.
   claim every seam in result.seams { seam.is_fairly_screened(settings.restart_overlap) }
+
+  // All that was welded is measured, and no average is taken over more than the longest stretch.
+  claim every seam in result.seams {
+    every pass in seam.passes { pass.is_divided(settings.stretch_length) }
+  }
 
   // A stretch with missing samples is never within limits.
   claim every seam in result.seams { seam.flags_missing_samples() }

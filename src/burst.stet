@@ -70,7 +70,7 @@ pub fn Sample.energy(self, interval_ms: Interval) -> Size {
 }
 
 // Where the torch was last known to be before sample `at`.
-spec fn Burst.known_before(self, at: Int) -> Distance {
+pub spec fn Burst.known_before(self, at: Int) -> Distance {
   if at <= 0 or at > @samples.size { return @head.from }
   @samples[at - 1]?.distance else @known_before(at - 1)
 }

@@ -1,4 +1,5 @@
 // Divides a pass into stretches, and adds up the energy that went into each.
+import ./arc_energy { end_before, spread_up_to }
 import ./burst { Burst }
 import ./coverage { Coverage }
 import ./limits { Band }
@@ -122,43 +123,157 @@ fn divide_all(welded: Coverage, longest: StretchLength) -> List<Span> {
 // The part of `energy` that falls in `span`, if it's spread evenly along `travel`. Rounding the
 // running total, and not each part, makes the parts add up.
 fn share(energy: Size, travel: Span, span: Span) -> i128 {
+  proved require travel.length() > 0 and span.touches(travel)
+  claim result
+    == spread_up_to(span.high, energy, travel.low, travel.high)
+      - spread_up_to(span.low, energy, travel.low, travel.high)
+
   before = max(span.low, travel.low) - travel.low
   through = before + span.overlap(travel)
   i128(energy) * through / travel.length() - i128(energy) * before / travel.length()
 }
 
-// Adds one sample's energy to the stretches that the torch crossed. `spans` are in order, and cover
-// all of `travel`.
+spec fn cover_all(spans: [Span], travel: Span) -> Bool {
+  every spot: Int {
+    if travel.covers(spot) {
+      any span in spans { span.covers(spot) }
+    }
+  }
+}
+
+// How much of `energy` lands in the spans before `at`.
+spec fn spread_before(spans: [Span], at: Int, travel: Span, energy: Int) -> Int {
+  spread_up_to(end_before(spans, at), energy, travel.low, travel.high)
+}
+
+// None of the energy lands between two spans, since the torch didn't travel there.
+proof fn none_between(spans: [Span], at: Int, travel: Span, energy: Size) {
+  require are_in_order(spans), cover_all(spans, travel), 0 <= at < spans.size, travel.length() > 0
+  claim spread_up_to(spans[at].low, energy, travel.low, travel.high)
+    == spread_before(spans, at, travel, energy)
+
+  spec spot = max(end_before(spans, at), travel.low)
+  prove if spot < spans[at].low {
+    not any span in spans { span.covers(spot) }
+  }
+
+  prove if spot < spans[at].low { not travel.covers(spot) }
+}
+
+// Adds one sample's energy to the stretches that the torch crossed.
 fn deposit(edit energies: List<i128>, spans: [Span], travel: Span, energy: Size) {
+  proved require energies.size == spans.size and are_in_order(spans) and cover_all(spans, travel)
+  claim energies.size == spans.size and energies.sum() == (old energies).sum() + energy
+  claim every i in 0..spans.size {
+    energies[i]
+      == (old energies)[i]
+        + spread_before(spans, i + 1, travel, energy)
+        - spread_before(spans, i, travel, energy)
+  }
+
   var at = spans.partition_point(span => span.high < travel.low)
+  prove every i in 0..spans.size { (i < at) == (spans[i].high < travel.low) }
+  prove every i in 0..=at { spread_before(spans, i, travel, energy) == 0 }
   if travel.high <= spans[at].high {
+    prove every i in at + 1..=spans.size { spread_before(spans, i, travel, energy) == energy }
     energies[at] += energy
     return
   }
 
   while at < spans.size and spans[at].low < travel.high {
+    invariant energies.size == spans.size and at <= spans.size
+    invariant every i in at..spans.size { spans[i].high >= travel.low }
+    invariant energies.sum() == (old energies).sum() + spread_before(spans, at, travel, energy)
+    invariant every i in 0..spans.size {
+      energies[i]
+        == (old energies)[i]
+          + if i < at {
+            spread_before(spans, i + 1, travel, energy) - spread_before(spans, i, travel, energy)
+          } else {
+            0
+          }
+    }
+
+    proof none_between(spans, at, travel, energy)
     energies[at] += share(energy, travel, spans[at])
     at += 1
+  }
+
+  prove travel.covers(travel.high - 1)
+  prove end_before(spans, at) >= travel.high
+  prove every i in at..=spans.size { spread_before(spans, i, travel, energy) == energy }
+}
+
+fn deposit_burst(edit energies: List<i128>, spans: [Span], burst: Burst) {
+  proved require energies.size == spans.size
+    and are_in_order(spans)
+    and cover_all(spans, burst.span)
+  claim energies.size == spans.size
+    and energies.sum() == (old energies).sum() + arc_energy.of_burst(burst)
+  claim every i in 0..spans.size {
+    energies[i]
+      == (old energies)[i]
+        + arc_energy.of_burst_between(burst, end_before(spans, i), end_before(spans, i + 1))
+  }
+
+  var from = burst.head.from
+  for at, sample in burst.samples.value {
+    invariant from == burst.known_before(at) and burst.span.includes(from)
+    invariant energies.size == spans.size
+    invariant energies.sum()
+      == (old energies).sum() + range_list(0, at).sum(done => arc_energy.of_sample(burst, done))
+    invariant every i in 0..spans.size {
+      energies[i]
+        == (old energies)[i] + range_list(0, at).sum(
+          done => arc_energy.of_sample_between(
+            burst,
+            done,
+            end_before(spans, i),
+            end_before(spans, i + 1),
+          )
+        )
+    }
+
+    known = sample else continue
+    deposit(
+      edit energies,
+      spans,
+      Span.between(from, known.distance),
+      known.energy(burst.head.interval_ms),
+    )
+    from = known.distance
   }
 }
 
 fn energies_in(spans: [Span], bursts: [Burst]) -> List<i128> {
+  proved require are_in_order(spans) and every burst in bursts { cover_all(spans, burst.span) }
+  claim result.size == spans.size
+    and result.sum() == bursts.sum(burst => arc_energy.of_burst(burst))
+  claim every i in 0..spans.size { result[i] == arc_energy.in_span(bursts, spans, i) }
+
   var energies = List.filled(spans.size, i128(0))
-  for burst in bursts {
-    var from = burst.head.from
-    for sample in burst.samples.value {
-      known = sample else continue
-      deposit(
-        edit energies,
-        spans,
-        Span.between(from, known.distance),
-        known.energy(burst.head.interval_ms),
-      )
-      from = known.distance
-    }
+  for at, burst in bursts {
+    invariant energies.size == spans.size
+    invariant energies.sum() == bursts[..at].sum(done => arc_energy.of_burst(done))
+    invariant every i in 0..spans.size { energies[i] == arc_energy.in_span(bursts[..at], spans, i) }
+
+    deposit_burst(edit energies, spans, burst)
   }
 
   energies
+}
+
+// Whether each stretch that has an energy has all that the bursts put there and no more, and, if
+// they all have one, none was lost.
+pub spec fn has_true_energies(stretches: [Stretch], bursts: [Burst]) -> Bool {
+  spans = stretches.map(stretch => stretch.span)
+  (every at, stretch in stretches {
+    if stretch.energy is some(energy) { energy == arc_energy.in_span(bursts, spans, at) }
+  })
+    and if every stretch in stretches { stretch.energy is not none } {
+      stretches.sum(stretch => stretch.energy else 0)
+        == bursts.sum(burst => arc_energy.of_burst(burst))
+    }
 }
 
 // The parts of the seam where any of these bursts lacks samples.
@@ -191,6 +306,7 @@ pub fn measure(pass: Pass, longest: StretchLength, in_doubt: Coverage) -> List<S
 
   // All that was welded is measured, and no average is taken over more than `longest`.
   claim is_divided(pass.coverage, result.map(stretch => stretch.span), longest)
+  claim has_true_energies(result, pass.bursts)
 
   spans = divide_all(pass.coverage, longest)
   energies = energies_in(spans, pass.bursts)
@@ -201,5 +317,9 @@ pub fn measure(pass: Pass, longest: StretchLength, in_doubt: Coverage) -> List<S
   })
 
   prove stretches.map(stretch => stretch.span) == spans
+  prove if every stretch in stretches { stretch.energy is not none } {
+    stretches.map(stretch => stretch.energy else 0) == energies
+  }
+
   stretches
 }

@@ -22,6 +22,8 @@ pub type CheckedPass {
   claim every spot: Int {
     @coverage.covers(spot) == (any burst in @bursts { burst.span.covers(spot) })
   }
+  // A stretch's energy is the volts × amps × time that the pass's bursts put there.
+  claim heat.has_true_energies(@stretches, @bursts)
   // A stretch with missing samples is never within limits.
   claim every stretch in @stretches {
     every burst in @bursts {

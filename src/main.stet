@@ -74,6 +74,25 @@ fn save_reports(folder: Path, inspected: Inspection, damaged: [DamagedFile], set
 
 // Returns whether there's nothing to look into.
 fn run(options: Options) -> Bool {
+  // What's inspected is what was read, with the options that were given.
+  claim before inspection.inspect(given, limits_used, used) {
+    used.restart_overlap == options.overlap.units
+      and used.stretch_length == options.stretch.units
+      and (last read_limits returned read and identical(read, limits_used))
+      and (last read_recordings returned found and found.0 == given)
+  }
+
+  // The reports and the result are those of that inspection, and of all the damage that was found.
+  claim before save_reports(_, saved, saved_damage, _) {
+    (last inspection.inspect returned checked and identical(checked, saved))
+      and (last read_recordings returned found and found.1 == saved_damage)
+  }
+
+  claim if succeeds {
+    last save_reports(_, saved, saved_damage, _) returned _
+      and result == report.is_all_sound(saved, saved_damage)
+  }
+
   settings = Settings {
     restart_overlap: options.overlap.units,
     stretch_length: options.stretch.units,
@@ -99,6 +118,13 @@ fn report_error(exit_code: u8, message: Str) -> u8 {
 }
 
 fn main() -> u8 {
+  // Once it has begun a run, it exits with 0 if all is well, and 1 if something needs review.
+  claim every run returned is_clear {
+    result == if is_clear { 0 } else { 1 }
+  }
+
+  claim if run failed _ { result >= 2 }
+
   options = cli.read<Options>("weldpass") catch e { return cli.report(e) }
   is_all_clear = run(options) catch failure {
     return match failure {

@@ -4,6 +4,7 @@ import unicode
 import ./burst { Burst }
 import ./heat { Stretch, Verdict }
 import ./inspection { CheckedPass, Inspection, Seam, Settings }
+import ./limits { Band }
 import ./passes { Unassigned }
 import ./recording { Damage }
 import ./span { Distance, Span }
@@ -31,23 +32,32 @@ fn stretch_finding(stretch: Stretch, verdict: Verdict) -> Text {
   "{extent(stretch.span)}: {verdict.description}{amount}"
 }
 
+spec fn is_sound_pass(pass: CheckedPass) -> Bool {
+  pass.gaps.is_empty() and every stretch in pass.stretches { stretch.verdict(pass.band) == :within }
+}
+
 fn pass_findings(pass: CheckedPass) -> List<Text> {
+  claim result.is_empty() == is_sound_pass(pass)
+
   pass.gaps.map(gap => "{extent(gap)}: gap")
     + pass.flagged().map(stretch => stretch_finding(stretch, stretch.verdict(pass.band)))
 }
 
+// Whether the seam is complete and within limits, with no burst left over or lost.
+spec fn is_sound(seam: Seam, damaged: [DamagedFile]) -> Bool {
+  (every pass in seam.passes { is_sound_pass(pass) })
+    and (every entry in seam.unassigned { entry.reason == :duplicate })
+    and (every file in damaged { file.damage is :lost_samples(_) })
+}
+
 // What someone has to look into before the seam is accepted.
 fn findings(seam: Seam, damaged: [DamagedFile]) -> List<Text> {
-  claim result.is_empty()
-    == ((every pass in seam.passes {
-      pass.gaps.is_empty()
-        and every stretch in pass.stretches { stretch.verdict(pass.band) == :within }
-    })
-      and (every entry in seam.unassigned { entry.reason == :duplicate })
-      and (every file in damaged { file.damage is :lost_samples(_) }))
+  claim result.is_empty() == is_sound(seam, damaged)
 
   var lines = List<Text>()
   for layer, pass in seam.passes {
+    invariant lines.is_empty() == every done in seam.passes[..layer] { is_sound_pass(done) }
+
     lines += pass_findings(pass).map(finding => "pass {layer + 1}, {finding}")
   }
 
@@ -63,8 +73,16 @@ fn findings(seam: Seam, damaged: [DamagedFile]) -> List<Text> {
   lines
 }
 
+pub spec fn is_all_sound(inspected: Inspection, damaged: [DamagedFile]) -> Bool {
+  damaged.size == 0
+    and inspected.seamless.size == 0
+    and every seam in inspected.seams { is_sound(seam, damaged) }
+}
+
 // Whether the run found nothing to look into.
 pub fn is_all_clear(inspected: Inspection, damaged: [DamagedFile]) -> Bool {
+  claim result == is_all_sound(inspected, damaged)
+
   damaged.is_empty()
     and inspected.seamless.is_empty()
     and inspected.seams.all(seam => findings(seam, damaged).is_empty())
@@ -77,7 +95,17 @@ fn section(title: Str, lines: [Text]) -> Text {
   if lines.is_empty() { "" } else { "\n{title}\n{indented(lines)}" }
 }
 
+spec fn headline(seam: Seam, damaged: [DamagedFile]) -> [u8] {
+  if is_sound(seam, damaged) {
+    "Seam {seam.number}: complete and within limits\n".bytes
+  } else {
+    "Seam {seam.number}: NEEDS REVIEW\n".bytes
+  }
+}
+
 fn outcome(seam: Seam, damaged: [DamagedFile]) -> Text {
+  claim headline(seam, damaged).is_prefix_of(result.bytes)
+
   lines = findings(seam, damaged)
   status = if lines.is_empty() { "complete and within limits" } else { "NEEDS REVIEW" }
   "Seam {seam.number}: {status}\n{indented(lines)}"
@@ -98,18 +126,21 @@ fn burst_table(bursts: [Burst]) -> Text {
   unicode.format_table(rows, [:right, :right, :right, :right])
 }
 
+fn stretch_row(stretch: Stretch, band: Band?) -> List<Text> {
+  claim result.size == 4 and (result[3] == "within limits") == (stretch.verdict(band) == :within)
+
+  verdict = stretch.verdict(band)
+  [
+    millimetres(stretch.span.low),
+    millimetres(stretch.span.high),
+    heat_text(stretch, verdict) else "?",
+    verdict.description,
+  ]
+}
+
 fn stretch_table(pass: CheckedPass) -> Text {
   var rows: List<List<Text>> = [["from mm", "to mm", "kJ/mm", "result"]]
-  for stretch in pass.stretches {
-    verdict = stretch.verdict(pass.band)
-    rows.push([
-      millimetres(stretch.span.low),
-      millimetres(stretch.span.high),
-      heat_text(stretch, verdict) else "?",
-      verdict.description,
-    ])
-  }
-
+  for stretch in pass.stretches { rows.push(stretch_row(stretch, pass.band)) }
   unicode.format_table(rows, [:right, :right, :right])
 }
 
@@ -144,6 +175,9 @@ fn damage_line(file: DamagedFile) -> Text {
 }
 
 pub fn seam_report(seam: Seam, damaged: [DamagedFile], settings: Settings) -> Text {
+  // A report begins "complete and within limits" if the seam is, and otherwise "NEEDS REVIEW".
+  claim headline(seam, damaged).is_prefix_of(result.bytes)
+
   var text = outcome(seam, damaged)
   text += "\nLength {millimetres(seam.length)} mm, "
   text += "restart overlaps up to {millimetres(settings.restart_overlap)} mm, "
@@ -153,6 +187,9 @@ pub fn seam_report(seam: Seam, damaged: [DamagedFile], settings: Settings) -> Te
 }
 
 pub fn summary(inspected: Inspection, damaged: [DamagedFile]) -> Text {
+  // The summary begins with each seam's outcome, in order.
+  claim result.starts_with(inspected.seams.map(seam => outcome(seam, damaged)).join(""))
+
   placed = inspected.seams.sum(seam => seam.passes.sum(pass => pass.bursts.size))
   unassigned = inspected.seamless.size + inspected.seams.sum(seam => seam.unassigned.size)
   inspected.seams.map(seam => outcome(seam, damaged)).join("")

@@ -1,5 +1,5 @@
 import ./fixtures { weld }
-import ./limits { Band, SeamLimits }
+import ./limits { SeamLimits }
 
 const settings = Settings { restart_overlap: 200, stretch_length: 500 }
 
@@ -72,4 +72,28 @@ test "no seam is cleared while bursts may have been lost" {
     Bursts: 1 in passes, 0 unassigned
 
     """
+}
+
+type Point = Int where 0 <= it <= 180
+
+test "one missing sample is enough for review, wherever its burst goes" (
+  from: Point,
+  to: Point,
+  place: Point,
+) {
+  // The burst adds little heat, and may be a stutter, a second pass, a stray or off the seam.
+  flawed = weld(from, to, 90, amps: 1, missing: [place % max((to - from).abs(), 1)])
+  result = inspected([weld(0, 150), flawed])
+  expect not is_all_clear(result, [])
+  expect seam_report(result.seams[0], [], settings).starts_with("Seam 7: NEEDS REVIEW\n")
+}
+
+test "an unassigned burst's missing samples show in the stretches under it" {
+  bursts = [weld(0, 150), Burst(weld(60, 70, 90).head, [])]
+  expect seam_report(inspected(bursts).seams[0], [], settings).contains("""
+    from mm  to mm  kJ/mm  result
+        0.0   50.0  1.000  within limits
+       50.0  100.0      ?  missing samples
+      100.0  150.0  1.000  within limits
+    """)
 }

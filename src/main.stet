@@ -9,6 +9,13 @@ import ./limits { Millimetres, SeamLimits }
 import ./recording
 import ./report { DamagedFile }
 
+// Nothing is written but the one folder of reports.
+claim never uses files except [
+  files.read,
+  file_trees.save_tree_with,
+  file_trees.TreeWriter.add_file,
+]
+
 // Groups the bursts in welding machines' recordings into passes, and checks their heat input.
 data Options {
   limits: cli.File,            // the department's limits, as CSV

@@ -53,6 +53,38 @@ test "a recording that's left out shows as gaps" with scenarios {
   })
 }
 
+test "damage to any recording is listed, and needs review" with scenarios {
+  files = each("a.wld b.wld c.wld", "c.wld a.wld b.wld")
+  with_tool(() => {
+    // This copy of a burst of a.wld has lost its samples, so no seam is the worse for it.
+    var bytes = recorded([weld(0, 120)])
+    bytes[50] ^= 1
+    write_file("c.wld", bytes)
+    stdout = """
+      Seam 7: complete and within limits
+      Seam 8: complete and within limits
+
+      Damaged recordings
+        c.wld: the samples of burst 0 can't be read
+
+      Bursts: 4 in passes, 1 unassigned
+
+      """
+    expect run_command("{command} {files}") == CommandResult { exit_code: 1, stdout }
+  })
+}
+
+test "a recording that's cut off puts every seam's own report in doubt" with scenarios {
+  with_tool(() => {
+    write_file("c.wld", recorded([])[..5])
+    expect run_command("{command} a.wld c.wld b.wld").exit_code == 1
+    for seam in [7, 8] {
+      doubt = "Seam {seam}: NEEDS REVIEW\n  a damaged recording may have held more bursts"
+      expect read_file("reports/seam-{seam}.txt")?.starts_with(doubt) == true
+    }
+  })
+}
+
 test "the overlap and the stretch can be chosen" with scenarios {
   (option, finding) = each(
     ("--stretch 20", "pass 1, 100.0 to 120.0 mm: too hot at 1.500 kJ/mm"),
@@ -84,6 +116,16 @@ test "earlier reports are never overwritten" with scenarios {
     stderr = "weldpass: can't save the reports in reports: it has to be a new or empty folder\n"
     expect run_command("{command} a.wld") == CommandResult { exit_code: 3, stderr }
     expect read_file("reports/summary.txt") == first.stdout
+  })
+}
+
+test "a file that's named as the folder, or is in it, is left alone" with scenarios {
+  out = each("kept", "kept/notes.txt")
+  with_tool(() => {
+    write_file("kept/notes.txt", "mine")
+    expect run_command("--limits limits.csv --out {out} a.wld").exit_code == 3
+    expect read_file("kept/notes.txt") == "mine"
+    expect read_file("kept/summary.txt") is none
   })
 }
 

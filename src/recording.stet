@@ -64,12 +64,21 @@ fn read_sample(bytes: [u8]) -> Sample? {
   Sample { centivolts, deciamps, distance: try Distance.of(try bytes.le32(4)) }
 }
 
+fn read_samples(bytes: [u8]) -> List<Sample?> {
+  claim result.size == bytes.size / sample_bytes
+
+  List.filled_by(
+    bytes.size / sample_bytes,
+    i => read_sample(bytes[i * sample_bytes..][..sample_bytes]),
+  )
+}
+
 // `room` ends at the next head, so a burst that was cut short can't swallow the ones after it.
 // Returns how many of its bytes belong to this burst.
 fn Recording.add_burst(edit self, found: FoundHead, room: [u8]) -> Size {
   size = Int(found.head.sample_count) * sample_bytes + checksum_bytes
   if size <= room.size and verified(room[..size]) is some(samples) {
-    @bursts.push(Burst(found.head, samples.chunks(sample_bytes).map(read_sample)))
+    @bursts.push(Burst(found.head, read_samples(samples)))
   } else {
     @bursts.push(Burst(found.head, []))
     @damage.push(:lost_samples(found.head.number))
@@ -82,13 +91,37 @@ fn Recording.skip(edit self, from: Size, to: Size) {
   if from < to { @damage.push(:unreadable(from, to - from)) }
 }
 
+// Whether each burst has all the samples that its head counts, or none and is listed as damaged.
+spec fn Recording.lists_losses(self) -> Bool {
+  every burst in @bursts {
+    burst.samples.size == burst.head.sample_count
+      or (burst.samples.size == 0 and @damage.has(:lost_samples(burst.head.number)))
+  }
+}
+
+// The bytes that these bursts take up in a file.
+spec fn size_of(bursts: [Burst]) -> Int { bursts.sum(burst => 44 + 8 * burst.samples.size) }
+
 pub fn parse(bytes: [u8]) -> Recording {
+  claim if succeeds { result.lists_losses() }
+
+  // No byte is passed over in silence, and no burst that the closing counts.
+  claim if succeeds and result.damage.is_empty() { bytes.size == 5 + size_of(result.bursts) + 8 }
+  claim if succeeds and every damage in result.damage { damage is :lost_samples(_) } {
+    bytes.le32(bytes.size - 4) is some(count) and count == result.bursts.size
+  }
+
   if not bytes.starts_with(opening) { fail NotARecording {} }
   written = bytes[opening.size..].last_items(closing_bytes).strip_prefix("DONE")?.le32(0)
   body = if written is none { bytes } else { bytes[..bytes.size - closing_bytes] }
 
   var recording = Recording {}, offset = opening.size, next = next_head(body, offset)
   while next is some(found) {
+    invariant recording.lists_losses()
+    invariant offset <= body.size
+      and if next is some(ahead) { offset <= ahead.offset <= body.size - head_bytes }
+    invariant if recording.damage.is_empty() { offset == 5 + size_of(recording.bursts) }
+
     recording.skip(offset, found.offset)
     offset = found.offset + head_bytes
     next = next_head(body, offset)

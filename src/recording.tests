@@ -72,3 +72,37 @@ test "a file that's cut off anywhere is noticed, and keeps its whole bursts" {
     expect recording.bursts[..whole] == three_bursts()[..whole]
   }
 }
+
+// What a bad disk or a bad transfer may do to a file.
+type Harm = overwrite(at: u8, byte: u8) | drop(at: u8, size: u8) | repeat(at: u8, size: u8)
+
+fn harmed(whole: [u8], harms: [Harm]) -> List<u8> {
+  var bytes = copy whole[5..]
+  for harm in harms {
+    match harm {
+      :overwrite(at, byte) => if at < bytes.size { bytes[at] = byte }
+      :drop(at, size) =>
+        bytes = concat([bytes.first_items(at), bytes[min(Int(at) + size, bytes.size)..]])
+      :repeat(at, size) =>
+        bytes = concat([bytes.first_items(Int(at) + size), bytes[min(at, bytes.size)..]])
+    }
+  }
+
+  concat([whole[..5], bytes])
+}
+
+test "any mix of damage is noticed, and never read as data" (harms: List<Harm>) {
+  // Bursts of the same size are in the next test.
+  bursts = [weld(0, 3, 1), weld(3, 7, 2, missing: [1]), weld(12, 7, 3)]
+  bytes = harmed(recorded(bursts), harms)
+  recording = parse(bytes)
+  expect recording.damage.is_empty() == (bytes == recorded(recording.bursts))
+  expect recording.bursts.all(found => {
+    bursts.any(burst => found == burst or found == Burst(burst.head, []))
+  })
+}
+
+// The format doesn't tie samples to their head, so only the count shows this (NOTES.md).
+test "a cut that gives one burst the samples of the next is noticed" {
+  expect parse(harmed(recorded(three_bursts()), [:drop(40, 68)])).damage == [:wrong_count(3, 2)]
+}

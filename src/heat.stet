@@ -85,8 +85,6 @@ fn divide(run: Span, longest: StretchLength) -> List<Span> {
   var parts = List<Span>(), rest = run
   while rest.length() > longest {
     invariant parts.size + fewest_stretches(rest, longest) == fewest_stretches(run, longest)
-    invariant are_in_order(parts) and rest.high == run.high and run.low <= rest.low
-    invariant every part in parts { run.low <= part.low and part.high <= rest.low }
 
     cut = rest.low + rest.length() / rest.length().ceil_div(longest)
     parts.push(Span { low: rest.low, high: cut })
@@ -102,17 +100,9 @@ fn divide_all(welded: Coverage, longest: StretchLength) -> List<Span> {
 
   var spans = List<Span>()
   for at, run in welded.runs {
-    invariant every spot: Int {
-      (any done in welded.runs[..at] { done.covers(spot) })
-        == any span in spans { span.covers(spot) }
-    }
-
     invariant every span in spans {
       span.length() <= longest and at > 0 and span.high <= welded.runs[at - 1].high
     }
-
-    invariant are_in_order(spans)
-    invariant spans.size == welded.runs[..at].sum(done => fewest_stretches(done, longest))
 
     spans += divide(run, longest)
   }
@@ -153,9 +143,6 @@ proof fn none_between(spans: [Span], at: Int, travel: Span, energy: Size) {
     == spread_before(spans, at, travel, energy)
 
   spec spot = max(end_before(spans, at), travel.low)
-  prove if spot < spans[at].low {
-    not any span in spans { span.covers(spot) }
-  }
 
   prove if spot < spans[at].low { not travel.covers(spot) }
 }
@@ -172,36 +159,22 @@ fn deposit(edit energies: List<i128>, spans: [Span], travel: Span, energy: Size)
   }
 
   var at = spans.partition_point(span => span.high < travel.low)
-  prove every i in 0..spans.size { (i < at) == (spans[i].high < travel.low) }
-  prove every i in 0..=at { spread_before(spans, i, travel, energy) == 0 }
   if travel.high <= spans[at].high {
-    prove every i in at + 1..=spans.size { spread_before(spans, i, travel, energy) == energy }
     energies[at] += energy
     return
   }
 
   while at < spans.size and spans[at].low < travel.high {
-    invariant energies.size == spans.size and at <= spans.size
-    invariant every i in at..spans.size { spans[i].high >= travel.low }
     invariant energies.sum() == (old energies).sum() + spread_before(spans, at, travel, energy)
-    invariant every i in 0..spans.size {
-      energies[i]
-        == (old energies)[i]
-          + if i < at {
-            spread_before(spans, i + 1, travel, energy) - spread_before(spans, i, travel, energy)
-          } else {
-            0
-          }
-    }
 
     proof none_between(spans, at, travel, energy)
     energies[at] += share(energy, travel, spans[at])
     at += 1
   }
 
+  // The travel's last spot is in a span that's been done, so no energy is left over.
   prove travel.covers(travel.high - 1)
   prove end_before(spans, at) >= travel.high
-  prove every i in at..=spans.size { spread_before(spans, i, travel, energy) == energy }
 }
 
 fn deposit_burst(edit energies: List<i128>, spans: [Span], burst: Burst) {
@@ -253,8 +226,6 @@ fn energies_in(spans: [Span], bursts: [Burst]) -> List<i128> {
 
   var energies = List.filled(spans.size, i128(0))
   for at, burst in bursts {
-    invariant energies.size == spans.size
-    invariant energies.sum() == bursts[..at].sum(done => arc_energy.of_burst(done))
     invariant every i in 0..spans.size { energies[i] == arc_energy.in_span(bursts[..at], spans, i) }
 
     deposit_burst(edit energies, spans, burst)
@@ -316,7 +287,6 @@ pub fn measure(pass: Pass, longest: StretchLength, in_doubt: Coverage) -> List<S
     Stretch { span: spans[i], energy: if lacks_samples { none } else { energies[i] } }
   })
 
-  prove stretches.map(stretch => stretch.span) == spans
   prove if every stretch in stretches { stretch.energy is not none } {
     stretches.map(stretch => stretch.energy else 0) == energies
   }

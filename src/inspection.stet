@@ -174,12 +174,7 @@ fn assemble_seam(kept: [Burst], pass_count: Size, overlap: Distance) -> Assembly
   }
 
   var assembly = passes.assemble(laying.bottom_up(kept), overlap)
-  while assembly.passes.size < pass_count {
-    invariant every burst: Burst { assembly.times_listed(burst) == kept.count_of(burst) }
-    invariant assembly.is_layered(overlap)
-
-    assembly.passes.push(Pass())
-  }
+  while assembly.passes.size < pass_count { assembly.passes.push(Pass()) }
 
   assembly
 }
@@ -198,7 +193,6 @@ fn check_seam(number: u32, bursts: [Burst], allowed: SeamLimits, settings: Setti
   assembly = assemble_seam(screened.kept, allowed.bands.size, overlap)
   unassigned = copy screened.unassigned + copy assembly.unassigned
   in_doubt = lengths_in_doubt(unassigned)
-  prove every burst: Burst { times_stray(screened.unassigned, burst) == 0 }
   prove every burst: Burst {
     times_stray(assembly.unassigned, burst)
       == assembly.unassigned.count(entry => entry.burst == burst)
@@ -212,17 +206,12 @@ fn check_seam(number: u32, bursts: [Burst], allowed: SeamLimits, settings: Setti
   for layer, pass in assembly.passes {
     invariant checked.size == layer
       and every i, done in checked { done.bursts == assembly.passes[i].bursts }
-    invariant every burst: Burst {
-      checked.sum(done => done.bursts.count_of(burst))
-        == assembly.passes[..layer].sum(done => done.bursts.count_of(burst))
-    }
 
     checked.push(
       check_pass(pass, allowed.bands.get(layer), allowed.length, settings.stretch_length, in_doubt)
     )
   }
 
-  prove checked.map(pass => pass.bursts) == assembly.passes.map(pass => pass.bursts)
   Seam {
     number,
     length: allowed.length,

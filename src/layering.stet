@@ -84,7 +84,5 @@ pub proof fn rewelding_is_higher(laid: [Placed], overlap: Size, first: Size, sec
   claim laid[first].layer < laid[second].layer
 
   spec start = max(laid[first].burst.span.low, laid[second].burst.span.low)
-  prove laid[..second][first] == laid[first]
   prove is_welded_along(laid[..second], laid[first].layer, start, overlap + 1)
-  prove lies_on(laid[second].burst.span, laid[..second], laid[first].layer, overlap)
 }

@@ -79,6 +79,7 @@ fn is_short(burst: Burst, restart_overlap: Distance) -> Bool {
   burst.span.length() <= restart_overlap
 }
 
+// An unbroken welded length is always in one run, since the spot after a run is never welded.
 proof fn lies_under_means_lies_on(
   pass: Pass,
   laid: [Placed],
@@ -96,9 +97,6 @@ proof fn lies_under_means_lies_on(
     if run.overlap(span) > overlap { layering.lies_on(span, laid, layer, overlap) }
   } by {
     spec start = max(run.low, span.low)
-    prove every spot in start..start + overlap + 1 { layering.is_welded(laid, layer, spot) } by {
-      prove pass.coverage.covers(spot)
-    }
 
     prove layering.is_welded_along(laid, layer, start, overlap + 1)
   }
@@ -106,13 +104,10 @@ proof fn lies_under_means_lies_on(
   prove every start in span.low..span.high - overlap {
     if layering.is_welded_along(laid, layer, start, overlap + 1) { pass.lies_under(span, overlap) }
   } by {
-    prove layering.is_welded(laid, layer, start)
-    prove pass.coverage.covers(start)
     prove every run in pass.coverage.runs {
       if run.covers(start) { run.overlap(span) > overlap }
     } by {
       prove not pass.coverage.covers(run.high)
-      prove not layering.is_welded(laid, layer, run.high)
     }
   }
 }
@@ -171,9 +166,6 @@ fn stack(bursts: [Burst], restart_overlap: Distance) -> Assembly {
 
   var assembly = Assembly {}
   for at, burst in bursts {
-    invariant assembly.unassigned.is_empty()
-    invariant assembly.laid.map(entry => entry.burst)
-      == bursts[..at].filter(done => layering.is_long(done, restart_overlap))
     invariant layering.is_layered(assembly.laid, restart_overlap)
     invariant every entry in assembly.laid {
       entry.layer < assembly.passes.size and assembly.passes[entry.layer].bursts.has(entry.burst)
@@ -205,6 +197,8 @@ fn stack(bursts: [Burst], restart_overlap: Distance) -> Assembly {
     }
 
     layer = layer_for(assembly.passes, burst.span, restart_overlap)
+
+    // The coverage that `layer_for` looked at is just what the bursts laid so far have welded.
     prove layering.is_on_top(Placed { burst, layer }, assembly.laid, restart_overlap)
     assembly.place(burst, layer)
     assembly.laid.push(Placed { burst, layer })

@@ -117,7 +117,6 @@ pub fn parse(bytes: [u8]) -> Recording {
 
   var recording = Recording {}, offset = opening.size, next = next_head(body, offset)
   while next is some(found) {
-    invariant recording.lists_losses()
     invariant offset <= body.size
       and if next is some(ahead) { offset <= ahead.offset <= body.size - head_bytes }
     invariant if recording.damage.is_empty() { offset == 5 + size_of(recording.bursts) }

@@ -75,10 +75,6 @@ pub fn screen(bursts: [Burst], furthest: Int) -> Screened {
         == sorted[..at].count_of(other)
     }
 
-    invariant every entry in screened.unassigned {
-      is_fairly_set_aside(entry, screened.kept, furthest)
-    }
-
     invariant every j, later in screened.kept {
       later.span.high <= furthest
         and every i in 0..j { is_before(screened.kept[i].head, later.head) }

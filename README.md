@@ -55,20 +55,45 @@ length. [NOTES.md](NOTES.md) has the finer rules, and the questions for the depa
 
 ## What's proved, and what's tested
 
-These are proved for all bursts, once they've been read:
-- Every burst is in exactly one pass of its own seam, or is unassigned.
-- Every pass above the root has a burst that overlaps the pass below by more than `--overlap`. Bursts
-  that each carry the weld on, overlapping by no more than that, never make a second pass.
-- A stretch that touches the length between the known distances around a missing sample of its pass
-  is judged as missing samples, and never as within limits.
-- A stretch is within limits exactly when its calculated energy, divided by its length, is within
-  those of its own pass.
-- A pass's gaps are exactly the parts of the seam that its bursts don't cover. All the rest is in
-  stretches no longer than `--stretch`.
-- A seam has no findings exactly when it has no gaps, every stretch is within limits, its only
-  unassigned bursts are copies, and no damage was found that could hide a burst.
+These are proved for all bursts, once they've been read, with the `--overlap` and `--stretch` that
+were given:
+- Every burst is in exactly one pass of its own seam, or is unassigned for a true reason. No two
+  copies of a burst are both used, and a duplicate has no sample that the kept one lacks.
+- A burst that's longer than `--overlap` is in the pass just above the highest one that it overlaps
+  by more than that in one place, going by such bursts stacked before it, or else in the root. So a
+  short overlap never makes a layer or moves a burst up one, and a longer one always does. A shorter
+  burst joins the pass that NOTES.md gives it.
+- If no two of a seam's bursts burned at once, they're stacked in order of time. Otherwise the order
+  is only tested.
+- A burst covers the length between the furthest places that its recording shows, and no more. A
+  pass's gaps are exactly the parts of the seam that its bursts don't cover. All the rest is in the
+  fewest stretches that `--stretch` allows.
+- A stretch is judged as missing samples, and never as within limits, exactly when it touches the
+  length between the known distances around a missing sample of its pass, or of an unassigned burst
+  of its seam that isn't a duplicate.
+- Any other stretch's energy is the volts × amps × time that its pass's samples put there. If a pass
+  lacks no samples, its stretches add up to all of their energy, to the microjoule.
+- A stretch is within limits exactly when its energy, divided by its length, is within those of its
+  own pass. Its row says "within limits" just then.
+- A seam's report begins "complete and within limits", as does its entry in the summary, exactly when
+  it has no gaps, every stretch is within limits, its only unassigned bursts are duplicates, and no
+  damage was found that could hide a burst.
+- A run exits with 0 exactly when that's so of every seam, every burst has a listed seam, no damage
+  was found, and the output was written.
 
-These are only tested: reading recordings and limits, passing on the options, noticing damage, which
-bursts are set aside, the order that the rest stack in and so which pass each gets, adding up a
-stretch's energy (against a plain model), the reports' text, and saving all of the reports or none
-despite a crash or a failing disk.
+Of reading a recording, it's proved that each burst has all the samples that its head counts, or is
+listed as damaged. If no damage is listed, its bursts account for the file's whole size and match
+the closing's count. The compiler checks that no file is written but by saving the folder of reports.
+
+These are only tested:
+- Reading the numbers in recordings, limits and options, and that the checksums notice damage.
+  Gathering the bursts and the damage of several files.
+- The order of bursts that burned at once, on drawn lines of welders with restarts, pauses and lost
+  samples. When a burst ended, and how far apart in time two are.
+- Which of two copies is used, and that a length's stretches are equal.
+- The rest of the reports' text, including its figures, the lists of findings and laying out the
+  rows, and that each text goes to its own file.
+- Saving all of the reports or none despite a crash or a failing disk, and overwriting nothing.
+
+The proofs are about runs that finish. That the program doesn't crash is only tested: an index or a
+sum that the compiler can't prove safe is checked as it runs.

@@ -74,12 +74,12 @@ were given:
 - Any other stretch's energy is the volts × amps × time that its pass's samples put there. If a pass
   lacks no samples, its stretches add up to all of their energy, to the microjoule.
 - A stretch is within limits exactly when its energy, divided by its length, is within those of its
-  own pass. Its row says "within limits" just then.
+  own pass. A row that's worded for it with those limits says "within limits" just then.
 - A seam's report begins "complete and within limits", as does its entry in the summary, exactly when
   it has no gaps, every stretch is within limits, its only unassigned bursts are duplicates, and no
   damage was found that could hide a burst.
-- A run exits with 0 exactly when that's so of every seam, every burst has a listed seam, no damage
-  was found, and the output was written.
+- A run that reaches its end exits with 0 if that's so of every seam, every burst has a listed seam
+  and no damage was found, and otherwise with 1.
 
 Of reading a recording, it's proved that each burst has all the samples that its head counts, or is
 listed as damaged. If no damage is listed, its bursts account for the file's whole size and match
@@ -91,8 +91,8 @@ These are only tested:
 - The order of bursts that burned at once, on drawn lines of welders with restarts, pauses and lost
   samples. When a burst ended, and how far apart in time two are.
 - Which of two copies is used, and that a length's stretches are equal.
-- The rest of the reports' text, including its figures, the lists of findings and laying out the
-  rows, and that each text goes to its own file.
+- The rest of the reports' text, including its figures, the lists of findings and making a table
+  of each pass's rows, and that each text goes to its own file.
 - Saving all of the reports or none despite a crash or a failing disk, and overwriting nothing.
 
 The proofs are about runs that finish. That the program doesn't crash is only tested: an index or a

@@ -84,3 +84,14 @@ test "passes come back as the welder made them, however they were restarted" (pl
 
   expect layers(ends) == expected
 }
+
+test "a stutter stays with its welder, though another's arc is burning further along" {
+  expect layers_of([weld(0, 285, 0), weld(0, 300, 30, machine: 2), weld(283, 300, 59)])
+    == [[0, 2], [1]]
+  expect layers_of([weld(10, 300, 0), weld(0, 12, 30, machine: 2), weld(0, 300, 34, machine: 2)])
+    == [[0], [1, 2]]
+}
+
+test "a welder who goes straight back to touch up the start of a pass stays in it" {
+  expect layers_of([weld(10, 300, 0), weld(0, 12, 65), weld(0, 300, 100)]) == [[0, 1], [2]]
+}

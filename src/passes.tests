@@ -95,3 +95,38 @@ test "a stutter stays with its welder, though another's arc is burning further a
 test "a welder who goes straight back to touch up the start of a pass stays in it" {
   expect layers_of([weld(10, 300, 0), weld(0, 12, 65), weld(0, 300, 100)]) == [[0, 1], [2]]
 }
+
+// A welder's pass is three sections of 100 mm, one every 30 seconds. Each may begin and end with a
+// stutter, which lasts for this many seconds, and is 2 seconds from the rest of its section.
+data Section { first: Stutter, last: Stutter }
+type Stutter = Int where 0 <= it <= 4
+
+// `lag` is how many seconds behind the last welder this one is. Under 80 or so, both burn at once.
+data Welder { lag: Lag, sections: [Section; 3] }
+type Lag = Int where 25 <= it <= 120
+
+fn stuttering_pass(sections: [Section], start: Int, machine: u16) -> List<Burst> {
+  var pass = List<Burst>()
+  for at, section in sections {
+    cuts = [0, section.first, 20 - section.last, 20]
+    for piece in 0..3 {
+      (from, to) = (at * 100 + cuts[piece] * 5, at * 100 + cuts[piece + 1] * 5)
+      second = start + at * 30 + cuts[piece] + piece * 2
+      if from < to { pass.push(weld(from, to, second, machine: machine)) }
+    }
+  }
+
+  pass
+}
+
+test "each welder's stutters stay in that welder's pass" (welders: List<Welder>) {
+  var bursts = List<Burst>(), expected = List<List<Int>>(), start = 0
+  for machine, welder in welders {
+    start += welder.lag
+    pass = stuttering_pass(welder.sections, start, u16(machine))
+    expected.push(List.filled_by(pass.size, i => bursts.size + i))
+    bursts += pass
+  }
+
+  expect layers_of(bursts) == expected
+}

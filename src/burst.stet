@@ -59,9 +59,18 @@ fn Burst.time_after(self, sample_count: Size) -> Moment {
   @head.started + Duration.from_ms(@head.interval_ms) * sample_count
 }
 
-// The pause between two bursts, which is zero if they burned at the same time.
+// The pause between this burst and `other`. Another machine may be at work further along the seam,
+// so all that counts of its burst is the time at the end that's nearer to this one.
 pub fn Burst.time_apart(self, other: Burst) -> Duration {
-  max(max(@head.started - other.ended(), other.head.started - @ended()), 0s)
+  (from, to) = if other.head.machine == @head.machine {
+    (other.head.started, other.ended())
+  } else if @span.distance_to(other.head.from) <= @span.distance_to(other.head.to) {
+    (other.head.started, other.head.started)
+  } else {
+    (other.ended(), other.ended())
+  }
+
+  max(max(@head.started - to, from - @ended()), 0s)
 }
 
 // In microjoules, which is what centivolts, deciamps and milliseconds multiply to.

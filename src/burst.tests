@@ -18,6 +18,13 @@ test "a burst lasts for the samples that its head counts, even if they're lost" 
   expect burst.time_apart(weld(0, 5, 10)) == 0s
 }
 
+test "another machine's burst is as far off in time as its nearer end" {
+  other = weld(0, 100, machine: 2)
+  expect weld(0, 5, 8).time_apart(other) == 8s
+  expect weld(95, 100, 8).time_apart(other) == 11s
+  expect weld(0, 5, 26).time_apart(other) == 26s
+}
+
 test "the torch passes a point at the same time, whichever samples are missing" {
   whole = weld(100, 0)
   burst = each(whole, weld(100, 0, missing: [0, 38, 39, 40, 99]), Burst(whole.head, []))

@@ -80,3 +80,27 @@ test "neither the order of the recordings nor a second copy changes a pass" (
 
   expect inspected(bursts.reversed() + bursts).seams[0].passes == inspected(bursts).seams[0].passes
 }
+
+test "a short burst on the cap doesn't fill a gap in the root" {
+  touch_up = weld(43, 57, 900)
+  seam = inspected([weld(0, 45), weld(55, 100, 15), weld(0, 100, 300), touch_up]).seams[0]
+  expect seam.passes.map(pass => pass.gaps) == [[Span.between(450, 550)], []]
+  expect seam.unassigned == [Unassigned { burst: touch_up, reason: :stray }]
+}
+
+test "a tack under the root doesn't fill a gap in the cap" {
+  tack = weld(43, 57)
+  seam = inspected([tack, weld(0, 100, 60), weld(0, 45, 300), weld(55, 100, 315)]).seams[0]
+  expect seam.passes.map(pass => pass.gaps) == [[], [Span.between(450, 550)]]
+  expect seam.unassigned == [Unassigned { burst: tack, reason: :stray }]
+}
+
+test "a short burst between two passes fills a gap in either" {
+  (whole, halves) = each(
+    (weld(0, 100, 300), [weld(0, 45), weld(55, 100, 15)]),
+    (weld(0, 100), [weld(0, 45, 300), weld(55, 100, 315)]),
+  )
+
+  seam = inspected([whole, halves[0], halves[1], weld(43, 57, 150)]).seams[0]
+  expect seam.passes.map(pass => pass.gaps) == [[], []]
+}

@@ -86,3 +86,21 @@ pub proof fn rewelding_is_higher(laid: [Placed], overlap: Size, first: Size, sec
   spec start = max(laid[first].burst.span.low, laid[second].burst.span.low)
   prove is_welded_along(laid[..second], laid[first].layer, start, overlap + 1)
 }
+
+// A short burst never counts for a pass that was already buried, or for one above weld that was yet
+// to be laid, so it can't hide a gap there. `across` ran over its place without stopping nearby.
+pub proof fn short_burst_skips_no_pass(
+  passes: [List<Burst>],
+  laid: [Placed],
+  overlap: Size,
+  layer: Size,
+  short: Burst,
+  across: Placed,
+) {
+  require are_passes_of(passes, laid, overlap), layer < passes.size, laid.has(across)
+  require passes[layer].has(short), not is_long(short, overlap)
+  require across.burst.span.low <= short.span.low and short.span.high <= across.burst.span.high
+  require not is_at_end_of(short, across.burst, overlap)
+  claim if across.burst.ended() < short.head.started { across.layer <= layer }
+  claim if short.ended() < across.burst.head.started { layer <= across.layer }
+}

@@ -34,6 +34,8 @@
 - A burst that's no longer than the restart overlap never makes a layer. It joins the pass of the
   longer burst nearest in time, among those with an end within that distance, or else is unassigned.
   Another machine's burst is timed at its nearer end, since it may be burning further along.
+- Such a short burst never skips a pass. If a burst runs across its place with no end that near, the
+  short one can't be in a lower pass if it came later, or in a higher one if it came first.
 - When two machines weld the same length at once, the first to pass its middle is underneath,
   however short that length is. Where samples are missing or lost, the torch is taken to have moved
   steadily, for as long as its head says.

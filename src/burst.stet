@@ -169,3 +169,9 @@ pub fn Burst.time_at(self, point: Distance) -> Moment {
   end = Waypoint { distance: @head.to, time: @ended() }
   time_of_passing(point, last_known, end) else end.time
 }
+
+// Whether the torch had already been by when `later` was struck, at the place where it was struck.
+pub fn Burst.passed_before(self, later: Burst) -> Bool {
+  struck = later.head.started
+  @ended() < struck or (@head.started < struck and @time_at(later.head.from) < struck)
+}

@@ -44,21 +44,42 @@ pub spec fn is_at_end_of(short: Burst, other: Burst, overlap: Int) -> Bool {
     or short.span.low - overlap <= other.head.to <= short.span.high + overlap
 }
 
-// Whether `layer` has the burst that's nearest in time, of those that `short` is at an end of.
+// Whether `other` ran over all of the place of `short`, without stopping nearby.
+spec fn runs_across(other: Burst, short: Burst, overlap: Int) -> Bool {
+  other.span.low <= short.span.low
+    and short.span.high <= other.span.high
+    and not is_at_end_of(short, other, overlap)
+}
+
+// Whether, in `layer`, `short` would be in order with each burst that runs across it.
+pub spec fn fits_in(short: Burst, layer: Int, laid: [Placed], overlap: Int) -> Bool {
+  every other in laid {
+    if runs_across(other.burst, short, overlap) {
+      if other.burst.passed_before(short) { other.layer <= layer } else { layer <= other.layer }
+    }
+  }
+}
+
+// Whether `short` is at an end of `entry`, and no other pass lies between them.
+pub spec fn could_join(short: Burst, entry: Placed, laid: [Placed], overlap: Int) -> Bool {
+  is_at_end_of(short, entry.burst, overlap) and fits_in(short, entry.layer, laid, overlap)
+}
+
+// Whether `layer` has the burst that's nearest in time, of those that `short` could join.
 pub spec fn is_stutter_of(short: Burst, laid: [Placed], layer: Int, overlap: Int) -> Bool {
   any nearest in laid {
-    nearest.layer == layer and is_at_end_of(short, nearest.burst, overlap) and every other in laid {
-      if is_at_end_of(short, other.burst, overlap) {
+    nearest.layer == layer and could_join(short, nearest, laid, overlap) and every other in laid {
+      if could_join(short, other, laid, overlap) {
         short.time_apart(nearest.burst) <= short.time_apart(other.burst)
       }
     }
   }
 }
 
-// Whether `burst` is too short to be a layer, and at the end of no burst that is one.
+// Whether `burst` is too short to be a layer, and could join no burst that is one.
 pub spec fn is_stray(burst: Burst, laid: [Placed], overlap: Int) -> Bool {
   not is_long(burst, overlap)
-    and every other in laid { not is_at_end_of(burst, other.burst, overlap) }
+    and every other in laid { not could_join(burst, other, laid, overlap) }
 }
 
 // Whether the passes hold the bursts of `laid`, each in its layer, and otherwise only stutters.
@@ -88,7 +109,7 @@ pub proof fn rewelding_is_higher(laid: [Placed], overlap: Size, first: Size, sec
 }
 
 // A short burst never counts for a pass that was already buried, or for one above weld that was yet
-// to be laid, so it can't hide a gap there. `across` ran over its place without stopping nearby.
+// to be laid, so it can't hide a gap there.
 pub proof fn short_burst_skips_no_pass(
   passes: [List<Burst>],
   laid: [Placed],
@@ -99,8 +120,7 @@ pub proof fn short_burst_skips_no_pass(
 ) {
   require are_passes_of(passes, laid, overlap), layer < passes.size, laid.has(across)
   require passes[layer].has(short), not is_long(short, overlap)
-  require across.burst.span.low <= short.span.low and short.span.high <= across.burst.span.high
-  require not is_at_end_of(short, across.burst, overlap)
+  require runs_across(across.burst, short, overlap)
   claim if across.burst.ended() < short.head.started { across.layer <= layer }
   claim if short.ended() < across.burst.head.started { layer <= across.layer }
 }

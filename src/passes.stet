@@ -122,8 +122,37 @@ fn layer_for(passes: [Pass], span: Span, restart_overlap: Distance) -> Size {
   below + 1
 }
 
+fn stops_near(long: Burst, short: Burst, reach: Distance) -> Bool {
+  min(short.span.distance_to(long.head.from), short.span.distance_to(long.head.to)) <= reach
+}
+
+// The lowest and the highest layer that a short burst can be in. It's on top of the bursts that had
+// run across its place by then, and beneath those that did so later.
+fn layers_open_to(short: Burst, placed: [Placed], restart_overlap: Distance) -> (Size, Size) {
+  claim every layer: Size {
+    (result.0 <= layer <= result.1) == layering.fits_in(short, layer, placed, restart_overlap)
+  }
+
+  var lowest: Size = 0, highest = Size.largest()
+  for at, other in placed {
+    invariant every layer: Size {
+      (lowest <= layer <= highest) == layering.fits_in(short, layer, placed[..at], restart_overlap)
+    }
+
+    if not other.burst.span.contains(short.span) { continue }
+    if stops_near(other.burst, short, restart_overlap) { continue }
+    if other.burst.passed_before(short) {
+      lowest = max(lowest, other.layer)
+    } else {
+      highest = min(highest, other.layer)
+    }
+  }
+
+  (lowest, highest)
+}
+
 // A short burst is a stutter at the start or the end of a longer one. Of those that have an end
-// within reach, it belongs with the nearest in time.
+// within reach, in a layer that's open to it, it belongs with the nearest in time.
 fn layer_for_short(short: Burst, placed: [Placed], restart_overlap: Distance) -> Size? {
   claim if result is some(layer) {
     layering.is_stutter_of(short, placed, layer, restart_overlap)
@@ -131,13 +160,13 @@ fn layer_for_short(short: Burst, placed: [Placed], restart_overlap: Distance) ->
 
   claim if result is none {
     every other in placed {
-      not layering.is_at_end_of(short, other.burst, restart_overlap)
+      not layering.could_join(short, other, placed, restart_overlap)
     }
   }
 
+  (lowest, highest) = layers_open_to(short, placed, restart_overlap)
   neighbours = placed.filter(other => {
-    min(short.span.distance_to(other.burst.head.from), short.span.distance_to(other.burst.head.to))
-      <= restart_overlap
+    lowest <= other.layer <= highest and stops_near(other.burst, short, restart_overlap)
   })
 
   neighbours.min_by(other => short.time_apart(other.burst))?.layer

@@ -130,3 +130,10 @@ test "each welder's stutters stay in that welder's pass" (welders: List<Welder>)
 
   expect layers_of(bursts) == expected
 }
+
+test "a short burst is beneath a torch that has yet to reach it, and on top once that has passed" {
+  // The cap passes 140 mm at 98 seconds, and is still burning at 110.
+  long = [weld(0, 145, 0), weld(155, 300, 35), weld(0, 300, 70, machine: 2)]
+  expect layers_of(long + [weld(140, 160, 80)]) == [[0, 1, 3], [2]]
+  expect layers_of(long + [weld(140, 160, 110)]) == [[0, 1], [2]]
+}

@@ -12,6 +12,8 @@ pub fn Span.length(self) -> Distance { @high - @low }
 
 pub fn Span.includes(self, point: Distance) -> Bool { @low <= point <= @high }
 
+pub fn Span.contains(self, other: Span) -> Bool { @low <= other.low and other.high <= @high }
+
 pub fn Span.distance_to(self, point: Distance) -> Distance {
   max(max(@low - point, point - @high), 0)
 }

@@ -104,3 +104,10 @@ test "a short burst between two passes fills a gap in either" {
   seam = inspected([whole, halves[0], halves[1], weld(43, 57, 150)]).seams[0]
   expect seam.passes.map(pass => pass.gaps) == [[], []]
 }
+
+test "a damaged copy of a burst that's off the seam spoils nothing" {
+  whole = weld(0, 130, 60)
+  bursts = [weld(0, 100), whole, Burst(whole.head, [])]
+  expect verdicts(bursts) == [[:within, :within], []]
+  expect inspected(bursts).seams[0].unassigned.map(entry => entry.reason) == [:off_seam, :duplicate]
+}

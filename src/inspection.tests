@@ -111,3 +111,21 @@ test "a damaged copy of a burst that's off the seam spoils nothing" {
   expect verdicts(bursts) == [[:within, :within], []]
   expect inspected(bursts).seams[0].unassigned.map(entry => entry.reason) == [:off_seam, :duplicate]
 }
+
+// Bursts with the same `minute` are copies of each other, which may disagree.
+data Export { from: Point, to: Point, minute: Minute, is_copy_damaged: Bool }
+type Minute = Int where 0 <= it <= 5
+
+test "a further copy of any burst, whole or damaged, only adds a duplicate" (
+  exports: List<Export>,
+) {
+  bursts = exports.map(export => weld(export.from, export.to, export.minute * 60))
+  copies = List.filled_by(bursts.size, i => {
+    if exports[i].is_copy_damaged { Burst(bursts[i].head, []) } else { bursts[i] }
+  })
+
+  (alone, copied) = (inspected(bursts).seams[0], inspected(bursts + copies).seams[0])
+  expect copied.passes == alone.passes
+  expect copied.unassigned.filter(entry => entry.reason != :duplicate)
+    == alone.unassigned.filter(entry => entry.reason != :duplicate)
+}

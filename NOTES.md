@@ -41,7 +41,7 @@
   steadily, for as long as its head says.
 - Bursts of a seam with the same machine, number and starting time are copies. The one with the most
   samples is used, or the first given if that's a tie. The rest are unassigned, and need review only
-  if they disagree with it.
+  if they disagree with it. If that one is off the seam, no other takes its place.
 - A burst may run past its seam's end by as much as the restart overlap. Beyond that it's unassigned.
 - A burst with no seam, or one that isn't in the limits, is listed in the summary alone. It makes the
   exit code 1, as any damage does, but holds up no seam.

@@ -58,7 +58,7 @@ length. [NOTES.md](NOTES.md) has the finer rules, and the questions for the depa
 These are proved for all bursts, once they've been read, with the `--overlap` and `--stretch` that
 were given:
 - Every burst is in exactly one pass of its own seam, or is unassigned for a true reason. No two
-  copies of a burst are both used, and a duplicate has no sample that the kept one lacks.
+  copies of a burst are both used, and a duplicate has no sample that another copy lacks.
 - A burst that's longer than `--overlap` is in the pass just above the highest one that it overlaps
   by more than that in one place, going by such bursts stacked before it, or else in the root. So a
   short overlap never makes a layer or moves a burst up one, and a longer one always does. A shorter

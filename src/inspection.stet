@@ -128,7 +128,7 @@ spec fn Seam.is_fairly_screened(self, overlap: Distance) -> Bool {
       if entry.reason == :stray {
         layering.is_stray(entry.burst, @laid, overlap)
       } else {
-        screening.is_fairly_set_aside(entry, @kept, @length + overlap)
+        screening.is_fairly_set_aside(entry, @kept, @unassigned, @length + overlap)
       }
     }
 }

@@ -16,15 +16,28 @@ spec fn are_copies(a: Head, b: Head) -> Bool {
   (a.machine, a.number, a.started) == (b.machine, b.number, b.started)
 }
 
-// Whether `entry` was set aside for a true reason. A duplicate has nothing that a kept burst lacks.
-pub spec fn is_fairly_set_aside(entry: Unassigned, kept: [Burst], furthest: Int) -> Bool {
+spec fn adds_nothing_to(burst: Burst, other: Burst) -> Bool {
+  other.head == burst.head and (burst.samples.size == 0 or other.samples == burst.samples)
+}
+
+spec fn disagree(a: Burst, b: Burst) -> Bool { are_copies(a.head, b.head) and a != b }
+
+// Whether `entry` was set aside for a true reason. A duplicate has nothing that another copy lacks,
+// and that one isn't a duplicate too.
+pub spec fn is_fairly_set_aside(
+  entry: Unassigned,
+  kept: [Burst],
+  aside: [Unassigned],
+  furthest: Int,
+) -> Bool {
   burst = entry.burst
   match entry.reason {
     :off_seam => burst.span.high > furthest
-    :duplicate => any other in kept {
-      other.head == burst.head and (burst.samples.size == 0 or other.samples == burst.samples)
+    :duplicate => (any other in kept { adds_nothing_to(burst, other) }) or any other in aside {
+      other.reason != :duplicate and adds_nothing_to(burst, other.burst)
     }
-    :conflicting => any other in kept { are_copies(other.head, burst.head) and other != burst }
+    :conflicting => (any other in kept { disagree(burst, other) })
+      or any other in aside { other.reason == :off_seam and disagree(burst, other.burst) }
     :stray | :no_seam | :unknown_seam => false
   }
 }
@@ -42,15 +55,16 @@ spec fn is_before(a: Head, b: Head) -> Bool {
   (a.started, a.machine, a.number) < (b.started, b.machine, b.number)
 }
 
-fn objection(burst: Burst, kept: [Burst], furthest: Int) -> Reason? {
-  if burst.span.high > furthest { return :off_seam }
-  previous = try kept.last()
-  if not is_same_burn(previous, burst) { return none }
+// A copy with no samples lost them to damage, and contradicts nothing.
+fn repeats(burst: Burst, other: Burst) -> Bool {
+  burst.head == other.head and (burst.samples.is_empty() or burst.samples == other.samples)
+}
 
-  // A copy with no samples lost them to damage, and contradicts nothing.
-  agrees =
-    burst.head == previous.head and (burst.samples.is_empty() or burst.samples == previous.samples)
-  if agrees { :duplicate } else { :conflicting }
+// `versions` has the different copies of this burst that came before it.
+fn objection(burst: Burst, versions: [Burst], furthest: Int) -> Reason? {
+  if versions.any(version => repeats(burst, version)) { return :duplicate }
+  if not versions.is_empty() { return :conflicting }
+  if burst.span.high > furthest { :off_seam } else { none }
 }
 
 // `furthest` is the greatest distance that still counts as being on the seam.
@@ -61,14 +75,16 @@ pub fn screen(bursts: [Burst], furthest: Int) -> Screened {
   }
 
   claim are_screened(result.kept, furthest)
-  claim every entry in result.unassigned { is_fairly_set_aside(entry, result.kept, furthest) }
+  claim every entry in result.unassigned {
+    is_fairly_set_aside(entry, result.kept, result.unassigned, furthest)
+  }
 
   // Copies end up side by side, with the fullest first.
   sorted = bursts.sorted_by(burst => {
     (burst.head.started, burst.head.machine, burst.head.number, -burst.samples.size)
   })
 
-  var screened = Screened {}
+  var screened = Screened {}, versions = List<Burst>()
   for at, burst in sorted {
     invariant every other: Burst {
       screened.kept.count_of(other) + screened.unassigned.count(entry => entry.burst == other)
@@ -84,7 +100,35 @@ pub fn screen(bursts: [Burst], furthest: Int) -> Screened {
       every i in at..sorted.size { not is_before(sorted[i].head, done.head) }
     }
 
-    match objection(burst, screened.kept, furthest) {
+    invariant every version in versions {
+      are_copies(version.head, versions[0].head)
+        and (screened.kept.has(version) or any entry in screened.unassigned {
+          entry.burst == version and entry.reason != :duplicate
+        })
+    }
+
+    invariant if at > 0 {
+      versions.size > 0 and are_copies(versions[0].head, sorted[at - 1].head)
+    }
+
+    invariant every done in screened.kept {
+      at > 0 and not is_before(sorted[at - 1].head, done.head)
+    }
+
+    invariant if versions.size > 0 {
+      screened.kept.has(versions[0]) or any entry in screened.unassigned {
+        entry.burst == versions[0] and entry.reason == :off_seam
+      }
+    }
+
+    invariant every entry in screened.unassigned {
+      is_fairly_set_aside(entry, screened.kept, screened.unassigned, furthest)
+    }
+
+    if versions.first() is some(first) and not is_same_burn(first, burst) { versions.clear() }
+    verdict = objection(burst, versions, furthest)
+    if verdict is not some(:duplicate) { versions.push(burst) }
+    match verdict {
       some(reason) => screened.unassigned.push(Unassigned { burst, reason })
       none => screened.kept.push(burst)
     }

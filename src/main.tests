@@ -180,3 +180,23 @@ test "the README's example" with scenarios {
     expect run_command("{command} a.wld b.wld") == CommandResult { exit_code: 1, stdout }
   })
 }
+
+test "a burst that's recorded under two seams completes neither" with scenarios {
+  with_tool(() => {
+    write_file("limits.csv", "seam,length_mm,pass,min_kj_mm,max_kj_mm\n7,50,1,1,1\n8,50,1,1,1\n")
+    write_file("c.wld", recorded([weld(0, 50, 90, machine: 2, seam: 7)]))
+    write_file("d.wld", recorded([weld(0, 50, 90, machine: 2, seam: 8)]))
+    stdout = """
+      Seam 7: NEEDS REVIEW
+        pass 1, 0.0 to 50.0 mm: gap
+        1 burst couldn't be placed in a pass
+      Seam 8: NEEDS REVIEW
+        pass 1, 0.0 to 50.0 mm: gap
+        1 burst couldn't be placed in a pass
+
+      Bursts: 0 in passes, 2 unassigned
+
+      """
+    expect run_command("{command} c.wld d.wld") == CommandResult { exit_code: 1, stdout }
+  })
+}

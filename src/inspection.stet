@@ -222,6 +222,15 @@ fn check_seam(number: u32, bursts: [Burst], allowed: SeamLimits, settings: Setti
   }
 }
 
+// Whether a copy of `burst` names another seam that's in the limits.
+spec fn is_also_elsewhere(burst: Burst, bursts: [Burst], allowed: Map<u32, SeamLimits>) -> Bool {
+  any other in bursts {
+    allowed.has(other.head.seam)
+      and other.head.seam != burst.head.seam
+      and screening.are_copies(other.head, burst.head)
+  }
+}
+
 // `seamless` has the bursts that belong to none of the seams.
 pub data Inspection { seams: List<Seam>, seamless: List<Unassigned> }
 
@@ -248,6 +257,11 @@ pub fn inspect(bursts: [Burst], allowed: Map<u32, SeamLimits>, settings: Setting
 
   // No burst is left out of the passes without cause.
   claim every seam in result.seams { seam.is_fairly_screened(settings.restart_overlap) }
+
+  // One burn of the arc never counts for two seams.
+  claim every seam in result.seams {
+    every burst in seam.kept { not is_also_elsewhere(burst, bursts, allowed) }
+  }
 
   // All that was welded is measured, and no average is taken over more than the longest stretch.
   claim every seam in result.seams {

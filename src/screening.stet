@@ -12,7 +12,7 @@ fn is_same_burn(a: Burst, b: Burst) -> Bool {
     and a.head.number == b.head.number
 }
 
-spec fn are_copies(a: Head, b: Head) -> Bool {
+pub spec fn are_copies(a: Head, b: Head) -> Bool {
   (a.machine, a.number, a.started) == (b.machine, b.number, b.started)
 }
 

@@ -39,9 +39,11 @@
 - When two machines weld the same length at once, the first to pass its middle is underneath,
   however short that length is. Where samples are missing or lost, the torch is taken to have moved
   steadily, for as long as its head says.
-- Bursts of a seam with the same machine, number and starting time are copies. The one with the most
-  samples is used, or the first given if that's a tie. The rest are unassigned, and need review only
-  if they disagree with it. If that one is off the seam, no other takes its place.
+- Bursts with the same machine, number and starting time are copies. Of a seam's, the one with the
+  most samples is used, or the first given if that's a tie. The rest are unassigned, and need review
+  only if they disagree with it. If that one is off the seam, no other takes its place.
+- If a burst's copies name different seams in the limits, it's used for none, and each of them needs
+  review. A copy with no seam, or an unlisted one, doesn't count for this.
 - A burst may run past its seam's end by as much as the restart overlap. Beyond that it's unassigned.
 - A burst with no seam, or one that isn't in the limits, is listed in the summary alone. It makes the
   exit code 1, as any damage does, but holds up no seam.

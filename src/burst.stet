@@ -13,6 +13,13 @@ pub data Head {
   sample_count: u32,  // as recorded, even if the samples were then lost
 }
 
+// What all the copies of a burst have in common, whatever else they say.
+pub data BurstId { started: Moment, machine: u16, number: u32 }
+
+pub fn Head.id(self) -> BurstId {
+  BurstId { started: @started, machine: @machine, number: @number }
+}
+
 pub type Interval = u16 where it > 0
 
 // The mean voltage and current over one interval, and where the torch was at its end.

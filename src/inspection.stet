@@ -1,5 +1,5 @@
 // Checks every seam in the limits against the bursts that were recorded.
-import ./burst { Burst }
+import ./burst { Burst, BurstId }
 import ./coverage { Coverage }
 import ./heat { Stretch, StretchLength }
 import ./layering { Placed }
@@ -179,7 +179,13 @@ fn assemble_seam(kept: [Burst], pass_count: Size, overlap: Distance) -> Assembly
   assembly
 }
 
-fn check_seam(number: u32, bursts: [Burst], allowed: SeamLimits, settings: Settings) -> Seam {
+fn check_seam(
+  number: u32,
+  bursts: [Burst],
+  allowed: SeamLimits,
+  settings: Settings,
+  disputed: Set<BurstId>,
+) -> Seam {
   claim result.number == number
   claim every burst: Burst { result.times_listed(burst) == bursts.count_of(burst) }
   claim result.is_held_to(allowed)
@@ -187,9 +193,10 @@ fn check_seam(number: u32, bursts: [Burst], allowed: SeamLimits, settings: Setti
   claim every pass in result.passes { pass.is_divided(settings.stretch_length) }
   claim result.is_layered(settings.restart_overlap)
   claim result.is_fairly_screened(settings.restart_overlap)
+  claim screening.heeds_disputes(result.kept, result.unassigned, disputed)
 
   overlap = settings.restart_overlap
-  screened = screening.screen(bursts, allowed.length + overlap)
+  screened = screening.screen(bursts, allowed.length + overlap, disputed)
   assembly = assemble_seam(screened.kept, allowed.bands.size, overlap)
   unassigned = copy screened.unassigned + copy assembly.unassigned
   in_doubt = lengths_in_doubt(unassigned)
@@ -258,6 +265,12 @@ pub fn inspect(bursts: [Burst], allowed: Map<u32, SeamLimits>, settings: Setting
   // No burst is left out of the passes without cause.
   claim every seam in result.seams { seam.is_fairly_screened(settings.restart_overlap) }
 
+  claim every seam in result.seams {
+    every entry in seam.unassigned {
+      if entry.reason == :two_seams { is_also_elsewhere(entry.burst, bursts, allowed) }
+    }
+  }
+
   // One burn of the arc never counts for two seams.
   claim every seam in result.seams {
     every burst in seam.kept { not is_also_elsewhere(burst, bursts, allowed) }
@@ -271,9 +284,11 @@ pub fn inspect(bursts: [Burst], allowed: Map<u32, SeamLimits>, settings: Setting
   // A stretch with missing samples is never within limits.
   claim every seam in result.seams { seam.flags_missing_samples() }
 
+  disputed = screening.disputed_among(bursts.filter(burst => allowed.has(burst.head.seam)))
   by_seam = bursts.group_by(burst => burst.head.seam)
-  seams = allowed.entry_list()
-    .map(entry => check_seam(entry.key, by_seam.get(entry.key) else [], entry.value, settings))
+  seams = allowed.entry_list().map(
+    entry => check_seam(entry.key, by_seam.get(entry.key) else [], entry.value, settings, disputed)
+  )
   seamless = bursts.filter(burst => not allowed.has(burst.head.seam)).map(burst => {
     Unassigned { burst, reason: if burst.head.seam == 0 { :no_seam } else { :unknown_seam } }
   })

@@ -34,6 +34,7 @@ pub table Reason | description: Str {
   no_seam        | "no seam number was entered"
   unknown_seam   | "its seam isn't in the limits"
   off_seam       | "runs past the end of the seam"
+  two_seams      | "a copy of it names another seam"
   duplicate      | "a copy of another burst"
   conflicting    | "differs from another copy of the same burst"
 }

@@ -1,16 +1,10 @@
 // Sets aside the bursts that would only make false layers: copies, and those that aren't on the
-// seam.
-import ./burst { Burst, Head }
+// seam, or may not be.
+import ./burst { Burst, BurstId, Head }
 import ./passes { Reason, Unassigned }
 
 // `kept` is in order of starting time.
 pub data Screened { kept: List<Burst> = [], unassigned: List<Unassigned> = [] }
-
-fn is_same_burn(a: Burst, b: Burst) -> Bool {
-  a.head.started == b.head.started
-    and a.head.machine == b.head.machine
-    and a.head.number == b.head.number
-}
 
 pub spec fn are_copies(a: Head, b: Head) -> Bool {
   (a.machine, a.number, a.started) == (b.machine, b.number, b.started)
@@ -33,11 +27,13 @@ pub spec fn is_fairly_set_aside(
   burst = entry.burst
   match entry.reason {
     :off_seam => burst.span.high > furthest
+    :two_seams => true  // One seam's bursts can't show this, so `inspect` claims it.
     :duplicate => (any other in kept { adds_nothing_to(burst, other) }) or any other in aside {
       other.reason != :duplicate and adds_nothing_to(burst, other.burst)
     }
-    :conflicting => (any other in kept { disagree(burst, other) })
-      or any other in aside { other.reason == :off_seam and disagree(burst, other.burst) }
+    :conflicting => (any other in kept { disagree(burst, other) }) or any other in aside {
+      other.reason is :off_seam | :two_seams and disagree(burst, other.burst)
+    }
     :stray | :no_seam | :unknown_seam => false
   }
 }
@@ -51,8 +47,50 @@ pub spec fn are_screened(kept: [Burst], furthest: Int) -> Bool {
   }
 }
 
+// Whether no disputed burst was kept, and no other was set aside as one.
+pub spec fn heeds_disputes(kept: [Burst], aside: [Unassigned], disputed: Set<BurstId>) -> Bool {
+  (every burst in kept { not disputed.has(burst.head.id()) }) and every entry in aside {
+    if entry.reason == :two_seams { disputed.has(entry.burst.head.id()) }
+  }
+}
+
 spec fn is_before(a: Head, b: Head) -> Bool {
   (a.started, a.machine, a.number) < (b.started, b.machine, b.number)
+}
+
+// The bursts whose copies don't all name the same seam.
+pub fn disputed_among(bursts: [Burst]) -> Set<BurstId> {
+  claim every burst in bursts {
+    result.has(burst.head.id()) == any other in bursts {
+      are_copies(other.head, burst.head) and other.head.seam != burst.head.seam
+    }
+  }
+
+  var first_seams = Map<BurstId, u32>(), disputed = Set<BurstId>()
+  for at, burst in bursts {
+    invariant every done in bursts[..at] {
+      first_seams.get(done.head.id()) is some(seam)
+        and (seam == done.head.seam or disputed.has(done.head.id()))
+    }
+
+    invariant every id: BurstId {
+      if first_seams.get(id) is some(seam) {
+        any done in bursts[..at] { done.head.id() == id and done.head.seam == seam }
+      }
+    }
+
+    invariant every id: BurstId {
+      if disputed.has(id) {
+        first_seams.get(id) is some(seam)
+          and any done in bursts[..at] { done.head.id() == id and done.head.seam != seam }
+      }
+    }
+
+    id = burst.head.id()
+    if first_seams.get_or_insert(id, burst.head.seam) != burst.head.seam { disputed.add(id) }
+  }
+
+  disputed
 }
 
 // A copy with no samples lost them to damage, and contradicts nothing.
@@ -61,20 +99,22 @@ fn repeats(burst: Burst, other: Burst) -> Bool {
 }
 
 // `versions` has the different copies of this burst that came before it.
-fn objection(burst: Burst, versions: [Burst], furthest: Int) -> Reason? {
+fn objection(burst: Burst, versions: [Burst], furthest: Int, disputed: Set<BurstId>) -> Reason? {
   if versions.any(version => repeats(burst, version)) { return :duplicate }
   if not versions.is_empty() { return :conflicting }
+  if disputed.has(burst.head.id()) { return :two_seams }
   if burst.span.high > furthest { :off_seam } else { none }
 }
 
 // `furthest` is the greatest distance that still counts as being on the seam.
-pub fn screen(bursts: [Burst], furthest: Int) -> Screened {
+pub fn screen(bursts: [Burst], furthest: Int, disputed: Set<BurstId>) -> Screened {
   claim every burst: Burst {
     result.kept.count_of(burst) + result.unassigned.count(entry => entry.burst == burst)
       == bursts.count_of(burst)
   }
 
   claim are_screened(result.kept, furthest)
+  claim heeds_disputes(result.kept, result.unassigned, disputed)
   claim every entry in result.unassigned {
     is_fairly_set_aside(entry, result.kept, result.unassigned, furthest)
   }
@@ -117,7 +157,7 @@ pub fn screen(bursts: [Burst], furthest: Int) -> Screened {
 
     invariant if versions.size > 0 {
       screened.kept.has(versions[0]) or any entry in screened.unassigned {
-        entry.burst == versions[0] and entry.reason == :off_seam
+        entry.burst == versions[0] and entry.reason is :off_seam | :two_seams
       }
     }
 
@@ -125,8 +165,8 @@ pub fn screen(bursts: [Burst], furthest: Int) -> Screened {
       is_fairly_set_aside(entry, screened.kept, screened.unassigned, furthest)
     }
 
-    if versions.first() is some(first) and not is_same_burn(first, burst) { versions.clear() }
-    verdict = objection(burst, versions, furthest)
+    if versions.first() is some(first) and first.head.id() != burst.head.id() { versions.clear() }
+    verdict = objection(burst, versions, furthest, disputed)
     if verdict is not some(:duplicate) { versions.push(burst) }
     match verdict {
       some(reason) => screened.unassigned.push(Unassigned { burst, reason })

@@ -254,6 +254,9 @@ pub fn inspect(bursts: [Burst], allowed: Map<u32, SeamLimits>, settings: Setting
 
   claim result.seamless.map(entry => entry.burst)
     == bursts.filter(burst => not allowed.has(burst.head.seam))
+  claim every entry in result.seamless {
+    entry.reason == if entry.burst.head.seam == 0 { :no_seam } else { :unknown_seam }
+  }
 
   claim every seam in result.seams {
     allowed.get(seam.number) is some(own) and seam.is_held_to(own)

@@ -131,6 +131,7 @@ fn main() -> u8 {
   }
 
   claim if run failed _ { result >= 2 }
+  claim after cli.read(_, _, _, _, _) returned _ { run called }
 
   options = cli.read<Options>("weldpass") catch e { return cli.report(e) }
   is_all_clear = run(options) catch failure {

@@ -226,6 +226,7 @@ fn energies_in(spans: [Span], bursts: [Burst]) -> List<i128> {
 
   var energies = List.filled(spans.size, i128(0))
   for at, burst in bursts {
+    // Each span has just what the bursts so far put there.
     invariant every i in 0..spans.size { energies[i] == arc_energy.in_span(bursts[..at], spans, i) }
 
     deposit_burst(edit energies, spans, burst)
@@ -287,6 +288,7 @@ pub fn measure(pass: Pass, longest: StretchLength, in_doubt: Coverage) -> List<S
     Stretch { span: spans[i], energy: if lacks_samples { none } else { energies[i] } }
   })
 
+  // If no samples are missing, no energy was left out, so the stretches have the same total.
   prove if every stretch in stretches { stretch.energy is not none } {
     stretches.map(stretch => stretch.energy else 0) == energies
   }

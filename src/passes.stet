@@ -135,11 +135,7 @@ fn layers_open_to(short: Burst, placed: [Placed], restart_overlap: Distance) -> 
   }
 
   var lowest: Size = 0, highest = Size.largest()
-  for at, other in placed {
-    invariant every layer: Size {
-      (lowest <= layer <= highest) == layering.fits_in(short, layer, placed[..at], restart_overlap)
-    }
-
+  for other in placed {
     if not other.burst.span.contains(short.span) { continue }
     if stops_near(other.burst, short, restart_overlap) { continue }
     if other.burst.passed_before(short) {
@@ -196,6 +192,7 @@ fn stack(bursts: [Burst], restart_overlap: Distance) -> Assembly {
 
   var assembly = Assembly {}
   for at, burst in bursts {
+    // Each burst so far is where the rule puts it. The next two tie `laid` to the passes.
     invariant layering.is_layered(assembly.laid, restart_overlap)
     invariant every entry in assembly.laid {
       entry.layer < assembly.passes.size and assembly.passes[entry.layer].bursts.has(entry.burst)

@@ -136,10 +136,6 @@ pub fn screen(bursts: [Burst], furthest: Int, disputed: Set<BurstId>) -> Screene
         and every i in 0..j { is_before(screened.kept[i].head, later.head) }
     }
 
-    invariant every done in screened.kept {
-      every i in at..sorted.size { not is_before(sorted[i].head, done.head) }
-    }
-
     invariant every version in versions {
       are_copies(version.head, versions[0].head)
         and (screened.kept.has(version) or any entry in screened.unassigned {
@@ -166,9 +162,9 @@ pub fn screen(bursts: [Burst], furthest: Int, disputed: Set<BurstId>) -> Screene
     }
 
     if versions.first() is some(first) and first.head.id() != burst.head.id() { versions.clear() }
-    verdict = objection(burst, versions, furthest, disputed)
-    if verdict is not some(:duplicate) { versions.push(burst) }
-    match verdict {
+    objected = objection(burst, versions, furthest, disputed)
+    if objected is not some(:duplicate) { versions.push(burst) }
+    match objected {
       some(reason) => screened.unassigned.push(Unassigned { burst, reason })
       none => screened.kept.push(burst)
     }

@@ -1,15 +1,30 @@
 # Notes
 
 ## Open questions
+- **Should a short burst count as weld when later bursts are stacked?** It doesn't, so that a false
+  start can't turn its restart into a layer. But a bead of a few centimetres across a stutter then
+  seems to lie on two separate ends, and goes a pass too low. That can hide a gap, against rule 5:
+  with a root gap from 100 to 130 mm, and a cap of 0–110, 108–122 and 120–300, a later repair of
+  95–135 fills the root's gap, and the seam is called complete. Such a bead could need review instead.
+- **Can the arc be out within a burst?** It's taken to burn all the way. So 15 mm of samples at 0 A,
+  or a jump of 15 mm in one sample, is no gap, and is only averaged into its stretch, which may pass.
+  Listing them needs a least current and a greatest speed from the department.
+- **Should an unassigned burst keep its layer?** It doesn't. If the root runs too far past the seam's
+  end, or names two seams, the next pass is taken for the root and judged by its limits. The seam
+  needs review. The alternative is to give no result for the stretches above such a burst.
 - **Is heat input the arc's whole energy?** It's taken as volts × amps × time ÷ length, with no
   factor for the process's thermal efficiency. Limits that assume one must be divided by it first.
 - **Should a restart's overlap count twice?** Both bursts' energy goes into the same length of
-  seam, so a restart raises its stretch's heat input.
+  seam, so a restart raises its stretch's heat input. With the default options, a weld of 0.70 kJ/mm
+  can read 0.84, and so pass a minimum of 0.8.
 - **How short is a short overlap, and how long is a stretch?** They're options. Their defaults, 20 mm
-  and 100 mm, are guesses.
+  and 100 mm, are guesses. A seam that's no longer than the overlap needs a smaller one to pass.
 - **Are there tack welds, or beads side by side in one layer?** A recording can't show either. Every
   bead counts as a layer, and so does a tack that's longer than the restart overlap.
-- **Do the machines' clocks agree?** They're trusted to say which of two bursts lies on top.
+- **Do the machines' clocks agree?** They're trusted to say which of two bursts lies on top, so a slow
+  clock can swap two passes without warning. A burst that's exported again with a corrected time
+  isn't seen as a copy, and can stand in for a pass that nobody welded. If machines never reuse a
+  burst's number, that could be caught.
 - **What should a wholly lost burst do to a report?** Nothing says where it was, so every seam in the
   run needs review, but each stretch keeps the result that its surviving bursts give.
 - **Should an unassigned burst's missing samples count?** Nothing says which pass it was part of, so
@@ -17,7 +32,8 @@
   figures. An unassigned burst's energy counts for no pass, though its seam needs review.
 - **Should the samples' checksum cover their head too?** It doesn't, so a cut of exactly one burst's
   size can give a burst the next one's samples, against rule 6. The closing's count shows it, so every
-  seam needs review, but that burst's stretches may be wrong. Mending it needs a new format.
+  seam needs review, but that burst's stretches may read "within limits", against rule 3. Mending it
+  needs a new format, or else distrusting every sample in a file whose count is short.
 
 ## Rules that must always hold
 1. Every burst belongs to exactly one pass or is listed as unassigned.

@@ -21,8 +21,9 @@ That prints:
 
     Bursts: 7 in passes, 1 unassigned
 
-The `--out` folder has to be new or empty. It gets that summary as `summary.txt`, and a file such as
-`seam-102.txt` for each seam in the limits, with every pass's bursts and every stretch's heat input.
+The `--out` folder has to be new or empty, and can't be `.` or a link. It gets that summary as
+`summary.txt`, and a file such as `seam-102.txt` for each seam in the limits, with every pass's bursts
+and every stretch's heat input.
 
 | Option | Default | Meaning |
 |-|-|-|
@@ -47,7 +48,8 @@ The limits are CSV, with a row for each pass that a seam should have, in order f
 
 Bursts stack up in the order that they were laid. Each goes in the pass just above the highest one
 that it overlaps by more than `--overlap` in one place, or else in the root. Direction and machine
-don't matter.
+don't matter. A burst that's no longer than `--overlap` has no part in the stacking, and joins the
+pass of a longer one that stops or starts nearby.
 
 Each unbroken length of a pass is cut into the fewest equal stretches that `--stretch` allows. A
 stretch's heat input is all the energy that the pass put there (volts × amps × time), divided by its
@@ -58,11 +60,14 @@ length. [NOTES.md](NOTES.md) has the finer rules, and the questions for the depa
 These are proved for all bursts, once they've been read, with the `--overlap` and `--stretch` that
 were given:
 - Every burst is in exactly one pass of its own seam, or is unassigned for a true reason. No two
-  copies of a burst are both used, and a duplicate has no sample that another copy lacks.
+  copies of a burst are both used, even for different seams, and a duplicate has no sample that
+  another copy lacks.
 - A burst that's longer than `--overlap` is in the pass just above the highest one that it overlaps
   by more than that in one place, going by such bursts stacked before it, or else in the root. So a
-  short overlap never makes a layer or moves a burst up one, and a longer one always does. A shorter
-  burst joins the pass that NOTES.md gives it.
+  short overlap never makes a layer or moves a burst up one, and a longer one with such bursts always
+  does.
+- A shorter burst joins the pass that NOTES.md gives it. It's never in a pass below a finished burst
+  that ran across its place without stopping nearby, nor above such a burst that was yet to begin.
 - If no two of a seam's bursts burned at once, they're stacked in order of time. Otherwise the order
   is only tested.
 - A burst covers the length between the furthest places that its recording shows, and no more. A
@@ -89,8 +94,9 @@ These are only tested:
 - Reading the numbers in recordings, limits and options, and that the checksums notice damage.
   Gathering the bursts and the damage of several files.
 - The order of bursts that burned at once, on drawn lines of welders with restarts, pauses and lost
-  samples. When a burst ended, and how far apart in time two are.
-- Which of two copies is used, and that a length's stretches are equal.
+  samples. When a burst ended or passed a place, and which is nearest in time to a short one.
+- Which of two copies is used, that a further copy changes no pass, and that a length's stretches
+  are equal.
 - The rest of the reports' text, including its figures, the lists of findings and making a table
   of each pass's rows, and that each text goes to its own file.
 - Saving all of the reports or none despite a crash or a failing disk, and overwriting nothing.

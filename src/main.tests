@@ -200,3 +200,38 @@ test "a burst that's recorded under two seams completes neither" with scenarios 
     expect run_command("{command} c.wld d.wld") == CommandResult { exit_code: 1, stdout }
   })
 }
+
+// Runs the tool on these rows of limits, with a file for each recording.
+fn run_on(rows: Str, recordings: [List<u8>]) -> CommandResult {
+  write_file("limits.csv", "seam,length_mm,pass,min_kj_mm,max_kj_mm\n{rows}")
+  names = List.filled_by(recordings.size, i => "{i + 1}.wld")
+  for i, name in names { write_file(name, recordings[i]) }
+  run_command("{command} {names.join(" ")}")
+}
+
+test "a repair across a stutter in the cap doesn't hide the root's gap" with scenarios {
+  with_tool(() => {
+    root = [weld(0, 110), weld(135, 290, 70)]
+    cap = [weld(0, 115, 400), weld(112, 130, 460), weld(128, 290, 530)]
+    repair = weld(105, 140, 1200)
+    false_start = [
+      weld(0, 115, 2000, seam: 8),
+      weld(112, 130, 2070, seam: 8),
+      weld(105, 290, 2140, seam: 8),
+    ]
+
+    stdout = """
+      Seam 7: NEEDS REVIEW
+        pass 1, 110.0 to 135.0 mm: gap
+        1 burst couldn't be placed in a pass
+      Seam 8: complete and within limits
+
+      Bursts: 8 in passes, 1 unassigned
+
+      """
+    rows = "7,290,1,0.8,1.2\n7,290,2,0.8,1.2\n8,290,1,0.8,1.4\n"
+    expect run_on(rows, [recorded(root[..] + cap + [repair] + false_start)])
+      == CommandResult { exit_code: 1, stdout }
+    expect read_file("reports/seam-7.txt")?.ends_with("): lies on top of a higher pass\n") == true
+  })
+}

@@ -137,3 +137,61 @@ test "a short burst is beneath a torch that has yet to reach it, and on top once
   expect layers_of(long + [weld(140, 160, 80)]) == [[0, 1, 3], [2]]
   expect layers_of(long + [weld(140, 160, 110)]) == [[0, 1], [2]]
 }
+
+// A pass that stops at `stop` and restarts `hole` mm further on. In between it may have a stutter,
+// which is `stutter` mm long and begins 2 mm back.
+data Holed { stop: Stop, hole: Hole, stutter: Back? }
+type Stop = Int where 100 <= it <= 115
+type Hole = Int where 5 <= it <= 30
+
+// A bead of a few centimetres near the holes, or a whole pass with one.
+type Work = bead(from: BeadStart, length: BeadLength) | pass(Holed)
+type BeadStart = Int where 85 <= it <= 125
+type BeadLength = Int where 10 <= it <= 50
+
+// One machine lays a root and a cap, and then does the further work. A pass's bursts are 40 seconds
+// apart, and each job has 10 minutes.
+fn worked_over(root: Holed, cap: Holed, further: [Work]) -> List<Burst> {
+  var bursts = List<Burst>()
+  for at, work in [Work.pass(root), :pass(cap)][..] + further {
+    match work {
+      :bead(from, length) => bursts.push(weld(from, from + length, at * 600))
+      :pass(holed) => {
+        bursts.push(weld(0, holed.stop, at * 600))
+        if holed.stutter is some(length) {
+          bursts.push(weld(holed.stop - 2, holed.stop - 2 + length, at * 600 + 40))
+        }
+
+        bursts.push(weld(holed.stop + holed.hole, 300, at * 600 + 80))
+      }
+    }
+  }
+
+  bursts
+}
+
+// The longest unbroken length of `burst`, in millimetres, that `pass` had welded before it began.
+fn already_welded(burst: Burst, pass: [Burst]) -> Int {
+  earlier = pass.filter(other => other.head.started < burst.head.started)
+  var longest = 0, unbroken = 0
+  for spot in burst.span.low..burst.span.high by 10 {
+    is_welded = earlier.any(other => other.span.low <= spot < other.span.high)
+    unbroken = if is_welded { unbroken + 1 } else { 0 }
+    longest = max(longest, unbroken)
+  }
+
+  longest
+}
+
+test "no burst is in a pass below weld that it lies on, however short the bursts that laid it" (
+  root: Holed,
+  cap: Holed,
+  further: List<Work>,
+) {
+  passes = assemble(worked_over(root, cap, further), overlap).passes
+  for layer, pass in passes {
+    for higher in passes[layer + 1..] {
+      expect pass.bursts.all(burst => already_welded(burst, higher.bursts) <= 20)
+    }
+  }
+}

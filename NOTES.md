@@ -1,11 +1,6 @@
 # Notes
 
 ## Open questions
-- **Should a short burst count as weld when later bursts are stacked?** It doesn't, so that a false
-  start can't turn its restart into a layer. But a bead of a few centimetres across a stutter then
-  seems to lie on two separate ends, and goes a pass too low. That can hide a gap, against rule 5:
-  with a root gap from 100 to 130 mm, and a cap of 0–110, 108–122 and 120–300, a later repair of
-  95–135 fills the root's gap, and the seam is called complete. Such a bead could need review instead.
 - **Can the arc be out within a burst?** It's taken to burn all the way. So 15 mm of samples at 0 A,
   or a jump of 15 mm in one sample, is no gap, and is only averaged into its stretch, which may pass.
   Listing them needs a least current and a greatest speed from the department.
@@ -45,6 +40,7 @@
 5. Every part of a seam that a pass left unwelded is listed as a gap.
 6. Damage to a recording is never taken for good data, or passed over in silence.
 7. A run writes all of its reports or none, and never overwrites a file.
+8. A burst that lies on a higher pass by more than `--overlap` never fills a gap beneath it.
 
 ## Other rules
 - A burst that's no longer than the restart overlap never makes a layer. It joins the pass of the
@@ -52,6 +48,8 @@
   Another machine's burst is timed at its nearer end, since it may be burning further along.
 - Such a short burst never skips a pass. If a burst runs across its place with no end that near, the
   short one can't be in a lower pass if it came later, or in a higher one if it came first.
+- A burst that lies on top of a higher pass has no part in where the others go. So its stutters
+  don't join it, and a second repair at the same place is unassigned too.
 - When two machines weld the same length at once, the first to pass its middle is underneath,
   however short that length is. Where samples are missing or lost, the torch is taken to have moved
   steadily, for as long as its head says.

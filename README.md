@@ -51,6 +51,10 @@ that it overlaps by more than `--overlap` in one place, or else in the root. Dir
 don't matter. A burst that's no longer than `--overlap` has no part in the stacking, and joins the
 pass of a longer one that stops or starts nearby.
 
+Those short bursts are still weld. If a burst would go in a pass below one that had already been
+welded, unbroken, over more than `--overlap` of it, counting them, it's unassigned as "lies on top of
+a higher pass". A false start and its restart still share a pass.
+
 Each unbroken length of a pass is cut into the fewest equal stretches that `--stretch` allows. A
 stretch's heat input is all the energy that the pass put there (volts × amps × time), divided by its
 length. [NOTES.md](NOTES.md) has the finer rules, and the questions for the department.
@@ -63,9 +67,12 @@ were given:
   copies of a burst are both used, even for different seams, and a duplicate has no sample that
   another copy lacks.
 - A burst that's longer than `--overlap` is in the pass just above the highest one that it overlaps
-  by more than that in one place, going by such bursts stacked before it, or else in the root. So a
-  short overlap never makes a layer or moves a burst up one, and a longer one with such bursts always
-  does.
+  by more than that in one place, going by such bursts stacked before it, or else in the root, unless
+  it's unassigned. So a short overlap never makes a layer or moves a burst up one, and a longer one
+  with such bursts always does.
+- No burst is in a pass below one whose bursts, long or short, were stacked before it and cover an
+  unbroken length of more than `--overlap` of it. One that's unassigned for this would have been,
+  with none, some or all of the others like it left out.
 - A shorter burst joins the pass that NOTES.md gives it. It's never in a pass below a finished burst
   that ran across its place without stopping nearby, nor above such a burst that was yet to begin.
 - If no two of a seam's bursts burned at once, they're stacked in order of time. Otherwise the order
@@ -95,6 +102,7 @@ These are only tested:
   Gathering the bursts and the damage of several files.
 - The order of bursts that burned at once, on drawn lines of welders with restarts, pauses and lost
   samples. When a burst ended or passed a place, and which is nearest in time to a short one.
+- That a burst isn't said to lie on a higher pass only because of an earlier one that does.
 - Which of two copies is used, that a further copy changes no pass, and that a length's stretches
   are equal.
 - The rest of the reports' text, including its figures, the lists of findings and making a table

@@ -2,7 +2,7 @@
 import ./burst { Burst, BurstId }
 import ./coverage { Coverage }
 import ./heat { Stretch, StretchLength }
-import ./layering { Placed }
+import ./layering
 import ./laying
 import ./limits { Band, SeamLimits }
 import ./passes { Assembly, Pass, Unassigned }
@@ -78,15 +78,15 @@ pub fn CheckedPass.flagged(self) -> List<Stretch> {
   @stretches.filter(stretch => stretch.verdict(@band) != :within)
 }
 
-// `kept` has the bursts that weren't set aside, and `laid` those of them that make layers, in the
-// order that they were stacked.
+// `kept` has the bursts that weren't set aside. They were stacked in `order`, to make `assembly`.
 pub data Seam {
   number: u32,
   length: Distance,
   passes: List<CheckedPass>,
   unassigned: List<Unassigned>,
   kept: ProofOnly<List<Burst>>,
-  laid: ProofOnly<List<Placed>>,
+  order: ProofOnly<List<Burst>>,
+  assembly: ProofOnly<Assembly>,
 }
 
 spec fn Seam.times_listed(self, burst: Burst) -> Int {
@@ -106,35 +106,22 @@ spec fn Seam.is_held_to(self, allowed: SeamLimits) -> Bool {
 // Whether each burst is in the pass that the rule gives it, and they were stacked in order of time,
 // if no two burned at once.
 spec fn Seam.is_layered(self, overlap: Distance) -> Bool {
-  layering.is_layered(@laid, overlap)
-    and layering.are_passes_of(@passes.map(pass => pass.bursts), @laid, overlap)
-    and follows_turns(@laid, @kept, overlap)
+  @passes.map(pass => pass.bursts) == @assembly.passes.map(pass => pass.bursts)
+    and @assembly.is_true_to(@order, overlap)
+    and (every burst: Burst { @order.count_of(burst) == @kept.count_of(burst) })
+    and if laying.take_turns(@kept) { @order == @kept }
 }
 
-spec fn follows_turns(laid: [Placed], kept: [Burst], overlap: Distance) -> Bool {
-  not laying.take_turns(kept)
-    or laid.map(entry => entry.burst) == kept.filter(burst => layering.is_long(burst, overlap))
-}
-
-// Whether the bursts that were kept are those in passes and the strays, and each unassigned burst
-// has a true reason.
+// Whether the bursts that were kept are those of the assembly, and each that was set aside has a
+// true reason.
 spec fn Seam.is_fairly_screened(self, overlap: Distance) -> Bool {
   screening.are_screened(@kept, @length + overlap)
-    and (every burst: Burst {
-      @kept.count_of(burst)
-        == @passes.sum(pass => pass.bursts.count_of(burst)) + times_stray(@unassigned, burst)
-    })
+    and (every burst: Burst { @assembly.times_listed(burst) == @kept.count_of(burst) })
+    and @unassigned.filter(entry => entry.reason is :stray | :too_low) == @assembly.unassigned
     and every entry in @unassigned {
-      if entry.reason == :stray {
-        layering.is_stray(entry.burst, @laid, overlap)
-      } else {
-        screening.is_fairly_set_aside(entry, @kept, @unassigned, @length + overlap)
-      }
+      entry.reason is :stray | :too_low
+        or screening.is_fairly_set_aside(entry, @kept, @unassigned, @length + overlap)
     }
-}
-
-spec fn times_stray(unassigned: [Unassigned], burst: Burst) -> Int {
-  unassigned.count(entry => entry.burst == burst and entry.reason == :stray)
 }
 
 // Whether a stretch is judged as missing samples exactly when a burst of its pass lacks some there,
@@ -165,15 +152,12 @@ fn lengths_in_doubt(unassigned: [Unassigned]) -> Coverage {
 }
 
 // The result has at least `pass_count` passes, even if nobody welded them.
-fn assemble_seam(kept: [Burst], pass_count: Size, overlap: Distance) -> Assembly {
-  claim every burst: Burst { result.times_listed(burst) == kept.count_of(burst) }
+fn assemble_seam(bursts: [Burst], pass_count: Size, overlap: Distance) -> Assembly {
+  claim every burst: Burst { result.times_listed(burst) == bursts.count_of(burst) }
   claim result.passes.size >= pass_count
-  claim result.is_layered(overlap) and follows_turns(result.laid, kept, overlap)
-  claim every entry in result.unassigned {
-    entry.reason == :stray and layering.is_stray(entry.burst, result.laid, overlap)
-  }
+  claim result.is_true_to(bursts, overlap) and layering.has_none_too_low(result.placed, overlap)
 
-  var assembly = passes.assemble(laying.bottom_up(kept), overlap)
+  var assembly = passes.assemble(bursts, overlap)
   while assembly.passes.size < pass_count { assembly.passes.push(Pass()) }
 
   assembly
@@ -192,22 +176,16 @@ fn check_seam(
   claim result.flags_missing_samples()
   claim every pass in result.passes { pass.is_divided(settings.stretch_length) }
   claim result.is_layered(settings.restart_overlap)
+  claim layering.has_none_too_low(result.assembly.placed, settings.restart_overlap)
   claim result.is_fairly_screened(settings.restart_overlap)
   claim screening.heeds_disputes(result.kept, result.unassigned, disputed)
 
   overlap = settings.restart_overlap
   screened = screening.screen(bursts, allowed.length + overlap, disputed)
-  assembly = assemble_seam(screened.kept, allowed.bands.size, overlap)
+  order = laying.bottom_up(screened.kept)
+  assembly = assemble_seam(order, allowed.bands.size, overlap)
   unassigned = copy screened.unassigned + copy assembly.unassigned
   in_doubt = lengths_in_doubt(unassigned)
-  prove every burst: Burst {
-    times_stray(assembly.unassigned, burst)
-      == assembly.unassigned.count(entry => entry.burst == burst)
-  }
-
-  prove every burst: Burst {
-    times_stray(unassigned, burst) == times_stray(assembly.unassigned, burst)
-  }
 
   var checked = List<CheckedPass>()
   for layer, pass in assembly.passes {
@@ -225,7 +203,8 @@ fn check_seam(
     passes: checked,
     unassigned,
     kept: proof_only(screened.kept),
-    laid: proof_only(assembly.laid),
+    order: proof_only(order),
+    assembly: proof_only(assembly),
   }
 }
 
@@ -265,6 +244,11 @@ pub fn inspect(bursts: [Burst], allowed: Map<u32, SeamLimits>, settings: Setting
   // A short overlap at a restart never counts as a new layer, and a longer one always does.
   claim every seam in result.seams { seam.is_layered(settings.restart_overlap) }
 
+  // A burst that lies on a higher pass by more than a restart would never fills a gap beneath it.
+  claim every seam in result.seams {
+    layering.has_none_too_low(seam.assembly.placed, settings.restart_overlap)
+  }
+
   // No burst is left out of the passes without cause.
   claim every seam in result.seams { seam.is_fairly_screened(settings.restart_overlap) }
 
@@ -292,6 +276,10 @@ pub fn inspect(bursts: [Burst], allowed: Map<u32, SeamLimits>, settings: Setting
   seams = allowed.entry_list().map(
     entry => check_seam(entry.key, by_seam.get(entry.key) else [], entry.value, settings, disputed)
   )
+  prove every seam in seams {
+    every burst in seam.kept { seam.times_listed(burst) > 0 }
+  }
+
   seamless = bursts.filter(burst => not allowed.has(burst.head.seam)).map(burst => {
     Unassigned { burst, reason: if burst.head.seam == 0 { :no_seam } else { :unknown_seam } }
   })

@@ -98,6 +98,41 @@ pub spec fn are_passes_of(passes: [List<Burst>], laid: [Placed], overlap: Int) -
     }
 }
 
+// Whether `placed` has the bursts of the passes, each with its layer, and no others.
+pub spec fn lists_passes(placed: [Placed], passes: [List<Burst>]) -> Bool {
+  (every entry in placed {
+    entry.layer < passes.size and passes[entry.layer].has(entry.burst)
+  })
+    and every layer, pass in passes {
+      every burst in pass {
+        any entry in placed { entry.layer == layer and entry.burst == burst }
+      }
+    }
+}
+
+// Whether `placed` has all of the bursts but the strays, and `laid` the long ones, in their order.
+pub spec fn keeps_order(placed: [Placed], laid: [Placed], bursts: [Burst], overlap: Int) -> Bool {
+  placed.map(entry => entry.burst) == bursts.filter(burst => not is_stray(burst, laid, overlap))
+    and laid.map(entry => entry.burst) == bursts.filter(burst => is_long(burst, overlap))
+}
+
+// Whether `entry` lies on a pass above its own. Here `earlier` has the short bursts too.
+pub spec fn is_too_low(entry: Placed, earlier: [Placed], overlap: Int) -> Bool {
+  any other in earlier {
+    other.layer > entry.layer and lies_on(entry.burst.span, earlier, other.layer, overlap)
+  }
+}
+
+pub spec fn has_too_low(placed: [Placed], burst: Burst, overlap: Int) -> Bool {
+  any at, entry in placed {
+    entry.burst == burst and is_too_low(entry, placed[..at], overlap)
+  }
+}
+
+pub spec fn has_none_too_low(placed: [Placed], overlap: Int) -> Bool {
+  every at, entry in placed { not is_too_low(entry, placed[..at], overlap) }
+}
+
 // Weld that's laid over weld is never taken for one pass, or for a pass beneath it.
 pub proof fn rewelding_is_higher(laid: [Placed], overlap: Size, first: Size, second: Size) {
   require is_layered(laid, overlap), first < second < laid.size

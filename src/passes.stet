@@ -31,6 +31,7 @@ fn Pass.lies_under(self, span: Span, restart_overlap: Distance) -> Bool {
 // Why a burst is in no pass.
 pub table Reason | description: Str {
   stray          | "too short to be a layer, and not at a restart"
+  too_low        | "lies on top of a higher pass"
   no_seam        | "no seam number was entered"
   unknown_seam   | "its seam isn't in the limits"
   off_seam       | "runs past the end of the seam"
@@ -41,16 +42,59 @@ pub table Reason | description: Str {
 
 pub data Unassigned { burst: Burst, reason: Reason }
 
-// The first pass is the root. `laid` has the bursts that make layers, in the order they were laid.
+// The first pass is the root. `placed` has the passes' bursts in the order that they were laid, and
+// `laid` has those of them that make layers.
 pub data Assembly {
   passes: List<Pass> = [],
   unassigned: List<Unassigned> = [],
+  placed: List<Placed> = [],
   laid: List<Placed> = [],
 }
 
-pub spec fn Assembly.is_layered(self, overlap: Distance) -> Bool {
+spec fn Assembly.is_layered(self, overlap: Distance) -> Bool {
   layering.is_layered(@laid, overlap)
     and layering.are_passes_of(@passes.map(pass => pass.bursts), @laid, overlap)
+}
+
+// Whether the bursts, taken in this order, each have the pass that the rule for layers gives them.
+spec fn Assembly.is_made_from(self, bursts: [Burst], overlap: Distance) -> Bool {
+  @is_layered(overlap)
+    and layering.lists_passes(@placed, @passes.map(pass => pass.bursts))
+    and layering.keeps_order(@placed, @laid, bursts, overlap)
+}
+
+spec fn without(bursts: [Burst], left_out: [Burst]) -> [Burst] {
+  bursts.filter(burst => not left_out.has(burst))
+}
+
+// Whether the rule for layers puts `burst` too low, with all, some or none of `others` left out.
+spec fn would_be_too_low(
+  burst: Burst,
+  bursts: [Burst],
+  others: [Burst],
+  overlap: Distance,
+) -> Bool {
+  opaque
+
+  any left_out: List<Burst> {
+    (every other in left_out { others.has(other) }) and any trial: Assembly {
+      trial.is_made_from(without(bursts, left_out), overlap)
+        and layering.has_too_low(trial.placed, burst, overlap)
+    }
+  }
+}
+
+// Whether each burst has the very pass that the rule gives it, unless it's a stray or would be too
+// low.
+pub spec fn Assembly.is_true_to(self, bursts: [Burst], overlap: Distance) -> Bool {
+  too_low = @unassigned.filter(entry => entry.reason == :too_low).map(entry => entry.burst)
+  @is_made_from(without(bursts, too_low), overlap) and every entry in @unassigned {
+    match entry.reason {
+      :stray => layering.is_stray(entry.burst, @laid, overlap)
+      :too_low => would_be_too_low(entry.burst, bursts, too_low, overlap)
+      else => false
+    }
+  }
 }
 
 pub spec fn Assembly.times_listed(self, burst: Burst) -> Int {
@@ -234,27 +278,27 @@ fn stack(bursts: [Burst], restart_overlap: Distance) -> Assembly {
   assembly
 }
 
-// Takes the bursts in the order that they were laid.
-pub fn assemble(bursts: [Burst], restart_overlap: Distance) -> Assembly {
-  // Every burst belongs to exactly one pass or is listed as unassigned.
+// Stacks up the long bursts, and then has the short ones join them.
+fn arrange(bursts: [Burst], restart_overlap: Distance) -> Assembly {
   claim every burst: Burst { result.times_listed(burst) == bursts.count_of(burst) }
-
-  // A short overlap at a restart never counts as a new layer.
   claim result.is_stacked(restart_overlap)
   claim if are_restarts(bursts, restart_overlap) { result.passes.size <= 1 }
-
-  // Each burst gets the very pass that the rule gives it, and only a stray gets none.
-  claim result.laid.map(entry => entry.burst)
-    == bursts.filter(burst => layering.is_long(burst, restart_overlap))
-  claim result.is_layered(restart_overlap)
+  claim result.is_made_from(bursts, restart_overlap)
   claim every entry in result.unassigned {
     entry.reason == :stray and layering.is_stray(entry.burst, result.laid, restart_overlap)
   }
 
-  var assembly = stack(bursts, restart_overlap)
+  var assembly = stack(bursts, restart_overlap), next_long = 0
   spec laid = assembly.laid
   for at, burst in bursts {
     invariant assembly.laid == laid
+    invariant next_long == bursts[..at].count(done => layering.is_long(done, restart_overlap))
+    invariant assembly.placed.map(entry => entry.burst)
+      == bursts[..at].filter(done => not layering.is_stray(done, laid, restart_overlap))
+    invariant layering.lists_passes(
+      assembly.placed + laid[next_long..],
+      assembly.passes.map(pass => pass.bursts),
+    )
     invariant layering.are_passes_of(
       assembly.passes.map(pass => pass.bursts),
       laid,
@@ -275,12 +319,125 @@ pub fn assemble(bursts: [Burst], restart_overlap: Distance) -> Assembly {
         }
     }
 
-    if not is_short(burst, restart_overlap) { continue }
-    match layer_for_short(burst, assembly.laid, restart_overlap) {
-      some(layer) => assembly.place(burst, layer)
-      none => assembly.unassigned.push(Unassigned { burst, reason: :stray })
+    if not is_short(burst, restart_overlap) {
+      assembly.placed.push(assembly.laid[next_long])
+      next_long += 1
+    } else if layer_for_short(burst, assembly.laid, restart_overlap) is some(layer) {
+      assembly.place(burst, layer)
+      assembly.placed.push(Placed { burst, layer })
+    } else {
+      assembly.unassigned.push(Unassigned { burst, reason: :stray })
     }
   }
 
   assembly
+}
+
+// Bursts that lie on a pass above their own, now that the short ones count. Weld that's laid near
+// one of them is unsettled, since it may change passes once that one has gone, and so isn't judged.
+fn find_too_low(placed: [Placed], restart_overlap: Distance) -> List<Burst> {
+  claim every burst in result { layering.has_too_low(placed, burst, restart_overlap) }
+  claim if result.is_empty() { layering.has_none_too_low(placed, restart_overlap) }
+
+  var found = List<Burst>(), welded = List<Pass>(), unsettled = Coverage()
+  for at, entry in placed {
+    invariant layering.lists_passes(placed[..at], welded.map(pass => pass.bursts))
+    invariant every burst in found { layering.has_too_low(placed, burst, restart_overlap) }
+    invariant if found.is_empty() {
+      unsettled.runs.is_empty() and every i in 0..at {
+        not layering.is_too_low(placed[i], placed[..i], restart_overlap)
+      }
+    }
+
+    prove every i, pass in welded {
+      pass.lies_under(entry.burst.span, restart_overlap)
+        == layering.lies_on(entry.burst.span, placed[..at], i, restart_overlap)
+    } by {
+      lies_under_means_lies_on(pass, placed[..at], i, entry.burst.span, restart_overlap)
+    }
+
+    span = entry.burst.span
+
+    // A short burst under this one may have joined a burst that ends this far away.
+    if unsettled.touches(span.widened(2 * restart_overlap)) {
+      unsettled.add(span)
+    } else if layer_for(welded, span, restart_overlap) > entry.layer + 1 {
+      found.push(entry.burst)
+      unsettled.add(span)
+    }
+
+    welded.grow_to(entry.layer + 1, Pass())
+    welded[entry.layer].add(entry.burst)
+  }
+
+  found
+}
+
+// A burst that was found too low, in this trial or an earlier one, has a true reason from then on.
+proof fn stays_too_low(
+  burst: Burst,
+  bursts: [Burst],
+  before: List<Burst>,
+  after: [Burst],
+  trial: Assembly,
+  overlap: Distance,
+) {
+  require every other in before { after.has(other) }
+  require trial.is_made_from(without(bursts, before), overlap)
+  require would_be_too_low(burst, bursts, before, overlap)
+    or layering.has_too_low(trial.placed, burst, overlap)
+  claim would_be_too_low(burst, bursts, after, overlap)
+}
+
+// Takes the bursts in the order that they were laid. One that's too low can have no part in where
+// the others go, so they're arranged again without it.
+pub fn assemble(bursts: [Burst], restart_overlap: Distance) -> Assembly {
+  // Every burst belongs to exactly one pass or is listed as unassigned.
+  claim every burst: Burst { result.times_listed(burst) == bursts.count_of(burst) }
+
+  // A short overlap at a restart never counts as a new layer.
+  claim result.is_stacked(restart_overlap)
+  claim if are_restarts(bursts, restart_overlap) { result.passes.size <= 1 }
+
+  // A burst that lies on a higher pass never fills a gap beneath it.
+  claim layering.has_none_too_low(result.placed, restart_overlap)
+  claim result.is_true_to(bursts, restart_overlap)
+
+  var too_low = List<Burst>()
+  loop {
+    invariant if are_restarts(bursts, restart_overlap) { too_low.is_empty() }
+    invariant every burst in too_low {
+      too_low.count_of(burst) == bursts.count_of(burst)
+        and would_be_too_low(burst, bursts, too_low, restart_overlap)
+    }
+
+    rest = bursts.filter(burst => not too_low.has(burst))
+    var assembly = arrange(rest, restart_overlap)
+    found = find_too_low(assembly.placed, restart_overlap)
+    if found.is_empty() {
+      prove every burst: Burst {
+        rest.count_of(burst) + too_low.count_of(burst) == bursts.count_of(burst)
+      }
+
+      spec strays = assembly.unassigned
+      listed = too_low.map(burst => Unassigned { burst, reason: :too_low })
+      prove every burst: Burst {
+        listed.count(entry => entry.burst == burst) == too_low.count_of(burst)
+      }
+
+      prove strays.filter(entry => entry.reason == :too_low).size == 0
+      prove listed.filter(entry => entry.reason == :too_low) == listed
+      assembly.unassigned += listed
+      prove assembly.unassigned.filter(entry => entry.reason == :too_low) == listed
+      prove assembly.unassigned.filter(entry => entry.reason == :too_low).map(entry => entry.burst)
+        == too_low
+      return assembly
+    }
+
+    spec before = too_low
+    too_low += rest.filter(burst => found.has(burst))
+    prove every burst in too_low { would_be_too_low(burst, bursts, too_low, restart_overlap) } by {
+      stays_too_low(burst, bursts, before, too_low, assembly, restart_overlap)
+    }
+  }
 }

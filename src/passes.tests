@@ -195,3 +195,65 @@ test "no burst is in a pass below weld that it lies on, however short the bursts
     }
   }
 }
+
+// The slow way, which takes out only the first burst that's too low before it starts again.
+fn assembled_slowly(bursts: [Burst]) -> Assembly {
+  assembly = arrange(bursts, overlap)
+  passes = assembly.passes
+  for burst in bursts {
+    layer = passes.find_where(pass => pass.bursts.has(burst)) else continue
+    if passes[layer + 1..].any(higher => already_welded(burst, higher.bursts) > 20) {
+      return assembled_slowly(bursts.filter(other => other != burst))
+    }
+  }
+
+  assembly
+}
+
+// Each pass's bursts by their numbers, which keeps a failure short enough to read.
+fn numbers_in(assembly: Assembly) -> List<List<u32>> {
+  assembly.passes.map(pass => pass.bursts.map(burst => burst.head.number))
+}
+
+test "a burst is only taken out if it would be too low, and the rest go as if it weren't there" (
+  root: Holed,
+  cap: Holed,
+  further: List<Work>,
+) {
+  bursts = worked_over(root, cap, further)
+  expect numbers_in(assemble(bursts, overlap)) == numbers_in(assembled_slowly(bursts))
+}
+
+test "a burst isn't too low because of the stutter of one that's taken out" {
+  welded = [(0, 100), (105, 300), (0, 100), (105, 300), (96, 126), (95, 117), (108, 128)]
+  expect layers(welded[..] + [(107, 128), (85, 96), (85, 106)])
+    == [[0, 1, 8, 9], [2, 3], [4], [5, 6]]
+}
+
+test "repairs at several places are all taken out" {
+  root = [(0, 110), (135, 410), (435, 600)]
+  cap = [(0, 115), (112, 130), (128, 415), (412, 430), (428, 600)]
+  expect layers(root[..] + cap + [(105, 140), (405, 440)]) == [[0, 1, 2], [3, 4, 5, 6, 7]]
+}
+
+test "a repair may lie on a stutter in the cap by the allowed overlap, and no further" {
+  welded = [(0, 110), (135, 300), (0, 115), (112, 130)]
+  expect layers(welded[..] + [(110, 140)]) == [[0, 1, 4], [2, 3]]
+  expect layers(welded[..] + [(109, 140)]) == [[0, 1], [2, 3]]
+}
+
+test "a repair that came before the cap's stutter is beneath it" {
+  long = [weld(0, 110), weld(135, 300, 60), weld(0, 115, 300), weld(105, 140, 400)]
+  expect layers_of(long[..] + [weld(112, 130, 900), weld(128, 300, 910)]) == [[0, 1, 3], [2, 4, 5]]
+}
+
+test "neither its own stutter nor a second repair fills the gap under a repair" {
+  welded = [weld(0, 110), weld(135, 300, 60), weld(0, 115, 300), weld(112, 130, 330)]
+  further = each(weld(120, 138, 910), weld(105, 140, 910))
+  assembly = assemble(welded[..] + [weld(128, 300, 340), weld(105, 140, 900), further], overlap)
+  expect assembly.passes[0].coverage.gaps(3000) == [Span.between(1100, 1350)]
+}
+
+test "a false start and its restart share a pass, however far they overlap" {
+  expect layers([(0, 300), (0, 115), (112, 130), (105, 300)]) == [[0], [1, 2, 3]]
+}

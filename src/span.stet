@@ -1,7 +1,9 @@
 // Places and lengths along a seam.
 
-// In tenths of a millimetre. The range is what a recording can hold.
-pub type Distance = Int where 0 <= it <= 0xffff_fffe
+const furthest = 0xffff_fffe  // The most that a recording can hold.
+
+// In tenths of a millimetre.
+pub type Distance = Int where 0 <= it <= furthest
 
 // The part of a seam between two points, which may be the same point.
 pub data Span { low: Distance, high: Distance } where low <= high
@@ -41,6 +43,12 @@ pub fn Span.joined(self, other: Span) -> Span {
   Span { low: min(@low, other.low), high: max(@high, other.high) }
 }
 
+// All the places that are within `margin` of the span.
+pub fn Span.widened(self, margin: Size) -> Span {
+  Span { low: max(@low - margin, 0), high: min(@high + margin, furthest) }
+}
+
+expect Span.between(10, 30).widened(20) == Span.between(0, 50)
 expect Span.between(30, 10) == Span { low: 10, high: 30 }
 expect Span.between(0, 20).overlap(Span.between(15, 40)) == 5
 expect Span.between(0, 20).overlap(Span.between(30, 40)) == 0

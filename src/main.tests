@@ -235,3 +235,21 @@ test "a repair across a stutter in the cap doesn't hide the root's gap" with sce
     expect read_file("reports/seam-7.txt")?.ends_with("): lies on top of a higher pass\n") == true
   })
 }
+
+test "a restart neither warms a cold weld nor overheats a sound one" with scenarios {
+  with_tool(() => {
+    cold = [weld(0, 55, amps: 140), weld(35, 80, 70, amps: 140)]
+    sound = [weld(0, 55, 400, amps: 220, seam: 8), weld(35, 80, 470, amps: 220, seam: 8)]
+    stdout = """
+      Seam 7: NEEDS REVIEW
+        pass 1, 0.0 to 80.0 mm: too cold at 0.700 kJ/mm
+      Seam 8: complete and within limits
+
+      Bursts: 4 in passes, 0 unassigned
+
+      """
+    expect run_on("7,80,1,0.8,1.2\n8,80,1,0.8,1.2\n", [recorded(cold[..] + sound)])
+      == CommandResult { exit_code: 1, stdout }
+    expect read_file("reports/seam-8.txt")?.contains("80.0  1.100  within limits") == true
+  })
+}

@@ -1,5 +1,6 @@
 import ./burst { Head, Sample }
 import ./fixtures { weld }
+import ./limits { HeatInput }
 
 fn pass_of(bursts: [Burst]) -> Pass {
   var pass = Pass()
@@ -115,5 +116,38 @@ test "all the energy lands where the torch was, however it wanders" (
   rounding = F64(wanders.sum(wander => wander.steps.size))
   for i, expected in plain_energies(wanders, stretches.map(stretch => stretch.span)) {
     expect (F64(energies[i]) - expected).abs() <= rounding
+  }
+}
+
+// A burst that moves the same way all along, by one of `steps` in each sample. They're in tenths of
+// a millimetre.
+data Steady { from: Start, steps: List<Step>, is_reversed: Bool } where 0 < steps.size <= 10
+type Start = Int where 100 <= it <= 160
+type Step = Int where 1 <= it <= 10
+type Heat = Int where 1 <= it <= 3000
+
+const one_joule_per_mm: HeatInput = 0.001
+
+// At 2.5 V for 200 ms, each 0.2 A puts 1 J/mm into a tenth of a millimetre.
+fn steady_burst(steady: Steady, heat: Heat) -> Burst {
+  var samples = List<Sample?>(), distance: Distance = steady.from
+  for step in steady.steps {
+    distance += if steady.is_reversed { -step } else { step }
+    samples.push(Sample { centivolts: 250, deciamps: u16(heat * step * 2), distance })
+  }
+
+  Burst(Head { ..weld(0, 1).head, from: steady.from, to: distance }, samples)
+}
+
+test "steady welding reads its own heat input, however its bursts overlap" (
+  steadies: List<Steady>,
+  heat: Heat,
+  longest: Longest,
+) {
+  bursts = steadies.map(steady => steady_burst(steady, heat))
+  exactly = one_joule_per_mm * heat
+  for stretch in measure(pass_of(bursts), longest, Coverage()) {
+    expect stretch.heat_input(:half_even) == i128(heat)
+    expect stretch.verdict(Band { min: exactly, max: exactly }) == :within
   }
 }

@@ -9,9 +9,6 @@
   needs review. The alternative is to give no result for the stretches above such a burst.
 - **Is heat input the arc's whole energy?** It's taken as volts × amps × time ÷ length, with no
   factor for the process's thermal efficiency. Limits that assume one must be divided by it first.
-- **Should a restart's overlap count twice?** Both bursts' energy goes into the same length of
-  seam, so a restart raises its stretch's heat input. With the default options, a weld of 0.70 kJ/mm
-  can read 0.84, and so pass a minimum of 0.8.
 - **How short is a short overlap, and how long is a stretch?** They're options. Their defaults, 20 mm
   and 100 mm, are guesses. A seam that's no longer than the overlap needs a smaller one to pass.
 - **Are there tack welds, or beads side by side in one layer?** A recording can't show either. Every
@@ -41,6 +38,7 @@
 6. Damage to a recording is never taken for good data, or passed over in silence.
 7. A run writes all of its reports or none, and never overwrites a file.
 8. A burst that lies on a higher pass by more than `--overlap` never fills a gap beneath it.
+9. Steady welding reads its own heat input, however its restarts overlap.
 
 ## Other rules
 - A burst that's no longer than the restart overlap never makes a layer. It joins the pass of the

@@ -56,8 +56,9 @@ welded, unbroken, over more than `--overlap` of it, counting them, it's unassign
 a higher pass". A false start and its restart still share a pass.
 
 Each unbroken length of a pass is cut into the fewest equal stretches that `--stretch` allows. A
-stretch's heat input is all the energy that the pass put there (volts × amps × time), divided by its
-length. [NOTES.md](NOTES.md) has the finer rules, and the questions for the department.
+stretch's heat input is all the energy that the pass put there (volts × amps × time), divided by the
+length of bead in it. For that, each burst counts the part of the stretch that it covers, once,
+however it weaves. [NOTES.md](NOTES.md) has the finer rules, and the questions for the department.
 
 ## What's proved, and what's tested
 
@@ -85,8 +86,8 @@ were given:
   of its seam that isn't a duplicate.
 - Any other stretch's energy is the volts × amps × time that its pass's samples put there. If a pass
   lacks no samples, its stretches add up to all of their energy, to the microjoule.
-- A stretch is within limits exactly when its energy, divided by its length, is within those of its
-  own pass. A row that's worded for it with those limits says "within limits" just then.
+- A stretch is within limits exactly when its energy, divided by its length of bead, is within those
+  of its own pass. A row that's worded for it with those limits says "within limits" just then.
 - A seam's report begins "complete and within limits", as does its entry in the summary, exactly when
   it has no gaps, every stretch is within limits, its only unassigned bursts are duplicates, and no
   damage was found that could hide a burst.
@@ -102,6 +103,7 @@ These are only tested:
   Gathering the bursts and the damage of several files.
 - The order of bursts that burned at once, on drawn lines of welders with restarts, pauses and lost
   samples. When a burst ended or passed a place, and which is nearest in time to a short one.
+- That steady welding reads its own heat input, however its bursts overlap.
 - That a burst isn't said to lie on a higher pass only because of an earlier one that does.
 - Which of two copies is used, that a further copy changes no pass, and that a length's stretches
   are equal.

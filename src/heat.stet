@@ -8,8 +8,9 @@ import ./span { Distance, Span }
 
 pub type StretchLength = Distance where it > 0
 
-// `energy` is in microjoules, and is none if any samples are missing.
-pub data Stretch { span: Span, energy: i128? }
+// `bead` is the length of weld that was laid in the stretch, which is more than its own where
+// bursts overlap. `energy` is in microjoules, and is none if any samples are missing.
+pub data Stretch { span: Span, bead: Size, energy: i128? }
 
 pub table Verdict | description: Str {
   within          | "within limits"
@@ -23,10 +24,10 @@ pub table Verdict | description: Str {
 // 1 J/mm is this many microjoules in each tenth of a millimetre.
 const energy_per_heat_unit = 100_000
 
-// min <= joules / millimetres <= max, multiplied out. A limit's units are J/mm.
+// min <= joules / millimetres of bead <= max, multiplied out. A limit's units are J/mm.
 spec fn Stretch.is_within(self, band: Band) -> Bool {
   microjoules = @energy else return false
-  tenths = @span.high - @span.low
+  tenths = @bead
   tenths > 0
     and band.min.units * tenths * 1_000_000 <= microjoules * 10
     and microjoules * 10 <= band.max.units * tenths * 1_000_000
@@ -37,9 +38,9 @@ pub fn Stretch.verdict(self, band: Band?) -> Verdict {
   claim (result == :within) == (band is some(allowed) and @is_within(allowed))
 
   energy = @energy else return :missing_samples
-  if @span.length() == 0 { return :no_travel }
+  if @bead == 0 { return :no_travel }
   allowed = band else return :no_limits
-  scale = i128(@span.length()) * energy_per_heat_unit
+  scale = i128(@bead) * energy_per_heat_unit
   if energy < scale * allowed.min.units { return :too_cold }
   if energy > scale * allowed.max.units { return :too_hot }
   :within
@@ -47,7 +48,7 @@ pub fn Stretch.verdict(self, band: Band?) -> Verdict {
 
 // In J/mm. It's none if samples are missing, or if the torch didn't move.
 pub fn Stretch.heat_input(self, rounding: Round) -> i128? {
-  (try @energy).div_round(@span.length() * energy_per_heat_unit, rounding)
+  (try @energy).div_round(i128(@bead) * energy_per_heat_unit, rounding)
 }
 
 spec fn are_in_order(spans: [Span]) -> Bool {
@@ -248,6 +249,43 @@ pub spec fn has_true_energies(stretches: [Stretch], bursts: [Burst]) -> Bool {
     }
 }
 
+// The length of `parts` that's in each span, where each part counts by itself.
+fn lengths_in(spans: [Span], parts: [Span]) -> List<Size> {
+  proved require are_in_order(spans)
+  claim result.size == spans.size
+  claim every i in 0..spans.size { result[i] == parts.sum(part => part.overlap(spans[i])) }
+
+  var lengths = List.filled(spans.size, Size(0))
+  for done, part in parts {
+    invariant lengths.size == spans.size and every i in 0..spans.size {
+      lengths[i] == parts[..done].sum(earlier => earlier.overlap(spans[i]))
+    }
+
+    add_length(edit lengths, spans, part)
+  }
+
+  lengths
+}
+
+fn add_length(edit lengths: List<Size>, spans: [Span], part: Span) {
+  proved require lengths.size == spans.size and are_in_order(spans)
+  claim lengths.size == spans.size
+  claim every i in 0..spans.size { lengths[i] == (old lengths)[i] + part.overlap(spans[i]) }
+
+  var at = spans.partition_point(span => span.high < part.low)
+  while at < spans.size and spans[at].low < part.high {
+    lengths[at] += part.overlap(spans[at])
+    at += 1
+  }
+}
+
+// Whether each burst counts the part of each stretch that it covers, once, however it weaves.
+pub spec fn has_true_beads(stretches: [Stretch], bursts: [Burst]) -> Bool {
+  every stretch in stretches {
+    stretch.bead == bursts.sum(burst => burst.span.overlap(stretch.span))
+  }
+}
+
 // The parts of the seam where any of these bursts lacks samples.
 pub fn blind_coverage(bursts: [Burst]) -> Coverage {
   claim every span: Span {
@@ -278,14 +316,19 @@ pub fn measure(pass: Pass, longest: StretchLength, in_doubt: Coverage) -> List<S
 
   // All that was welded is measured, and no average is taken over more than `longest`.
   claim is_divided(pass.coverage, result.map(stretch => stretch.span), longest)
-  claim has_true_energies(result, pass.bursts)
+  claim has_true_energies(result, pass.bursts) and has_true_beads(result, pass.bursts)
 
   spans = divide_all(pass.coverage, longest)
   energies = energies_in(spans, pass.bursts)
+  beads = lengths_in(spans, pass.bursts.map(burst => burst.span))
   blind = blind_coverage(pass.bursts)
   stretches = List.filled_by(spans.size, i => {
     lacks_samples = blind.touches(spans[i]) or in_doubt.touches(spans[i])
-    Stretch { span: spans[i], energy: if lacks_samples { none } else { energies[i] } }
+    Stretch {
+      span: spans[i],
+      bead: beads[i],
+      energy: if lacks_samples { none } else { energies[i] },
+    }
   })
 
   // If no samples are missing, no energy was left out, so the stretches have the same total.

@@ -24,9 +24,16 @@ test "a run is cut into equal stretches, with no sliver at its end" {
   expect divide(Span.between(0, 1000), 500).map(part => part.length()) == [500, 500]
 }
 
-test "a restart's overlap and a pause both add heat" {
-  expect heat_inputs([weld(0, 80), weld(70, 100)]) == [1000, 1200]
+test "a restart's overlap is averaged in by its length, and a pause adds heat" {
+  expect heat_inputs([weld(0, 80), weld(70, 100)]) == [1000, 1000]
+  expect heat_inputs([weld(0, 80), weld(70, 100, amps: 300)]) == [1000, 1250]
   expect heat_inputs([weld(0, 100), weld(50, 50)]) == [1020, 1000]
+}
+
+test "a burst that weaves lays its length of bead only once" {
+  (out, back, on) = (weld(0, 30), weld(30, 20), weld(20, 50))
+  samples = out.samples.value[..] + back.samples.value + on.samples.value
+  expect heat_inputs([Burst(weld(0, 50).head, samples)]) == [1400]
 }
 
 test "a missing sample spoils only the stretches that it may belong to" {
@@ -53,7 +60,7 @@ test "limits are inclusive, and a microjoule beyond them is outside" {
     (100_000_000_001, Verdict.too_hot),
   )
 
-  expect Stretch { span: Span.between(0, 500), energy: i128(energy) }.verdict(Band {
+  expect Stretch { span: Span.between(0, 500), bead: 500, energy: i128(energy) }.verdict(Band {
     min: 1,
     max: 2,
   }) == verdict

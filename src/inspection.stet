@@ -24,6 +24,8 @@ pub type CheckedPass {
   }
   // A stretch's energy is the volts × amps × time that the pass's bursts put there.
   claim heat.has_true_energies(@stretches, @bursts)
+  // It's divided by the length of bead that they laid there.
+  claim heat.has_true_beads(@stretches, @bursts)
   // A stretch with missing samples is never within limits.
   claim every stretch in @stretches {
     every burst in @bursts {

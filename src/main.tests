@@ -33,7 +33,7 @@ test "a pass is assembled across machines, and each seam gets a file" with scena
       """
     expect run_command("{command} a.wld b.wld") == CommandResult { stdout: summary }
     expect read_file("reports/summary.txt") == summary
-    expect read_file("reports/seam-7.txt")?.contains("100.0  200.0  1.100  within limits") == true
+    expect read_file("reports/seam-7.txt")?.contains("100.0  200.0  1.000  within limits") == true
     expect read_file("reports/seam-8.txt")?.contains("0.0   50.0  1.000  within limits") == true
   })
 }
@@ -86,13 +86,14 @@ test "a recording that's cut off puts every seam's own report in doubt" with sce
 }
 
 test "the overlap and the stretch can be chosen" with scenarios {
-  (option, finding) = each(
-    ("--stretch 20", "pass 1, 100.0 to 120.0 mm: too hot at 1.500 kJ/mm"),
+  (option, line) = each(
+    ("--stretch 20", "100.0  120.0  1.000  within limits"),
     ("--overlap 9.9", "pass 3, 0.0 to 100.0 mm: no limits at 1.500 kJ/mm"),
   )
 
   with_tool(() => {
-    expect run_command("{command} {option} a.wld b.wld").stdout.contains(finding)
+    _ = run_command("{command} {option} a.wld b.wld")
+    expect read_file("reports/seam-7.txt")?.contains(line) == true
   })
 }
 

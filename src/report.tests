@@ -46,8 +46,8 @@ test "a seam's report has its findings, its passes and its unassigned bursts" {
 
 test "a heat input that's barely outside the limits isn't printed as on them" {
   span = Span.between(0, 500)
-  expect heat_text(Stretch { span, energy: i128(60_000_000_001) }, :too_hot) == "1.201"
-  expect heat_text(Stretch { span, energy: i128(39_999_999_999) }, :too_cold) == "0.799"
+  expect heat_text(Stretch { span, bead: 500, energy: i128(60_000_000_001) }, :too_hot) == "1.201"
+  expect heat_text(Stretch { span, bead: 500, energy: i128(39_999_999_999) }, :too_cold) == "0.799"
 }
 
 test "a duplicate is harmless, but a burst with no seam isn't" {

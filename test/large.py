@@ -30,7 +30,7 @@ limits = ["seam,length_mm,pass,min_kj_mm,max_kj_mm"]
 number = 0
 for seam in range(1, SEAMS + 1):
     for layer in range(1, PASSES + 1):
-        limits.append(f"{seam},{BURSTS * BURST_MM},{layer},1,1.05")
+        limits.append(f"{seam},{BURSTS * BURST_MM},{layer},1,1")
         for burst in range(BURSTS):
             number += 1
             machine = number % MACHINES
@@ -54,9 +54,9 @@ assert (result.returncode, result.stderr) == (1, ""), result.stderr
 assert len(os.listdir("reports")) == SEAMS + 1
 assert [line for line in result.stdout.splitlines() if "within limits" not in line] == [
     "Seam 42: NEEDS REVIEW",
-    "  pass 3, 1700.0 to 1800.0 mm: too hot at 1.600 kJ/mm",
+    "  pass 3, 1700.0 to 1800.0 mm: too hot at 1.524 kJ/mm",
     "  pass 3, 1800.0 to 1900.0 mm: too hot at 2.000 kJ/mm",
-    "  pass 3, 1900.0 to 2000.0 mm: too hot at 2.050 kJ/mm",
+    "  pass 3, 1900.0 to 2000.0 mm: too hot at 1.953 kJ/mm",
     "",
     f"Bursts: {number} in passes, 0 unassigned",
 ], result.stdout

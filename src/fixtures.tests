@@ -3,7 +3,7 @@ import crc
 import ./burst { Burst, Head, Sample }
 
 // A steady burst at 5 mm/s, with a sample for each millimetre. Distances are in millimetres. At
-// 25 V and 200 A, its heat input is 1 kJ/mm.
+// 25 V and 200 A, its heat input is 1 kJ/mm. `missing` and `arc_out` list samples by position.
 pub fn weld(
   from: Int,
   to: Int,
@@ -12,6 +12,7 @@ pub fn weld(
   machine: u16 = 1,
   seam: u32 = 7,
   missing: [Int] = [],
+  arc_out: [Int] = [],
 ) -> Burst {
   head = Head {
     machine,
@@ -27,7 +28,8 @@ pub fn weld(
   var samples = List<Sample?>()
   for i in 0..Int(head.sample_count) {
     distance = (from + (i + 1) * (to - from).sign()) * 10
-    sample = Sample { centivolts: 2500, deciamps: u16(amps * 10), distance }
+    deciamps = if arc_out.has(i) { 0 } else { u16(amps * 10) }
+    sample = Sample { centivolts: 2500, deciamps, distance }
     samples.push(if missing.has(i) { none } else { sample })
   }
 

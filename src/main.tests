@@ -2,6 +2,7 @@
 import server/scenarios {
   CommandResult, check_all_or_nothing, check_concurrent, read_file, run_command, write_file,
 }
+import ./burst { Sample }
 import ./fixtures { recorded, weld }
 
 // Between them, a.wld and b.wld hold both passes of seam 7, and the one of seam 8.
@@ -252,5 +253,26 @@ test "a restart neither warms a cold weld nor overheats a sound one" with scenar
     expect run_on("7,80,1,0.8,1.2\n8,80,1,0.8,1.2\n", [recorded(cold[..] + sound)])
       == CommandResult { exit_code: 1, stdout }
     expect read_file("reports/seam-8.txt")?.contains("80.0  1.100  within limits") == true
+  })
+}
+
+test "travel with the arc out needs review, and a pause with it out doesn't" with scenarios {
+  with_tool(() => {
+    crossing = weld(0, 290, arc_out: List.filled_by(15, i => 115 + i))
+    steady = weld(0, 80, 400, seam: 8)
+    var samples = copy steady.samples.value
+    samples.insert(63, Sample { centivolts: 2500, deciamps: 0, distance: 630 })
+    stdout = """
+      Seam 7: NEEDS REVIEW
+        pass 1, 96.6 to 193.3 mm: arc out
+      Seam 8: complete and within limits
+
+      Bursts: 2 in passes, 0 unassigned
+
+      """
+    bytes = recorded([crossing, Burst(steady.head, samples)])
+    expect run_on("7,290,1,0.8,1.2\n8,80,1,0.8,1.2\n", [bytes])
+      == CommandResult { exit_code: 1, stdout }
+    expect read_file("reports/seam-7.txt")?.contains("96.6  193.3      ?  arc out\n") == true
   })
 }

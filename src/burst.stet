@@ -150,6 +150,15 @@ pub fn Burst.blind_spans(self) -> List<Span> {
   spans
 }
 
+// Whether the torch crossed some length of `span` during a sample of 0 A or 0 V.
+pub spec fn Burst.had_arc_out_in(self, span: Span) -> Bool {
+  any at, sample in @samples.value {
+    sample is some(known)
+      and (known.deciamps == 0 or known.centivolts == 0)
+      and Span.between(@known_before(at), known.distance).overlap(span) > 0
+  }
+}
+
 // Where the torch is known to have been, and when.
 data Waypoint { distance: Distance, time: Moment }
 

@@ -32,6 +32,12 @@ pub type CheckedPass {
       if burst.lacks_samples_in(stretch.span) { stretch.verdict(@band) == :missing_samples }
     }
   }
+  // Nor is one that was crossed with the arc out.
+  claim every stretch in @stretches {
+    every burst in @bursts {
+      if burst.had_arc_out_in(stretch.span) { stretch.verdict(@band) != :within }
+    }
+  }
 
 // Whether the gaps are exactly the parts of the seam that none of the pass's bursts covers.
 spec fn CheckedPass.has_true_gaps(self, length: Distance) -> Bool {

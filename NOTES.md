@@ -1,9 +1,8 @@
 # Notes
 
 ## Open questions
-- **Can the arc be out within a burst?** It's taken to burn all the way. So 15 mm of samples at 0 A,
-  or a jump of 15 mm in one sample, is no gap, and is only averaged into its stretch, which may pass.
-  Listing them needs a least current and a greatest speed from the department.
+- **Can the torch jump?** A jump of 15 mm in one sample is no gap, and is only averaged into its
+  stretch, which may pass. Listing it needs a greatest speed from the department.
 - **Should an unassigned burst keep its layer?** It doesn't. If the root runs too far past the seam's
   end, or names two seams, the next pass is taken for the root and judged by its limits. The seam
   needs review. The alternative is to give no result for the stretches above such a burst.
@@ -39,6 +38,7 @@
 7. A run writes all of its reports or none, and never overwrites a file.
 8. A burst that lies on a higher pass by more than `--overlap` never fills a gap beneath it.
 9. Steady welding reads its own heat input, however its restarts overlap.
+10. A stretch crossed with the arc out is never within limits.
 
 ## Other rules
 - A burst that's no longer than the restart overlap never makes a layer. It joins the pass of the
@@ -65,5 +65,6 @@
   microjoule. A pause exactly between two stretches counts for the one nearer the seam's start.
 - A missing sample spoils every stretch that touches the length between the known distances around it.
   Samples also count as missing if they stop short of where the arc went out.
+- The arc being out counts only for the burst's own pass, even where a restart welds over it.
 - A spot of a pass with no length has no heat input, and needs review as "no travel".
 - A heat input outside its limits is printed rounded away from them.

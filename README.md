@@ -58,7 +58,13 @@ a higher pass". A false start and its restart still share a pass.
 Each unbroken length of a pass is cut into the fewest equal stretches that `--stretch` allows. A
 stretch's heat input is all the energy that the pass put there (volts × amps × time), divided by the
 length of bead in it. For that, each burst counts the part of the stretch that it covers, once,
-however it weaves. [NOTES.md](NOTES.md) has the finer rules, and the questions for the department.
+however it weaves.
+
+A stretch reads "arc out", with no figure, and needs review, if its pass's torch crossed some length
+of it during a sample of 0 A or 0 V. Only "missing samples" comes before that result. Such a sample
+without travel changes nothing.
+
+[NOTES.md](NOTES.md) has the finer rules, and the questions for the department.
 
 ## What's proved, and what's tested
 
@@ -86,8 +92,11 @@ were given:
   of its seam that isn't a duplicate.
 - Any other stretch's energy is the volts × amps × time that its pass's samples put there. If a pass
   lacks no samples, its stretches add up to all of their energy, to the microjoule.
-- A stretch is within limits exactly when its energy, divided by its length of bead, is within those
-  of its own pass. A row that's worded for it with those limits says "within limits" just then.
+- A stretch that lacks no samples is judged as arc out, and never as within limits, exactly when its
+  pass's torch crossed some length of it during a sample of 0 A or 0 V.
+- Any other stretch is within limits exactly when its energy, divided by its length of bead, is
+  within those of its own pass. A row that's worded for it with those limits says "within limits"
+  just then.
 - A seam's report begins "complete and within limits", as does its entry in the summary, exactly when
   it has no gaps, every stretch is within limits, its only unassigned bursts are duplicates, and no
   damage was found that could hide a burst.

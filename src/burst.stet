@@ -159,6 +159,40 @@ pub spec fn Burst.had_arc_out_in(self, span: Span) -> Bool {
   }
 }
 
+// The torch's travel during each sample of 0 A or 0 V.
+pub fn Burst.arc_out_spans(self) -> List<Span> {
+  claim every span: Span {
+    @had_arc_out_in(span) == (any travel in result { travel.overlap(span) > 0 })
+  }
+
+  var spans = List<Span>(), from = @head.from
+  for at, sample in @samples.value {
+    invariant from == @known_before(at)
+    invariant every i in 0..at {
+      if @samples[i] is some(done) and (done.deciamps == 0 or done.centivolts == 0) {
+        spans.has(Span.between(@known_before(i), done.distance))
+      }
+    }
+
+    invariant every travel in spans {
+      any i in 0..at {
+        @samples[i] is some(done)
+          and (done.deciamps == 0 or done.centivolts == 0)
+          and travel == Span.between(@known_before(i), done.distance)
+      }
+    }
+
+    known = sample else continue
+    if known.deciamps == 0 or known.centivolts == 0 {
+      spans.push(Span.between(from, known.distance))
+    }
+
+    from = known.distance
+  }
+
+  spans
+}
+
 // Where the torch is known to have been, and when.
 data Waypoint { distance: Distance, time: Moment }
 

@@ -10,13 +10,14 @@ pub type StretchLength = Distance where it > 0
 
 // `bead` is the length of weld that was laid in the stretch, which is more than its own where
 // bursts overlap. `energy` is in microjoules, and is none if any samples are missing.
-pub data Stretch { span: Span, bead: Size, energy: i128? }
+pub data Stretch { span: Span, bead: Size, energy: i128?, had_arc_out: Bool = false }
 
 pub table Verdict | description: Str {
   within          | "within limits"
   too_cold        | "too cold"
   too_hot         | "too hot"
   missing_samples | "missing samples"
+  arc_out         | "arc out"
   no_travel       | "no travel"
   no_limits       | "no limits"
 }
@@ -29,6 +30,7 @@ spec fn Stretch.is_within(self, band: Band) -> Bool {
   microjoules = @energy else return false
   tenths = @bead
   tenths > 0
+    and not @had_arc_out
     and band.min.units * tenths * 1_000_000 <= microjoules * 10
     and microjoules * 10 <= band.max.units * tenths * 1_000_000
 }
@@ -38,6 +40,7 @@ pub fn Stretch.verdict(self, band: Band?) -> Verdict {
   claim (result == :within) == (band is some(allowed) and @is_within(allowed))
 
   energy = @energy else return :missing_samples
+  if @had_arc_out { return :arc_out }
   if @bead == 0 { return :no_travel }
   allowed = band else return :no_limits
   scale = i128(@bead) * energy_per_heat_unit
@@ -46,8 +49,9 @@ pub fn Stretch.verdict(self, band: Band?) -> Verdict {
   :within
 }
 
-// In J/mm. It's none if samples are missing, or if the torch didn't move.
+// In J/mm. It's none if samples are missing, if the arc was out, or if the torch didn't move.
 pub fn Stretch.heat_input(self, rounding: Round) -> i128? {
+  if @had_arc_out { return none }
   (try @energy).div_round(i128(@bead) * energy_per_heat_unit, rounding)
 }
 
@@ -306,12 +310,27 @@ pub fn blind_coverage(bursts: [Burst]) -> Coverage {
   blind
 }
 
+// Whether the torch crossed some length of each span with the arc out.
+fn arc_out_in(spans: [Span], bursts: [Burst]) -> List<Bool> {
+  proved require are_in_order(spans)
+  claim result.size == spans.size
+  claim every i in 0..spans.size {
+    result[i] == any burst in bursts { burst.had_arc_out_in(spans[i]) }
+  }
+
+  lengths_in(spans, bursts.flat_map(burst => burst.arc_out_spans())).map(length => length > 0)
+}
+
 // `in_doubt` is where samples are missing from bursts that are in no pass, and may be this one's.
 pub fn measure(pass: Pass, longest: StretchLength, in_doubt: Coverage) -> List<Stretch> {
   claim every stretch in result {
     (stretch.energy is none)
       == (in_doubt.reaches(stretch.span)
         or any burst in pass.bursts { burst.lacks_samples_in(stretch.span) })
+  }
+
+  claim every stretch in result {
+    stretch.had_arc_out == any burst in pass.bursts { burst.had_arc_out_in(stretch.span) }
   }
 
   // All that was welded is measured, and no average is taken over more than `longest`.
@@ -321,6 +340,7 @@ pub fn measure(pass: Pass, longest: StretchLength, in_doubt: Coverage) -> List<S
   spans = divide_all(pass.coverage, longest)
   energies = energies_in(spans, pass.bursts)
   beads = lengths_in(spans, pass.bursts.map(burst => burst.span))
+  arc_out = arc_out_in(spans, pass.bursts)
   blind = blind_coverage(pass.bursts)
   stretches = List.filled_by(spans.size, i => {
     lacks_samples = blind.touches(spans[i]) or in_doubt.touches(spans[i])
@@ -328,6 +348,7 @@ pub fn measure(pass: Pass, longest: StretchLength, in_doubt: Coverage) -> List<S
       span: spans[i],
       bead: beads[i],
       energy: if lacks_samples { none } else { energies[i] },
+      had_arc_out: arc_out[i],
     }
   })
 

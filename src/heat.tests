@@ -72,6 +72,34 @@ test "a spot with no length has no heat input, and isn't within limits" {
     == :no_travel
 }
 
+// Each stretch's verdict in a pass that has no limits, where none is over 50 mm.
+fn verdicts(bursts: [Burst]) -> List<Verdict> {
+  measure(pass_of(bursts), 500, Coverage()).map(stretch => stretch.verdict(none))
+}
+
+test "the arc is out only in the stretches that the torch crossed, and they have no heat input" {
+  burst =
+    each(weld(0, 150, arc_out: [50]), weld(0, 150, arc_out: [99]), weld(150, 0, arc_out: [50]))
+  expect verdicts([burst]) == [:no_limits, :arc_out, :no_limits]
+  expect heat_inputs([burst]) == [1000, none, 1000]
+}
+
+test "a sample of 0 A or 0 V puts the arc out if the torch moved, and otherwise changes nothing" {
+  (centivolts, deciamps) = each((u16(0), u16(2000)), (u16(2500), u16(0)))
+  whole = weld(0, 50)
+  (distance, verdict, heat) =
+    each<(Int, Verdict, Int?)>((200, :no_limits, 1000), (201, :arc_out, none))
+  var samples = copy whole.samples.value
+  samples.insert(20, Sample { centivolts, deciamps, distance })
+  expect verdicts([Burst(whole.head, samples)]) == [verdict]
+  expect heat_inputs([Burst(whole.head, samples)]) == [heat]
+}
+
+test "missing samples come before the arc being out, and a restart doesn't make up for either" {
+  expect verdicts([weld(0, 50, missing: [10], arc_out: [30])]) == [:missing_samples]
+  expect verdicts([weld(0, 40, arc_out: [39]), weld(30, 50)]) == [:arc_out]
+}
+
 type Point = Int where 0 <= it <= 60
 type Longest = Int where 1 <= it <= 20
 data Wander { from: Point, steps: List<(u16, u16, Point)> } where steps.size > 0

@@ -38,6 +38,12 @@ pub type CheckedPass {
       if burst.had_arc_out_in(stretch.span) { stretch.verdict(@band) != :within }
     }
   }
+  // Such a stretch, and no other, is judged as arc out, unless samples are missing from it too.
+  claim every stretch in @stretches {
+    (stretch.verdict(@band) == :arc_out)
+      == (stretch.energy is not none
+        and any burst in @bursts { burst.had_arc_out_in(stretch.span) })
+  }
 
 // Whether the gaps are exactly the parts of the seam that none of the pass's bursts covers.
 spec fn CheckedPass.has_true_gaps(self, length: Distance) -> Bool {

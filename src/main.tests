@@ -2,7 +2,7 @@
 import server/scenarios {
   CommandResult, check_all_or_nothing, check_concurrent, read_file, run_command, write_file,
 }
-import ./burst { Sample }
+import ./burst { Head, Sample }
 import ./fixtures { recorded, weld }
 
 // Between them, a.wld and b.wld hold both passes of seam 7, and the one of seam 8.
@@ -274,5 +274,22 @@ test "travel with the arc out needs review, and a pause with it out doesn't" wit
     expect run_on("7,290,1,0.8,1.2\n8,80,1,0.8,1.2\n", [bytes])
       == CommandResult { exit_code: 1, stdout }
     expect read_file("reports/seam-7.txt")?.contains("96.6  193.3      ?  arc out\n") == true
+  })
+}
+
+test "a burst that's exported again with a corrected time isn't a second pass" with scenarios {
+  with_tool(() => {
+    burst = weld(0, 80)
+    corrected = Burst(Head { ..burst.head, started: burst.head.started + 1h }, burst.samples.value)
+    stdout = """
+      Seam 7: NEEDS REVIEW
+        pass 2, 0.0 to 80.0 mm: gap
+        1 burst couldn't be placed in a pass
+
+      Bursts: 1 in passes, 1 unassigned
+
+      """
+    expect run_on("7,80,1,0.8,1.2\n7,80,2,0.8,1.2\n", [recorded([burst]), recorded([corrected])])
+      == CommandResult { exit_code: 1, stdout }
   })
 }

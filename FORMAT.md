@@ -28,6 +28,9 @@ the CRC-32 of zip and PNG.
 A machine sets every bit of a reading that it couldn't take, and that whole sample then counts as
 missing. The two distances in a head can't be missing.
 
+A machine never reuses a burst's number. So bursts with the same machine and number are copies of one
+another, whatever else they say.
+
 ## Damage
 - A burst with a sound head, but with samples that are cut short or fail their checksum, is kept
   with no samples. It takes its place in a pass, and none of its stretches can be within limits.

@@ -6,9 +6,8 @@ import ./passes { Reason, Unassigned }
 // `kept` is in order of starting time.
 pub data Screened { kept: List<Burst> = [], unassigned: List<Unassigned> = [] }
 
-pub spec fn are_copies(a: Head, b: Head) -> Bool {
-  (a.machine, a.number, a.started) == (b.machine, b.number, b.started)
-}
+// A machine never reuses a burst's number.
+pub spec fn are_copies(a: Head, b: Head) -> Bool { a.machine == b.machine and a.number == b.number }
 
 spec fn adds_nothing_to(burst: Burst, other: Burst) -> Bool {
   other.head == burst.head and (burst.samples.size == 0 or other.samples == burst.samples)

@@ -13,9 +13,7 @@
 - **Are there tack welds, or beads side by side in one layer?** A recording can't show either. Every
   bead counts as a layer, and so does a tack that's longer than the restart overlap.
 - **Do the machines' clocks agree?** They're trusted to say which of two bursts lies on top, so a slow
-  clock can swap two passes without warning. A burst that's exported again with a corrected time
-  isn't seen as a copy, and can stand in for a pass that nobody welded. If machines never reuse a
-  burst's number, that could be caught.
+  clock can swap two passes without warning.
 - **What should a wholly lost burst do to a report?** Nothing says where it was, so every seam in the
   run needs review, but each stretch keeps the result that its surviving bursts give.
 - **Should an unassigned burst's missing samples count?** Nothing says which pass it was part of, so
@@ -51,9 +49,9 @@
 - When two machines weld the same length at once, the first to pass its middle is underneath,
   however short that length is. Where samples are missing or lost, the torch is taken to have moved
   steadily, for as long as its head says.
-- Bursts with the same machine, number and starting time are copies. Of a seam's, the one with the
-  most samples is used, or the first given if that's a tie. The rest are unassigned, and need review
-  only if they disagree with it. If that one is off the seam, no other takes its place.
+- Bursts with the same machine and number are copies. Of a seam's, the one with the most samples is
+  used, or the first given if that's a tie. The rest are unassigned, and need review only if they
+  disagree with it, as a different time does. If that one is off the seam, no other takes its place.
 - If a burst's copies name different seams in the limits, it's used for none, and each of them needs
   review. A copy with no seam, or an unlisted one, doesn't count for this.
 - A burst may run past its seam's end by as much as the restart overlap. Beyond that it's unassigned.

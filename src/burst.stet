@@ -14,11 +14,9 @@ pub data Head {
 }
 
 // What all the copies of a burst have in common, whatever else they say.
-pub data BurstId { started: Moment, machine: u16, number: u32 }
+pub data BurstId { machine: u16, number: u32 }
 
-pub fn Head.id(self) -> BurstId {
-  BurstId { started: @started, machine: @machine, number: @number }
-}
+pub fn Head.id(self) -> BurstId { BurstId { machine: @machine, number: @number } }
 
 pub type Interval = u16 where it > 0
 

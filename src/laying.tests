@@ -80,7 +80,7 @@ fn burst_of(leg: Leg, from: Int, to: Int, machine: u16, start_ms: Int) -> Burst 
 
   steady = weld(from, to, machine: machine, missing: missing)
   started = steady.head.started + Duration.from_ms(start_ms)
-  head = Head { ..steady.head, started, interval_ms: leg.ms_per_mm }
+  head = Head { ..steady.head, number: u32(start_ms), started, interval_ms: leg.ms_per_mm }
   Burst(head, if leg.loss is some(:damaged) { [] } else { steady.samples.value })
 }
 

@@ -3,7 +3,7 @@
 import ./burst { Burst, BurstId, Head }
 import ./passes { Reason, Unassigned }
 
-// `kept` is in order of starting time.
+// Both are in order of starting time.
 pub data Screened { kept: List<Burst> = [], unassigned: List<Unassigned> = [] }
 
 // A machine never reuses a burst's number.
@@ -53,9 +53,7 @@ pub spec fn heeds_disputes(kept: [Burst], aside: [Unassigned], disputed: Set<Bur
   }
 }
 
-spec fn is_before(a: Head, b: Head) -> Bool {
-  (a.started, a.machine, a.number) < (b.started, b.machine, b.number)
-}
+spec fn is_before(a: Head, b: Head) -> Bool { (a.machine, a.number) < (b.machine, b.number) }
 
 // The bursts whose copies don't all name the same seam.
 pub fn disputed_among(bursts: [Burst]) -> Set<BurstId> {
@@ -119,9 +117,7 @@ pub fn screen(bursts: [Burst], furthest: Int, disputed: Set<BurstId>) -> Screene
   }
 
   // Copies end up side by side, with the fullest first.
-  sorted = bursts.sorted_by(burst => {
-    (burst.head.started, burst.head.machine, burst.head.number, -burst.samples.size)
-  })
+  sorted = bursts.sorted_by(burst => (burst.head.machine, burst.head.number, -burst.samples.size))
 
   var screened = Screened {}, versions = List<Burst>()
   for at, burst in sorted {
@@ -169,5 +165,7 @@ pub fn screen(bursts: [Burst], furthest: Int, disputed: Set<BurstId>) -> Screene
     }
   }
 
+  screened.kept.sort_by(burst => burst.head.started)
+  screened.unassigned.sort_by(entry => entry.burst.head.started)
   screened
 }

@@ -1,5 +1,9 @@
 import ./fixtures { weld }
 
+fn an_hour_later(burst: Burst) -> Burst {
+  Burst(Head { ..burst.head, started: burst.head.started + 1h }, burst.samples.value)
+}
+
 fn keeps_one(kept: Burst, burst: Burst, reason: Reason) -> Screened {
   Screened { kept: [kept], unassigned: [Unassigned { burst, reason }] }
 }
@@ -22,8 +26,25 @@ test "a whole copy is preferred to a damaged one" {
 }
 
 test "copies that disagree aren't passed off as duplicates" {
-  other = each(weld(0, 50, amps: 300), weld(0, 40))
+  other = each(weld(0, 50, amps: 300), weld(0, 40), an_hour_later(weld(0, 50)))
   expect screen([weld(0, 50), other], 3000, Set()) == keeps_one(weld(0, 50), other, :conflicting)
+}
+
+test "of copies with different times, the fullest is used, or else the first given" {
+  (early, between) = (weld(0, 50), weld(50, 90, 60))
+  late = an_hour_later(early)
+  expect screen([late, between, early], 3000, Set()) == Screened {
+    kept: [between, late],
+    unassigned: [Unassigned { burst: early, reason: :conflicting }],
+  }
+
+  damaged = Burst(early.head, [])
+  expect screen([damaged, late], 3000, Set()) == keeps_one(late, damaged, :conflicting)
+}
+
+test "unassigned bursts are listed in order of time" {
+  bursts = [weld(0, 301, 0, machine: 2), weld(0, 301, 90)]
+  expect screen(bursts.reversed(), 3000, Set()).unassigned.map(entry => entry.burst) == bursts
 }
 
 test "a burst that goes too far is off the seam" {
@@ -33,7 +54,8 @@ test "a burst that goes too far is off the seam" {
 
 test "a burst is disputed if its copies name different seams, and its further copies are duplicates" {
   (burst, other) = (weld(0, 50), weld(0, 50, 60))
-  disputed = disputed_among([burst, other, other, weld(0, 50, seam: 8)])
+  elsewhere = each(weld(0, 50, seam: 8), an_hour_later(weld(0, 50, seam: 8)))
+  disputed = disputed_among([burst, other, other, elsewhere])
   screened = screen([burst, other, burst], 3000, disputed)
   expect screened.kept == [other]
   expect screened.unassigned.map(entry => entry.reason) == [:two_seams, :duplicate]

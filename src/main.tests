@@ -293,3 +293,25 @@ test "a burst that's exported again with a corrected time isn't a second pass" w
       == CommandResult { exit_code: 1, stdout }
   })
 }
+
+test "a burst isn't judged by the next one's samples" with scenarios {
+  with_tool(() => {
+    // The root is too hot. Its samples are cut out, along with the cap's head.
+    var bytes = recorded([weld(0, 80, amps: 400), weld(0, 80, 400)])
+    bytes.remove_range(45, 45 + 80 * 8 + 4 + 40)
+    stdout = """
+      Seam 7: NEEDS REVIEW
+        pass 1, 0.0 to 80.0 mm: missing samples
+        pass 2, 0.0 to 80.0 mm: gap
+        a damaged recording may have held more bursts of this seam
+
+      Damaged recordings
+        1.wld: it should hold 2 bursts, but has 1
+
+      Bursts: 1 in passes, 0 unassigned
+
+      """
+    expect run_on("7,80,1,0.8,1.2\n7,80,2,0.8,1.2\n", [bytes])
+      == CommandResult { exit_code: 1, stdout }
+  })
+}

@@ -102,7 +102,21 @@ test "any mix of damage is noticed, and never read as data" (harms: List<Harm>) 
   })
 }
 
-// The format doesn't tie samples to their head, so only the count shows this (NOTES.md).
+// The format doesn't tie samples to their head, so only the count shows this.
 test "a cut that gives one burst the samples of the next is noticed" {
   expect parse(harmed(recorded(three_bursts()), [:drop(40, 68)])).damage == [:wrong_count(3, 2)]
+}
+
+test "no cut, of any place or size, leaves a burst with samples that aren't its own" {
+  bursts = three_bursts()
+  whole = recorded(bursts)
+  for from in 5..whole.size {
+    for to in from + 1..=whole.size {
+      recording = parse(concat([whole[..from], whole[to..]]))
+      expect not recording.damage.is_empty()
+      expect recording.bursts.all(found => {
+        bursts.any(burst => found == burst or found == Burst(burst.head, []))
+      })
+    }
+  }
 }

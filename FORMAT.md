@@ -36,3 +36,6 @@ another, whatever else they say.
   with no samples. It takes its place in a pass, and none of its stretches can be within limits.
 - Any other bytes that can't be read are skipped, up to the next sound head. They may have held a
   burst of any seam, and so may a file whose closing is missing or has the wrong count.
+- If a recording's only damage is that it has fewer bursts than its closing counts, all of its bursts
+  are kept with no samples. A cut may have given one of them the samples of another, and the
+  checksums can't show that.

@@ -19,10 +19,7 @@
 - **Should an unassigned burst's missing samples count?** Nothing says which pass it was part of, so
   they count for every pass there. That's the safe reading of rule 3, but it hides those stretches'
   figures. An unassigned burst's energy counts for no pass, though its seam needs review.
-- **Should the samples' checksum cover their head too?** It doesn't, so a cut of exactly one burst's
-  size can give a burst the next one's samples, against rule 6. The closing's count shows it, so every
-  seam needs review, but that burst's stretches may read "within limits", against rule 3. Mending it
-  needs a new format, or else distrusting every sample in a file whose count is short.
+- **Can a burst still get the next one's samples?** That may go unseen in a file with other damage.
 
 ## Rules that must always hold
 1. Every burst belongs to exactly one pass or is listed as unassigned.

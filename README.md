@@ -103,9 +103,10 @@ were given:
 - A run that reaches its end exits with 0 if that's so of every seam, every burst has a listed seam
   and no damage was found, and otherwise with 1.
 
-Of reading a recording, it's proved that each burst has all the samples that its head counts, or is
-listed as damaged. If no damage is listed, its bursts account for the file's whole size and match
-the closing's count. The compiler checks that no file is written but by saving the folder of reports.
+Of reading a recording, it's proved that no burst has samples if a short count is the only damage.
+Otherwise each has all that its head counts, or is listed as damaged. If no damage is listed, its
+bursts account for the file's whole size and match the closing's count. The compiler checks that no
+file is written but by saving the folder of reports.
 
 These are only tested:
 - Reading the numbers in recordings, limits and options, and that the checksums notice damage.

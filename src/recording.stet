@@ -91,6 +91,20 @@ fn Recording.skip(edit self, from: Size, to: Size) {
   if from < to { @damage.push(:unreadable(from, to - from)) }
 }
 
+// The samples' checksum doesn't cover their head, so a cut of just the right size gives a burst the
+// samples of a later one. The only sign is a short count, which doesn't say which burst it was.
+fn Recording.check_count(edit self, written: u32) {
+  if written > @bursts.size and @damage.is_empty() {
+    @bursts = @bursts.map(burst => Burst(burst.head, []))
+  }
+
+  if written != @bursts.size { @damage.push(:wrong_count(written, @bursts.size)) }
+}
+
+spec fn Recording.is_only_short(self) -> Bool {
+  @damage is [:wrong_count(written, _)] and written > @bursts.size
+}
+
 // Whether each burst has all the samples that its head counts, or none and is listed as damaged.
 spec fn Recording.lists_losses(self) -> Bool {
   every burst in @bursts {
@@ -103,7 +117,13 @@ spec fn Recording.lists_losses(self) -> Bool {
 spec fn size_of(bursts: [Burst]) -> Int { bursts.sum(burst => 44 + 8 * burst.samples.size) }
 
 pub fn parse(bytes: [u8]) -> Recording {
-  claim if succeeds { result.lists_losses() }
+  claim if succeeds {
+    if result.is_only_short() {
+      every burst in result.bursts { burst.samples.size == 0 }
+    } else {
+      result.lists_losses()
+    }
+  }
 
   // No byte is passed over in silence, and no burst that the closing counts.
   claim if succeeds and result.damage.is_empty() { bytes.size == 5 + size_of(result.bursts) + 8 }
@@ -120,6 +140,7 @@ pub fn parse(bytes: [u8]) -> Recording {
     invariant offset <= body.size
       and if next is some(ahead) { offset <= ahead.offset <= body.size - head_bytes }
     invariant if recording.damage.is_empty() { offset == 5 + size_of(recording.bursts) }
+    invariant every damage in recording.damage { damage is not :wrong_count(_, _) }
 
     recording.skip(offset, found.offset)
     offset = found.offset + head_bytes
@@ -130,9 +151,7 @@ pub fn parse(bytes: [u8]) -> Recording {
   recording.skip(offset, body.size)
   match written {
     none => recording.damage.push(:no_closing)
-    some(count) => if count != recording.bursts.size {
-      recording.damage.push(:wrong_count(count, recording.bursts.size))
-    }
+    some(count) => recording.check_count(count)
   }
 
   recording

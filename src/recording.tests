@@ -103,8 +103,18 @@ test "any mix of damage is noticed, and never read as data" (harms: List<Harm>) 
 }
 
 // The format doesn't tie samples to their head, so only the count shows this.
-test "a cut that gives one burst the samples of the next is noticed" {
-  expect parse(harmed(recorded(three_bursts()), [:drop(40, 68)])).damage == [:wrong_count(3, 2)]
+test "if a short count is the only damage, every burst is kept with no samples" {
+  (bytes, bursts) = (recorded(three_bursts()), three_bursts())
+  expect parse(harmed(bytes, [:drop(40, 68)])) == Recording {
+    bursts: [Burst(bursts[0].head, []), Burst(bursts[2].head, [])],
+    damage: [:wrong_count(3, 2)],
+  }
+}
+
+test "a recording with more bursts than it counts keeps their samples" {
+  (bytes, bursts) = (recorded(three_bursts()), three_bursts())
+  expect parse(harmed(bytes, [:repeat(0, 68)]))
+    == Recording { bursts: bursts[..1] + bursts, damage: [:wrong_count(3, 4)] }
 }
 
 test "no cut, of any place or size, leaves a burst with samples that aren't its own" {

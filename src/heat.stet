@@ -35,17 +35,17 @@ spec fn Stretch.is_within(self, band: Band) -> Bool {
     and microjoules * 10 <= band.max.units * tenths * 1_000_000
 }
 
-// Compares energies, so that no rounding of the heat input can bring a stretch within limits.
+// Rounds down for the minimum and up for the maximum, so that rounding can't bring a stretch within
+// limits.
 pub fn Stretch.verdict(self, band: Band?) -> Verdict {
   claim (result == :within) == (band is some(allowed) and @is_within(allowed))
 
-  energy = @energy else return :missing_samples
+  if @energy is none { return :missing_samples }
   if @had_arc_out { return :arc_out }
-  if @bead == 0 { return :no_travel }
+  (some(least), some(most)) = (@heat_input(:floor), @heat_input(:ceiling)) else return :no_travel
   allowed = band else return :no_limits
-  scale = i128(@bead) * energy_per_heat_unit
-  if energy < scale * allowed.min.units { return :too_cold }
-  if energy > scale * allowed.max.units { return :too_hot }
+  if least < allowed.min.units { return :too_cold }
+  if most > allowed.max.units { return :too_hot }
   :within
 }
 

@@ -95,8 +95,9 @@ were given:
 - A stretch that lacks no samples is judged as arc out, and never as within limits, exactly when its
   pass's torch crossed some length of it during a sample of 0 A or 0 V.
 - Any other stretch is within limits exactly when its energy, divided by its length of bead, is
-  within those of its own pass. A row that's worded for it with those limits says "within limits"
-  just then.
+  within those of its own pass.
+- A pass's table is made from a row for each stretch, which ends with its result by that pass's
+  limits, and so says "within limits" just then.
 - A seam's report begins "complete and within limits", as does its entry in the summary, exactly when
   it has no gaps, every stretch is within limits, its only unassigned bursts are duplicates, and no
   damage was found that could hide a burst.
@@ -117,8 +118,8 @@ These are only tested:
 - That a burst isn't said to lie on a higher pass only because of an earlier one that does.
 - Which of two copies is used, that a further copy changes no pass, and that a length's stretches
   are equal.
-- The rest of the reports' text, including its figures, the lists of findings and making a table
-  of each pass's rows, and that each text goes to its own file.
+- The rest of the reports' text, including its figures, the lists of findings and laying out the
+  tables, and that each text goes to its own file.
 - Saving all of the reports or none despite a crash or a failing disk, and overwriting nothing.
 
 The proofs are about runs that finish. That the program doesn't crash is only tested: an index or a

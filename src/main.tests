@@ -315,3 +315,18 @@ test "a burst isn't judged by the next one's samples" with scenarios {
       == CommandResult { exit_code: 1, stdout }
   })
 }
+
+test "a cold stretch is too cold in the summary and in its row" with scenarios {
+  with_tool(() => {
+    stdout = """
+      Seam 7: NEEDS REVIEW
+        pass 1, 0.0 to 80.0 mm: too cold at 0.500 kJ/mm
+
+      Bursts: 1 in passes, 0 unassigned
+
+      """
+    expect run_on("7,80,1,0.8,1.2\n", [recorded([weld(0, 80, amps: 100)])])
+      == CommandResult { exit_code: 1, stdout }
+    expect read_file("reports/seam-7.txt")?.ends_with("0.0   80.0  0.500  too cold\n") == true
+  })
+}

@@ -128,6 +128,7 @@ fn burst_table(bursts: [Burst]) -> Text {
 
 fn stretch_row(stretch: Stretch, band: Band?) -> List<Text> {
   claim result.size == 4 and (result[3] == "within limits") == (stretch.verdict(band) == :within)
+  claim result[3] == stretch.verdict(band).description
 
   verdict = stretch.verdict(band)
   [
@@ -139,6 +140,15 @@ fn stretch_row(stretch: Stretch, band: Band?) -> List<Text> {
 }
 
 fn stretch_table(pass: CheckedPass) -> Text {
+  // Each stretch has a row, with its verdict by the pass's own limits.
+  claim before unicode.format_table(cells, _) {
+    cells.size == pass.stretches.size + 1 and every at, stretch in pass.stretches {
+      cells[at + 1].last() is some(words) and words == stretch.verdict(pass.band).description
+    }
+  }
+
+  claim last unicode.format_table returned formatted and result == formatted
+
   var rows: List<List<Text>> = [["from mm", "to mm", "kJ/mm", "result"]]
   for stretch in pass.stretches { rows.push(stretch_row(stretch, pass.band)) }
   unicode.format_table(rows, [:right, :right, :right])

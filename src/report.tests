@@ -97,3 +97,34 @@ test "an unassigned burst's missing samples show in the stretches under it" {
       100.0  150.0  1.000  within limits
     """)
 }
+
+// At the fixtures' voltage and speed, each amp is 5 J/mm.
+type Amps = Int where 100 <= it <= 340
+
+test "each row has its stretch's own heat input, and the result by its pass's limits" (
+  currents: List<[Amps; 3]>,
+) {
+  bands = [Band { min: 0.8, max: 1.2 }, Band { min: 1.1, max: 1.5 }]
+  var bursts = List<Burst>(), expected = List<Text>()
+  for layer, pass in currents {
+    for at, amps in pass {
+      bursts.push(weld(at * 50, at * 50 + 50, bursts.size * 60, amps: amps))
+      words = match bands.get(layer) {
+        none => "no limits"
+        some(band) if amps * 5 < band.min.units => "too cold"
+        some(band) if amps * 5 > band.max.units => "too hot"
+        else => "within limits"
+      }
+
+      heat = "{amps / 200}.{(amps * 5 % 1000).zero_pad(3)}"
+      expected.push(
+        "{"{at * 50}.0".pad_start(7)}  {"{at * 50 + 50}.0".pad_start(5)}  {heat}  {words}"
+      )
+    }
+  }
+
+  allowed = Map.of_pairs([(u32(7), SeamLimits { length: 1500, bands })])
+  text = seam_report(inspection.inspect(bursts, allowed, settings).seams[0], [], settings)
+  tables = text.split_text("\n\n").filter(part => part.starts_with("from mm"))
+  expect tables.flat_map(rows => rows.lines()[1..].map(row => Text(row))) == expected
+}

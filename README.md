@@ -83,7 +83,7 @@ were given:
 - A shorter burst joins the pass that NOTES.md gives it. It's never in a pass below a finished burst
   that ran across its place without stopping nearby, nor above such a burst that was yet to begin.
 - If no two of a seam's bursts burned at once, they're stacked in order of time. Otherwise the order
-  is only tested.
+  is only tested, though the search for one beneath another is proved not to give up early.
 - A burst covers the length between the furthest places that its recording shows, and no more. A
   pass's gaps are exactly the parts of the seam that its bursts don't cover. All the rest is in the
   fewest stretches that `--stretch` allows.
@@ -113,7 +113,8 @@ These are only tested:
 - Reading the numbers in recordings, limits and options, and that the checksums notice damage.
   Gathering the bursts and the damage of several files.
 - The order of bursts that burned at once, on drawn lines of welders with restarts, pauses and lost
-  samples. When a burst ended or passed a place, and which is nearest in time to a short one.
+  samples, fast and slow. When a burst ended or passed a place, and which is nearest in time to a
+  short one.
 - That steady welding reads its own heat input, however its bursts overlap.
 - That a burst isn't said to lie on a higher pass only because of an earlier one that does.
 - Which of two copies is used, that a further copy changes no pass, and that a length's stretches

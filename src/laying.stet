@@ -15,8 +15,22 @@ fn is_beneath(lower: Burst, upper: Burst) -> Bool {
   lower.time_at(middle) < upper.time_at(middle)
 }
 
-// `waiting` has the earliest start last.
+spec fn has_earliest_last(bursts: [Burst]) -> Bool {
+  every j, earlier in bursts {
+    every i in 0..j { earlier.head.started <= bursts[i].head.started }
+  }
+}
+
 fn find_beneath(upper: Burst, waiting: [Burst]) -> Size? {
+  claim if result is some(at) { at < waiting.size and is_beneath(waiting[at], upper) }
+
+  // No burst is overlooked that began before `upper` ended, however long that took.
+  claim if result is none and has_earliest_last(waiting) {
+    every burst in waiting {
+      burst.head.started > upper.ended() or not is_beneath(burst, upper)
+    }
+  }
+
   for at, burst in reverse waiting {
     if burst.head.started > upper.ended() { break }
     if is_beneath(burst, upper) { return at }

@@ -71,7 +71,17 @@ const usual_leg = Leg { advance: 80, back: 5, ms_per_mm: 200, wait_ms: 500 }
 
 type Welders = List<List<Leg>> where it.size <= 4
 
-fn burst_of(leg: Leg, from: Int, to: Int, machine: u16, start_ms: Int) -> Burst {
+// How many times longer everything takes. At the most, a burst lasts well over an hour.
+type Slowness = u16 where 1 <= it <= 160
+
+fn burst_of(
+  leg: Leg,
+  from: Int,
+  to: Int,
+  machine: u16,
+  start_ms: Int,
+  slowness: Slowness,
+) -> Burst {
   missing = if leg.loss is some(:missing(a, b)) {
     List.filled_by((a - b).abs(), i => min(a, b) + i)
   } else {
@@ -79,13 +89,19 @@ fn burst_of(leg: Leg, from: Int, to: Int, machine: u16, start_ms: Int) -> Burst 
   }
 
   steady = weld(from, to, machine: machine, missing: missing)
-  started = steady.head.started + Duration.from_ms(start_ms)
-  head = Head { ..steady.head, number: u32(start_ms), started, interval_ms: leg.ms_per_mm }
+  started = steady.head.started + Duration.from_ms(start_ms * slowness)
+  head = Head {
+    ..steady.head,
+    number: u32(start_ms),
+    started,
+    interval_ms: leg.ms_per_mm * slowness,
+  }
+
   Burst(head, if leg.loss is some(:damaged) { [] } else { steady.samples.value })
 }
 
 // Each welder lays a pass, as close behind the one before as the legs say, and never overtakes.
-fn passes_by(welders: Welders, is_reversed: Bool) -> List<List<Burst>> {
+fn passes_by(welders: Welders, is_reversed: Bool, slowness: Slowness) -> List<List<Burst>> {
   var laid = List<List<Burst>>(), last_visit_ms = List.filled(seam_mm + 1, 0)
   for machine, legs in welders {
     var pass = List<Burst>(), reached = 0, free_ms = 0
@@ -102,7 +118,7 @@ fn passes_by(welders: Welders, is_reversed: Bool) -> List<List<Burst>> {
       for mm in from..=reached { last_visit_ms[mm] = start_ms + (mm - from) * leg.ms_per_mm }
       free_ms = last_visit_ms[reached]
       ends = if is_reversed { (seam_mm - from, seam_mm - reached) } else { (from, reached) }
-      pass.push(burst_of(leg, ends.0, ends.1, u16(machine), start_ms))
+      pass.push(burst_of(leg, ends.0, ends.1, u16(machine), start_ms, slowness))
     }
 
     laid.push(pass)
@@ -119,8 +135,9 @@ fn outline(pass: [Burst]) -> List<(u16, Span)> {
 test "welders who follow one another each get their own pass" (
   welders: Welders,
   is_reversed: Bool,
+  slowness: Slowness,
 ) {
-  laid = passes_by(welders, is_reversed)
+  laid = passes_by(welders, is_reversed, slowness)
   limits = Map.of_pairs([(u32(7), SeamLimits { length: seam_mm * 10, bands: [] })])
   settings = Settings { restart_overlap: 200, stretch_length: 500 }
   seam = inspection.inspect(laid.flat_map(pass => pass), limits, settings).seams[0]

@@ -330,3 +330,16 @@ test "a cold stretch is too cold in the summary and in its row" with scenarios {
     expect read_file("reports/seam-7.txt")?.ends_with("0.0   80.0  0.500  too cold\n") == true
   })
 }
+
+test "a leader who restarts long after the follower struck is still underneath" with scenarios {
+  with_tool(() => {
+    leader = [weld(0, 160), weld(160, 290, 95)]
+
+    // At a quarter of the leader's speed, this is 75 seconds along when the leader restarts.
+    quick = weld(0, 290, 20, amps: 75, machine: 2)
+    follower = Burst(Head { ..quick.head, interval_ms: 800 }, quick.samples.value)
+    stdout = "Seam 7: complete and within limits\n\nBursts: 3 in passes, 0 unassigned\n"
+    expect run_on("7,290,1,0.8,1.2\n7,290,2,1.2,1.8\n", [recorded(leader), recorded([follower])])
+      == CommandResult { stdout }
+  })
+}

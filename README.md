@@ -101,6 +101,7 @@ were given:
 - A seam's report begins "complete and within limits", as does its entry in the summary, exactly when
   it has no gaps, every stretch is within limits, its only unassigned bursts are duplicates, and no
   damage was found that could hide a burst.
+- A seam's report ends with the section that's made from all of its unassigned bursts.
 - A run that reaches its end exits with 0 if that's so of every seam, every burst has a listed seam
   and no damage was found, and otherwise with 1.
 
@@ -120,7 +121,7 @@ These are only tested:
 - Which of two copies is used, that a further copy changes no pass, and that a length's stretches
   are equal.
 - The rest of the reports' text, including its figures, the lists of findings and laying out the
-  tables, and that each text goes to its own file.
+  tables. That every burst appears once in them, and that each text goes to its own file.
 - Saving all of the reports or none despite a crash or a failing disk, and overwriting nothing.
 
 The proofs are about runs that finish. That the program doesn't crash is only tested: an index or a

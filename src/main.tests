@@ -200,6 +200,11 @@ test "a burst that's recorded under two seams completes neither" with scenarios 
 
       """
     expect run_command("{command} c.wld d.wld") == CommandResult { exit_code: 1, stdout }
+    for seam in [7, 8] {
+      name = "machine 2 burst 90 (seam {seam}, 0.0 to 50.0 mm, 2027-01-08T08:01:30.000Z)"
+      line = "  {name}: a copy of it names another seam\n"
+      expect read_file("reports/seam-{seam}.txt")?.ends_with(line) == true
+    }
   })
 }
 

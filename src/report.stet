@@ -188,6 +188,9 @@ pub fn seam_report(seam: Seam, damaged: [DamagedFile], settings: Settings) -> Te
   // A report begins "complete and within limits" if the seam is, and otherwise "NEEDS REVIEW".
   claim headline(seam, damaged).is_prefix_of(result.bytes)
 
+  // It ends with a line for each unassigned burst, whatever the reason.
+  claim result.ends_with(section("Unassigned bursts", seam.unassigned.map(unassigned_line)))
+
   var text = outcome(seam, damaged)
   text += "\nLength {millimetres(seam.length)} mm, "
   text += "restart overlaps up to {millimetres(settings.restart_overlap)} mm, "

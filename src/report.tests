@@ -1,5 +1,6 @@
 import ./fixtures { weld }
 import ./limits { SeamLimits }
+import ./passes { Reason }
 
 const settings = Settings { restart_overlap: 200, stretch_length: 500 }
 
@@ -127,4 +128,35 @@ test "each row has its stretch's own heat input, and the result by its pass's li
   text = seam_report(inspection.inspect(bursts, allowed, settings).seams[0], [], settings)
   tables = text.split_text("\n\n").filter(part => part.starts_with("from mm"))
   expect tables.flat_map(rows => rows.lines()[1..].map(row => Text(row))) == expected
+}
+
+test "an unassigned burst is listed with its reason, whichever that is" {
+  entry = Unassigned { burst: weld(10, 50), reason: each(Reason.all) }
+  seam = Seam { ..inspected([]).seams[0], unassigned: [entry] }
+  name = "machine 1 burst 0 (seam 7, 10.0 to 50.0 mm, 2027-01-08T08:00:00.000Z)"
+  expect seam_report(seam, [], settings)
+    .ends_with("\nUnassigned bursts\n  {name}: {entry.reason.description}\n")
+}
+
+// Bursts with the same `minute` are copies. Seams 1 and 2 are in the limits, and 0 and 3 aren't.
+data Export { from: Point, to: Point, minute: Minute, seam: SeamNumber }
+type Minute = Int where 0 <= it <= 7
+type SeamNumber = u32 where it <= 3
+
+test "every burst is listed once, in its seam's report or else in the summary" (
+  exports: List<Export>,
+) {
+  bursts =
+    exports.map(export => weld(export.from, export.to, export.minute * 60, seam: export.seam))
+  allowed = Map.of([u32(1), 2], number => (number, SeamLimits { length: 1500, bands: [] }))
+  result = inspection.inspect(bursts, allowed, settings)
+  for minute in 0..8 {
+    time = "T08:0{minute}:00"
+    copies = exports.filter(export => export.minute == minute)
+    expect summary(result, []).count(time) == copies.count(export => not allowed.has(export.seam))
+    for seam in result.seams {
+      expect seam_report(seam, [], settings).count(time)
+        == copies.count(export => export.seam == seam.number)
+    }
+  }
 }

@@ -1,25 +1,9 @@
 # Notes
 
 ## Open questions
-- **Can the torch jump?** A jump of 15 mm in one sample is no gap, and is only averaged into its
-  stretch, which may pass. Listing it needs a greatest speed from the department.
-- **Should an unassigned burst keep its layer?** It doesn't. If the root runs too far past the seam's
-  end, or names two seams, the next pass is taken for the root and judged by its limits. The seam
-  needs review. The alternative is to give no result for the stretches above such a burst.
-- **Is heat input the arc's whole energy?** It's taken as volts × amps × time ÷ length, with no
-  factor for the process's thermal efficiency. Limits that assume one must be divided by it first.
-- **How short is a short overlap, and how long is a stretch?** They're options. Their defaults, 20 mm
-  and 100 mm, are guesses. A seam that's no longer than the overlap needs a smaller one to pass.
-- **Are there tack welds, or beads side by side in one layer?** A recording can't show either. Every
-  bead counts as a layer, and so does a tack that's longer than the restart overlap.
-- **Do the machines' clocks agree?** They're trusted to say which of two bursts lies on top, so a slow
-  clock can swap two passes without warning.
-- **What should a wholly lost burst do to a report?** Nothing says where it was, so every seam in the
-  run needs review, but each stretch keeps the result that its surviving bursts give.
-- **Should an unassigned burst's missing samples count?** Nothing says which pass it was part of, so
-  they count for every pass there. That's the safe reading of rule 3, but it hides those stretches'
-  figures. An unassigned burst's energy counts for no pass, though its seam needs review.
-- **Can a burst still get the next one's samples?** That may go unseen in a file with other damage.
+- **Does a damaged copy lack samples if its head disagrees with the whole one?** It's taken to, even
+  if only its time was corrected, so the stretches there read "missing samples". The seam needs
+  review either way. Rule 3's last sentence is read as being about copies whose heads agree.
 
 ## Rules that must always hold
 1. Every burst belongs to exactly one pass or is listed as unassigned.
@@ -29,7 +13,8 @@
    also read whole lacks nothing.
 4. A stretch that's too hot or too cold, however slightly, is never reported as within limits.
 5. Every part of a seam that a pass left unwelded is listed as a gap.
-6. Damage to a recording is never taken for good data, or passed over in silence.
+6. Damage to a recording is never taken for good data, or passed over in silence. README.md's limits
+   have the one exception.
 7. A run writes all of its reports or none, and never overwrites a file.
 8. A burst that lies on a higher pass by more than `--overlap` never fills a gap beneath it.
 9. Steady welding reads its own heat input, however its restarts overlap.

@@ -64,7 +64,23 @@ A stretch reads "arc out", with no figure, and needs review, if its pass's torch
 of it during a sample of 0 A or 0 V. Only "missing samples" comes before that result. Such a sample
 without travel changes nothing.
 
-[NOTES.md](NOTES.md) has the finer rules, and the questions for the department.
+[NOTES.md](NOTES.md) has the finer rules, and any question for the department.
+
+## Its limits
+
+- Heat input is the arc's whole energy, with no factor for the process's efficiency. Limits that
+  assume one must be divided by it first.
+- The options' defaults are guesses. A seam that's no longer than `--overlap` needs a smaller one.
+- Every bead is a layer, even one beside another, and so is a tack that's longer than `--overlap`.
+- Clocks and distances are trusted. A slow clock can swap two passes without warning, and a jump in
+  one sample is no gap, and is only averaged into its stretch.
+- An unassigned or lost burst keeps no layer, so the passes above it may be numbered too low, and
+  judged by the wrong limits. Its seam needs review, as every seam does if a burst may be lost, but
+  each stretch keeps the result that the remaining bursts give.
+- An unassigned burst's missing samples count for every pass there, which hides those stretches'
+  figures. Its energy counts for none.
+- A cut that gives a burst the next one's samples may go unseen in a file that has other damage, and
+  that burst's stretches may then read "within limits".
 
 ## What's proved, and what's tested
 

@@ -36,7 +36,9 @@ if the output can't be written.
 ## Its input
 
 [FORMAT.md](FORMAT.md) describes the recordings. Give all those of a seam in one run, in any order.
-They're held in memory: 380 MB of them took 3 seconds and 1.2 GB.
+They're held in memory: 380 MB of them took 3 seconds and 1.2 GB. A seam is assembled again
+without any bursts that lie on a higher pass. That's slow only if hundreds are found one at a time,
+because the weld runs on from each to the next: 300 took a second, and time grows with their cube.
 
 The limits are CSV, with a row for each pass that a seam should have, in order from the root:
 

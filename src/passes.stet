@@ -357,11 +357,12 @@ fn find_too_low(placed: [Placed], restart_overlap: Distance) -> List<Burst> {
     }
 
     span = entry.burst.span
+    higher = welded[min(entry.layer + 1, welded.size)..]
 
     // A short burst under this one may have joined a burst that ends this far away.
     if unsettled.touches(span.widened(2 * restart_overlap)) {
       unsettled.add(span)
-    } else if layer_for(welded, span, restart_overlap) > entry.layer + 1 {
+    } else if higher.any(pass => pass.lies_under(span, restart_overlap)) {
       found.push(entry.burst)
       unsettled.add(span)
     }

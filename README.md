@@ -119,9 +119,9 @@ were given:
 - A seam's report begins "complete and within limits", as does its entry in the summary, exactly when
   it has no gaps, every stretch is within limits, its only unassigned bursts are duplicates, and no
   damage was found that could hide a burst.
-- A seam's report ends with the section that's made from all of its unassigned bursts.
 - A run that reaches its end exits with 0 if that's so of every seam, every burst has a listed seam
   and no damage was found, and otherwise with 1.
+- A seam's report ends with the section that's made from all of its unassigned bursts.
 
 Of reading a recording, it's proved that no burst has samples if a short count is the only damage.
 Otherwise each has all that its head counts, or is listed as damaged. If no damage is listed, its

@@ -166,19 +166,6 @@ pub fn Burst.arc_out_spans(self) -> List<Span> {
   var spans = List<Span>(), from = @head.from
   for at, sample in @samples.value {
     invariant from == @known_before(at)
-    invariant every i in 0..at {
-      if @samples[i] is some(done) and (done.deciamps == 0 or done.centivolts == 0) {
-        spans.has(Span.between(@known_before(i), done.distance))
-      }
-    }
-
-    invariant every travel in spans {
-      any i in 0..at {
-        @samples[i] is some(done)
-          and (done.deciamps == 0 or done.centivolts == 0)
-          and travel == Span.between(@known_before(i), done.distance)
-      }
-    }
 
     known = sample else continue
     if known.deciamps == 0 or known.centivolts == 0 {

@@ -260,13 +260,7 @@ fn lengths_in(spans: [Span], parts: [Span]) -> List<Size> {
   claim every i in 0..spans.size { result[i] == parts.sum(part => part.overlap(spans[i])) }
 
   var lengths = List.filled(spans.size, Size(0))
-  for done, part in parts {
-    invariant lengths.size == spans.size and every i in 0..spans.size {
-      lengths[i] == parts[..done].sum(earlier => earlier.overlap(spans[i]))
-    }
-
-    add_length(edit lengths, spans, part)
-  }
+  for part in parts { add_length(edit lengths, spans, part) }
 
   lengths
 }

@@ -390,6 +390,22 @@ proof fn stays_too_low(
   claim would_be_too_low(burst, bursts, after, overlap)
 }
 
+// Once they're listed after the strays, the bursts that are too low can be told from them.
+proof fn listing_loses_none(strays: [Unassigned], too_low: [Burst]) {
+  require every entry in strays { entry.reason == :stray }
+
+  spec listed = too_low.map(burst => Unassigned { burst, reason: :too_low })
+  claim (strays + listed).filter(entry => entry.reason == :too_low).map(entry => entry.burst)
+    == too_low
+  claim every burst: Burst {
+    listed.count(entry => entry.burst == burst) == too_low.count_of(burst)
+  }
+
+  prove strays.filter(entry => entry.reason == :too_low).size == 0
+  prove listed.filter(entry => entry.reason == :too_low) == listed
+  prove (strays + listed).filter(entry => entry.reason == :too_low) == listed
+}
+
 // Takes the bursts in the order that they were laid. One that's too low can have no part in where
 // the others go, so they're arranged again without it.
 pub fn assemble(bursts: [Burst], restart_overlap: Distance) -> Assembly {
@@ -406,7 +422,6 @@ pub fn assemble(bursts: [Burst], restart_overlap: Distance) -> Assembly {
 
   var too_low = List<Burst>()
   loop {
-    invariant if are_restarts(bursts, restart_overlap) { too_low.is_empty() }
     invariant every burst in too_low {
       too_low.count_of(burst) == bursts.count_of(burst)
         and would_be_too_low(burst, bursts, too_low, restart_overlap)
@@ -420,18 +435,8 @@ pub fn assemble(bursts: [Burst], restart_overlap: Distance) -> Assembly {
         rest.count_of(burst) + too_low.count_of(burst) == bursts.count_of(burst)
       }
 
-      spec strays = assembly.unassigned
-      listed = too_low.map(burst => Unassigned { burst, reason: :too_low })
-      prove every burst: Burst {
-        listed.count(entry => entry.burst == burst) == too_low.count_of(burst)
-      }
-
-      prove strays.filter(entry => entry.reason == :too_low).size == 0
-      prove listed.filter(entry => entry.reason == :too_low) == listed
-      assembly.unassigned += listed
-      prove assembly.unassigned.filter(entry => entry.reason == :too_low) == listed
-      prove assembly.unassigned.filter(entry => entry.reason == :too_low).map(entry => entry.burst)
-        == too_low
+      proof listing_loses_none(assembly.unassigned, too_low)
+      assembly.unassigned += too_low.map(burst => Unassigned { burst, reason: :too_low })
       return assembly
     }
 

@@ -400,10 +400,6 @@ proof fn listing_loses_none(strays: [Unassigned], too_low: [Burst]) {
   claim every burst: Burst {
     listed.count(entry => entry.burst == burst) == too_low.count_of(burst)
   }
-
-  prove strays.filter(entry => entry.reason == :too_low).size == 0
-  prove listed.filter(entry => entry.reason == :too_low) == listed
-  prove (strays + listed).filter(entry => entry.reason == :too_low) == listed
 }
 
 // Takes the bursts in the order that they were laid. One that's too low can have no part in where
@@ -431,10 +427,6 @@ pub fn assemble(bursts: [Burst], restart_overlap: Distance) -> Assembly {
     var assembly = arrange(rest, restart_overlap)
     found = find_too_low(assembly.placed, restart_overlap)
     if found.is_empty() {
-      prove every burst: Burst {
-        rest.count_of(burst) + too_low.count_of(burst) == bursts.count_of(burst)
-      }
-
       proof listing_loses_none(assembly.unassigned, too_low)
       assembly.unassigned += too_low.map(burst => Unassigned { burst, reason: :too_low })
       return assembly

@@ -1,24 +1,32 @@
 # Notes
 
 ## Open questions
-- **Does a damaged copy lack samples if its head disagrees with the whole one?** It's taken to, even
-  if only its time was corrected, so the stretches there read "missing samples". The seam needs
-  review either way. Rule 3's last sentence is read as being about copies whose heads agree.
+- **Is the edge of a repair an end that a later short burst can join?** It's taken to be, as if the
+  removed weld had never been laid. Otherwise a short repair couldn't be refilled by a short burst.
+- **Which later bursts are "the weld that refills" a repair?** They're taken to be the longer bursts
+  on its length, until each pass that it took from has been welded again beneath them. Any other
+  may still take in an earlier false start, as it would with no repair.
 
 ## Rules that must always hold
 1. Every burst belongs to exactly one pass or is listed as unassigned.
 2. A short overlap at a restart never counts as a new layer.
 3. A stretch with missing samples is never reported as within limits, whether they're missing from a
    burst of its own pass or from an unassigned burst of its seam. A damaged copy of a burst that was
-   also read whole lacks nothing.
+   also read whole lacks nothing, if their heads agree. Nor does a burst that's "removed by a
+   repair", or a length that was all removed from a burst in a pass.
 4. A stretch that's too hot or too cold, however slightly, is never reported as within limits.
 5. Every part of a seam that a pass left unwelded is listed as a gap.
 6. Damage to a recording is never taken for good data, or passed over in silence. README.md's limits
    have the one exception.
 7. A run writes all of its reports or none, and never overwrites a file.
-8. A burst that lies on a higher pass by more than `--overlap` never fills a gap beneath it.
+8. A burst that lies on what's left of a higher pass by more than `--overlap` never fills a gap
+   beneath it.
 9. Steady welding reads its own heat input, however its restarts overlap.
-10. A stretch crossed with the arc out is never within limits.
+10. A stretch crossed with the arc out is never within limits, unless that travel was removed.
+11. Removed weld never counts for its seam: in every pass that the limits call for, it's a gap until
+    it's welded again.
+12. A repair takes nothing outside its length, below its pass, or from a later burst.
+13. With no repairs, `--repairs` changes no answer.
 
 ## Other rules
 - A burst that's no longer than the restart overlap never makes a layer. It joins the pass of the
@@ -27,7 +35,7 @@
 - Such a short burst never skips a pass. If a burst runs across its place with no end that near, the
   short one can't be in a lower pass if it came later, or in a higher one if it came first.
 - A burst that lies on top of a higher pass has no part in where the others go. So its stutters
-  don't join it, and a second repair at the same place is unassigned too.
+  don't join it, and a second bead at the same place is unassigned too.
 - When two machines weld the same length at once, the first to pass its middle is underneath,
   however short that length is. Where samples are missing or lost, the torch is taken to have moved
   steadily, for as long as its head says.
@@ -48,3 +56,21 @@
 - The arc being out counts only for the burst's own pass, even where a restart welds over it.
 - A spot of a pass with no length has no heat input, and needs review as "no travel".
 - A heat input outside its limits is printed rounded away from them.
+
+## Other rules for repairs
+- A burst is earlier than a repair if it was struck before its time, even if it was still burning.
+  One that was struck at that very time is later.
+- Neither a repair nor its refill moves an earlier burst. If that burst was still burning, and crossed
+  the refill, it lies on it only where its own weld wasn't removed.
+- Later bursts are stacked on what's left. A short one can't join a burst by an end that was removed.
+- A partly removed burst is still long or short as it was recorded, and is timed as recorded.
+- A burst with nothing left is unassigned as "removed by a repair", and needs no review. So is an
+  earlier one that was too short or lay on a higher pass, if repairs from pass 1 took all of it.
+- A pass beyond the limits disappears once nothing is left of it, or of any above it.
+- A sample across a repair's edge keeps the share of its energy that lies outside, to the microjoule.
+  A pause exactly on the edge is removed.
+- A missing sample stops counting only if all of the length between the known distances around it was
+  removed from its burst, by one repair or several. Otherwise it spoils the new weld there too.
+- A repair has "nothing to remove" if it takes no length that earlier rows had left, and no burst that
+  has no length. Part of a burst that's too short or lies on a higher pass counts, from pass 1.
+- A repair's time ends in `Z`, with at most three decimals. A time with an offset is refused.

@@ -1,6 +1,9 @@
 // Made-up welds for the tests, and a writer of recordings.
 import crc
 import ./burst { Burst, Head, Sample }
+import ./repair { Repair }
+
+const first_second = 1_799_395_200
 
 // A steady burst at 5 mm/s, with a sample for each millimetre. Distances are in millimetres. At
 // 25 V and 200 A, its heat input is 1 kJ/mm. `missing` and `arc_out` list samples by position.
@@ -18,7 +21,7 @@ pub fn weld(
     machine,
     number: u32(second),
     seam,
-    started: Moment.from_seconds(1_799_395_200 + second),
+    started: Moment.from_seconds(first_second + second),
     interval_ms: 200,
     from: from * 10,
     to: to * 10,
@@ -34,6 +37,12 @@ pub fn weld(
   }
 
   Burst(head, samples)
+}
+
+// A repair, with the same units and clock as `weld`.
+pub fn gouge(from: Int, to: Int, pass: Int, second: Int, seam: u32 = 7) -> Repair {
+  time = Moment.from_seconds(first_second + second)
+  Repair { seam, low: from * 10, high: to * 10, pass, time }
 }
 
 pub fn with_checksum(take bytes: List<u8>) -> List<u8> {

@@ -1,7 +1,9 @@
 // The log of repairs: which lengths were gouged out of which seams, and when.
 import csv
 import time
+import ./burst { Burst }
 import ./limits { SeamLimits }
+import ./span { Span }
 
 // `low` to `high`, ends included, was removed from `pass` and every higher one. They're in tenths
 // of a millimetre, and may be further along than any recording can reach.
@@ -10,6 +12,22 @@ pub data Repair { seam: u32, low: Int, high: Int, pass: PassNumber, time: Moment
 
 // The root is pass 1.
 pub type PassNumber = Int where it >= 1, "must be at least 1"
+
+// Whether the repair removes the tenth of a millimetre that begins at `spot`.
+pub spec fn Repair.covers(self, spot: Int) -> Bool { @low <= spot < @high }
+
+pub spec fn Repair.includes(self, point: Int) -> Bool { @low <= point <= @high }
+
+// Whether they share a point, even if it's only an end.
+pub fn Repair.touches(self, span: Span) -> Bool { @low <= span.high and span.low <= @high }
+
+// Whether they share some length.
+pub fn Repair.overlaps(self, span: Span) -> Bool { max(@low, span.low) < min(@high, span.high) }
+
+// Whether the repair takes whatever `burst` has within its length. The root is layer 0.
+pub fn Repair.applies_to(self, burst: Burst, layer: Size) -> Bool {
+  burst.head.started < @time and @pass <= layer + 1
+}
 
 pub type InvalidLog { pub message: Text }
 

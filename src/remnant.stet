@@ -1,0 +1,73 @@
+// What repairs have left of a burst.
+import ./burst { Burst }
+import ./repair { Repair }
+import ./span { Span }
+
+// An unbroken length of a burst. Where a repair cut it, the very point at that end was removed too.
+pub data Piece { burst: Burst, span: Span, is_low_cut: Bool = false, is_high_cut: Bool = false }
+  where span.low < span.high or not (is_low_cut or is_high_cut)
+
+pub fn Piece.whole(burst: Burst) -> Piece { Piece { burst, span: burst.span } }
+
+pub fn Piece.includes(self, point: Int) -> Bool {
+  (if @is_low_cut { @span.low < point } else { @span.low <= point })
+    and (if @is_high_cut { point < @span.high } else { point <= @span.high })
+}
+
+// Whether any of the torch's `travel` is in the piece. A pause is a travel with no length.
+pub fn Piece.keeps_some_of(self, travel: Span) -> Bool {
+  if travel.low == travel.high { @includes(travel.low) } else { @span.overlap(travel) > 0 }
+}
+
+// A repair takes nothing outside its length, below its pass, or from a later burst. These three are
+// what the claims go by, and the code shares none of them.
+pub spec fn takes_from(repair: Repair, burst: Burst, layer: Int) -> Bool {
+  burst.head.started < repair.time and layer + 1 >= repair.pass
+}
+
+pub spec fn is_spot_left(spot: Int, burst: Burst, layer: Int, repairs: [Repair]) -> Bool {
+  burst.span.covers(spot) and every repair in repairs {
+    not (takes_from(repair, burst, layer) and repair.covers(spot))
+  }
+}
+
+pub spec fn is_point_left(point: Int, burst: Burst, layer: Int, repairs: [Repair]) -> Bool {
+  burst.span.low <= point <= burst.span.high and every repair in repairs {
+    not (takes_from(repair, burst, layer) and repair.includes(point))
+  }
+}
+
+// Whether the pieces are all that's left of the burst, and have none of it twice.
+pub spec fn are_left_of(pieces: [Piece], burst: Burst, layer: Int, repairs: [Repair]) -> Bool {
+  (every spot: Int {
+    (any piece in pieces { piece.span.covers(spot) }) == is_spot_left(spot, burst, layer, repairs)
+  })
+    and (every point: Int {
+      (any piece in pieces { piece.includes(point) }) == is_point_left(point, burst, layer, repairs)
+    })
+    and every j, later in pieces {
+      later.burst == burst
+        and burst.span.contains(later.span)
+        and every i in 0..j { pieces[i].span.high < later.span.low }
+    }
+}
+
+// What the repairs leave of a burst that's in this layer.
+pub fn pieces_left(burst: Burst, layer: Size, repairs: [Repair]) -> List<Piece> {
+  claim are_left_of(result, burst, layer, repairs)
+
+  cuts = repairs.filter(repair => repair.applies_to(burst, layer) and repair.touches(burst.span))
+  var pieces = List<Piece>(), rest = Piece.whole(burst)
+  for cut in cuts.sorted_by(cut => cut.low) {
+    if cut.high < rest.span.low { continue }
+    if rest.span.low < cut.low {
+      pieces.push(Piece { ..rest, span: Span { ..rest.span, high: cut.low }, is_high_cut: true })
+    }
+
+    if rest.span.high <= cut.high { return pieces }
+    rest = Piece { ..rest, span: Span { ..rest.span, low: cut.high }, is_low_cut: true }
+  }
+
+  pieces.push(rest)
+  pieces
+}

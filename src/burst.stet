@@ -114,8 +114,16 @@ pub spec fn Burst.lacks_samples_in(self, span: Span) -> Bool {
   }
 }
 
+// Whether `span` is the length between the known distances around a missing sample.
+pub spec fn Burst.is_blind_along(self, span: Span) -> Bool {
+  any at in 0..@samples.size + 1 {
+    @is_missing(at) and span == Span.between(@known_before(at), @known_from(at))
+  }
+}
+
 // The parts of the seam that the torch crossed while samples were missing.
 pub fn Burst.blind_spans(self) -> List<Span> {
+  claim every span: Span { result.has(span) == @is_blind_along(span) }
   claim every span: Span {
     @lacks_samples_in(span) == (any blind in result { blind.touches(span) })
   }

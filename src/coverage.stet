@@ -68,6 +68,29 @@ pub fn Coverage.add(edit self, span: Span) {
   @runs.insert(first, merged)
 }
 
+pub fn Coverage.of(spans: [Span]) -> Coverage {
+  claim every spot: Int {
+    result.covers(spot) == (any span in spans { span.covers(spot) })
+  }
+
+  claim every other: Span {
+    result.reaches(other) == (any span in spans { span.touches(other) })
+  }
+
+  // In this order, each span is added at the end, and no run has to move to make room for it.
+  sorted = spans.sorted_by(span => span.low)
+  var coverage = Coverage()
+  for at, next in sorted {
+    invariant every other: Span {
+      coverage.reaches(other) == (any done in sorted[..at] { done.touches(other) })
+    }
+
+    coverage.add(next)
+  }
+
+  coverage
+}
+
 // What's left uncovered of a seam of this length.
 pub fn Coverage.gaps(self, length: Distance) -> List<Span> {
   claim every spot: Int {

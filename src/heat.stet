@@ -1,9 +1,8 @@
 // Divides a pass into stretches, and adds up the energy that went into each.
 import ./arc_energy { end_before, spread_up_to }
-import ./burst { Burst }
 import ./coverage { Coverage }
 import ./limits { Band }
-import ./passes { Pass }
+import ./remnant { Piece, Remains }
 import ./span { Distance, Span }
 
 pub type StretchLength = Distance where it > 0
@@ -182,29 +181,29 @@ fn deposit(edit energies: List<i128>, spans: [Span], travel: Span, energy: Size)
   prove end_before(spans, at) >= travel.high
 }
 
-fn deposit_burst(edit energies: List<i128>, spans: [Span], burst: Burst) {
+fn deposit_piece(edit energies: List<i128>, spans: [Span], piece: Piece) {
   proved require energies.size == spans.size
     and are_in_order(spans)
-    and cover_all(spans, burst.span)
+    and cover_all(spans, piece.span)
   claim energies.size == spans.size
-    and energies.sum() == (old energies).sum() + arc_energy.of_burst(burst)
+    and energies.sum() == (old energies).sum() + arc_energy.of_piece(piece)
   claim every i in 0..spans.size {
     energies[i]
       == (old energies)[i]
-        + arc_energy.of_burst_between(burst, end_before(spans, i), end_before(spans, i + 1))
+        + arc_energy.of_piece_between(piece, end_before(spans, i), end_before(spans, i + 1))
   }
 
-  var from = burst.head.from
-  for at, sample in burst.samples.value {
-    invariant from == burst.known_before(at) and burst.span.includes(from)
+  var from = piece.burst.head.from
+  for at, sample in piece.burst.samples.value {
+    invariant from == piece.burst.known_before(at)
     invariant energies.size == spans.size
     invariant energies.sum()
-      == (old energies).sum() + range_list(0, at).sum(done => arc_energy.of_sample(burst, done))
+      == (old energies).sum() + range_list(0, at).sum(done => arc_energy.of_sample(piece, done))
     invariant every i in 0..spans.size {
       energies[i]
         == (old energies)[i] + range_list(0, at).sum(
           done => arc_energy.of_sample_between(
-            burst,
+            piece,
             done,
             end_before(spans, i),
             end_before(spans, i + 1),
@@ -213,43 +212,42 @@ fn deposit_burst(edit energies: List<i128>, spans: [Span], burst: Burst) {
     }
 
     known = sample else continue
-    deposit(
-      edit energies,
-      spans,
-      Span.between(from, known.distance),
-      known.energy(burst.head.interval_ms),
-    )
+    travel = Span.between(from, known.distance)
     from = known.distance
+    if not piece.keeps_some_of(travel) { continue }
+    whole = known.energy(piece.burst.head.interval_ms)
+    kept = if piece.span.contains(travel) { whole } else { Size(share(whole, travel, piece.span)) }
+    deposit(edit energies, spans, travel.clamped_to(piece.span), kept)
   }
 }
 
-fn energies_in(spans: [Span], bursts: [Burst]) -> List<i128> {
-  proved require are_in_order(spans) and every burst in bursts { cover_all(spans, burst.span) }
+fn energies_in(spans: [Span], pieces: [Piece]) -> List<i128> {
+  proved require are_in_order(spans) and every piece in pieces { cover_all(spans, piece.span) }
   claim result.size == spans.size
-    and result.sum() == bursts.sum(burst => arc_energy.of_burst(burst))
-  claim every i in 0..spans.size { result[i] == arc_energy.in_span(bursts, spans, i) }
+    and result.sum() == pieces.sum(piece => arc_energy.of_piece(piece))
+  claim every i in 0..spans.size { result[i] == arc_energy.in_span(pieces, spans, i) }
 
   var energies = List.filled(spans.size, i128(0))
-  for at, burst in bursts {
-    // Each span has just what the bursts so far put there.
-    invariant every i in 0..spans.size { energies[i] == arc_energy.in_span(bursts[..at], spans, i) }
+  for at, piece in pieces {
+    // Each span has just what the pieces so far put there.
+    invariant every i in 0..spans.size { energies[i] == arc_energy.in_span(pieces[..at], spans, i) }
 
-    deposit_burst(edit energies, spans, burst)
+    deposit_piece(edit energies, spans, piece)
   }
 
   energies
 }
 
-// Whether each stretch that has an energy has all that the bursts put there and no more, and, if
+// Whether each stretch that has an energy has all that the pieces put there and no more, and, if
 // they all have one, none was lost.
-pub spec fn has_true_energies(stretches: [Stretch], bursts: [Burst]) -> Bool {
+pub spec fn has_true_energies(stretches: [Stretch], pieces: [Piece]) -> Bool {
   spans = stretches.map(stretch => stretch.span)
   (every at, stretch in stretches {
-    if stretch.energy is some(energy) { energy == arc_energy.in_span(bursts, spans, at) }
+    if stretch.energy is some(energy) { energy == arc_energy.in_span(pieces, spans, at) }
   })
     and if every stretch in stretches { stretch.energy is not none } {
       stretches.sum(stretch => stretch.energy else 0)
-        == bursts.sum(burst => arc_energy.of_burst(burst))
+        == pieces.sum(piece => arc_energy.of_piece(piece))
     }
 }
 
@@ -277,65 +275,45 @@ fn add_length(edit lengths: List<Size>, spans: [Span], part: Span) {
   }
 }
 
-// Whether each burst counts the part of each stretch that it covers, once, however it weaves.
-pub spec fn has_true_beads(stretches: [Stretch], bursts: [Burst]) -> Bool {
+// Whether each piece counts the part of each stretch that it covers, once, however it weaves.
+pub spec fn has_true_beads(stretches: [Stretch], pieces: [Piece]) -> Bool {
   every stretch in stretches {
-    stretch.bead == bursts.sum(burst => burst.span.overlap(stretch.span))
+    stretch.bead == pieces.sum(piece => piece.span.overlap(stretch.span))
   }
-}
-
-// The parts of the seam where any of these bursts lacks samples.
-pub fn blind_coverage(bursts: [Burst]) -> Coverage {
-  claim every span: Span {
-    result.reaches(span) == (any burst in bursts { burst.lacks_samples_in(span) })
-  }
-
-  // In this order, each span is added at the end, and no run has to move to make room for it.
-  spans = bursts.flat_map(burst => burst.blind_spans()).sorted_by(span => span.low)
-  var blind = Coverage()
-  for at, next in spans {
-    invariant every span: Span {
-      blind.reaches(span) == (any done in spans[..at] { done.touches(span) })
-    }
-
-    blind.add(next)
-  }
-
-  blind
 }
 
 // Whether the torch crossed some length of each span with the arc out.
-fn arc_out_in(spans: [Span], bursts: [Burst]) -> List<Bool> {
+fn arc_out_in(spans: [Span], pieces: [Piece]) -> List<Bool> {
   proved require are_in_order(spans)
   claim result.size == spans.size
   claim every i in 0..spans.size {
-    result[i] == any burst in bursts { burst.had_arc_out_in(spans[i]) }
+    result[i] == any piece in pieces { piece.had_arc_out_in(spans[i]) }
   }
 
-  lengths_in(spans, bursts.flat_map(burst => burst.arc_out_spans())).map(length => length > 0)
+  lengths_in(spans, pieces.flat_map(piece => piece.arc_out_spans())).map(length => length > 0)
 }
 
 // `in_doubt` is where samples are missing from bursts that are in no pass, and may be this one's.
-pub fn measure(pass: Pass, longest: StretchLength, in_doubt: Coverage) -> List<Stretch> {
+pub fn measure(pass: Remains, longest: StretchLength, in_doubt: Coverage) -> List<Stretch> {
   claim every stretch in result {
     (stretch.energy is none)
       == (in_doubt.reaches(stretch.span)
-        or any burst in pass.bursts { burst.lacks_samples_in(stretch.span) })
+        or any piece in pass.pieces { piece.lacks_samples_in(stretch.span) })
   }
 
   claim every stretch in result {
-    stretch.had_arc_out == any burst in pass.bursts { burst.had_arc_out_in(stretch.span) }
+    stretch.had_arc_out == any piece in pass.pieces { piece.had_arc_out_in(stretch.span) }
   }
 
   // All that was welded is measured, and no average is taken over more than `longest`.
   claim is_divided(pass.coverage, result.map(stretch => stretch.span), longest)
-  claim has_true_energies(result, pass.bursts) and has_true_beads(result, pass.bursts)
+  claim has_true_energies(result, pass.pieces) and has_true_beads(result, pass.pieces)
 
   spans = divide_all(pass.coverage, longest)
-  energies = energies_in(spans, pass.bursts)
-  beads = lengths_in(spans, pass.bursts.map(burst => burst.span))
-  arc_out = arc_out_in(spans, pass.bursts)
-  blind = blind_coverage(pass.bursts)
+  energies = energies_in(spans, pass.pieces)
+  beads = lengths_in(spans, pass.pieces.map(piece => piece.span))
+  arc_out = arc_out_in(spans, pass.pieces)
+  blind = Coverage.of(pass.pieces.flat_map(piece => piece.blind_spans()))
   stretches = List.filled_by(spans.size, i => {
     lacks_samples = blind.touches(spans[i]) or in_doubt.touches(spans[i])
     Stretch {

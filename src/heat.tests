@@ -1,16 +1,13 @@
-import ./burst { Head, Sample }
-import ./fixtures { weld }
+import ./burst { Burst, Head, Sample }
+import ./fixtures { gouge, weld }
 import ./limits { HeatInput }
+import ./repair { Repair }
 
-fn pass_of(bursts: [Burst]) -> Pass {
-  var pass = Pass()
-  for burst in bursts { pass.add(burst) }
-  pass
-}
+fn pass_of(bursts: [Burst], repairs: [Repair] = []) -> Remains { Remains(bursts, 0, repairs) }
 
 // The heat input in J/mm of each stretch, where none is over 50 mm.
-fn heat_inputs(bursts: [Burst]) -> List<Int?> {
-  measure(pass_of(bursts), 500, Coverage())
+fn heat_inputs(bursts: [Burst], repairs: [Repair] = []) -> List<Int?> {
+  measure(pass_of(bursts, repairs), 500, Coverage())
     .map(stretch => stretch.heat_input(:half_even).map(heat => Int(heat)))
 }
 
@@ -100,6 +97,39 @@ test "missing samples come before the arc being out, and a restart doesn't make 
   expect verdicts([weld(0, 40, arc_out: [39]), weld(30, 50)]) == [:arc_out]
 }
 
+test "removed weld adds neither energy nor bead" {
+  bursts = [weld(0, 100, amps: 400), weld(30, 50, 200)]
+  expect heat_inputs(bursts, [gouge(30, 50, 1, 100)]) == [1600, 2000]
+}
+
+test "a sample across a repair's edge keeps the share of its energy that lies outside" {
+  // One sample of 1000 J covers 10 mm.
+  head = Head { ..weld(0, 10).head, sample_count: 1 }
+  burst = Burst(head, [Sample { centivolts: 2500, deciamps: 2000, distance: 100 }])
+  stretches = measure(pass_of([burst], [gouge(2, 7, 1, 100)]), 500, Coverage())
+  expect stretches.map(stretch => stretch.energy) == [i128(200_000_000), i128(300_000_000)]
+}
+
+test "a pause is removed if it's on a repair's edge, and not if it's beyond it" {
+  (distance, heat) = each((490, 1020), (500, 1000))
+  var samples = copy weld(0, 100).samples.value
+  samples.insert(distance / 10, Sample { centivolts: 2500, deciamps: 2000, distance })
+  expect heat_inputs([Burst(weld(0, 100).head, samples)], [gouge(50, 100, 1, 100)]) == [heat]
+}
+
+test "a missing sample counts in full, unless all of the length around it was removed" {
+  bursts = [weld(0, 150, missing: [49, 50]), weld(49, 100, 200)]
+  expect heat_inputs(bursts, [gouge(49, 100, 1, 100)]) == [1000, 1000, 1000]
+  expect heat_inputs(bursts, [gouge(49, 50, 1, 100), gouge(50, 100, 1, 150)]) == [1000, 1000, 1000]
+  expect heat_inputs(bursts, [gouge(50, 100, 1, 100)]) == [none, none, 1000]
+}
+
+test "travel with the arc out counts only where it's left" {
+  bursts = [weld(0, 100, arc_out: [49, 50]), weld(49, 100, 200)]
+  expect heat_inputs(bursts, [gouge(49, 100, 1, 100)]) == [1000, 1000]
+  expect heat_inputs(bursts, [gouge(50, 100, 1, 100)]) == [none, 1000]
+}
+
 type Point = Int where 0 <= it <= 60
 type Longest = Int where 1 <= it <= 20
 data Wander { from: Point, steps: List<(u16, u16, Point)> } where steps.size > 0
@@ -174,14 +204,16 @@ fn steady_burst(steady: Steady, heat: Heat) -> Burst {
   Burst(Head { ..weld(0, 1).head, from: steady.from, to: distance }, samples)
 }
 
-test "steady welding reads its own heat input, however its bursts overlap" (
+test "steady welding reads its own heat input, however its bursts overlap or were cut" (
   steadies: List<Steady>,
+  cuts: List<(Start, Step)>,
   heat: Heat,
   longest: Longest,
 ) {
   bursts = steadies.map(steady => steady_burst(steady, heat))
+  repairs = cuts.map(((low, length)) => Repair { ..gouge(0, 1, 1, 100), low, high: low + length })
   exactly = one_joule_per_mm * heat
-  for stretch in measure(pass_of(bursts), longest, Coverage()) {
+  for stretch in measure(pass_of(bursts, repairs), longest, Coverage()) {
     expect stretch.heat_input(:half_even) == i128(heat)
     expect stretch.verdict(Band { min: exactly, max: exactly }) == :within
   }

@@ -6,6 +6,7 @@ import ./layering
 import ./laying
 import ./limits { Band, SeamLimits }
 import ./passes { Assembly, Pass, Unassigned }
+import ./remnant { Remains }
 import ./screening
 import ./span { Distance, Span }
 
@@ -17,59 +18,57 @@ pub type CheckedPass {
   pub readonly band: Band?,
   pub readonly stretches: List<Stretch>,
   pub readonly gaps: List<Span>,
-  coverage: Coverage,
+  remains: Remains,
 }
-  claim every spot: Int {
-    @coverage.covers(spot) == (any burst in @bursts { burst.span.covers(spot) })
-  }
-  // A stretch's energy is the volts × amps × time that the pass's bursts put there.
-  claim heat.has_true_energies(@stretches, @bursts)
-  // It's divided by the length of bead that they laid there.
-  claim heat.has_true_beads(@stretches, @bursts)
+  // A stretch's energy is the volts × amps × time that's left there from the pass's bursts.
+  claim heat.has_true_energies(@stretches, @remains.pieces)
+  // It's divided by the length of bead that's left there.
+  claim heat.has_true_beads(@stretches, @remains.pieces)
   // A stretch with missing samples is never within limits.
   claim every stretch in @stretches {
-    every burst in @bursts {
-      if burst.lacks_samples_in(stretch.span) { stretch.verdict(@band) == :missing_samples }
+    every piece in @remains.pieces {
+      if piece.lacks_samples_in(stretch.span) { stretch.verdict(@band) == :missing_samples }
     }
   }
   // Nor is one that was crossed with the arc out.
   claim every stretch in @stretches {
-    every burst in @bursts {
-      if burst.had_arc_out_in(stretch.span) { stretch.verdict(@band) != :within }
+    every piece in @remains.pieces {
+      if piece.had_arc_out_in(stretch.span) { stretch.verdict(@band) != :within }
     }
   }
   // Such a stretch, and no other, is judged as arc out, unless samples are missing from it too.
   claim every stretch in @stretches {
     (stretch.verdict(@band) == :arc_out)
       == (stretch.energy is not none
-        and any burst in @bursts { burst.had_arc_out_in(stretch.span) })
+        and any piece in @remains.pieces { piece.had_arc_out_in(stretch.span) })
   }
 
-// Whether the gaps are exactly the parts of the seam that none of the pass's bursts covers.
+// Whether the gaps are exactly the parts of the seam where nothing is left of the pass's bursts.
 spec fn CheckedPass.has_true_gaps(self, length: Distance) -> Bool {
   every spot: Int {
     (any gap in @gaps { gap.covers(spot) })
-      == (0 <= spot < length and not (any burst in @bursts { burst.span.covers(spot) }))
+      == (0 <= spot < length and not (any piece in @remains.pieces { piece.span.covers(spot) }))
   }
 }
 
 spec fn CheckedPass.is_divided(self, longest: StretchLength) -> Bool {
-  heat.is_divided(@coverage, @stretches.map(stretch => stretch.span), longest)
+  heat.is_divided(@remains.coverage, @stretches.map(stretch => stretch.span), longest)
 }
 
 fn check_pass(
-  pass: Pass,
+  bursts: [Burst],
+  remains: Remains,
   band: Band?,
   length: Distance,
   longest: StretchLength,
   in_doubt: Coverage,
 ) -> CheckedPass {
-  claim result.bursts == pass.bursts and result.band == band
+  claim result.bursts == bursts and identical(result.remains, remains) and result.band == band
   claim result.has_true_gaps(length) and result.is_divided(longest)
   claim every stretch in result.stretches {
     (stretch.energy is none)
       == (in_doubt.reaches(stretch.span)
-        or any burst in pass.bursts { burst.lacks_samples_in(stretch.span) })
+        or any piece in remains.pieces { piece.lacks_samples_in(stretch.span) })
   }
 
   // No part of the seam goes unmentioned.
@@ -79,11 +78,11 @@ fn check_pass(
   }
 
   CheckedPass {
-    bursts: pass.bursts,
+    bursts,
     band,
-    stretches: heat.measure(pass, longest, in_doubt),
-    gaps: pass.coverage.gaps(length),
-    coverage: pass.coverage,
+    stretches: heat.measure(remains, longest, in_doubt),
+    gaps: remains.coverage.gaps(length),
+    remains,
   }
 }
 
@@ -144,7 +143,7 @@ spec fn Seam.flags_missing_samples(self) -> Bool {
   every pass in @passes {
     every stretch in pass.stretches {
       (stretch.verdict(pass.band) == :missing_samples)
-        == ((any burst in pass.bursts { burst.lacks_samples_in(stretch.span) })
+        == ((any piece in pass.remains.pieces { piece.lacks_samples_in(stretch.span) })
           or any entry in @unassigned {
             entry.reason != :duplicate and entry.burst.lacks_samples_in(stretch.span)
           })
@@ -160,8 +159,10 @@ fn lengths_in_doubt(unassigned: [Unassigned]) -> Coverage {
     }
   }
 
-  heat.blind_coverage(
-    unassigned.filter(entry => entry.reason != :duplicate).map(entry => entry.burst)
+  Coverage.of(
+    unassigned
+      .filter(entry => entry.reason != :duplicate)
+      .flat_map(entry => entry.burst.blind_spans())
   )
 }
 
@@ -206,8 +207,10 @@ fn check_seam(
     invariant checked.size == layer
       and every i, done in checked { done.bursts == assembly.passes[i].bursts }
 
+    remains = Remains(pass.bursts, layer, [])
+    band = allowed.bands.get(layer)
     checked.push(
-      check_pass(pass, allowed.bands.get(layer), allowed.length, settings.stretch_length, in_doubt)
+      check_pass(pass.bursts, remains, band, allowed.length, settings.stretch_length, in_doubt)
     )
   }
 

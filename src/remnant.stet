@@ -1,5 +1,6 @@
 // What repairs have left of a burst.
 import ./burst { Burst }
+import ./coverage { Coverage }
 import ./repair { Repair }
 import ./span { Span }
 
@@ -17,6 +18,39 @@ pub fn Piece.includes(self, point: Int) -> Bool {
 // Whether any of the torch's `travel` is in the piece. A pause is a travel with no length.
 pub fn Piece.keeps_some_of(self, travel: Span) -> Bool {
   if travel.low == travel.high { @includes(travel.low) } else { @span.overlap(travel) > 0 }
+}
+
+// Whether a missing sample belongs anywhere in `span`. It counts for all of the length between the
+// known distances around it, so long as the piece has any of that.
+pub spec fn Piece.lacks_samples_in(self, span: Span) -> Bool {
+  any blind: Span {
+    @burst.is_blind_along(blind)
+      and blind.touches(span)
+      and (@span.overlap(blind) > 0 or (blind.length() == 0 and @includes(blind.low)))
+  }
+}
+
+pub fn Piece.blind_spans(self) -> List<Span> {
+  claim every span: Span {
+    @lacks_samples_in(span) == (any blind in result { blind.touches(span) })
+  }
+
+  @burst.blind_spans().filter(blind => @keeps_some_of(blind))
+}
+
+// Whether the torch crossed some length of `span` in this piece with the arc out.
+pub spec fn Piece.had_arc_out_in(self, span: Span) -> Bool {
+  @burst.had_arc_out_in(span.clamped_to(@span))
+}
+
+pub fn Piece.arc_out_spans(self) -> List<Span> {
+  claim every span: Span {
+    @had_arc_out_in(span) == (any travel in result { travel.overlap(span) > 0 })
+  }
+
+  @burst.arc_out_spans()
+    .filter(travel => travel.overlap(@span) > 0)
+    .map(travel => travel.clamped_to(@span))
 }
 
 // A repair takes nothing outside its length, below its pass, or from a later burst. These three are
@@ -70,4 +104,30 @@ pub fn pieces_left(burst: Burst, layer: Size, repairs: [Repair]) -> List<Piece> 
 
   pieces.push(rest)
   pieces
+}
+
+// What's left of a pass. `by_burst` has the same pieces, in a list for each burst that it once had.
+pub type Remains {
+  pub readonly pieces: List<Piece>,
+  pub readonly coverage: Coverage,
+  by_burst: List<List<Piece>>,
+}
+  claim every spot: Int {
+    @coverage.covers(spot) == (any piece in @pieces { piece.span.covers(spot) })
+  }
+
+// Whether the pieces are all that the repairs left of the bursts, and have none of it twice.
+pub spec fn Remains.is_left_of(self, bursts: [Burst], layer: Int, repairs: [Repair]) -> Bool {
+  @pieces == @by_burst.flat_map(pieces => pieces)
+    and @by_burst.size == bursts.size
+    and every at, burst in bursts { are_left_of(@by_burst[at], burst, layer, repairs) }
+}
+
+pub fn Remains.new(bursts: [Burst], layer: Size, repairs: [Repair]) -> Remains {
+  claim result.is_left_of(bursts, layer, repairs)
+
+  by_burst = bursts.map(burst => pieces_left(burst, layer, repairs))
+  pieces = by_burst.flat_map(own => own)
+  coverage = Coverage.of(pieces.map(piece => piece.span))
+  Remains { pieces, coverage, by_burst }
 }

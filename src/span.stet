@@ -43,12 +43,18 @@ pub fn Span.joined(self, other: Span) -> Span {
   Span { low: min(@low, other.low), high: max(@high, other.high) }
 }
 
+// The part of the span that's in `bounds`, or else the nearer end of those.
+pub fn Span.clamped_to(self, bounds: Span) -> Span {
+  Span { low: @low.clamp(bounds.low, bounds.high), high: @high.clamp(bounds.low, bounds.high) }
+}
+
 // All the places that are within `margin` of the span.
 pub fn Span.widened(self, margin: Size) -> Span {
   Span { low: max(@low - margin, 0), high: min(@high + margin, furthest) }
 }
 
 expect Span.between(10, 30).widened(20) == Span.between(0, 50)
+expect Span.between(10, 30).clamped_to(Span.between(20, 50)) == Span.between(20, 30)
 expect Span.between(30, 10) == Span { low: 10, high: 30 }
 expect Span.between(0, 20).overlap(Span.between(15, 40)) == 5
 expect Span.between(0, 20).overlap(Span.between(30, 40)) == 0

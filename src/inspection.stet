@@ -120,7 +120,7 @@ spec fn Seam.is_held_to(self, allowed: SeamLimits) -> Bool {
 // if no two burned at once.
 spec fn Seam.is_layered(self, overlap: Distance) -> Bool {
   @passes.map(pass => pass.bursts) == @assembly.passes.map(pass => pass.bursts)
-    and @assembly.is_true_to(@order, overlap)
+    and @assembly.is_true_to(@order, overlap, [])
     and (every burst: Burst { @order.count_of(burst) == @kept.count_of(burst) })
     and if laying.take_turns(@kept) { @order == @kept }
 }
@@ -170,7 +170,8 @@ fn lengths_in_doubt(unassigned: [Unassigned]) -> Coverage {
 fn assemble_seam(bursts: [Burst], pass_count: Size, overlap: Distance) -> Assembly {
   claim every burst: Burst { result.times_listed(burst) == bursts.count_of(burst) }
   claim result.passes.size >= pass_count
-  claim result.is_true_to(bursts, overlap) and layering.has_none_too_low(result.placed, overlap)
+  claim result.is_true_to(bursts, overlap, [])
+    and layering.has_none_too_low(result.placed, overlap, [])
 
   var assembly = passes.assemble(bursts, overlap)
   while assembly.passes.size < pass_count { assembly.passes.push(Pass()) }
@@ -191,7 +192,7 @@ fn check_seam(
   claim result.flags_missing_samples()
   claim every pass in result.passes { pass.is_divided(settings.stretch_length) }
   claim result.is_layered(settings.restart_overlap)
-  claim layering.has_none_too_low(result.assembly.placed, settings.restart_overlap)
+  claim layering.has_none_too_low(result.assembly.placed, settings.restart_overlap, [])
   claim result.is_fairly_screened(settings.restart_overlap)
   claim screening.heeds_disputes(result.kept, result.unassigned, disputed)
 
@@ -263,7 +264,7 @@ pub fn inspect(bursts: [Burst], allowed: Map<u32, SeamLimits>, settings: Setting
 
   // A burst that lies on a higher pass by more than a restart would never fills a gap beneath it.
   claim every seam in result.seams {
-    layering.has_none_too_low(seam.assembly.placed, settings.restart_overlap)
+    layering.has_none_too_low(seam.assembly.placed, settings.restart_overlap, [])
   }
 
   // No burst is left out of the passes without cause.

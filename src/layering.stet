@@ -1,7 +1,8 @@
 // The rule for layers, as the claims state it. It speaks only of bursts and the spots that they
 // cover, so that it shares no mistake with the code in passes.stet.
 import ./burst { Burst }
-import ./span { Span }
+import ./remnant
+import ./repair { Repair }
 
 // A burst and its pass. The root is layer 0.
 pub data Placed { burst: Burst, layer: Size }
@@ -10,31 +11,83 @@ pub spec fn is_long(burst: Burst, overlap: Int) -> Bool {
   burst.span.high - burst.span.low > overlap
 }
 
-pub spec fn is_welded(laid: [Placed], layer: Int, spot: Int) -> Bool {
+// Whether a burst of `layer` was recorded at `spot`, though it may since have been removed.
+pub spec fn was_welded(laid: [Placed], layer: Int, spot: Int) -> Bool {
   any entry in laid { entry.layer == layer and entry.burst.span.covers(spot) }
 }
 
-pub spec fn is_welded_along(laid: [Placed], layer: Int, start: Int, length: Int) -> Bool {
-  every spot in start..start + length { is_welded(laid, layer, spot) }
+// Whether `repair` took from `first`, in `layer`, by the time that `second` was struck.
+pub spec fn is_between(repair: Repair, first: Burst, layer: Int, second: Burst) -> Bool {
+  remnant.takes_from(repair, first, layer) and repair.time <= second.head.started
 }
 
-// Whether `span` has an unbroken length of more than `overlap` that's already welded in `layer`.
-pub spec fn lies_on(span: Span, laid: [Placed], layer: Int, overlap: Int) -> Bool {
-  any start in span.low..span.high - overlap { is_welded_along(laid, layer, start, overlap + 1) }
+// Two bursts don't meet where one was removed before the other was struck. That's usually `lower`,
+// but a slow `upper` may still have been burning, and have crossed the weld that refills it.
+spec fn meet_at(spot: Int, lower: Placed, upper: Burst, own: Int, repairs: [Repair]) -> Bool {
+  every repair in repairs {
+    if repair.covers(spot) {
+      not is_between(repair, lower.burst, lower.layer, upper)
+        and not is_between(repair, upper, own, lower.burst)
+    }
+  }
+}
+
+// Whether `burst`, if it's in the layer `own`, finds weld of `layer` at `spot`.
+pub spec fn finds_weld(
+  burst: Burst,
+  own: Int,
+  laid: [Placed],
+  layer: Int,
+  spot: Int,
+  repairs: [Repair],
+) -> Bool {
+  any entry in laid {
+    entry.layer == layer
+      and entry.burst.span.covers(spot)
+      and meet_at(spot, entry, burst, own, repairs)
+  }
+}
+
+pub spec fn finds_weld_along(
+  burst: Burst,
+  own: Int,
+  laid: [Placed],
+  layer: Int,
+  start: Int,
+  length: Int,
+  repairs: [Repair],
+) -> Bool {
+  every spot in start..start + length { finds_weld(burst, own, laid, layer, spot, repairs) }
+}
+
+// Whether `burst` finds weld of `layer` along an unbroken length of more than `overlap`.
+pub spec fn lies_on(
+  burst: Burst,
+  own: Int,
+  laid: [Placed],
+  layer: Int,
+  overlap: Int,
+  repairs: [Repair],
+) -> Bool {
+  any start in burst.span.low..burst.span.high - overlap {
+    finds_weld_along(burst, own, laid, layer, start, overlap + 1, repairs)
+  }
 }
 
 // Whether `entry` is just above the highest layer that it lies on, or else in the root.
-pub spec fn is_on_top(entry: Placed, earlier: [Placed], overlap: Int) -> Bool {
-  (entry.layer == 0 or lies_on(entry.burst.span, earlier, entry.layer - 1, overlap))
+pub spec fn is_on_top(entry: Placed, earlier: [Placed], overlap: Int, repairs: [Repair]) -> Bool {
+  below = entry.layer - 1
+  (entry.layer == 0 or lies_on(entry.burst, below, earlier, below, overlap, repairs))
     and every other in earlier {
-      other.layer < entry.layer or not lies_on(entry.burst.span, earlier, other.layer, overlap)
+      other.layer < entry.layer
+        or not lies_on(entry.burst, other.layer, earlier, other.layer, overlap, repairs)
     }
 }
 
 // Whether each burst is in the layer that the ones before it call for.
-pub spec fn is_layered(laid: [Placed], overlap: Int) -> Bool {
+pub spec fn is_layered(laid: [Placed], overlap: Int, repairs: [Repair]) -> Bool {
   every at, entry in laid {
-    is_long(entry.burst, overlap) and is_on_top(entry, laid[..at], overlap)
+    is_long(entry.burst, overlap) and is_on_top(entry, laid[..at], overlap, repairs)
   }
 }
 
@@ -117,30 +170,45 @@ pub spec fn keeps_order(placed: [Placed], laid: [Placed], bursts: [Burst], overl
 }
 
 // Whether `entry` lies on a pass above its own. Here `earlier` has the short bursts too.
-pub spec fn is_too_low(entry: Placed, earlier: [Placed], overlap: Int) -> Bool {
+pub spec fn is_too_low(entry: Placed, earlier: [Placed], overlap: Int, repairs: [Repair]) -> Bool {
   any other in earlier {
-    other.layer > entry.layer and lies_on(entry.burst.span, earlier, other.layer, overlap)
+    other.layer > entry.layer
+      and lies_on(entry.burst, entry.layer, earlier, other.layer, overlap, repairs)
   }
 }
 
-pub spec fn has_too_low(placed: [Placed], burst: Burst, overlap: Int) -> Bool {
+pub spec fn has_too_low(placed: [Placed], burst: Burst, overlap: Int, repairs: [Repair]) -> Bool {
   any at, entry in placed {
-    entry.burst == burst and is_too_low(entry, placed[..at], overlap)
+    entry.burst == burst and is_too_low(entry, placed[..at], overlap, repairs)
   }
 }
 
-pub spec fn has_none_too_low(placed: [Placed], overlap: Int) -> Bool {
-  every at, entry in placed { not is_too_low(entry, placed[..at], overlap) }
+pub spec fn has_none_too_low(placed: [Placed], overlap: Int, repairs: [Repair]) -> Bool {
+  every at, entry in placed { not is_too_low(entry, placed[..at], overlap, repairs) }
 }
 
-// Weld that's laid over weld is never taken for one pass, or for a pass beneath it.
-pub proof fn rewelding_is_higher(laid: [Placed], overlap: Size, first: Size, second: Size) {
-  require is_layered(laid, overlap), first < second < laid.size
-  require laid[first].burst.span.overlap(laid[second].burst.span) > overlap
+// Weld that's laid over weld is never taken for one pass, or for a pass beneath it, unless a repair
+// came between them there.
+pub proof fn rewelding_is_higher(
+  laid: [Placed],
+  overlap: Size,
+  repairs: [Repair],
+  first: Size,
+  second: Size,
+  start: Int,
+) {
+  require is_layered(laid, overlap, repairs), first < second < laid.size
+  require every spot in start..start + overlap + 1 {
+    laid[first].burst.span.covers(spot)
+      and laid[second].burst.span.covers(spot)
+      and meet_at(spot, laid[first], laid[second].burst, laid[first].layer, repairs)
+  }
+
   claim laid[first].layer < laid[second].layer
 
-  spec start = max(laid[first].burst.span.low, laid[second].burst.span.low)
-  prove is_welded_along(laid[..second], laid[first].layer, start, overlap + 1)
+  spec (upper, layer) = (laid[second].burst, laid[first].layer)
+  prove upper.span.covers(start) and upper.span.covers(start + overlap)
+  prove finds_weld_along(upper, layer, laid[..second], layer, start, overlap + 1, repairs)
 }
 
 // A short burst never counts for a pass that was already buried, or for one above weld that was yet

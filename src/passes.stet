@@ -2,6 +2,8 @@
 import ./burst { Burst }
 import ./coverage { Coverage }
 import ./layering { Placed }
+import ./remnant
+import ./repair { Repair }
 import ./span { Distance, Span }
 
 pub type Pass { pub readonly bursts: List<Burst>, pub readonly coverage: Coverage }
@@ -51,14 +53,14 @@ pub data Assembly {
   laid: List<Placed> = [],
 }
 
-spec fn Assembly.is_layered(self, overlap: Distance) -> Bool {
-  layering.is_layered(@laid, overlap)
+spec fn Assembly.is_layered(self, overlap: Distance, repairs: [Repair]) -> Bool {
+  layering.is_layered(@laid, overlap, repairs)
     and layering.are_passes_of(@passes.map(pass => pass.bursts), @laid, overlap)
 }
 
 // Whether the bursts, taken in this order, each have the pass that the rule for layers gives them.
-spec fn Assembly.is_made_from(self, bursts: [Burst], overlap: Distance) -> Bool {
-  @is_layered(overlap)
+spec fn Assembly.is_made_from(self, bursts: [Burst], overlap: Distance, repairs: [Repair]) -> Bool {
+  @is_layered(overlap, repairs)
     and layering.lists_passes(@placed, @passes.map(pass => pass.bursts))
     and layering.keeps_order(@placed, @laid, bursts, overlap)
 }
@@ -73,25 +75,31 @@ spec fn would_be_too_low(
   bursts: [Burst],
   others: [Burst],
   overlap: Distance,
+  repairs: [Repair],
 ) -> Bool {
   opaque
 
   any left_out: List<Burst> {
     (every other in left_out { others.has(other) }) and any trial: Assembly {
-      trial.is_made_from(without(bursts, left_out), overlap)
-        and layering.has_too_low(trial.placed, burst, overlap)
+      trial.is_made_from(without(bursts, left_out), overlap, repairs)
+        and layering.has_too_low(trial.placed, burst, overlap, repairs)
     }
   }
 }
 
 // Whether each burst has the very pass that the rule gives it, unless it's a stray or would be too
 // low.
-pub spec fn Assembly.is_true_to(self, bursts: [Burst], overlap: Distance) -> Bool {
+pub spec fn Assembly.is_true_to(
+  self,
+  bursts: [Burst],
+  overlap: Distance,
+  repairs: [Repair],
+) -> Bool {
   too_low = @unassigned.filter(entry => entry.reason == :too_low).map(entry => entry.burst)
-  @is_made_from(without(bursts, too_low), overlap) and every entry in @unassigned {
+  @is_made_from(without(bursts, too_low), overlap, repairs) and every entry in @unassigned {
     match entry.reason {
       :stray => layering.is_stray(entry.burst, @laid, overlap)
-      :too_low => would_be_too_low(entry.burst, bursts, too_low, overlap)
+      :too_low => would_be_too_low(entry.burst, bursts, too_low, overlap, repairs)
       else => false
     }
   }
@@ -125,46 +133,110 @@ fn is_short(burst: Burst, restart_overlap: Distance) -> Bool {
 }
 
 // An unbroken welded length is always in one run, since the spot after a run is never welded.
-proof fn lies_under_means_lies_on(
-  pass: Pass,
+proof fn long_run_means_lies_on(
+  welded: Coverage,
+  burst: Burst,
+  own: Int,
   laid: [Placed],
   layer: Int,
-  span: Span,
   overlap: Distance,
+  repairs: [Repair],
 ) {
-  require every spot: Int {
-    pass.coverage.covers(spot) == layering.is_welded(laid, layer, spot)
+  spec span = burst.span
+
+  require every spot in span.low..span.high {
+    welded.covers(spot) == layering.finds_weld(burst, own, laid, layer, spot, repairs)
   }
 
-  claim pass.lies_under(span, overlap) == layering.lies_on(span, laid, layer, overlap)
+  spec has_long_run = any run in welded.runs { run.overlap(span) > overlap }
+  spec lies_on = layering.lies_on(burst, own, laid, layer, overlap, repairs)
+  claim has_long_run == lies_on
 
-  prove every run in pass.coverage.runs {
-    if run.overlap(span) > overlap { layering.lies_on(span, laid, layer, overlap) }
+  prove every run in welded.runs {
+    if run.overlap(span) > overlap { lies_on }
   } by {
     spec start = max(run.low, span.low)
 
-    prove layering.is_welded_along(laid, layer, start, overlap + 1)
+    prove layering.finds_weld_along(burst, own, laid, layer, start, overlap + 1, repairs)
   }
 
   prove every start in span.low..span.high - overlap {
-    if layering.is_welded_along(laid, layer, start, overlap + 1) { pass.lies_under(span, overlap) }
+    if layering.finds_weld_along(burst, own, laid, layer, start, overlap + 1, repairs) {
+      has_long_run
+    }
   } by {
-    prove every run in pass.coverage.runs {
+    prove welded.covers(start)
+    prove every run in welded.runs {
       if run.covers(start) { run.overlap(span) > overlap }
     } by {
-      prove not pass.coverage.covers(run.high)
+      prove not welded.covers(run.high)
     }
   }
 }
 
-// The layer just above the highest pass that lies under `span`.
-fn layer_for(passes: [Pass], span: Span, restart_overlap: Distance) -> Size {
-  claim result <= passes.size
-  claim result == 0 or passes[result - 1].lies_under(span, restart_overlap)
-  claim every i in result..passes.size { not passes[i].lies_under(span, restart_overlap) }
+// The weld of `layer` that's left for `burst` to lie on, if that's in the layer `own`.
+fn weld_under(burst: Burst, own: Size, laid: [Placed], layer: Size, repairs: [Repair]) -> Coverage {
+  claim every spot in burst.span.low..burst.span.high {
+    result.covers(spot) == layering.finds_weld(burst, own, laid, layer, spot, repairs)
+  }
 
-  below = passes.find_last_where(pass => pass.lies_under(span, restart_overlap)) else return 0
-  below + 1
+  var spans = List<Span>()
+  for entry in laid {
+    lower = entry.burst
+    if entry.layer != layer or not lower.span.touches(burst.span) { continue }
+    cuts = repairs.filter(repair => {
+      repair.comes_between(lower, layer, burst) or repair.comes_between(burst, own, lower)
+    })
+
+    spans += remnant.cut_out(lower, cuts).map(piece => piece.span)
+  }
+
+  Coverage.of(spans)
+}
+
+// Like `lies_under`, but only by what repairs have left. The pass has the bursts of `layer`.
+fn Pass.still_lies_under(
+  self,
+  burst: Burst,
+  own: Size,
+  laid: [Placed],
+  layer: Size,
+  restart_overlap: Distance,
+  repairs: [Repair],
+) -> Bool {
+  proved require every spot: Int {
+    @coverage.covers(spot) == layering.was_welded(laid, layer, spot)
+  }
+
+  claim result == layering.lies_on(burst, own, laid, layer, restart_overlap, repairs)
+  claim if result { @lies_under(burst.span, restart_overlap) }
+
+  if not @lies_under(burst.span, restart_overlap) { return false }
+  near = repairs.filter(repair => repair.touches(burst.span))
+  if near.is_empty() {
+    proof long_run_means_lies_on(@coverage, burst, own, laid, layer, restart_overlap, repairs)
+    return true
+  }
+
+  left = weld_under(burst, own, laid, layer, near)
+  proof long_run_means_lies_on(left, burst, own, laid, layer, restart_overlap, repairs)
+  left.runs.any(run => run.overlap(burst.span) > restart_overlap)
+}
+
+// The layer just above the highest pass that lies under `burst`.
+fn Assembly.layer_for(self, burst: Burst, restart_overlap: Distance, repairs: [Repair]) -> Size {
+  proved require layering.lists_passes(@laid, @passes.map(pass => pass.bursts))
+  claim result <= @passes.size
+  claim result == 0 or @passes[result - 1].lies_under(burst.span, restart_overlap)
+  claim layering.is_on_top(Placed { burst, layer: result }, @laid, restart_overlap, repairs)
+
+  for layer, pass in reverse @passes {
+    if pass.still_lies_under(burst, layer, @laid, layer, restart_overlap, repairs) {
+      return layer + 1
+    }
+  }
+
+  0
 }
 
 fn stops_near(long: Burst, short: Burst, reach: Distance) -> Bool {
@@ -223,10 +295,10 @@ fn Assembly.place(edit self, burst: Burst, layer: Size) {
 }
 
 // Stacks up the bursts that are long enough to make layers, and leaves out the rest.
-fn stack(bursts: [Burst], restart_overlap: Distance) -> Assembly {
+fn stack(bursts: [Burst], restart_overlap: Distance, repairs: [Repair]) -> Assembly {
   claim result.laid.map(entry => entry.burst)
     == bursts.filter(burst => layering.is_long(burst, restart_overlap))
-  claim result.is_layered(restart_overlap) and result.unassigned.is_empty()
+  claim result.is_layered(restart_overlap, repairs) and result.unassigned.is_empty()
   claim result.is_stacked(restart_overlap)
   claim if are_restarts(bursts, restart_overlap) { result.passes.size <= 1 }
   claim every burst: Burst {
@@ -237,7 +309,7 @@ fn stack(bursts: [Burst], restart_overlap: Distance) -> Assembly {
   var assembly = Assembly {}
   for at, burst in bursts {
     // Each burst so far is where the rule puts it. The next two tie `laid` to the passes.
-    invariant layering.is_layered(assembly.laid, restart_overlap)
+    invariant layering.is_layered(assembly.laid, restart_overlap, repairs)
     invariant every entry in assembly.laid {
       entry.layer < assembly.passes.size and assembly.passes[entry.layer].bursts.has(entry.burst)
     }
@@ -260,17 +332,7 @@ fn stack(bursts: [Burst], restart_overlap: Distance) -> Assembly {
     }
 
     if is_short(burst, restart_overlap) { continue }
-    prove every i, pass in assembly.passes {
-      pass.lies_under(burst.span, restart_overlap)
-        == layering.lies_on(burst.span, assembly.laid, i, restart_overlap)
-    } by {
-      lies_under_means_lies_on(pass, assembly.laid, i, burst.span, restart_overlap)
-    }
-
-    layer = layer_for(assembly.passes, burst.span, restart_overlap)
-
-    // The coverage that `layer_for` looked at is just what the bursts laid so far have welded.
-    prove layering.is_on_top(Placed { burst, layer }, assembly.laid, restart_overlap)
+    layer = assembly.layer_for(burst, restart_overlap, repairs)
     assembly.place(burst, layer)
     assembly.laid.push(Placed { burst, layer })
   }
@@ -279,16 +341,16 @@ fn stack(bursts: [Burst], restart_overlap: Distance) -> Assembly {
 }
 
 // Stacks up the long bursts, and then has the short ones join them.
-fn arrange(bursts: [Burst], restart_overlap: Distance) -> Assembly {
+fn arrange(bursts: [Burst], restart_overlap: Distance, repairs: [Repair]) -> Assembly {
   claim every burst: Burst { result.times_listed(burst) == bursts.count_of(burst) }
   claim result.is_stacked(restart_overlap)
   claim if are_restarts(bursts, restart_overlap) { result.passes.size <= 1 }
-  claim result.is_made_from(bursts, restart_overlap)
+  claim result.is_made_from(bursts, restart_overlap, repairs)
   claim every entry in result.unassigned {
     entry.reason == :stray and layering.is_stray(entry.burst, result.laid, restart_overlap)
   }
 
-  var assembly = stack(bursts, restart_overlap), next_long = 0
+  var assembly = stack(bursts, restart_overlap, repairs), next_long = 0
   spec laid = assembly.laid
   for at, burst in bursts {
     invariant assembly.laid == laid
@@ -333,36 +395,55 @@ fn arrange(bursts: [Burst], restart_overlap: Distance) -> Assembly {
   assembly
 }
 
+// `welded` has the passes that the `earlier` bursts make.
+fn lies_on_higher(
+  entry: Placed,
+  welded: [Pass],
+  earlier: [Placed],
+  restart_overlap: Distance,
+  repairs: [Repair],
+) -> Bool {
+  proved require layering.lists_passes(earlier, welded.map(pass => pass.bursts))
+  claim result == layering.is_too_low(entry, earlier, restart_overlap, repairs)
+
+  (burst, own) = (entry.burst, entry.layer)
+  for layer in own + 1..welded.size {
+    if welded[layer].still_lies_under(burst, own, earlier, layer, restart_overlap, repairs) {
+      return true
+    }
+  }
+
+  false
+}
+
 // Bursts that lie on a pass above their own, now that the short ones count. Weld that's laid near
 // one of them is unsettled, since it may change passes once that one has gone, and so isn't judged.
-fn find_too_low(placed: [Placed], restart_overlap: Distance) -> List<Burst> {
-  claim every burst in result { layering.has_too_low(placed, burst, restart_overlap) }
-  claim if result.is_empty() { layering.has_none_too_low(placed, restart_overlap) }
+fn find_too_low(placed: [Placed], restart_overlap: Distance, repairs: [Repair]) -> List<Burst> {
+  claim every burst in result {
+    layering.has_too_low(placed, burst, restart_overlap, repairs)
+  }
+
+  claim if result.is_empty() { layering.has_none_too_low(placed, restart_overlap, repairs) }
 
   var found = List<Burst>(), welded = List<Pass>(), unsettled = Coverage()
   for at, entry in placed {
     invariant layering.lists_passes(placed[..at], welded.map(pass => pass.bursts))
-    invariant every burst in found { layering.has_too_low(placed, burst, restart_overlap) }
+    invariant every burst in found {
+      layering.has_too_low(placed, burst, restart_overlap, repairs)
+    }
+
     invariant if found.is_empty() {
       unsettled.runs.is_empty() and every i in 0..at {
-        not layering.is_too_low(placed[i], placed[..i], restart_overlap)
+        not layering.is_too_low(placed[i], placed[..i], restart_overlap, repairs)
       }
     }
 
-    prove every i, pass in welded {
-      pass.lies_under(entry.burst.span, restart_overlap)
-        == layering.lies_on(entry.burst.span, placed[..at], i, restart_overlap)
-    } by {
-      lies_under_means_lies_on(pass, placed[..at], i, entry.burst.span, restart_overlap)
-    }
-
     span = entry.burst.span
-    higher = welded[min(entry.layer + 1, welded.size)..]
 
     // A short burst under this one may have joined a burst that ends this far away.
     if unsettled.touches(span.widened(2 * restart_overlap)) {
       unsettled.add(span)
-    } else if higher.any(pass => pass.lies_under(span, restart_overlap)) {
+    } else if lies_on_higher(entry, welded, placed[..at], restart_overlap, repairs) {
       found.push(entry.burst)
       unsettled.add(span)
     }
@@ -382,12 +463,13 @@ proof fn stays_too_low(
   after: [Burst],
   trial: Assembly,
   overlap: Distance,
+  repairs: [Repair],
 ) {
   require every other in before { after.has(other) }
-  require trial.is_made_from(without(bursts, before), overlap)
-  require would_be_too_low(burst, bursts, before, overlap)
-    or layering.has_too_low(trial.placed, burst, overlap)
-  claim would_be_too_low(burst, bursts, after, overlap)
+  require trial.is_made_from(without(bursts, before), overlap, repairs)
+  require would_be_too_low(burst, bursts, before, overlap, repairs)
+    or layering.has_too_low(trial.placed, burst, overlap, repairs)
+  claim would_be_too_low(burst, bursts, after, overlap, repairs)
 }
 
 // Once they're listed after the strays, the bursts that are too low can be told from them.
@@ -403,8 +485,9 @@ proof fn listing_loses_none(strays: [Unassigned], too_low: [Burst]) {
 }
 
 // Takes the bursts in the order that they were laid. One that's too low can have no part in where
-// the others go, so they're arranged again without it.
-pub fn assemble(bursts: [Burst], restart_overlap: Distance) -> Assembly {
+// the others go, so they're arranged again without it. Removed weld has no part in where later ones
+// go, but the passes still hold it.
+pub fn assemble(bursts: [Burst], restart_overlap: Distance, repairs: [Repair] = []) -> Assembly {
   // Every burst belongs to exactly one pass or is listed as unassigned.
   claim every burst: Burst { result.times_listed(burst) == bursts.count_of(burst) }
 
@@ -413,19 +496,19 @@ pub fn assemble(bursts: [Burst], restart_overlap: Distance) -> Assembly {
   claim if are_restarts(bursts, restart_overlap) { result.passes.size <= 1 }
 
   // A burst that lies on a higher pass never fills a gap beneath it.
-  claim layering.has_none_too_low(result.placed, restart_overlap)
-  claim result.is_true_to(bursts, restart_overlap)
+  claim layering.has_none_too_low(result.placed, restart_overlap, repairs)
+  claim result.is_true_to(bursts, restart_overlap, repairs)
 
   var too_low = List<Burst>()
   loop {
     invariant every burst in too_low {
       too_low.count_of(burst) == bursts.count_of(burst)
-        and would_be_too_low(burst, bursts, too_low, restart_overlap)
+        and would_be_too_low(burst, bursts, too_low, restart_overlap, repairs)
     }
 
     rest = bursts.filter(burst => not too_low.has(burst))
-    var assembly = arrange(rest, restart_overlap)
-    found = find_too_low(assembly.placed, restart_overlap)
+    var assembly = arrange(rest, restart_overlap, repairs)
+    found = find_too_low(assembly.placed, restart_overlap, repairs)
     if found.is_empty() {
       proof listing_loses_none(assembly.unassigned, too_low)
       assembly.unassigned += too_low.map(burst => Unassigned { burst, reason: :too_low })
@@ -434,8 +517,10 @@ pub fn assemble(bursts: [Burst], restart_overlap: Distance) -> Assembly {
 
     spec before = too_low
     too_low += rest.filter(burst => found.has(burst))
-    prove every burst in too_low { would_be_too_low(burst, bursts, too_low, restart_overlap) } by {
-      stays_too_low(burst, bursts, before, too_low, assembly, restart_overlap)
+    prove every burst in too_low {
+      would_be_too_low(burst, bursts, too_low, restart_overlap, repairs)
+    } by {
+      stays_too_low(burst, bursts, before, too_low, assembly, restart_overlap, repairs)
     }
   }
 }

@@ -1,10 +1,10 @@
-import ./fixtures { weld }
+import ./fixtures { gouge, weld }
 
 const overlap = 200  // 20 mm
 
 // Each pass's bursts, by their place in `bursts`.
-fn layers_of(bursts: [Burst]) -> List<List<Int>> {
-  assemble(bursts, overlap).passes
+fn layers_of(bursts: [Burst], repairs: [Repair] = []) -> List<List<Int>> {
+  assemble(bursts, overlap, repairs).passes
     .map(pass => pass.bursts.filter_map(burst => bursts.find(burst)).sorted())
 }
 
@@ -198,7 +198,7 @@ test "no burst is in a pass below weld that it lies on, however short the bursts
 
 // The slow way, which takes out only the first burst that's too low before it starts again.
 fn assembled_slowly(bursts: [Burst]) -> Assembly {
-  assembly = arrange(bursts, overlap)
+  assembly = arrange(bursts, overlap, [])
   passes = assembly.passes
   for burst in bursts {
     layer = passes.find_where(pass => pass.bursts.has(burst)) else continue
@@ -256,4 +256,39 @@ test "neither its own stutter nor a second repair fills the gap under a repair" 
 
 test "a false start and its restart share a pass, however far they overlap" {
   expect layers([(0, 300), (0, 115), (112, 130), (105, 300)]) == [[0], [1, 2, 3]]
+}
+
+test "a refill goes in the pass that was removed, and the next goes on top of it" {
+  bursts = [weld(0, 300), weld(0, 300, 100), weld(103, 166, 1100), weld(103, 166, 1200)]
+  expect layers_of(bursts, [gouge(105, 165, 1, 1000)]) == [[0, 2], [1, 3]]
+  expect layers_of(bursts, [gouge(105, 165, 2, 1000)]) == [[0], [1, 2], [3]]
+}
+
+test "a refill may run onto what's left by the allowed overlap, and no further" {
+  repairs = [gouge(105, 165, 1, 1000)]
+  expect layers_of([weld(0, 300), weld(85, 185, 1000)], repairs) == [[0, 1]]
+  expect layers_of([weld(0, 300), weld(84, 185, 1000)], repairs) == [[0], [1]]
+}
+
+test "a repair moves no burst that was struck before it" {
+  bursts = [weld(0, 300), weld(103, 166, 999)]
+  expect layers_of(bursts, [gouge(105, 165, 1, 1000)]) == [[0], [1]]
+}
+
+test "a removed stutter doesn't make a refill too low, and one that's left does" {
+  welded = [weld(0, 110), weld(135, 300, 60), weld(0, 115, 300), weld(112, 130, 330)]
+  bursts = welded[..] + [weld(105, 140, 1100)]
+  expect layers_of(bursts, [gouge(110, 135, 2, 1000)]) == [[0, 1, 4], [2, 3]]
+  expect layers_of(bursts, [gouge(129, 135, 2, 1000)]) == [[0, 1], [2, 3]]
+}
+
+test "a burst that was still burning isn't moved by crossing the refill" {
+  bursts = [weld(198, 262, 10, machine: 2), weld(0, 300)]
+  expect layers_of(bursts, [gouge(200, 260, 1, 5)]) == [[0, 1]]
+}
+
+test "but it doesn't fill a gap beneath the refill" {
+  root = [weld(0, 150), weld(200, 300, 40)]
+  bursts = root[..] + [weld(120, 230, 110, machine: 2), weld(190, 151, 100)]
+  expect layers_of(bursts, [gouge(120, 230, 2, 105)]) == [[0, 1], [2]]
 }

@@ -53,31 +53,31 @@ pub fn Piece.arc_out_spans(self) -> List<Span> {
     .map(travel => travel.clamped_to(@span))
 }
 
-// A repair takes nothing outside its length, below its pass, or from a later burst. These three are
+// A repair takes nothing outside its length, below its pass, or from a later burst. These four are
 // what the claims go by, and the code shares none of them.
 pub spec fn takes_from(repair: Repair, burst: Burst, layer: Int) -> Bool {
   burst.head.started < repair.time and layer + 1 >= repair.pass
 }
 
-pub spec fn is_spot_left(spot: Int, burst: Burst, layer: Int, repairs: [Repair]) -> Bool {
-  burst.span.covers(spot) and every repair in repairs {
-    not (takes_from(repair, burst, layer) and repair.covers(spot))
-  }
+pub spec fn cuts_in(burst: Burst, layer: Int, repairs: [Repair]) -> [Repair] {
+  repairs.filter(repair => takes_from(repair, burst, layer))
 }
 
-pub spec fn is_point_left(point: Int, burst: Burst, layer: Int, repairs: [Repair]) -> Bool {
-  burst.span.low <= point <= burst.span.high and every repair in repairs {
-    not (takes_from(repair, burst, layer) and repair.includes(point))
-  }
+pub spec fn is_spot_left(spot: Int, burst: Burst, cuts: [Repair]) -> Bool {
+  burst.span.covers(spot) and every cut in cuts { not cut.covers(spot) }
+}
+
+pub spec fn is_point_left(point: Int, burst: Burst, cuts: [Repair]) -> Bool {
+  burst.span.low <= point <= burst.span.high and every cut in cuts { not cut.includes(point) }
 }
 
 // Whether the pieces are all that's left of the burst, and have none of it twice.
-pub spec fn are_left_of(pieces: [Piece], burst: Burst, layer: Int, repairs: [Repair]) -> Bool {
+pub spec fn are_left_of(pieces: [Piece], burst: Burst, cuts: [Repair]) -> Bool {
   (every spot: Int {
-    (any piece in pieces { piece.span.covers(spot) }) == is_spot_left(spot, burst, layer, repairs)
+    (any piece in pieces { piece.span.covers(spot) }) == is_spot_left(spot, burst, cuts)
   })
     and (every point: Int {
-      (any piece in pieces { piece.includes(point) }) == is_point_left(point, burst, layer, repairs)
+      (any piece in pieces { piece.includes(point) }) == is_point_left(point, burst, cuts)
     })
     and every j, later in pieces {
       later.burst == burst
@@ -88,11 +88,18 @@ pub spec fn are_left_of(pieces: [Piece], burst: Burst, layer: Int, repairs: [Rep
 
 // What the repairs leave of a burst that's in this layer.
 pub fn pieces_left(burst: Burst, layer: Size, repairs: [Repair]) -> List<Piece> {
-  claim are_left_of(result, burst, layer, repairs)
+  claim are_left_of(result, burst, cuts_in(burst, layer, repairs))
 
-  cuts = repairs.filter(repair => repair.applies_to(burst, layer) and repair.touches(burst.span))
+  cut_out(burst, repairs.filter(repair => repair.applies_to(burst, layer)))
+}
+
+// What's left of a burst without the lengths of `cuts`, whatever their times and passes.
+pub fn cut_out(burst: Burst, cuts: [Repair]) -> List<Piece> {
+  claim are_left_of(result, burst, cuts)
+
+  sorted = cuts.filter(cut => cut.touches(burst.span)).sorted_by(cut => cut.low)
   var pieces = List<Piece>(), rest = Piece.whole(burst)
-  for cut in cuts.sorted_by(cut => cut.low) {
+  for cut in sorted {
     if cut.high < rest.span.low { continue }
     if rest.span.low < cut.low {
       pieces.push(Piece { ..rest, span: Span { ..rest.span, high: cut.low }, is_high_cut: true })
@@ -120,7 +127,9 @@ pub type Remains {
 pub spec fn Remains.is_left_of(self, bursts: [Burst], layer: Int, repairs: [Repair]) -> Bool {
   @pieces == @by_burst.flat_map(pieces => pieces)
     and @by_burst.size == bursts.size
-    and every at, burst in bursts { are_left_of(@by_burst[at], burst, layer, repairs) }
+    and every at, burst in bursts {
+      are_left_of(@by_burst[at], burst, cuts_in(burst, layer, repairs))
+    }
 }
 
 pub fn Remains.new(bursts: [Burst], layer: Size, repairs: [Repair]) -> Remains {

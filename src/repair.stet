@@ -29,6 +29,11 @@ pub fn Repair.applies_to(self, burst: Burst, layer: Size) -> Bool {
   burst.head.started < @time and @pass <= layer + 1
 }
 
+// Whether the repair applies to `first`, and was made by the time that `second` was struck.
+pub fn Repair.comes_between(self, first: Burst, layer: Size, second: Burst) -> Bool {
+  @applies_to(first, layer) and @time <= second.head.started
+}
+
 pub type InvalidLog { pub message: Text }
 
 type Place = Decimal(1) where it >= 0, "can't be negative"

@@ -4,8 +4,8 @@ import ./burst { Burst }
 import ./remnant
 import ./repair { Repair }
 
-// A burst and its pass. The root is layer 0.
-pub data Placed { burst: Burst, layer: Size }
+// A burst and its pass. The root is layer 0. Only a long burst lists the repairs that it refills.
+pub data Placed { burst: Burst, layer: Size, refills: List<Repair> = [] }
 
 pub spec fn is_long(burst: Burst, overlap: Int) -> Bool {
   burst.span.high - burst.span.low > overlap
@@ -84,59 +84,119 @@ pub spec fn is_on_top(entry: Placed, earlier: [Placed], overlap: Int, repairs: [
     }
 }
 
-// Whether each burst is in the layer that the ones before it call for.
-pub spec fn is_layered(laid: [Placed], overlap: Int, repairs: [Repair]) -> Bool {
-  every at, entry in laid {
-    is_long(entry.burst, overlap) and is_on_top(entry, laid[..at], overlap, repairs)
+// Whether `burst` is on the length of `repair`, and some pass that it took from has yet to be
+// welded again beneath `layer`.
+pub spec fn is_refill(burst: Burst, layer: Int, earlier: [Placed], repair: Repair) -> Bool {
+  repair.time <= burst.head.started and repair.overlaps(burst.span) and any taken in earlier {
+    remnant.takes_from(repair, taken.burst, taken.layer)
+      and repair.overlaps(taken.burst.span)
+      and not any again in earlier {
+        again.layer == taken.layer
+          and again.layer < layer
+          and repair.time <= again.burst.head.started
+          and repair.overlaps(again.burst.span)
+      }
   }
 }
 
-// Whether `short` comes within `overlap` of where the arc of `other` was struck or went out.
-pub spec fn is_at_end_of(short: Burst, other: Burst, overlap: Int) -> Bool {
-  short.span.low - overlap <= other.head.from <= short.span.high + overlap
-    or short.span.low - overlap <= other.head.to <= short.span.high + overlap
+// Whether each burst is in the layer that the ones before it call for, and lists what it refills.
+pub spec fn is_layered(laid: [Placed], overlap: Int, repairs: [Repair]) -> Bool {
+  every at, entry in laid {
+    is_long(entry.burst, overlap)
+      and is_on_top(entry, laid[..at], overlap, repairs)
+      and entry.refills
+        == repairs.filter(repair => is_refill(entry.burst, entry.layer, laid[..at], repair))
+  }
 }
 
-// Whether `other` ran over all of the place of `short`, without stopping nearby.
-spec fn runs_across(other: Burst, short: Burst, overlap: Int) -> Bool {
-  other.span.low <= short.span.low
-    and short.span.high <= other.span.high
-    and not is_at_end_of(short, other, overlap)
+// Whether `other` refills a repair that came after `short`, and so has no part in where it goes.
+spec fn refills_after(other: Placed, short: Burst) -> Bool {
+  any repair in other.refills { short.head.started < repair.time }
+}
+
+// The repairs that had taken from `other` by the time that `short` was struck.
+pub spec fn cuts_before(short: Burst, other: Placed, repairs: [Repair]) -> [Repair] {
+  repairs.filter(repair => is_between(repair, other.burst, other.layer, short))
+}
+
+// Whether `short` comes within `overlap` of an end of what's left of `other`.
+pub spec fn is_at_end_of(short: Burst, other: Placed, overlap: Int, repairs: [Repair]) -> Bool {
+  not refills_after(other, short)
+    and any point in short.span.low - overlap..short.span.high + overlap + 1 {
+      remnant.is_end(point, other.burst, cuts_before(short, other, repairs))
+    }
+}
+
+// Whether what's left of `other` runs over all of the place of `short`, without stopping nearby.
+pub spec fn runs_across(other: Placed, short: Burst, overlap: Int, repairs: [Repair]) -> Bool {
+  other.burst.span.low <= short.span.low
+    and short.span.high <= other.burst.span.high
+    and (every cut in cuts_before(short, other, repairs) {
+      cut.high < short.span.low or short.span.high < cut.low
+    })
+    and not refills_after(other, short)
+    and not is_at_end_of(short, other, overlap, repairs)
 }
 
 // Whether, in `layer`, `short` would be in order with each burst that runs across it.
-pub spec fn fits_in(short: Burst, layer: Int, laid: [Placed], overlap: Int) -> Bool {
+pub spec fn fits_in(
+  short: Burst,
+  layer: Int,
+  laid: [Placed],
+  overlap: Int,
+  repairs: [Repair],
+) -> Bool {
   every other in laid {
-    if runs_across(other.burst, short, overlap) {
+    if runs_across(other, short, overlap, repairs) {
       if other.burst.passed_before(short) { other.layer <= layer } else { layer <= other.layer }
     }
   }
 }
 
 // Whether `short` is at an end of `entry`, and no other pass lies between them.
-pub spec fn could_join(short: Burst, entry: Placed, laid: [Placed], overlap: Int) -> Bool {
-  is_at_end_of(short, entry.burst, overlap) and fits_in(short, entry.layer, laid, overlap)
+pub spec fn could_join(
+  short: Burst,
+  entry: Placed,
+  laid: [Placed],
+  overlap: Int,
+  repairs: [Repair],
+) -> Bool {
+  is_at_end_of(short, entry, overlap, repairs)
+    and fits_in(short, entry.layer, laid, overlap, repairs)
 }
 
 // Whether `layer` has the burst that's nearest in time, of those that `short` could join.
-pub spec fn is_stutter_of(short: Burst, laid: [Placed], layer: Int, overlap: Int) -> Bool {
+pub spec fn is_stutter_of(
+  short: Burst,
+  laid: [Placed],
+  layer: Int,
+  overlap: Int,
+  repairs: [Repair],
+) -> Bool {
   any nearest in laid {
-    nearest.layer == layer and could_join(short, nearest, laid, overlap) and every other in laid {
-      if could_join(short, other, laid, overlap) {
-        short.time_apart(nearest.burst) <= short.time_apart(other.burst)
+    nearest.layer == layer
+      and could_join(short, nearest, laid, overlap, repairs)
+      and every other in laid {
+        if could_join(short, other, laid, overlap, repairs) {
+          short.time_apart(nearest.burst) <= short.time_apart(other.burst)
+        }
       }
-    }
   }
 }
 
 // Whether `burst` is too short to be a layer, and could join no burst that is one.
-pub spec fn is_stray(burst: Burst, laid: [Placed], overlap: Int) -> Bool {
+pub spec fn is_stray(burst: Burst, laid: [Placed], overlap: Int, repairs: [Repair]) -> Bool {
   not is_long(burst, overlap)
-    and every other in laid { not could_join(burst, other, laid, overlap) }
+    and every other in laid { not could_join(burst, other, laid, overlap, repairs) }
 }
 
 // Whether the passes hold the bursts of `laid`, each in its layer, and otherwise only stutters.
-pub spec fn are_passes_of(passes: [List<Burst>], laid: [Placed], overlap: Int) -> Bool {
+pub spec fn are_passes_of(
+  passes: [List<Burst>],
+  laid: [Placed],
+  overlap: Int,
+  repairs: [Repair],
+) -> Bool {
   (every entry in laid {
     entry.layer < passes.size and passes[entry.layer].has(entry.burst)
   })
@@ -145,7 +205,7 @@ pub spec fn are_passes_of(passes: [List<Burst>], laid: [Placed], overlap: Int) -
         if is_long(burst, overlap) {
           any entry in laid { entry.layer == layer and entry.burst == burst }
         } else {
-          is_stutter_of(burst, laid, layer, overlap)
+          is_stutter_of(burst, laid, layer, overlap, repairs)
         }
       }
     }
@@ -164,8 +224,15 @@ pub spec fn lists_passes(placed: [Placed], passes: [List<Burst>]) -> Bool {
 }
 
 // Whether `placed` has all of the bursts but the strays, and `laid` the long ones, in their order.
-pub spec fn keeps_order(placed: [Placed], laid: [Placed], bursts: [Burst], overlap: Int) -> Bool {
-  placed.map(entry => entry.burst) == bursts.filter(burst => not is_stray(burst, laid, overlap))
+pub spec fn keeps_order(
+  placed: [Placed],
+  laid: [Placed],
+  bursts: [Burst],
+  overlap: Int,
+  repairs: [Repair],
+) -> Bool {
+  placed.map(entry => entry.burst)
+      == bursts.filter(burst => not is_stray(burst, laid, overlap, repairs))
     and laid.map(entry => entry.burst) == bursts.filter(burst => is_long(burst, overlap))
 }
 
@@ -217,13 +284,14 @@ pub proof fn short_burst_skips_no_pass(
   passes: [List<Burst>],
   laid: [Placed],
   overlap: Size,
+  repairs: [Repair],
   layer: Size,
   short: Burst,
   across: Placed,
 ) {
-  require are_passes_of(passes, laid, overlap), layer < passes.size, laid.has(across)
+  require are_passes_of(passes, laid, overlap, repairs), layer < passes.size, laid.has(across)
   require passes[layer].has(short), not is_long(short, overlap)
-  require runs_across(across.burst, short, overlap)
+  require runs_across(across, short, overlap, repairs)
   claim if across.burst.ended() < short.head.started { across.layer <= layer }
   claim if short.ended() < across.burst.head.started { layer <= across.layer }
 }

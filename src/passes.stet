@@ -55,14 +55,14 @@ pub data Assembly {
 
 spec fn Assembly.is_layered(self, overlap: Distance, repairs: [Repair]) -> Bool {
   layering.is_layered(@laid, overlap, repairs)
-    and layering.are_passes_of(@passes.map(pass => pass.bursts), @laid, overlap)
+    and layering.are_passes_of(@passes.map(pass => pass.bursts), @laid, overlap, repairs)
 }
 
 // Whether the bursts, taken in this order, each have the pass that the rule for layers gives them.
 spec fn Assembly.is_made_from(self, bursts: [Burst], overlap: Distance, repairs: [Repair]) -> Bool {
   @is_layered(overlap, repairs)
     and layering.lists_passes(@placed, @passes.map(pass => pass.bursts))
-    and layering.keeps_order(@placed, @laid, bursts, overlap)
+    and layering.keeps_order(@placed, @laid, bursts, overlap, repairs)
 }
 
 spec fn without(bursts: [Burst], left_out: [Burst]) -> [Burst] {
@@ -98,7 +98,7 @@ pub spec fn Assembly.is_true_to(
   too_low = @unassigned.filter(entry => entry.reason == :too_low).map(entry => entry.burst)
   @is_made_from(without(bursts, too_low), overlap, repairs) and every entry in @unassigned {
     match entry.reason {
-      :stray => layering.is_stray(entry.burst, @laid, overlap)
+      :stray => layering.is_stray(entry.burst, @laid, overlap, repairs)
       :too_low => would_be_too_low(entry.burst, bursts, too_low, overlap, repairs)
       else => false
     }
@@ -239,21 +239,59 @@ fn Assembly.layer_for(self, burst: Burst, restart_overlap: Distance, repairs: [R
   0
 }
 
-fn stops_near(long: Burst, short: Burst, reach: Distance) -> Bool {
-  min(short.span.distance_to(long.head.from), short.span.distance_to(long.head.to)) <= reach
+// The repairs that a long burst refills, if it goes in `layer`.
+fn refilled_by(burst: Burst, layer: Size, laid: [Placed], repairs: [Repair]) -> List<Repair> {
+  claim result == repairs.filter(repair => layering.is_refill(burst, layer, laid, repair))
+
+  repairs.filter(repair => refills(burst, layer, laid, repair))
+}
+
+fn refills(burst: Burst, layer: Size, laid: [Placed], repair: Repair) -> Bool {
+  claim result == layering.is_refill(burst, layer, laid, repair)
+
+  if burst.head.started < repair.time or not repair.overlaps(burst.span) { return false }
+  there = laid.filter(entry => repair.overlaps(entry.burst.span))
+  again = there.filter(entry => entry.layer < layer and repair.time <= entry.burst.head.started)
+  there.any(taken => {
+    repair.applies_to(taken.burst, taken.layer)
+      and not again.any(entry => entry.layer == taken.layer)
+  })
+}
+
+// How a long burst lies at the place of a short one.
+type Contact = apart | stops_near | runs_across
+
+// A short burst goes by what was left when it was struck, and the refill of a later repair can't
+// move it.
+fn contact(long: Placed, short: Burst, reach: Distance, repairs: [Repair]) -> Contact {
+  claim (result == :stops_near) == layering.is_at_end_of(short, long, reach, repairs)
+  claim (result == :runs_across) == layering.runs_across(long, short, reach, repairs)
+
+  around = short.span.widened(reach)
+  if not long.burst.span.touches(around) { return :apart }
+  if long.refills.any(repair => short.head.started < repair.time) { return :apart }
+  cuts = repairs.filter(repair => repair.comes_between(long.burst, long.layer, short))
+  if remnant.cut_out(long.burst, cuts).any(piece => piece.ends_in(around)) { return :stops_near }
+  if cuts.any(cut => cut.touches(short.span)) { return :apart }
+  if long.burst.span.contains(short.span) { :runs_across } else { :apart }
 }
 
 // The lowest and the highest layer that a short burst can be in. It's on top of the bursts that had
 // run across its place by then, and beneath those that did so later.
-fn layers_open_to(short: Burst, placed: [Placed], restart_overlap: Distance) -> (Size, Size) {
+fn layers_open_to(
+  short: Burst,
+  placed: [Placed],
+  restart_overlap: Distance,
+  repairs: [Repair],
+) -> (Size, Size) {
   claim every layer: Size {
-    (result.0 <= layer <= result.1) == layering.fits_in(short, layer, placed, restart_overlap)
+    (result.0 <= layer <= result.1)
+      == layering.fits_in(short, layer, placed, restart_overlap, repairs)
   }
 
   var lowest: Size = 0, highest = Size.largest()
   for other in placed {
-    if not other.burst.span.contains(short.span) { continue }
-    if stops_near(other.burst, short, restart_overlap) { continue }
+    if contact(other, short, restart_overlap, repairs) != :runs_across { continue }
     if other.burst.passed_before(short) {
       lowest = max(lowest, other.layer)
     } else {
@@ -266,20 +304,26 @@ fn layers_open_to(short: Burst, placed: [Placed], restart_overlap: Distance) -> 
 
 // A short burst is a stutter at the start or the end of a longer one. Of those that have an end
 // within reach, in a layer that's open to it, it belongs with the nearest in time.
-fn layer_for_short(short: Burst, placed: [Placed], restart_overlap: Distance) -> Size? {
+fn layer_for_short(
+  short: Burst,
+  placed: [Placed],
+  restart_overlap: Distance,
+  repairs: [Repair],
+) -> Size? {
   claim if result is some(layer) {
-    layering.is_stutter_of(short, placed, layer, restart_overlap)
+    layering.is_stutter_of(short, placed, layer, restart_overlap, repairs)
   }
 
   claim if result is none {
     every other in placed {
-      not layering.could_join(short, other, placed, restart_overlap)
+      not layering.could_join(short, other, placed, restart_overlap, repairs)
     }
   }
 
-  (lowest, highest) = layers_open_to(short, placed, restart_overlap)
+  (lowest, highest) = layers_open_to(short, placed, restart_overlap, repairs)
   neighbours = placed.filter(other => {
-    lowest <= other.layer <= highest and stops_near(other.burst, short, restart_overlap)
+    lowest <= other.layer <= highest
+      and contact(other, short, restart_overlap, repairs) == :stops_near
   })
 
   neighbours.min_by(other => short.time_apart(other.burst))?.layer
@@ -333,8 +377,9 @@ fn stack(bursts: [Burst], restart_overlap: Distance, repairs: [Repair]) -> Assem
 
     if is_short(burst, restart_overlap) { continue }
     layer = assembly.layer_for(burst, restart_overlap, repairs)
+    refilled = refilled_by(burst, layer, assembly.laid, repairs)
     assembly.place(burst, layer)
-    assembly.laid.push(Placed { burst, layer })
+    assembly.laid.push(Placed { burst, layer, refills: refilled })
   }
 
   assembly
@@ -347,7 +392,7 @@ fn arrange(bursts: [Burst], restart_overlap: Distance, repairs: [Repair]) -> Ass
   claim if are_restarts(bursts, restart_overlap) { result.passes.size <= 1 }
   claim result.is_made_from(bursts, restart_overlap, repairs)
   claim every entry in result.unassigned {
-    entry.reason == :stray and layering.is_stray(entry.burst, result.laid, restart_overlap)
+    entry.reason == :stray and layering.is_stray(entry.burst, result.laid, restart_overlap, repairs)
   }
 
   var assembly = stack(bursts, restart_overlap, repairs), next_long = 0
@@ -356,7 +401,7 @@ fn arrange(bursts: [Burst], restart_overlap: Distance, repairs: [Repair]) -> Ass
     invariant assembly.laid == laid
     invariant next_long == bursts[..at].count(done => layering.is_long(done, restart_overlap))
     invariant assembly.placed.map(entry => entry.burst)
-      == bursts[..at].filter(done => not layering.is_stray(done, laid, restart_overlap))
+      == bursts[..at].filter(done => not layering.is_stray(done, laid, restart_overlap, repairs))
     invariant layering.lists_passes(
       assembly.placed + laid[next_long..],
       assembly.passes.map(pass => pass.bursts),
@@ -365,9 +410,10 @@ fn arrange(bursts: [Burst], restart_overlap: Distance, repairs: [Repair]) -> Ass
       assembly.passes.map(pass => pass.bursts),
       laid,
       restart_overlap,
+      repairs,
     )
     invariant every entry in assembly.unassigned {
-      entry.reason == :stray and layering.is_stray(entry.burst, laid, restart_overlap)
+      entry.reason == :stray and layering.is_stray(entry.burst, laid, restart_overlap, repairs)
     }
 
     invariant assembly.is_stacked(restart_overlap)
@@ -384,7 +430,7 @@ fn arrange(bursts: [Burst], restart_overlap: Distance, repairs: [Repair]) -> Ass
     if not is_short(burst, restart_overlap) {
       assembly.placed.push(assembly.laid[next_long])
       next_long += 1
-    } else if layer_for_short(burst, assembly.laid, restart_overlap) is some(layer) {
+    } else if layer_for_short(burst, assembly.laid, restart_overlap, repairs) is some(layer) {
       assembly.place(burst, layer)
       assembly.placed.push(Placed { burst, layer })
     } else {

@@ -292,3 +292,37 @@ test "but it doesn't fill a gap beneath the refill" {
   bursts = root[..] + [weld(120, 230, 110, machine: 2), weld(190, 151, 100)]
   expect layers_of(bursts, [gouge(120, 230, 2, 105)]) == [[0, 1], [2]]
 }
+
+test "a short burst refills a short repair, by joining what's left at its edge" {
+  bursts = [weld(0, 300), weld(0, 300, 100), weld(103, 122, 1100)]
+  expect layers_of(bursts, [gouge(105, 120, 2, 1000)]) == [[0], [1, 2]]
+}
+
+test "a short burst can't join an end that was removed" {
+  bursts = [weld(0, 150), weld(148, 300, 60), weld(145, 155, 1100)]
+  expect layers_of(bursts, [gouge(100, 200, 1, 1000)]) == [[0, 1]]
+}
+
+test "a stutter joins the root's refill, though the cap once ran across its place" {
+  bursts = [weld(0, 300), weld(0, 300, 100), weld(98, 150, 1100), weld(148, 155, 1115)]
+  expect layers_of(bursts, [gouge(100, 200, 1, 1000)]) == [[0, 2, 3], [1]]
+}
+
+test "a refill doesn't take in an earlier stray, even if it's too long to stay in its pass" {
+  bursts = [weld(0, 300), weld(70, 85, 990)]
+  repairs = [gouge(105, 165, 1, 1000)]
+  expect layers_of(bursts[..] + [weld(100, 170, 1010)], repairs) == [[0, 2]]
+  expect layers_of(bursts[..] + [weld(80, 170, 1010)], repairs) == [[0], [2]]
+}
+
+test "a refill neither draws an earlier stutter into its pass, nor runs across it" {
+  bursts = [weld(0, 300), weld(0, 100, 100), weld(98, 110, 990)]
+  refill = each(weld(100, 170, 1001), weld(60, 170, 1001))
+  expect layers_of(bursts[..] + [refill], [gouge(70, 165, 1, 1000)]) == [[0, 3], [1, 2]]
+}
+
+test "a false start still joins its restart, though a repair is made between them" {
+  bursts = [weld(0, 300), weld(0, 10, 995), weld(198, 262, 1001, machine: 2)]
+  restart = weld(8, each(150, 300), 1002)
+  expect layers_of(bursts[..] + [restart], [gouge(200, 260, 1, 1000)]) == [[0, 2], [1, 3]]
+}

@@ -20,6 +20,15 @@ pub fn Piece.keeps_some_of(self, travel: Span) -> Bool {
   if travel.low == travel.high { @includes(travel.low) } else { @span.overlap(travel) > 0 }
 }
 
+// Whether, somewhere in `span`, the piece has an end of its burst or was cut off.
+pub fn Piece.ends_in(self, span: Span) -> Bool {
+  (from, to) = (@burst.head.from, @burst.head.to)
+  (@includes(from) and span.includes(from))
+    or (@includes(to) and span.includes(to))
+    or (@is_low_cut and span.includes(@span.low))
+    or (@is_high_cut and span.includes(@span.high))
+}
+
 // Whether a missing sample belongs anywhere in `span`. It counts for all of the length between the
 // known distances around it, so long as the piece has any of that.
 pub spec fn Piece.lacks_samples_in(self, span: Span) -> Bool {
@@ -53,8 +62,8 @@ pub fn Piece.arc_out_spans(self) -> List<Span> {
     .map(travel => travel.clamped_to(@span))
 }
 
-// A repair takes nothing outside its length, below its pass, or from a later burst. These four are
-// what the claims go by, and the code shares none of them.
+// A repair takes nothing outside its length, below its pass, or from a later burst. The claims go
+// by the spec functions from here on, and the code shares none of them.
 pub spec fn takes_from(repair: Repair, burst: Burst, layer: Int) -> Bool {
   burst.head.started < repair.time and layer + 1 >= repair.pass
 }
@@ -69,6 +78,15 @@ pub spec fn is_spot_left(spot: Int, burst: Burst, cuts: [Repair]) -> Bool {
 
 pub spec fn is_point_left(point: Int, burst: Burst, cuts: [Repair]) -> Bool {
   burst.span.low <= point <= burst.span.high and every cut in cuts { not cut.includes(point) }
+}
+
+// Whether the arc was struck or went out at a point that's left, or what's left was cut off there.
+pub spec fn is_end(point: Int, burst: Burst, cuts: [Repair]) -> Bool {
+  if is_point_left(point, burst, cuts) {
+    point == burst.head.from or point == burst.head.to
+  } else {
+    is_spot_left(point - 1, burst, cuts) or is_spot_left(point, burst, cuts)
+  }
 }
 
 // Whether the pieces are all that's left of the burst, and have none of it twice.

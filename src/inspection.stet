@@ -7,6 +7,8 @@ import ./laying
 import ./limits { Band, SeamLimits }
 import ./passes { Assembly, Pass, Unassigned }
 import ./remnant { Remains }
+import ./removal
+import ./repair { Repair }
 import ./screening
 import ./span { Distance, Span }
 
@@ -97,6 +99,7 @@ pub data Seam {
   length: Distance,
   passes: List<CheckedPass>,
   unassigned: List<Unassigned>,
+  repairs: List<Repair>,
   kept: ProofOnly<List<Burst>>,
   order: ProofOnly<List<Burst>>,
   assembly: ProofOnly<Assembly>,
@@ -119,10 +122,15 @@ spec fn Seam.is_held_to(self, allowed: SeamLimits) -> Bool {
 // Whether each burst is in the pass that the rule gives it, and they were stacked in order of time,
 // if no two burned at once.
 spec fn Seam.is_layered(self, overlap: Distance) -> Bool {
-  @passes.map(pass => pass.bursts) == @assembly.passes.map(pass => pass.bursts)
-    and @assembly.is_true_to(@order, overlap, [])
+  @assembly.is_true_to(@order, overlap, @repairs)
     and (every burst: Burst { @order.count_of(burst) == @kept.count_of(burst) })
     and if laying.take_turns(@kept) { @order == @kept }
+}
+
+// Whether the passes are those of the assembly, and are measured on just what the repairs left.
+spec fn Seam.has_what_is_left(self, allowed: SeamLimits) -> Bool {
+  removal.are_passes_left(@passes.map(pass => pass.bursts), @assembly, allowed.bands.size, @repairs)
+    and every layer, pass in @passes { pass.remains.is_left_of(pass.bursts, layer, @repairs) }
 }
 
 // Whether the bursts that were kept are those of the assembly, and each that was set aside has a
@@ -130,22 +138,22 @@ spec fn Seam.is_layered(self, overlap: Distance) -> Bool {
 spec fn Seam.is_fairly_screened(self, overlap: Distance) -> Bool {
   screening.are_screened(@kept, @length + overlap)
     and (every burst: Burst { @assembly.times_listed(burst) == @kept.count_of(burst) })
-    and @unassigned.filter(entry => entry.reason is :stray | :too_low) == @assembly.unassigned
+    and removal.are_fairly_removed(@unassigned, @assembly, @repairs)
     and every entry in @unassigned {
-      entry.reason is :stray | :too_low
+      entry.reason is :stray | :too_low | :removed
         or screening.is_fairly_set_aside(entry, @kept, @unassigned, @length + overlap)
     }
 }
 
 // Whether a stretch is judged as missing samples exactly when a burst of its pass lacks some there,
-// or one that's in no pass does, and isn't just a copy.
+// or one that's in no pass does, and is neither just a copy nor removed.
 spec fn Seam.flags_missing_samples(self) -> Bool {
   every pass in @passes {
     every stretch in pass.stretches {
       (stretch.verdict(pass.band) == :missing_samples)
         == ((any piece in pass.remains.pieces { piece.lacks_samples_in(stretch.span) })
           or any entry in @unassigned {
-            entry.reason != :duplicate and entry.burst.lacks_samples_in(stretch.span)
+            entry.reason is not :duplicate | :removed and entry.burst.lacks_samples_in(stretch.span)
           })
     }
   }
@@ -155,25 +163,30 @@ spec fn Seam.flags_missing_samples(self) -> Bool {
 fn lengths_in_doubt(unassigned: [Unassigned]) -> Coverage {
   claim every span: Span {
     result.reaches(span) == any entry in unassigned {
-      entry.reason != :duplicate and entry.burst.lacks_samples_in(span)
+      entry.reason is not :duplicate | :removed and entry.burst.lacks_samples_in(span)
     }
   }
 
   Coverage.of(
     unassigned
-      .filter(entry => entry.reason != :duplicate)
+      .filter(entry => not entry.reason.is_harmless)
       .flat_map(entry => entry.burst.blind_spans())
   )
 }
 
 // The result has at least `pass_count` passes, even if nobody welded them.
-fn assemble_seam(bursts: [Burst], pass_count: Size, overlap: Distance) -> Assembly {
+fn assemble_seam(
+  bursts: [Burst],
+  pass_count: Size,
+  overlap: Distance,
+  repairs: [Repair],
+) -> Assembly {
   claim every burst: Burst { result.times_listed(burst) == bursts.count_of(burst) }
   claim result.passes.size >= pass_count
-  claim result.is_true_to(bursts, overlap, [])
-    and layering.has_none_too_low(result.placed, overlap, [])
+  claim result.is_true_to(bursts, overlap, repairs)
+    and layering.has_none_too_low(result.placed, overlap, repairs)
 
-  var assembly = passes.assemble(bursts, overlap)
+  var assembly = passes.assemble(bursts, overlap, repairs)
   while assembly.passes.size < pass_count { assembly.passes.push(Pass()) }
 
   assembly
@@ -185,34 +198,34 @@ fn check_seam(
   allowed: SeamLimits,
   settings: Settings,
   disputed: Set<BurstId>,
+  repairs: [Repair],
 ) -> Seam {
-  claim result.number == number
+  claim result.number == number and result.repairs == repairs
   claim every burst: Burst { result.times_listed(burst) == bursts.count_of(burst) }
-  claim result.is_held_to(allowed)
+  claim result.is_held_to(allowed) and result.has_what_is_left(allowed)
   claim result.flags_missing_samples()
   claim every pass in result.passes { pass.is_divided(settings.stretch_length) }
   claim result.is_layered(settings.restart_overlap)
-  claim layering.has_none_too_low(result.assembly.placed, settings.restart_overlap, [])
+  claim layering.has_none_too_low(result.assembly.placed, settings.restart_overlap, repairs)
   claim result.is_fairly_screened(settings.restart_overlap)
   claim screening.heeds_disputes(result.kept, result.unassigned, disputed)
 
   overlap = settings.restart_overlap
   screened = screening.screen(bursts, allowed.length + overlap, disputed)
   order = laying.bottom_up(screened.kept)
-  assembly = assemble_seam(order, allowed.bands.size, overlap)
-  unassigned = copy screened.unassigned + copy assembly.unassigned
+  assembly = assemble_seam(order, allowed.bands.size, overlap, repairs)
+  survivors = removal.survivors(assembly, allowed.bands.size, repairs)
+  unassigned = copy screened.unassigned + copy survivors.unassigned
   in_doubt = lengths_in_doubt(unassigned)
 
   var checked = List<CheckedPass>()
-  for layer, pass in assembly.passes {
+  for layer, left in survivors.passes {
     invariant checked.size == layer
-      and every i, done in checked { done.bursts == assembly.passes[i].bursts }
+      and every i, done in checked { done.bursts == survivors.passes[i] }
 
-    remains = Remains(pass.bursts, layer, [])
+    remains = Remains(left, layer, repairs)
     band = allowed.bands.get(layer)
-    checked.push(
-      check_pass(pass.bursts, remains, band, allowed.length, settings.stretch_length, in_doubt)
-    )
+    checked.push(check_pass(left, remains, band, allowed.length, settings.stretch_length, in_doubt))
   }
 
   Seam {
@@ -220,6 +233,7 @@ fn check_seam(
     length: allowed.length,
     passes: checked,
     unassigned,
+    repairs,
     kept: proof_only(screened.kept),
     order: proof_only(order),
     assembly: proof_only(assembly),
@@ -236,9 +250,15 @@ spec fn is_also_elsewhere(burst: Burst, bursts: [Burst], allowed: Map<u32, SeamL
 }
 
 // `seamless` has the bursts that belong to none of the seams.
-pub data Inspection { seams: List<Seam>, seamless: List<Unassigned> }
+pub data Inspection { seams: List<Seam>, seamless: List<Unassigned>, repairs: List<Repair> }
 
-pub fn inspect(bursts: [Burst], allowed: Map<u32, SeamLimits>, settings: Settings) -> Inspection {
+// Takes the repairs in the order that they take effect.
+pub fn inspect(
+  bursts: [Burst],
+  allowed: Map<u32, SeamLimits>,
+  settings: Settings,
+  repairs: [Repair] = [],
+) -> Inspection {
   // Each seam in the limits is checked once, and every burst belongs to exactly one pass of its own
   // seam or is listed as unassigned.
   claim result.seams.map(seam => seam.number) == allowed.keys()
@@ -259,12 +279,21 @@ pub fn inspect(bursts: [Burst], allowed: Map<u32, SeamLimits>, settings: Setting
     allowed.get(seam.number) is some(own) and seam.is_held_to(own)
   }
 
+  // Each seam has its own repairs. The weld that they removed never counts, and all the rest does.
+  claim result.repairs == repairs and every seam in result.seams {
+    seam.repairs == repairs.filter(repair => repair.seam == seam.number)
+  }
+
+  claim every seam in result.seams {
+    allowed.get(seam.number) is some(own) and seam.has_what_is_left(own)
+  }
+
   // A short overlap at a restart never counts as a new layer, and a longer one always does.
   claim every seam in result.seams { seam.is_layered(settings.restart_overlap) }
 
   // A burst that lies on a higher pass by more than a restart would never fills a gap beneath it.
   claim every seam in result.seams {
-    layering.has_none_too_low(seam.assembly.placed, settings.restart_overlap, [])
+    layering.has_none_too_low(seam.assembly.placed, settings.restart_overlap, seam.repairs)
   }
 
   // No burst is left out of the passes without cause.
@@ -291,9 +320,18 @@ pub fn inspect(bursts: [Burst], allowed: Map<u32, SeamLimits>, settings: Setting
 
   disputed = screening.disputed_among(bursts.filter(burst => allowed.has(burst.head.seam)))
   by_seam = bursts.group_by(burst => burst.head.seam)
+  repairs_by_seam = repairs.group_by(repair => repair.seam)
   seams = allowed.entry_list().map(
-    entry => check_seam(entry.key, by_seam.get(entry.key) else [], entry.value, settings, disputed)
+    entry => check_seam(
+      entry.key,
+      by_seam.get(entry.key) else [],
+      entry.value,
+      settings,
+      disputed,
+      repairs_by_seam.get(entry.key) else [],
+    )
   )
+
   prove every seam in seams {
     every burst in seam.kept { seam.times_listed(burst) > 0 }
   }
@@ -302,5 +340,5 @@ pub fn inspect(bursts: [Burst], allowed: Map<u32, SeamLimits>, settings: Setting
     Unassigned { burst, reason: if burst.head.seam == 0 { :no_seam } else { :unknown_seam } }
   })
 
-  Inspection { seams, seamless }
+  Inspection { seams, seamless, repairs }
 }

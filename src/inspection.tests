@@ -1,22 +1,20 @@
-import ./fixtures { weld }
+import ./fixtures { gouge, weld }
 import ./heat { Verdict }
 import ./passes { Reason }
 
 // Seam 7 is 100 mm long, and has a root of about 1 kJ/mm and a cap of about 1.5.
-fn inspected(bursts: [Burst]) -> Inspection {
+fn inspected(bursts: [Burst], repairs: [Repair] = []) -> Inspection {
   allowed = SeamLimits {
     length: 1000,
     bands: [Band { min: 0.8, max: 1.2 }, Band { min: 1.3, max: 1.7 }],
   }
 
-  inspect(bursts, Map.of_pairs([(u32(7), allowed)]), Settings {
-    restart_overlap: 200,
-    stretch_length: 500,
-  })
+  settings = Settings { restart_overlap: 200, stretch_length: 500 }
+  inspect(bursts, Map.of_pairs([(u32(7), allowed)]), settings, repairs)
 }
 
-fn verdicts(bursts: [Burst]) -> List<List<Verdict>> {
-  inspected(bursts).seams[0].passes
+fn verdicts(bursts: [Burst], repairs: [Repair] = []) -> List<List<Verdict>> {
+  inspected(bursts, repairs).seams[0].passes
     .map(pass => pass.stretches.map(stretch => stretch.verdict(pass.band)))
 }
 
@@ -128,4 +126,58 @@ test "a further copy of any burst, whole or damaged, only adds a duplicate" (
   expect copied.passes == alone.passes
   expect copied.unassigned.filter(entry => entry.reason != :duplicate)
     == alone.unassigned.filter(entry => entry.reason != :duplicate)
+}
+
+fn root_and_cap() -> List<Burst> { [weld(0, 100), weld(0, 100, 60, amps: 300)] }
+
+test "removed weld is a gap in its pass and those above, and its burst stays as recorded" {
+  hole = [Span.between(300, 600)]
+  (pass, gaps) = each<(Int, List<List<Span>>)>((1, [hole, hole]), (2, [[], hole]))
+  seam = inspected(root_and_cap(), [gouge(30, 60, pass, 100)]).seams[0]
+  expect seam.passes.map(checked => checked.gaps) == gaps
+  expect seam.passes.flat_map(checked => checked.bursts) == root_and_cap()
+}
+
+test "a repair takes nothing from another seam" {
+  expect inspected(root_and_cap(), [gouge(30, 60, 1, 100, seam: 8)]).seams[0].passes
+    == inspected(root_and_cap()).seams[0].passes
+}
+
+test "a burst with nothing left is unassigned, and its missing samples spoil nothing" {
+  damaged = Burst(weld(0, 100, 60).head, [])
+  bursts = [weld(0, 100), damaged, weld(0, 100, 200, amps: 300)]
+  repairs = [gouge(0, 100, 2, 100)]
+  expect inspected(bursts, repairs).seams[0].unassigned
+    == [Unassigned { burst: damaged, reason: :removed }]
+  expect verdicts(bursts, repairs) == [[:within, :within], [:within, :within]]
+}
+
+test "a stray is removed only if later repairs from pass 1 took all of it" {
+  stray = Burst(weld(40, 55, 90).head, [])
+  (repairs, reason, verdict) = each<(List<Repair>, Reason, Verdict)>(
+    ([gouge(40, 55, 1, 100)], :removed, :within),
+    ([gouge(40, 50, 1, 100), gouge(50, 55, 1, 110)], :removed, :within),
+    ([gouge(41, 55, 1, 100)], :stray, :missing_samples),
+    ([gouge(40, 50, 1, 100), gouge(50, 55, 2, 110)], :stray, :missing_samples),
+  )
+
+  bursts = root_and_cap() + [stray, weld(35, 60, 200)]
+  expect inspected(bursts, repairs).seams[0].unassigned == [Unassigned { burst: stray, reason }]
+  expect verdicts(bursts, repairs)[0] == [verdict, verdict]
+}
+
+test "a burst that's off the seam counts as before, though a repair covers it" {
+  seam = inspected([weld(90, 130)], [gouge(0, 200, 1, 100)]).seams[0]
+  expect seam.unassigned.map(entry => entry.reason) == [:off_seam]
+}
+
+test "a pass beyond the limits disappears once nothing is left of it, or of any above it" {
+  bursts = root_and_cap() + [weld(30, 60, 120), weld(30, 70, 150)]
+  (repair, counts) = each<(Repair, List<Int>)>(
+    (gouge(30, 70, 3, 200), [1, 1]),
+    (gouge(30, 60, 3, 200), [1, 1, 0, 1]),
+    (gouge(0, 100, 1, 200), [0, 0]),
+  )
+
+  expect inspected(bursts, [repair]).seams[0].passes.map(pass => pass.bursts.size) == counts
 }

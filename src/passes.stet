@@ -30,16 +30,17 @@ fn Pass.lies_under(self, span: Span, restart_overlap: Distance) -> Bool {
   @coverage.runs.any(run => run.overlap(span) > restart_overlap)
 }
 
-// Why a burst is in no pass.
-pub table Reason | description: Str {
-  stray          | "too short to be a layer, and not at a restart"
-  too_low        | "lies on top of a higher pass"
-  no_seam        | "no seam number was entered"
-  unknown_seam   | "its seam isn't in the limits"
-  off_seam       | "runs past the end of the seam"
-  two_seams      | "a copy of it names another seam"
-  duplicate      | "a copy of another burst"
-  conflicting    | "differs from another copy of the same burst"
+// Why a burst is in no pass. A harmless one needs no review, and spoils no stretch.
+pub table Reason | is_harmless: Bool | description: Str {
+  stray          | false             | "too short to be a layer, and not at a restart"
+  too_low        | false             | "lies on top of a higher pass"
+  no_seam        | false             | "no seam number was entered"
+  unknown_seam   | false             | "its seam isn't in the limits"
+  off_seam       | false             | "runs past the end of the seam"
+  two_seams      | false             | "a copy of it names another seam"
+  duplicate      | true              | "a copy of another burst"
+  conflicting    | false             | "differs from another copy of the same burst"
+  removed        | true              | "removed by a repair"
 }
 
 pub data Unassigned { burst: Burst, reason: Reason }

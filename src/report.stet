@@ -46,7 +46,7 @@ fn pass_findings(pass: CheckedPass) -> List<Text> {
 // Whether the seam is complete and within limits, with no burst left over or lost.
 spec fn is_sound(seam: Seam, damaged: [DamagedFile]) -> Bool {
   (every pass in seam.passes { is_sound_pass(pass) })
-    and (every entry in seam.unassigned { entry.reason == :duplicate })
+    and (every entry in seam.unassigned { entry.reason is :duplicate | :removed })
     and (every file in damaged { file.damage is :lost_samples(_) })
 }
 
@@ -61,7 +61,7 @@ fn findings(seam: Seam, damaged: [DamagedFile]) -> List<Text> {
     lines += pass_findings(pass).map(finding => "pass {layer + 1}, {finding}")
   }
 
-  unplaced = seam.unassigned.count(entry => entry.reason != :duplicate)
+  unplaced = seam.unassigned.count(entry => not entry.reason.is_harmless)
   if unplaced > 0 {
     lines.push("{unplaced.with_noun("burst", "bursts")} couldn't be placed in a pass")
   }

@@ -1,4 +1,4 @@
-// weldpass --limits FILE --out FOLDER RECORDING...
+// weldpass --limits FILE [--repairs FILE] --out FOLDER RECORDING...
 import cli
 import file_trees
 import io
@@ -7,6 +7,7 @@ import ./burst { Burst }
 import ./inspection { Inspection, Settings }
 import ./limits { Millimetres, SeamLimits }
 import ./recording
+import ./repair { Repair }
 import ./report { DamagedFile }
 
 // Nothing is written but the one folder of reports.
@@ -19,6 +20,7 @@ claim never uses files except [
 // Groups the bursts in welding machines' recordings into passes, and checks their heat input.
 data Options {
   limits: cli.File,            // the department's limits, as CSV
+  repairs: cli.File?,          // the log of lengths that were gouged out, as CSV
   out: cli.File,               // a new or empty folder for the reports
   overlap: Overlap = 20,       // the longest overlap that's a restart and not a new layer
   stretch: Millimetres = 100,  // the longest stretch that heat input is averaged over
@@ -30,6 +32,7 @@ type Recordings = List<cli.File> where it.size > 0
 
 Options is cli.Cli {
   limits as "--limits FILE",
+  repairs as "--repairs FILE",
   out as "--out FOLDER",
   overlap as "--overlap MM",
   stretch as "--stretch MM",
@@ -42,6 +45,12 @@ type Failure = bad_input(Text) | write_failed(Text)
 fn read_limits(file: cli.File) -> Map<u32, SeamLimits> {
   text = io.read_text(file.path()) catch e { fail Failure.bad_input(e.unquoted()) }
   limits.parse(text) catch e { fail Failure.bad_input("{file.text()}: {e.message}") }
+}
+
+fn read_repairs(log: cli.File?, allowed: Map<u32, SeamLimits>) -> List<Repair> {
+  file = log else return []
+  text = io.read_text(file.path()) catch e { fail Failure.bad_input(e.unquoted()) }
+  repair.parse(text, allowed) catch e { fail Failure.bad_input("{file.text()}: {e.message}") }
 }
 
 fn read_recordings(files: [cli.File]) -> (List<Burst>, List<DamagedFile>) {
@@ -82,10 +91,11 @@ fn save_reports(folder: Path, inspected: Inspection, damaged: [DamagedFile], set
 // Returns whether there's nothing to look into.
 fn run(options: Options) -> Bool {
   // What's inspected is what was read, with the options that were given.
-  claim before inspection.inspect(given, limits_used, used) {
+  claim before inspection.inspect(given, limits_used, used, repairs_used) {
     used.restart_overlap == options.overlap.units
       and used.stretch_length == options.stretch.units
       and (last read_limits returned read and identical(read, limits_used))
+      and (last read_repairs returned logged and logged == repairs_used)
       and (last read_recordings returned found and found.0 == given)
   }
 
@@ -106,8 +116,9 @@ fn run(options: Options) -> Bool {
   }
 
   allowed = read_limits(options.limits)
+  repairs = read_repairs(options.repairs, allowed)
   (bursts, damaged) = read_recordings(options.recordings)
-  inspected = inspection.inspect(bursts, allowed, settings)
+  inspected = inspection.inspect(bursts, allowed, settings, repairs)
   save_reports(options.out.path(), inspected, damaged, settings) catch e {
     reason: Text = if e.code == "exists" { "it has to be a new or empty folder" } else { "{e}" }
     fail Failure.write_failed("can't save the reports in {options.out.text()}: {reason}")

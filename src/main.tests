@@ -348,3 +348,234 @@ test "a leader who restarts long after the follower struck is still underneath" 
       == CommandResult { stdout }
   })
 }
+
+// Runs the tool on seams 7 to `last_seam`, which are 290 mm long. A root should be 0.8 to 1.2
+// kJ/mm, and a cap 1.2 to 1.8. The repairs' times are on the day of the welds, where 09:00 is
+// second 3600.
+fn run_repaired(last_seam: Int, has_cap: Bool, repairs: [Text], bursts: [Burst]) -> CommandResult {
+  var rows = "seam,length_mm,pass,min_kj_mm,max_kj_mm\n"
+  for seam in 7..=last_seam {
+    rows += "{seam},290,1,0.8,1.2\n"
+    if has_cap { rows += "{seam},290,2,1.2,1.8\n" }
+  }
+
+  write_file("limits.csv", rows)
+  write_file("repairs.csv", "seam,from_mm,to_mm,pass,time\n{repairs.join("\n")}")
+  write_file("a.wld", recorded(bursts))
+  run_command("{command} --repairs repairs.csv a.wld")
+}
+
+const nine = "2027-01-08T09:00:00Z"
+
+test "a repaired cap is judged by its new weld" with scenarios {
+  with_tool(() => {
+    hot_middle = [weld(0, 110, 200, amps: 300), weld(110, 160, 230, amps: 600)]
+    repaired = [weld(0, 290), weld(160, 290, 250, amps: 300), weld(103, 166, 4000, amps: 300)]
+    cold_refill = [
+      weld(0, 290, 400, seam: 8),
+      weld(0, 290, 600, amps: 300, seam: 8),
+      weld(103, 166, 4200, amps: 100, seam: 8),
+    ]
+
+    stdout = """
+      Seam 7: complete and within limits
+      Seam 8: NEEDS REVIEW
+        pass 2, 96.6 to 193.3 mm: too cold at 0.868 kJ/mm
+
+      Repairs
+        seam 7, 105.0 to 165.0 mm, from pass 2, 2027-01-08T09:00:00.000Z
+        seam 8, 105.0 to 165.0 mm, from pass 2, 2027-01-08T09:00:00.000Z
+
+      Bursts: 7 in passes, 1 unassigned
+
+      """
+    repairs: List<Text> = ["7,105,165,2,{nine}", "8,105,165,2,{nine}"]
+    expect run_repaired(8, true, repairs, hot_middle[..] + repaired + cold_refill)
+      == CommandResult { exit_code: 1, stdout }
+  })
+}
+
+test "a repair clears a buried gap, with the stutter and the bead on it" with scenarios {
+  with_tool(() => {
+    root = [weld(0, 110), weld(135, 290, 70)]
+    cap = [weld(0, 115, 400, 300), weld(112, 130, 460, 300), weld(128, 290, 530, 300)]
+    further = [weld(105, 140, 1200), weld(85, 160, 4000), weld(160, 85, 4200, 300)]
+    stdout = """
+      Seam 7: complete and within limits
+
+      Repairs
+        seam 7, 88.0 to 155.0 mm, from pass 1, 2027-01-08T09:00:00.000Z
+
+      Bursts: 6 in passes, 2 unassigned
+
+      """
+    expect run_repaired(7, true, ["7,88,155,1,{nine}"], root[..] + cap + further)
+      == CommandResult { stdout }
+    expect read_file("reports/seam-7.txt")?.ends_with("""
+      within limits
+
+      Repairs
+        seam 7, 88.0 to 155.0 mm, from pass 1, 2027-01-08T09:00:00.000Z
+
+      Unassigned bursts
+        machine 1 burst 1200 (seam 7, 105.0 to 140.0 mm, 2027-01-08T08:20:00.000Z): removed by a repair
+        machine 1 burst 460 (seam 7, 112.0 to 130.0 mm, 2027-01-08T08:07:40.000Z): removed by a repair
+
+      """)
+      == true
+  })
+}
+
+test "a pass that's not refilled has a gap, and one below a repair keeps its fault" with scenarios {
+  with_tool(() => {
+    bare_cap = [weld(0, 290), weld(0, 290, 200, amps: 300), weld(103, 166, 4000)]
+    cold_root = [
+      weld(0, 110, 400, seam: 8),
+      weld(110, 160, 430, amps: 110, seam: 8),
+      weld(160, 290, 450, seam: 8),
+      weld(0, 290, 600, amps: 300, seam: 8),
+      weld(85, 185, 4200, amps: 300, seam: 8),
+    ]
+
+    stdout = """
+      Seam 7: NEEDS REVIEW
+        pass 2, 105.0 to 165.0 mm: gap
+      Seam 8: NEEDS REVIEW
+        pass 1, 96.6 to 193.3 mm: too cold at 0.767 kJ/mm
+
+      Repairs
+        seam 7, 105.0 to 165.0 mm, from pass 1, 2027-01-08T09:00:00.000Z
+        seam 8, 90.0 to 180.0 mm, from pass 2, 2027-01-08T09:01:40.000Z
+
+      Bursts: 8 in passes, 0 unassigned
+
+      """
+    repairs: List<Text> = ["7,105,165,1,{nine}", "8,90,180,2,2027-01-08T09:01:40Z"]
+    expect run_repaired(8, true, repairs, bare_cap[..] + cold_root)
+      == CommandResult { exit_code: 1, stdout }
+    expect read_file("reports/seam-8.txt")?.ends_with(
+      "\nRepairs\n  seam 8, 90.0 to 180.0 mm, from pass 2, 2027-01-08T09:01:40.000Z\n"
+    ) == true
+  })
+}
+
+test "missing samples and the arc being out go with the weld that had them" with scenarios {
+  with_tool(() => {
+    lost = List.filled_by(50, i => 240 + i)
+    bursts = [
+      weld(0, 290, missing: lost),
+      weld(231, 290, 4000),
+      weld(0, 290, 200, seam: 8, missing: lost),
+      weld(256, 290, 4200, seam: 8),
+      weld(0, 290, 400, seam: 9, arc_out: [128, 129]),
+      weld(105, 140, 4400, seam: 9),
+    ]
+
+    stdout = """
+      Seam 7: complete and within limits
+      Seam 8: NEEDS REVIEW
+        pass 1, 193.3 to 290.0 mm: missing samples
+      Seam 9: complete and within limits
+
+      Repairs
+        seam 7, 235.0 to 290.0 mm, from pass 1, 2027-01-08T09:00:00.000Z
+        seam 8, 260.0 to 290.0 mm, from pass 1, 2027-01-08T09:00:00.000Z
+        seam 9, 110.0 to 135.0 mm, from pass 1, 2027-01-08T09:00:00.000Z
+
+      Bursts: 6 in passes, 0 unassigned
+
+      """
+    repairs: List<Text> = ["7,235,290,1,{nine}", "8,260,290,1,{nine}", "9,110,135,1,{nine}"]
+    expect run_repaired(9, false, repairs, bursts) == CommandResult { exit_code: 1, stdout }
+  })
+}
+
+test "a place can be repaired again, whatever the order of the rows" with scenarios {
+  with_tool(() => {
+    cap = [weld(0, 135, 200, 300), weld(132, 140, 330, 300), weld(138, 290, 400, 300)]
+    first = [weld(77, 191, 4000, 400), weld(77, 191, 4200, 400)]
+    second = [weld(55, 130, 8000), weld(128, 138, 8130), weld(135, 215, 8200)]
+    bursts = [weld(0, 290)][..] + cap + first + second + [weld(52, 217, 16000, 300)]
+    stdout = """
+      Seam 7: complete and within limits
+
+      Repairs
+        seam 7, 80.0 to 190.0 mm, from pass 1, 2027-01-08T09:00:00.000Z
+        seam 7, 60.0 to 210.0 mm, from pass 1, 2027-01-08T10:00:00.000Z
+
+      Bursts: 7 in passes, 3 unassigned
+
+      """
+    repairs: List<Text> = ["7,60,210,1,2027-01-08T10:00:00Z", "7,80,190,1,{nine}"]
+    expect run_repaired(7, true, repairs, bursts) == CommandResult { stdout }
+  })
+}
+
+test "an extra pass is cleared only if all of it is removed" with scenarios {
+  with_tool(() => {
+    bursts = [
+      weld(0, 290),
+      weld(103, 166, 200),
+      weld(0, 290, 400, seam: 8),
+      weld(103, 166, 600, seam: 8),
+    ]
+    stdout = """
+      Seam 7: complete and within limits
+      Seam 8: NEEDS REVIEW
+        pass 2, 0.0 to 160.0 mm: gap
+        pass 2, 166.0 to 290.0 mm: gap
+        pass 2, 160.0 to 166.0 mm: no limits at 1.000 kJ/mm
+
+      Repairs
+        seam 7, 100.0 to 170.0 mm, from pass 2, 2027-01-08T09:00:00.000Z
+        seam 8, 100.0 to 160.0 mm, from pass 2, 2027-01-08T09:00:00.000Z
+
+      Bursts: 3 in passes, 1 unassigned
+
+      """
+    expect run_repaired(8, false, ["7,100,170,2,{nine}", "8,100,160,2,{nine}"], bursts)
+      == CommandResult { exit_code: 1, stdout }
+  })
+}
+
+test "damage to a burst that was removed is still reported" with scenarios {
+  with_tool(() => {
+    _ = run_repaired(7, false, ["7,0,290,1,{nine}"], [weld(0, 290, 4000)])
+    var bytes = recorded([weld(0, 290)])
+    bytes[50] ^= 1
+    write_file("c.wld", bytes)
+    stdout = """
+      Seam 7: complete and within limits
+
+      Damaged recordings
+        c.wld: the samples of burst 0 can't be read
+
+      Repairs
+        seam 7, 0.0 to 290.0 mm, from pass 1, 2027-01-08T09:00:00.000Z
+
+      Bursts: 1 in passes, 1 unassigned
+
+      """
+    expect run_command("--limits limits.csv --repairs repairs.csv --out again a.wld c.wld")
+      == CommandResult { exit_code: 1, stdout }
+  })
+}
+
+test "a log with only its header changes nothing" with scenarios {
+  with_tool(() => {
+    expect run_repaired(7, true, [], [weld(0, 290), weld(103, 166, 200)])
+      == run_command("--limits limits.csv --out plain a.wld")
+    expect read_file("reports/seam-7.txt") == read_file("plain/seam-7.txt")
+  })
+}
+
+test "a log that can't be used stops the run before it writes" with scenarios {
+  with_tool(() => {
+    expect run_command("{command} --repairs lost.csv a.wld")
+      == CommandResult { exit_code: 2, stderr: "weldpass: lost.csv: no such file or folder\n" }
+    stderr = "weldpass: repairs.csv: seam 9 isn't in the limits, on line 3\n"
+    expect run_repaired(7, false, ["7,105,165,1,{nine}", "9,105,165,1,{nine}"], [weld(0, 290)])
+      == CommandResult { exit_code: 2, stderr }
+    expect read_file("reports/summary.txt") is none
+  })
+}

@@ -7,13 +7,18 @@ import ./inspection { CheckedPass, Inspection, Seam, Settings }
 import ./limits { Band }
 import ./passes { Unassigned }
 import ./recording { Damage }
-import ./span { Distance, Span }
+import ./repair { Repair }
+import ./span { Span }
 
 pub data DamagedFile { name: Text, damage: Damage }
 
-fn millimetres(distance: Distance) -> Text { "{distance / 10}.{distance % 10}" }
+fn millimetres(tenths: Int) -> Text { "{tenths / 10}.{tenths % 10}" }
 
 fn extent(span: Span) -> Text { "{millimetres(span.low)} to {millimetres(span.high)} mm" }
+
+fn repair_extent(repair: Repair) -> Text {
+  "{millimetres(repair.low)} to {millimetres(repair.high)} mm"
+}
 
 // In kJ/mm. A value that's outside its limits is rounded away from them, so that it looks it.
 fn heat_text(stretch: Stretch, verdict: Verdict) -> Text? {
@@ -171,6 +176,10 @@ fn unassigned_line(entry: Unassigned) -> Text {
   "machine {head.machine} burst {head.number} ({place}, {head.started}): {entry.reason.description}"
 }
 
+fn repair_line(repair: Repair) -> Text {
+  "seam {repair.seam}, {repair_extent(repair)}, from pass {repair.pass}, {repair.time}"
+}
+
 fn damage_line(file: DamagedFile) -> Text {
   description = match file.damage {
     :lost_samples(number) => "the samples of burst {number} can't be read"
@@ -196,6 +205,7 @@ pub fn seam_report(seam: Seam, damaged: [DamagedFile], settings: Settings) -> Te
   text += "restart overlaps up to {millimetres(settings.restart_overlap)} mm, "
   text += "stretches up to {millimetres(settings.stretch_length)} mm\n"
   for layer, pass in seam.passes { text += pass_section(layer + 1, pass) }
+  text += section("Repairs", seam.repairs.map(repair_line))
   text + section("Unassigned bursts", seam.unassigned.map(unassigned_line))
 }
 
@@ -208,5 +218,6 @@ pub fn summary(inspected: Inspection, damaged: [DamagedFile]) -> Text {
   inspected.seams.map(seam => outcome(seam, damaged)).join("")
     + section("Unassigned bursts of no listed seam", inspected.seamless.map(unassigned_line))
     + section("Damaged recordings", damaged.map(damage_line))
+    + section("Repairs", inspected.repairs.map(repair_line))
     + "\nBursts: {placed} in passes, {unassigned} unassigned\n"
 }

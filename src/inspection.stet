@@ -100,6 +100,7 @@ pub data Seam {
   passes: List<CheckedPass>,
   unassigned: List<Unassigned>,
   repairs: List<Repair>,
+  idle_repairs: List<Repair>,  // those that had nothing to remove
   kept: ProofOnly<List<Burst>>,
   order: ProofOnly<List<Burst>>,
   assembly: ProofOnly<Assembly>,
@@ -203,6 +204,7 @@ fn check_seam(
   claim result.number == number and result.repairs == repairs
   claim every burst: Burst { result.times_listed(burst) == bursts.count_of(burst) }
   claim result.is_held_to(allowed) and result.has_what_is_left(allowed)
+  claim removal.are_idle(result.idle_repairs, repairs, result.assembly)
   claim result.flags_missing_samples()
   claim every pass in result.passes { pass.is_divided(settings.stretch_length) }
   claim result.is_layered(settings.restart_overlap)
@@ -234,6 +236,7 @@ fn check_seam(
     passes: checked,
     unassigned,
     repairs,
+    idle_repairs: removal.idle_repairs(assembly, repairs),
     kept: proof_only(screened.kept),
     order: proof_only(order),
     assembly: proof_only(assembly),
@@ -286,6 +289,11 @@ pub fn inspect(
 
   claim every seam in result.seams {
     allowed.get(seam.number) is some(own) and seam.has_what_is_left(own)
+  }
+
+  // A repair is listed as having nothing to remove exactly when it takes no weld.
+  claim every seam in result.seams {
+    removal.are_idle(seam.idle_repairs, seam.repairs, seam.assembly)
   }
 
   // A short overlap at a restart never counts as a new layer, and a longer one always does.

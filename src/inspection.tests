@@ -181,3 +181,29 @@ test "a pass beyond the limits disappears once nothing is left of it, or of any 
 
   expect inspected(bursts, [repair]).seams[0].passes.map(pass => pass.bursts.size) == counts
 }
+
+test "a repair has nothing to remove at a wrong time, place or pass, or where another has been" {
+  first = gouge(30, 60, 2, 100)
+  second = each(
+    gouge(0, 20, 2, 60),
+    gouge(100, 120, 1, 100),
+    gouge(0, 100, 3, 100),
+    gouge(30, 60, 2, 100),
+    gouge(40, 50, 2, 200),
+  )
+
+  repairs = [first, second].sorted_by(repair => repair.time)
+  expect inspected(root_and_cap(), repairs).seams[0].idle_repairs == [second]
+}
+
+test "of two repairs at one time, the first in the file takes the weld" {
+  (narrow, wide) = (gouge(40, 50, 1, 100), gouge(30, 60, 1, 100))
+  expect inspected(root_and_cap(), [narrow, wide]).seams[0].idle_repairs.is_empty()
+  expect inspected(root_and_cap(), [wide, narrow]).seams[0].idle_repairs == [narrow]
+}
+
+test "a stray is weld to remove, even if it has no length" {
+  stray = each(weld(40, 50), weld(30, 30))
+  expect inspected([stray], [gouge(30, 60, 1, 100)]).seams[0].idle_repairs.is_empty()
+  expect inspected([stray], [gouge(30, 60, 2, 100)]).seams[0].idle_repairs.size == 1
+}

@@ -490,6 +490,50 @@ test "missing samples and the arc being out go with the weld that had them" with
   })
 }
 
+test "a repair takes only the bursts that were struck before its time" with scenarios {
+  with_tool(() => {
+    bursts = [
+      weld(0, 290, 200),
+      weld(103, 166, 4000),
+      weld(0, 290, 400, seam: 8),
+      weld(103, 166, 4200, seam: 8),
+      weld(0, 290, 600, seam: 9),
+      weld(103, 166, 4400, seam: 9),
+    ]
+
+    stdout = """
+      Seam 7: NEEDS REVIEW
+        pass 2, 0.0 to 103.0 mm: gap
+        pass 2, 166.0 to 290.0 mm: gap
+        pass 2, 103.0 to 166.0 mm: no limits at 1.000 kJ/mm
+        repair, 105.0 to 165.0 mm: nothing to remove
+      Seam 8: complete and within limits
+      Seam 9: NEEDS REVIEW
+        pass 1, 105.0 to 165.0 mm: gap
+        pass 2, 0.0 to 103.0 mm: gap
+        pass 2, 105.0 to 165.0 mm: gap
+        pass 2, 166.0 to 290.0 mm: gap
+        pass 2, 103.0 to 105.0 mm: no limits at 1.000 kJ/mm
+        pass 2, 165.0 to 166.0 mm: no limits at 1.000 kJ/mm
+
+      Repairs
+        seam 7, 105.0 to 165.0 mm, from pass 1, 2027-01-08T08:00:00.000Z
+        seam 8, 105.0 to 165.0 mm, from pass 1, 2027-01-08T09:10:00.000Z
+        seam 9, 105.0 to 165.0 mm, from pass 1, 2027-01-08T09:13:20.001Z
+
+      Bursts: 6 in passes, 0 unassigned
+
+      """
+    repairs: List<Text> = [
+      "7,105,165,1,2027-01-08T08:00:00.000Z",
+      "8,105,165,1,2027-01-08T09:10:00.000Z",
+      "9,105,165,1,2027-01-08T09:13:20.001Z",
+    ]
+
+    expect run_repaired(9, false, repairs, bursts) == CommandResult { exit_code: 1, stdout }
+  })
+}
+
 test "a place can be repaired again, whatever the order of the rows" with scenarios {
   with_tool(() => {
     cap = [weld(0, 135, 200, 300), weld(132, 140, 330, 300), weld(138, 290, 400, 300)]

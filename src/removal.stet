@@ -1,4 +1,4 @@
-// Takes the bursts that repairs have wholly removed out of an assembly.
+// What repairs do to an assembly: which bursts they remove, and which of them find nothing to take.
 import ./burst { Burst }
 import ./passes { Assembly, Unassigned }
 import ./remnant
@@ -93,4 +93,57 @@ pub fn survivors(assembly: Assembly, pass_count: Size, repairs: [Repair]) -> Sur
   while passes.size > pass_count and passes[passes.size - 1].is_empty() { _ = passes.pop() }
 
   Survivors { passes, unassigned }
+}
+
+// Whether `repair` takes some length of the burst that the `earlier` repairs had left, or the whole
+// of a burst that has no length.
+spec fn takes_some_of(repair: Repair, earlier: [Repair], burst: Burst, layer: Int) -> Bool {
+  cuts = remnant.cuts_in(burst, layer, earlier)
+  remnant.takes_from(repair, burst, layer)
+    and if burst.span.length() == 0 {
+      repair.includes(burst.span.low) and remnant.is_point_left(burst.span.low, burst, cuts)
+    } else {
+      any spot in repair.low..repair.high { remnant.is_spot_left(spot, burst, cuts) }
+    }
+}
+
+fn finds_some_of(repair: Repair, earlier: [Repair], burst: Burst, layer: Size) -> Bool {
+  claim result == takes_some_of(repair, earlier, burst, layer)
+
+  if not repair.touches(burst.span) or not repair.applies_to(burst, layer) { return false }
+  pieces = remnant.pieces_left(burst, layer, earlier)
+  pieces.any(piece => burst.span.length() == 0 or repair.overlaps(piece.span))
+}
+
+// Whether `repair` takes weld from any burst of the assembly, even an unassigned one.
+pub spec fn takes_weld(repair: Repair, earlier: [Repair], assembly: Assembly) -> Bool {
+  (any entry in assembly.placed { takes_some_of(repair, earlier, entry.burst, entry.layer) })
+    or any entry in assembly.unassigned { takes_some_of(repair, earlier, entry.burst, 0) }
+}
+
+fn finds_weld(repair: Repair, earlier: [Repair], assembly: Assembly) -> Bool {
+  claim result == takes_weld(repair, earlier, assembly)
+
+  assembly.placed.any(entry => finds_some_of(repair, earlier, entry.burst, entry.layer))
+    or assembly.unassigned.any(entry => finds_some_of(repair, earlier, entry.burst, 0))
+}
+
+// Whether `idle` has just the repairs that take no weld, in their order.
+pub spec fn are_idle(idle: [Repair], repairs: [Repair], assembly: Assembly) -> Bool {
+  idle
+    == range_list(0, repairs.size)
+      .filter(at => not takes_weld(repairs[at], repairs[..at], assembly))
+      .map(at => repairs[at])
+}
+
+// The repairs that have nothing to remove. Takes them in the order that they take effect.
+pub fn idle_repairs(assembly: Assembly, repairs: [Repair]) -> List<Repair> {
+  claim are_idle(result, repairs, assembly)
+
+  var idle = List<Repair>()
+  for at, repair in repairs {
+    if not finds_weld(repair, repairs[..at], assembly) { idle.push(repair) }
+  }
+
+  idle
 }

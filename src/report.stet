@@ -48,9 +48,11 @@ fn pass_findings(pass: CheckedPass) -> List<Text> {
     + pass.flagged().map(stretch => stretch_finding(stretch, stretch.verdict(pass.band)))
 }
 
-// Whether the seam is complete and within limits, with no burst left over or lost.
+// Whether the seam is complete and within limits, with no burst left over or lost, and no repair
+// that took nothing.
 spec fn is_sound(seam: Seam, damaged: [DamagedFile]) -> Bool {
   (every pass in seam.passes { is_sound_pass(pass) })
+    and seam.idle_repairs.size == 0
     and (every entry in seam.unassigned { entry.reason is :duplicate | :removed })
     and (every file in damaged { file.damage is :lost_samples(_) })
 }
@@ -65,6 +67,8 @@ fn findings(seam: Seam, damaged: [DamagedFile]) -> List<Text> {
 
     lines += pass_findings(pass).map(finding => "pass {layer + 1}, {finding}")
   }
+
+  lines += seam.idle_repairs.map(repair => "repair, {repair_extent(repair)}: nothing to remove")
 
   unplaced = seam.unassigned.count(entry => not entry.reason.is_harmless)
   if unplaced > 0 {

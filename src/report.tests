@@ -1,12 +1,12 @@
-import ./fixtures { weld }
+import ./fixtures { gouge, weld }
 import ./limits { SeamLimits }
 import ./passes { Reason }
 
 const settings = Settings { restart_overlap: 200, stretch_length: 500 }
 
-fn inspected(bursts: [Burst], pass_count: Size = 1) -> Inspection {
+fn inspected(bursts: [Burst], pass_count: Size = 1, repairs: [Repair] = []) -> Inspection {
   allowed = SeamLimits { length: 1500, bands: List.filled(pass_count, Band { min: 0.8, max: 1.2 }) }
-  inspection.inspect(bursts, Map.of_pairs([(u32(7), allowed)]), settings)
+  inspection.inspect(bursts, Map.of_pairs([(u32(7), allowed)]), settings, repairs)
 }
 
 test "a seam's report has its findings, its passes and its unassigned bursts" {
@@ -159,4 +159,16 @@ test "every burst is listed once, in its seam's report or else in the summary" (
         == copies.count(export => export.seam == seam.number)
     }
   }
+}
+
+test "a repair with nothing to remove needs review, and comes before the unplaced bursts" {
+  repairs = [gouge(200, 260, 1, 900)]
+  expect not is_all_clear(inspected([weld(0, 150)], 1, repairs), [])
+  expect outcome(inspected([weld(0, 140), weld(60, 70, 90)], 1, repairs).seams[0], []) == """
+    Seam 7: NEEDS REVIEW
+      pass 1, 140.0 to 150.0 mm: gap
+      repair, 200.0 to 260.0 mm: nothing to remove
+      1 burst couldn't be placed in a pass
+
+    """
 }

@@ -4,8 +4,8 @@
 - **Is the edge of a repair an end that a later short burst can join?** It's taken to be, as if the
   removed weld had never been laid. Otherwise a short repair couldn't be refilled by a short burst.
 - **Which later bursts are "the weld that refills" a repair?** They're taken to be the longer bursts
-  on its length, until each pass that it took from has been welded again beneath them. Any other
-  may still take in an earlier false start, as it would with no repair.
+  on its length, until each pass that it took from has been welded again beneath them, or all of them
+  if it cut no longer burst. Any other may take in an earlier false start, as with no repair.
 
 ## Rules that must always hold
 1. Every burst belongs to exactly one pass or is listed as unassigned.

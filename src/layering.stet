@@ -84,19 +84,28 @@ pub spec fn is_on_top(entry: Placed, earlier: [Placed], overlap: Int, repairs: [
     }
 }
 
-// Whether `burst` is on the length of `repair`, and some pass that it took from has yet to be
-// welded again beneath `layer`.
-pub spec fn is_refill(burst: Burst, layer: Int, earlier: [Placed], repair: Repair) -> Bool {
-  repair.time <= burst.head.started and repair.overlaps(burst.span) and any taken in earlier {
-    remnant.takes_from(repair, taken.burst, taken.layer)
-      and repair.overlaps(taken.burst.span)
-      and not any again in earlier {
-        again.layer == taken.layer
-          and again.layer < layer
-          and repair.time <= again.burst.head.started
-          and repair.overlaps(again.burst.span)
-      }
+spec fn was_cut(entry: Placed, repair: Repair) -> Bool {
+  remnant.takes_from(repair, entry.burst, entry.layer) and repair.overlaps(entry.burst.span)
+}
+
+spec fn is_welded_again(layer: Int, laid: [Placed], repair: Repair) -> Bool {
+  any entry in laid {
+    entry.layer == layer
+      and repair.time <= entry.burst.head.started
+      and repair.overlaps(entry.burst.span)
   }
+}
+
+// A later burst on the length of `repair` refills it, unless that took from long bursts, and each
+// of their passes has been welded again beneath `layer`.
+pub spec fn is_refill(burst: Burst, layer: Int, earlier: [Placed], repair: Repair) -> Bool {
+  is_refilled = (any entry in earlier { was_cut(entry, repair) }) and every entry in earlier {
+    if was_cut(entry, repair) {
+      entry.layer < layer and is_welded_again(entry.layer, earlier, repair)
+    }
+  }
+
+  repair.time <= burst.head.started and repair.overlaps(burst.span) and not is_refilled
 }
 
 // Whether each burst is in the layer that the ones before it call for, and lists what it refills.

@@ -252,11 +252,9 @@ fn refills(burst: Burst, layer: Size, laid: [Placed], repair: Repair) -> Bool {
 
   if burst.head.started < repair.time or not repair.overlaps(burst.span) { return false }
   there = laid.filter(entry => repair.overlaps(entry.burst.span))
+  cut = there.filter(entry => repair.applies_to(entry.burst, entry.layer))
   again = there.filter(entry => entry.layer < layer and repair.time <= entry.burst.head.started)
-  there.any(taken => {
-    repair.applies_to(taken.burst, taken.layer)
-      and not again.any(entry => entry.layer == taken.layer)
-  })
+  cut.is_empty() or cut.any(entry => not again.any(other => other.layer == entry.layer))
 }
 
 // How a long burst lies at the place of a short one.

@@ -326,3 +326,26 @@ test "a false start still joins its restart, though a repair is made between the
   restart = weld(8, each(150, 300), 1002)
   expect layers_of(bursts[..] + [restart], [gouge(200, 260, 1, 1000)]) == [[0, 2], [1, 3]]
 }
+
+// The repair's length, which the refill overruns by `overrun` at each end.
+data Redo { from: BeadStart, length: BeadLength, pass: RepairedPass, overrun: Hole }
+type RepairedPass = Int where 1 <= it <= 3
+
+test "neither a repair nor its refill moves an earlier burst" (
+  root: Holed,
+  cap: Holed,
+  further: List<Work>,
+  redo: Redo,
+) {
+  earlier = worked_over(root, cap, further)
+  second = earlier.max_by(burst => burst.head.started)?.head.number else 0
+  (from, to) = (redo.from, redo.from + redo.length)
+  refill = weld(from - redo.overrun, to + redo.overrun, Int(second) + 2)
+  after = assemble(earlier + [refill], overlap, [gouge(from, to, redo.pass, Int(second) + 1)])
+  expect after.placed.filter(entry => entry.burst != refill).map(entry => entry.layer)
+    == assemble(earlier, overlap).placed.map(entry => entry.layer)
+}
+
+test "a refill doesn't take in a stray, though that's all that the repair took from" {
+  expect layers_of([weld(100, 110), weld(104, 200, 20)], [gouge(105, 120, 1, 10)]) == [[1]]
+}

@@ -207,3 +207,82 @@ test "a stray is weld to remove, even if it has no length" {
   expect inspected([stray], [gouge(30, 60, 1, 100)]).seams[0].idle_repairs.is_empty()
   expect inspected([stray], [gouge(30, 60, 2, 100)]).seams[0].idle_repairs.size == 1
 }
+
+// A job is a burst that's too long to be a stutter, or a repair. Both are in whole millimetres.
+type Job =
+  | bead(from: Place, length: BeadLength)
+  | repair(from: Place, length: CutLength, PassNumber)
+
+type Place = Int where 0 <= it <= 60
+type BeadLength = Int where 21 <= it <= 60
+type CutLength = Int where 1 <= it <= 60
+type PassNumber = Int where 1 <= it <= 3
+
+// The slow way. Each pass is the set of millimetres that each of its bursts, by number, has left.
+data Model { passes: List<List<(Int, Set<Int>)>> = [[], []], idle: Int = 0 }
+
+fn Model.is_welded(self, layer: Int, spot: Int) -> Bool {
+  @passes[layer].any(((_, spots)) => spots.has(spot))
+}
+
+fn Model.weld(edit self, number: Int, from: Int, to: Int) {
+  var layer = 0, spots = Set<Int>()
+  for below in 0..@passes.size {
+    var unbroken = 0
+    for spot in from..to {
+      unbroken = if @is_welded(below, spot) { unbroken + 1 } else { 0 }
+      if unbroken > 20 { layer = below + 1 }
+    }
+  }
+
+  for spot in from..to { spots.add(spot) }
+  @passes.grow_to(layer + 1, [])
+  @passes[layer].push((number, spots))
+}
+
+fn Model.gouge(edit self, from: Int, to: Int, pass: Int) {
+  var has_taken = false
+  for layer in pass - 1..@passes.size {
+    for edit burst in @passes[layer] {
+      if burst.1.any(spot => from <= spot < to) { has_taken = true }
+      burst.1.retain(spot => spot < from or spot >= to)
+    }
+
+    @passes[layer].retain(((_, spots)) => not spots.is_empty())
+  }
+
+  if not has_taken { @idle += 1 }
+  while @passes.size > 2 and @passes[@passes.size - 1].is_empty() { _ = @passes.pop() }
+}
+
+test "passes, gaps and bead are what doing each job in turn would leave" (jobs: List<Job>) {
+  var model = Model {}, bursts = List<Burst>(), repairs = List<Repair>()
+  for at, job in jobs {
+    match job {
+      :bead(from, length) => {
+        bursts.push(weld(from, from + length, at * 60))
+        model.weld(at * 60, from, from + length)
+      }
+      :repair(from, length, pass) => {
+        repairs.push(gouge(from, from + length, pass, at * 60))
+        model.gouge(from, from + length, pass)
+      }
+    }
+  }
+
+  seam = inspected(bursts, repairs).seams[0]
+  expect seam.passes.map(pass => pass.bursts.map(burst => Int(burst.head.number)))
+    == model.passes.map(pass => pass.map(((number, _)) => number))
+  expect seam.unassigned.map(entry => entry.reason)
+    == List.filled(bursts.size - model.passes.sum(pass => pass.size), Reason.removed)
+  expect seam.idle_repairs.size == model.idle
+  for layer, pass in seam.passes {
+    for spot in 0..100 {
+      expect pass.gaps.any(gap => gap.low <= spot * 10 < gap.high) != model.is_welded(layer, spot)
+    }
+
+    expect pass.stretches.sum(stretch => stretch.bead)
+      == model.passes[layer].sum(((_, spots)) => spots.size * 10)
+    expect pass.stretches.all(stretch => stretch.heat_input(:half_even) == 1000)
+  }
+}

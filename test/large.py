@@ -1,5 +1,6 @@
 #!/usr/bin/env python3
-"""Runs the built program, $PROGRAM, on about 170 hours of arc time from 20 machines.
+"""Runs the built program, $PROGRAM, on about 170 hours of arc time from 20 machines, and again
+with 1,000 repairs.
 
 The recordings are written from FORMAT.md, with none of the program's code.
 """
@@ -25,6 +26,11 @@ def samples(start, stop, amps):
     return checked(b"".join(struct.pack("<HHI", 2500, amps * 10, at) for at in distances))
 
 
+def save(name, bursts):
+    with open(name, "wb") as file:
+        file.write(b"WELD\1" + b"".join(bursts) + b"DONE" + struct.pack("<I", len(bursts)))
+
+
 recordings = [[] for _ in range(MACHINES)]
 limits = ["seam,length_mm,pass,min_kj_mm,max_kj_mm"]
 number = 0
@@ -43,13 +49,17 @@ for seam in range(1, SEAMS + 1):
 
 names = [f"{machine}.wld" for machine in range(MACHINES)]
 for name, bursts in zip(names, recordings):
-    with open(name, "wb") as file:
-        file.write(b"WELD\1" + b"".join(bursts) + b"DONE" + struct.pack("<I", len(bursts)))
+    save(name, bursts)
 with open("limits.csv", "w") as file:
     file.write("\n".join(limits))
 
-command = [os.environ["PROGRAM"], "--limits", "limits.csv", "--out", "reports", *names]
-result = subprocess.run(command, capture_output=True, text=True, timeout=120)
+
+def run(*options):
+    command = [os.environ["PROGRAM"], "--limits", "limits.csv", *options, *names]
+    return subprocess.run(command, capture_output=True, text=True, timeout=120)
+
+
+result = run("--out", "reports")
 assert (result.returncode, result.stderr) == (1, ""), result.stderr
 assert len(os.listdir("reports")) == SEAMS + 1
 assert [line for line in result.stdout.splitlines() if "within limits" not in line] == [
@@ -60,3 +70,25 @@ assert [line for line in result.stdout.splitlines() if "within limits" not in li
     "",
     f"Bursts: {number} in passes, 0 unassigned",
 ], result.stdout
+
+# Years later, every other burst's length is gouged out from pass 3 and refilled. The hot one goes.
+repairs, refills = ["seam,from_mm,to_mm,pass,time"], []
+for seam in range(1, SEAMS + 1):
+    for burst in range(1, BURSTS, 2):
+        start, stop = burst * BURST_MM - OVERLAP_MM, (burst + 1) * BURST_MM
+        repairs.append(f"{seam},{start},{stop},3,1980-01-01T00:00:00Z")
+        for layer in range(3, PASSES + 1):
+            number += 1
+            head = struct.pack("<4sHIIQHIII", b"BRST", 0, number, seam, 10**12 + number * 60_000,
+                               100, start * 10, stop * 10, (stop - start) * 2)
+            refills.append(checked(head) + samples(start * 10, stop * 10, 200))
+
+names.append("refills.wld")
+save("refills.wld", refills)
+with open("repairs.csv", "w") as file:
+    file.write("\n".join(repairs))
+
+result = run("--repairs", "repairs.csv", "--out", "repaired")
+assert (result.returncode, result.stderr) == (0, ""), result.stdout + result.stderr
+assert result.stdout.count("from pass 3") == len(repairs) - 1
+assert result.stdout.endswith(f"{SEAMS * PASSES * BURSTS} in passes, {len(refills)} unassigned\n")

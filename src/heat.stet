@@ -212,12 +212,16 @@ fn deposit_piece(edit energies: List<i128>, spans: [Span], piece: Piece) {
     }
 
     known = sample else continue
-    travel = Span.between(from, known.distance)
+    var travel = Span.between(from, known.distance)
+    var energy = known.energy(piece.burst.head.interval_ms)
     from = known.distance
-    if not piece.keeps_some_of(travel) { continue }
-    whole = known.energy(piece.burst.head.interval_ms)
-    kept = if piece.span.contains(travel) { whole } else { Size(share(whole, travel, piece.span)) }
-    deposit(edit energies, spans, travel.clamped_to(piece.span), kept)
+    if travel.low <= piece.span.low or piece.span.high <= travel.high {
+      if not piece.keeps_some_of(travel) { continue }
+      if travel.length() > 0 { energy = Size(share(energy, travel, piece.span)) }
+      travel = travel.clamped_to(piece.span)
+    }
+
+    deposit(edit energies, spans, travel, energy)
   }
 }
 

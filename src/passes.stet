@@ -251,18 +251,22 @@ fn refills(burst: Burst, layer: Size, laid: [Placed], repair: Repair) -> Bool {
   claim result == layering.is_refill(burst, layer, laid, repair)
 
   if burst.head.started < repair.time or not repair.overlaps(burst.span) { return false }
-  there = laid.filter(entry => repair.overlaps(entry.burst.span))
-  cut = there.filter(entry => repair.applies_to(entry.burst, entry.layer))
-  again = there.filter(entry => entry.layer < layer and repair.time <= entry.burst.head.started)
-  cut.is_empty() or cut.any(entry => not again.any(other => other.layer == entry.layer))
+  var cut = Set<Size>(), welded_again = Set<Size>()
+  for entry in laid {
+    if not repair.overlaps(entry.burst.span) { continue }
+    if repair.applies_to(entry.burst, entry.layer) { cut.add(entry.layer) }
+    if repair.time <= entry.burst.head.started { welded_again.add(entry.layer) }
+  }
+
+  cut.is_empty() or cut.any(below => below >= layer or not welded_again.has(below))
 }
 
 // How a long burst lies at the place of a short one.
 type Contact = apart | stops_near | runs_across
 
 // A short burst goes by what was left when it was struck, and the refill of a later repair can't
-// move it.
-fn contact(long: Placed, short: Burst, reach: Distance, repairs: [Repair]) -> Contact {
+// move it. This is asked of every pair of them, and nearly all are far apart.
+inline fn contact(long: Placed, short: Burst, reach: Distance, repairs: [Repair]) -> Contact {
   claim (result == :stops_near) == layering.is_at_end_of(short, long, reach, repairs)
   claim (result == :runs_across) == layering.runs_across(long, short, reach, repairs)
 

@@ -252,6 +252,50 @@ spec fn is_also_elsewhere(burst: Burst, bursts: [Burst], allowed: Map<u32, SeamL
   }
 }
 
+// Removed weld never counts for its seam. In every pass that the limits call for, it's a gap until
+// it's welded again. `inspect` claims what these two lemmas require.
+pub proof fn removed_weld_is_a_gap(
+  seam: Seam,
+  allowed: SeamLimits,
+  repair: Repair,
+  layer: Size,
+  spot: Int,
+) {
+  require seam.is_held_to(allowed), seam.has_what_is_left(allowed), seam.repairs.has(repair)
+  require repair.pass - 1 <= layer < allowed.bands.size
+  require repair.low <= spot < min(repair.high, allowed.length)
+
+  spec pass = seam.passes[layer]
+  claim (any gap in pass.gaps { gap.covers(spot) }) or any burst in pass.bursts {
+    burst.head.started >= repair.time and burst.span.covers(spot)
+  }
+}
+
+// A repair takes nothing outside its length, below its pass, or from a later burst.
+pub proof fn other_weld_stays(
+  seam: Seam,
+  allowed: SeamLimits,
+  burst: Burst,
+  layer: Size,
+  spot: Int,
+) {
+  require seam.is_held_to(allowed), seam.has_what_is_left(allowed)
+  require layer < seam.assembly.passes.size, seam.assembly.passes[layer].bursts.has(burst)
+  require burst.span.covers(spot)
+  require every repair in seam.repairs {
+    spot < repair.low
+      or spot >= repair.high
+      or layer + 1 < repair.pass
+      or repair.time <= burst.head.started
+  }
+
+  claim layer < seam.passes.size and seam.passes[layer].bursts.has(burst)
+  claim every gap in seam.passes[layer].gaps { not gap.covers(spot) }
+
+  prove remnant.is_spot_left(spot, burst, remnant.cuts_in(burst, layer, seam.repairs))
+  prove not removal.is_gone(burst, layer, seam.repairs)
+}
+
 // `seamless` has the bursts that belong to none of the seams.
 pub data Inspection { seams: List<Seam>, seamless: List<Unassigned>, repairs: List<Repair> }
 
@@ -342,6 +386,22 @@ pub fn inspect(
 
   prove every seam in seams {
     every burst in seam.kept { seam.times_listed(burst) > 0 }
+  }
+
+  prove every seam in seams {
+    every entry in seam.unassigned { seam.times_listed(entry.burst) > 0 }
+  }
+
+  prove every burst in bursts {
+    if allowed.has(burst.head.seam) {
+      disputed.has(burst.head.id()) == is_also_elsewhere(burst, bursts, allowed)
+    }
+  }
+
+  prove every seam in seams {
+    every burst in seam.kept {
+      bursts.has(burst) and allowed.has(burst.head.seam) and not disputed.has(burst.head.id())
+    }
   }
 
   seamless = bursts.filter(burst => not allowed.has(burst.head.seam)).map(burst => {

@@ -23,7 +23,7 @@ pub spec fn is_between(repair: Repair, first: Burst, layer: Int, second: Burst) 
 
 // Two bursts don't meet where one was removed before the other was struck. That's usually `lower`,
 // but a slow `upper` may still have been burning, and have crossed the weld that refills it.
-spec fn meet_at(spot: Int, lower: Placed, upper: Burst, own: Int, repairs: [Repair]) -> Bool {
+pub spec fn meet_at(spot: Int, lower: Placed, upper: Burst, own: Int, repairs: [Repair]) -> Bool {
   every repair in repairs {
     if repair.covers(spot) {
       not is_between(repair, lower.burst, lower.layer, upper)
@@ -69,6 +69,8 @@ pub spec fn lies_on(
   overlap: Int,
   repairs: [Repair],
 ) -> Bool {
+  opaque
+
   any start in burst.span.low..burst.span.high - overlap {
     finds_weld_along(burst, own, laid, layer, start, overlap + 1, repairs)
   }
@@ -84,11 +86,11 @@ pub spec fn is_on_top(entry: Placed, earlier: [Placed], overlap: Int, repairs: [
     }
 }
 
-spec fn was_cut(entry: Placed, repair: Repair) -> Bool {
+pub spec fn was_cut(entry: Placed, repair: Repair) -> Bool {
   remnant.takes_from(repair, entry.burst, entry.layer) and repair.overlaps(entry.burst.span)
 }
 
-spec fn is_welded_again(layer: Int, laid: [Placed], repair: Repair) -> Bool {
+pub spec fn is_welded_again(layer: Int, laid: [Placed], repair: Repair) -> Bool {
   any entry in laid {
     entry.layer == layer
       and repair.time <= entry.burst.head.started
@@ -99,6 +101,8 @@ spec fn is_welded_again(layer: Int, laid: [Placed], repair: Repair) -> Bool {
 // A later burst on the length of `repair` refills it, unless that took from long bursts, and each
 // of their passes has been welded again beneath `layer`.
 pub spec fn is_refill(burst: Burst, layer: Int, earlier: [Placed], repair: Repair) -> Bool {
+  opaque
+
   is_refilled = (any entry in earlier { was_cut(entry, repair) }) and every entry in earlier {
     if was_cut(entry, repair) {
       entry.layer < layer and is_welded_again(entry.layer, earlier, repair)
@@ -130,6 +134,8 @@ pub spec fn cuts_before(short: Burst, other: Placed, repairs: [Repair]) -> [Repa
 
 // Whether `short` comes within `overlap` of an end of what's left of `other`.
 pub spec fn is_at_end_of(short: Burst, other: Placed, overlap: Int, repairs: [Repair]) -> Bool {
+  opaque
+
   not refills_after(other, short)
     and any point in short.span.low - overlap..short.span.high + overlap + 1 {
       remnant.is_end(point, other.burst, cuts_before(short, other, repairs))
@@ -138,6 +144,8 @@ pub spec fn is_at_end_of(short: Burst, other: Placed, overlap: Int, repairs: [Re
 
 // Whether what's left of `other` runs over all of the place of `short`, without stopping nearby.
 pub spec fn runs_across(other: Placed, short: Burst, overlap: Int, repairs: [Repair]) -> Bool {
+  opaque
+
   other.burst.span.low <= short.span.low
     and short.span.high <= other.burst.span.high
     and (every cut in cuts_before(short, other, repairs) {

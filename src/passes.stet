@@ -175,6 +175,25 @@ proof fn long_run_means_lies_on(
   }
 }
 
+proof fn repairs_add_no_weld(
+  burst: Burst,
+  own: Int,
+  laid: [Placed],
+  layer: Int,
+  overlap: Distance,
+  repairs: [Repair],
+) {
+  claim if layering.lies_on(burst, own, laid, layer, overlap, repairs) {
+    layering.lies_on(burst, own, laid, layer, overlap, [])
+  }
+
+  prove every start: Int {
+    if layering.finds_weld_along(burst, own, laid, layer, start, overlap + 1, repairs) {
+      layering.finds_weld_along(burst, own, laid, layer, start, overlap + 1, [])
+    }
+  }
+}
+
 // The weld of `layer` that's left for `burst` to lie on, if that's in the layer `own`.
 fn weld_under(burst: Burst, own: Size, laid: [Placed], layer: Size, repairs: [Repair]) -> Coverage {
   claim every spot in burst.span.low..burst.span.high {
@@ -182,14 +201,25 @@ fn weld_under(burst: Burst, own: Size, laid: [Placed], layer: Size, repairs: [Re
   }
 
   var spans = List<Span>()
-  for entry in laid {
+  for at, entry in laid {
+    invariant every spot in burst.span.low..burst.span.high {
+      (any span in spans { span.covers(spot) })
+        == layering.finds_weld(burst, own, laid[..at], layer, spot, repairs)
+    }
+
     lower = entry.burst
     if entry.layer != layer or not lower.span.touches(burst.span) { continue }
     cuts = repairs.filter(repair => {
       repair.comes_between(lower, layer, burst) or repair.comes_between(burst, own, lower)
     })
 
-    spans += remnant.cut_out(lower, cuts).map(piece => piece.span)
+    pieces = remnant.cut_out(lower, cuts)
+    prove every spot: Int {
+      (any piece in pieces { piece.span.covers(spot) })
+        == (lower.span.covers(spot) and layering.meet_at(spot, entry, burst, own, repairs))
+    }
+
+    spans += pieces.map(piece => piece.span)
   }
 
   Coverage.of(spans)
@@ -212,6 +242,9 @@ fn Pass.still_lies_under(
   claim result == layering.lies_on(burst, own, laid, layer, restart_overlap, repairs)
   claim if result { @lies_under(burst.span, restart_overlap) }
 
+  // With no repairs, the burst would find all of the pass, and with some it can only find less.
+  proof long_run_means_lies_on(@coverage, burst, own, laid, layer, restart_overlap, [])
+  proof repairs_add_no_weld(burst, own, laid, layer, restart_overlap, repairs)
   if not @lies_under(burst.span, restart_overlap) { return false }
   near = repairs.filter(repair => repair.touches(burst.span))
   if near.is_empty() {
@@ -252,7 +285,16 @@ fn refills(burst: Burst, layer: Size, laid: [Placed], repair: Repair) -> Bool {
 
   if burst.head.started < repair.time or not repair.overlaps(burst.span) { return false }
   var cut = Set<Size>(), welded_again = Set<Size>()
-  for entry in laid {
+  for at, entry in laid {
+    invariant every below: Size {
+      cut.has(below)
+        == any done in laid[..at] { done.layer == below and layering.was_cut(done, repair) }
+    }
+
+    invariant every below: Size {
+      welded_again.has(below) == layering.is_welded_again(below, laid[..at], repair)
+    }
+
     if not repair.overlaps(entry.burst.span) { continue }
     if repair.applies_to(entry.burst, entry.layer) { cut.add(entry.layer) }
     if repair.time <= entry.burst.head.started { welded_again.add(entry.layer) }
@@ -274,7 +316,8 @@ inline fn contact(long: Placed, short: Burst, reach: Distance, repairs: [Repair]
   if not long.burst.span.touches(around) { return :apart }
   if long.refills.any(repair => short.head.started < repair.time) { return :apart }
   cuts = repairs.filter(repair => repair.comes_between(long.burst, long.layer, short))
-  if remnant.cut_out(long.burst, cuts).any(piece => piece.ends_in(around)) { return :stops_near }
+  prove cuts == layering.cuts_before(short, long, repairs)
+  if remnant.has_end_in(around, long.burst, cuts) { return :stops_near }
   if cuts.any(cut => cut.touches(short.span)) { return :apart }
   if long.burst.span.contains(short.span) { :runs_across } else { :apart }
 }
@@ -335,6 +378,15 @@ fn layer_for_short(
 fn Assembly.place(edit self, burst: Burst, layer: Size) {
   claim every other: Burst {
     @times_listed(other) == (old self).times_listed(other) + if other == burst { 1 } else { 0 }
+  }
+
+  // Weld that's added takes nothing from under the passes above it.
+  claim every i in 0..(old @passes).size {
+    every span: Span {
+      every overlap: Distance {
+        if (old @passes)[i].lies_under(span, overlap) { @passes[i].lies_under(span, overlap) }
+      }
+    }
   }
 
   if layer == @passes.size { @passes.push(Pass()) }

@@ -21,7 +21,7 @@ pub fn Piece.keeps_some_of(self, travel: Span) -> Bool {
 }
 
 // Whether, somewhere in `span`, the piece has an end of its burst or was cut off.
-pub fn Piece.ends_in(self, span: Span) -> Bool {
+fn Piece.ends_in(self, span: Span) -> Bool {
   (from, to) = (@burst.head.from, @burst.head.to)
   (@includes(from) and span.includes(from))
     or (@includes(to) and span.includes(to))
@@ -116,8 +116,43 @@ pub fn cut_out(burst: Burst, cuts: [Repair]) -> List<Piece> {
   claim are_left_of(result, burst, cuts)
 
   sorted = cuts.filter(cut => cut.touches(burst.span)).sorted_by(cut => cut.low)
+  prove every spot: Int {
+    is_spot_left(spot, burst, sorted) == is_spot_left(spot, burst, cuts)
+  }
+
+  prove every point: Int {
+    is_point_left(point, burst, sorted) == is_point_left(point, burst, cuts)
+  }
+
   var pieces = List<Piece>(), rest = Piece.whole(burst)
-  for cut in sorted {
+  for at, cut in sorted {
+    // The pieces and the rest are what the cuts so far have left.
+    invariant rest.burst == burst and burst.span.low <= rest.span.low
+    invariant rest.span.high == burst.span.high and not rest.is_high_cut
+    invariant if rest.is_low_cut {
+      any done in sorted[..at] { done.high == rest.span.low }
+    } else {
+      rest.span == burst.span
+    }
+
+    invariant every done in sorted[..at] { rest.is_low_cut and done.high <= rest.span.low }
+    invariant every spot: Int {
+      (any piece in pieces { piece.span.covers(spot) })
+        == (spot < rest.span.low and is_spot_left(spot, burst, sorted))
+    }
+
+    invariant every point: Int {
+      (any piece in pieces { piece.includes(point) })
+        == (point < rest.span.low and is_point_left(point, burst, sorted))
+    }
+
+    invariant every j, later in pieces {
+      later.burst == burst
+        and burst.span.contains(later.span)
+        and later.span.high < rest.span.low
+        and every i in 0..j { pieces[i].span.high < later.span.low }
+    }
+
     if cut.high < rest.span.low { continue }
     if rest.span.low < cut.low {
       pieces.push(Piece { ..rest, span: Span { ..rest.span, high: cut.low }, is_high_cut: true })
@@ -129,6 +164,33 @@ pub fn cut_out(burst: Burst, cuts: [Repair]) -> List<Piece> {
 
   pieces.push(rest)
   pieces
+}
+
+// Whether what the cuts leave of a burst has an end anywhere in `span`.
+pub fn has_end_in(span: Span, burst: Burst, cuts: [Repair]) -> Bool {
+  claim result == any point in span.low..span.high + 1 { is_end(point, burst, cuts) }
+
+  pieces = cut_out(burst, cuts)
+  prove every piece in pieces {
+    if piece.is_low_cut { is_end(piece.span.low, burst, cuts) }
+  } by {
+    prove piece.span.covers(piece.span.low)
+    prove every other in pieces { not other.includes(piece.span.low) }
+  }
+
+  prove every piece in pieces {
+    if piece.is_high_cut { is_end(piece.span.high, burst, cuts) }
+  } by {
+    prove piece.span.covers(piece.span.high - 1)
+    prove every other in pieces { not other.includes(piece.span.high) }
+  }
+
+  prove every piece in pieces {
+    (if piece.includes(burst.head.from) { is_end(burst.head.from, burst, cuts) })
+      and (if piece.includes(burst.head.to) { is_end(burst.head.to, burst, cuts) })
+  }
+
+  pieces.any(piece => piece.ends_in(span))
 }
 
 // What's left of a pass. `by_burst` has the same pieces, in a list for each burst that it once had.

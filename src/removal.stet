@@ -7,6 +7,8 @@ import ./repair { Repair }
 // Whether repairs took all of a burst in this layer. An unassigned burst may be in any layer, so it
 // counts as being in the lowest.
 pub spec fn is_gone(burst: Burst, layer: Int, repairs: [Repair]) -> Bool {
+  opaque
+
   cuts = remnant.cuts_in(burst, layer, repairs)
   every at in burst.span.low..burst.span.high + 1 {
     not remnant.is_spot_left(at, burst, cuts) and not remnant.is_point_left(at, burst, cuts)
@@ -16,7 +18,16 @@ pub spec fn is_gone(burst: Burst, layer: Int, repairs: [Repair]) -> Bool {
 fn has_nothing_left(burst: Burst, layer: Size, repairs: [Repair]) -> Bool {
   claim result == is_gone(burst, layer, repairs)
 
-  remnant.pieces_left(burst, layer, repairs).is_empty()
+  pieces = remnant.pieces_left(burst, layer, repairs)
+  spec cuts = remnant.cuts_in(burst, layer, repairs)
+  prove every piece in pieces {
+    remnant.is_spot_left(piece.span.low, burst, cuts)
+      or remnant.is_point_left(piece.span.low, burst, cuts)
+  } by {
+    prove piece.span.covers(piece.span.low) or piece.includes(piece.span.low)
+  }
+
+  pieces.is_empty()
 }
 
 // Each pass's bursts that have something left, and all of the others.
@@ -57,6 +68,30 @@ spec fn was_removed(burst: Burst, assembly: Assembly, repairs: [Repair]) -> Bool
     or any entry in assembly.unassigned { entry.burst == burst and is_gone(burst, 0, repairs) }
 }
 
+// The bursts of a layer that have something left, and the others.
+fn split(bursts: [Burst], layer: Size, repairs: [Repair]) -> (List<Burst>, List<Unassigned>) {
+  claim result.0 == bursts.filter(burst => not is_gone(burst, layer, repairs))
+  claim every entry in result.1 {
+    entry.reason == :removed and bursts.has(entry.burst) and is_gone(entry.burst, layer, repairs)
+  }
+
+  claim every burst: Burst {
+    result.0.count_of(burst) + result.1.count(entry => entry.burst == burst)
+      == bursts.count_of(burst)
+  }
+
+  var left = List<Burst>(), removed = List<Unassigned>()
+  for burst in bursts {
+    if has_nothing_left(burst, layer, repairs) {
+      removed.push(Unassigned { burst, reason: :removed })
+    } else {
+      left.push(burst)
+    }
+  }
+
+  (left, removed)
+}
+
 // `pass_count` is how many passes the limits call for.
 pub fn survivors(assembly: Assembly, pass_count: Size, repairs: [Repair]) -> Survivors {
   proved require pass_count <= assembly.passes.size
@@ -71,26 +106,40 @@ pub fn survivors(assembly: Assembly, pass_count: Size, repairs: [Repair]) -> Sur
   claim are_fairly_removed(result.unassigned, assembly, repairs)
   claim every entry in result.unassigned { entry.reason is :stray | :too_low | :removed }
 
-  var passes = List<List<Burst>>(), unassigned = List<Unassigned>()
-  for entry in assembly.unassigned {
+  var unassigned = assembly.unassigned.map(entry => {
     is_removed = has_nothing_left(entry.burst, 0, repairs)
-    unassigned.push(if is_removed { Unassigned { ..entry, reason: :removed } } else { entry })
-  }
+    if is_removed { Unassigned { ..entry, reason: :removed } } else { entry }
+  })
 
+  var passes = List<List<Burst>>()
   for layer, pass in assembly.passes {
-    var left = List<Burst>()
-    for burst in pass.bursts {
-      if has_nothing_left(burst, layer, repairs) {
-        unassigned.push(Unassigned { burst, reason: :removed })
-      } else {
-        left.push(burst)
-      }
+    invariant passes.size == layer and every i, left in passes {
+      left == assembly.passes[i].bursts.filter(burst => not is_gone(burst, i, repairs))
     }
 
+    invariant are_fairly_removed(unassigned, assembly, repairs)
+    invariant every entry in unassigned { entry.reason is :stray | :too_low | :removed }
+    invariant every burst: Burst {
+      passes.sum(left => left.count_of(burst)) + unassigned.count(entry => entry.burst == burst)
+        == assembly.passes[..layer].sum(done => done.bursts.count_of(burst))
+          + assembly.unassigned.count(entry => entry.burst == burst)
+    }
+
+    (left, removed) = split(pass.bursts, layer, repairs)
     passes.push(left)
+    unassigned += removed
   }
 
-  while passes.size > pass_count and passes[passes.size - 1].is_empty() { _ = passes.pop() }
+  spec all = passes
+  while passes.size > pass_count and passes[passes.size - 1].is_empty() {
+    invariant pass_count <= passes.size <= all.size and passes == all[..passes.size]
+    invariant every i in passes.size..all.size { all[i].size == 0 }
+    invariant every burst: Burst {
+      passes.sum(left => left.count_of(burst)) == all.sum(left => left.count_of(burst))
+    }
+
+    _ = passes.pop()
+  }
 
   Survivors { passes, unassigned }
 }
@@ -98,6 +147,8 @@ pub fn survivors(assembly: Assembly, pass_count: Size, repairs: [Repair]) -> Sur
 // Whether `repair` takes some length of the burst that the `earlier` repairs had left, or the whole
 // of a burst that has no length.
 spec fn takes_some_of(repair: Repair, earlier: [Repair], burst: Burst, layer: Int) -> Bool {
+  opaque
+
   cuts = remnant.cuts_in(burst, layer, earlier)
   remnant.takes_from(repair, burst, layer)
     and if burst.span.length() == 0 {
@@ -112,6 +163,19 @@ fn finds_some_of(repair: Repair, earlier: [Repair], burst: Burst, layer: Size) -
 
   if not repair.touches(burst.span) or not repair.applies_to(burst, layer) { return false }
   pieces = remnant.pieces_left(burst, layer, earlier)
+  spec cuts = remnant.cuts_in(burst, layer, earlier)
+  prove every piece in pieces {
+    if repair.overlaps(piece.span) {
+      remnant.is_spot_left(max(repair.low, piece.span.low), burst, cuts)
+    }
+  } by {
+    prove if repair.overlaps(piece.span) { piece.span.covers(max(repair.low, piece.span.low)) }
+  }
+
+  prove every piece in pieces {
+    if burst.span.length() == 0 { piece.includes(burst.span.low) }
+  }
+
   pieces.any(piece => burst.span.length() == 0 or repair.overlaps(piece.span))
 }
 

@@ -80,13 +80,7 @@ pub fn Coverage.of(spans: [Span]) -> Coverage {
   // In this order, each span is added at the end, and no run has to move to make room for it.
   sorted = spans.sorted_by(span => span.low)
   var coverage = Coverage()
-  for at, next in sorted {
-    invariant every other: Span {
-      coverage.reaches(other) == (any done in sorted[..at] { done.touches(other) })
-    }
-
-    coverage.add(next)
-  }
+  for next in sorted { coverage.add(next) }
 
   coverage
 }

@@ -23,7 +23,7 @@ pub spec fn is_between(repair: Repair, first: Burst, layer: Int, second: Burst) 
 
 // Two bursts don't meet where one was removed before the other was struck. That's usually `lower`,
 // but a slow `upper` may still have been burning, and have crossed the weld that refills it.
-pub spec fn meet_at(spot: Int, lower: Placed, upper: Burst, own: Int, repairs: [Repair]) -> Bool {
+spec fn meet_at(spot: Int, lower: Placed, upper: Burst, own: Int, repairs: [Repair]) -> Bool {
   every repair in repairs {
     if repair.covers(spot) {
       not is_between(repair, lower.burst, lower.layer, upper)
@@ -128,7 +128,7 @@ spec fn refills_after(other: Placed, short: Burst) -> Bool {
 }
 
 // The repairs that had taken from `other` by the time that `short` was struck.
-pub spec fn cuts_before(short: Burst, other: Placed, repairs: [Repair]) -> [Repair] {
+spec fn cuts_before(short: Burst, other: Placed, repairs: [Repair]) -> [Repair] {
   repairs.filter(repair => is_between(repair, other.burst, other.layer, short))
 }
 
@@ -291,7 +291,6 @@ pub proof fn rewelding_is_higher(
   claim laid[first].layer < laid[second].layer
 
   spec (upper, layer) = (laid[second].burst, laid[first].layer)
-  prove upper.span.covers(start) and upper.span.covers(start + overlap)
   prove finds_weld_along(upper, layer, laid[..second], layer, start, overlap + 1, repairs)
 }
 

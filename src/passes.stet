@@ -166,30 +166,10 @@ proof fn long_run_means_lies_on(
       has_long_run
     }
   } by {
-    prove welded.covers(start)
     prove every run in welded.runs {
       if run.covers(start) { run.overlap(span) > overlap }
     } by {
       prove not welded.covers(run.high)
-    }
-  }
-}
-
-proof fn repairs_add_no_weld(
-  burst: Burst,
-  own: Int,
-  laid: [Placed],
-  layer: Int,
-  overlap: Distance,
-  repairs: [Repair],
-) {
-  claim if layering.lies_on(burst, own, laid, layer, overlap, repairs) {
-    layering.lies_on(burst, own, laid, layer, overlap, [])
-  }
-
-  prove every start: Int {
-    if layering.finds_weld_along(burst, own, laid, layer, start, overlap + 1, repairs) {
-      layering.finds_weld_along(burst, own, laid, layer, start, overlap + 1, [])
     }
   }
 }
@@ -213,13 +193,7 @@ fn weld_under(burst: Burst, own: Size, laid: [Placed], layer: Size, repairs: [Re
       repair.comes_between(lower, layer, burst) or repair.comes_between(burst, own, lower)
     })
 
-    pieces = remnant.cut_out(lower, cuts)
-    prove every spot: Int {
-      (any piece in pieces { piece.span.covers(spot) })
-        == (lower.span.covers(spot) and layering.meet_at(spot, entry, burst, own, repairs))
-    }
-
-    spans += pieces.map(piece => piece.span)
+    spans += remnant.cut_out(lower, cuts).map(piece => piece.span)
   }
 
   Coverage.of(spans)
@@ -244,7 +218,6 @@ fn Pass.still_lies_under(
 
   // With no repairs, the burst would find all of the pass, and with some it can only find less.
   proof long_run_means_lies_on(@coverage, burst, own, laid, layer, restart_overlap, [])
-  proof repairs_add_no_weld(burst, own, laid, layer, restart_overlap, repairs)
   if not @lies_under(burst.span, restart_overlap) { return false }
   near = repairs.filter(repair => repair.touches(burst.span))
   if near.is_empty() {
@@ -316,7 +289,6 @@ inline fn contact(long: Placed, short: Burst, reach: Distance, repairs: [Repair]
   if not long.burst.span.touches(around) { return :apart }
   if long.refills.any(repair => short.head.started < repair.time) { return :apart }
   cuts = repairs.filter(repair => repair.comes_between(long.burst, long.layer, short))
-  prove cuts == layering.cuts_before(short, long, repairs)
   if remnant.has_end_in(around, long.burst, cuts) { return :stops_near }
   if cuts.any(cut => cut.touches(short.span)) { return :apart }
   if long.burst.span.contains(short.span) { :runs_across } else { :apart }

@@ -173,16 +173,10 @@ pub fn has_end_in(span: Span, burst: Burst, cuts: [Repair]) -> Bool {
   pieces = cut_out(burst, cuts)
   prove every piece in pieces {
     if piece.is_low_cut { is_end(piece.span.low, burst, cuts) }
-  } by {
-    prove piece.span.covers(piece.span.low)
-    prove every other in pieces { not other.includes(piece.span.low) }
   }
 
   prove every piece in pieces {
     if piece.is_high_cut { is_end(piece.span.high, burst, cuts) }
-  } by {
-    prove piece.span.covers(piece.span.high - 1)
-    prove every other in pieces { not other.includes(piece.span.high) }
   }
 
   prove every piece in pieces {

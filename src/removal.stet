@@ -23,8 +23,6 @@ fn has_nothing_left(burst: Burst, layer: Size, repairs: [Repair]) -> Bool {
   prove every piece in pieces {
     remnant.is_spot_left(piece.span.low, burst, cuts)
       or remnant.is_point_left(piece.span.low, burst, cuts)
-  } by {
-    prove piece.span.covers(piece.span.low) or piece.includes(piece.span.low)
   }
 
   pieces.is_empty()
@@ -118,7 +116,6 @@ pub fn survivors(assembly: Assembly, pass_count: Size, repairs: [Repair]) -> Sur
     }
 
     invariant are_fairly_removed(unassigned, assembly, repairs)
-    invariant every entry in unassigned { entry.reason is :stray | :too_low | :removed }
     invariant every burst: Burst {
       passes.sum(left => left.count_of(burst)) + unassigned.count(entry => entry.burst == burst)
         == assembly.passes[..layer].sum(done => done.bursts.count_of(burst))
@@ -130,16 +127,7 @@ pub fn survivors(assembly: Assembly, pass_count: Size, repairs: [Repair]) -> Sur
     unassigned += removed
   }
 
-  spec all = passes
-  while passes.size > pass_count and passes[passes.size - 1].is_empty() {
-    invariant pass_count <= passes.size <= all.size and passes == all[..passes.size]
-    invariant every i in passes.size..all.size { all[i].size == 0 }
-    invariant every burst: Burst {
-      passes.sum(left => left.count_of(burst)) == all.sum(left => left.count_of(burst))
-    }
-
-    _ = passes.pop()
-  }
+  while passes.size > pass_count and passes[passes.size - 1].is_empty() { _ = passes.pop() }
 
   Survivors { passes, unassigned }
 }
@@ -168,12 +156,6 @@ fn finds_some_of(repair: Repair, earlier: [Repair], burst: Burst, layer: Size) -
     if repair.overlaps(piece.span) {
       remnant.is_spot_left(max(repair.low, piece.span.low), burst, cuts)
     }
-  } by {
-    prove if repair.overlaps(piece.span) { piece.span.covers(max(repair.low, piece.span.low)) }
-  }
-
-  prove every piece in pieces {
-    if burst.span.length() == 0 { piece.includes(burst.span.low) }
   }
 
   pieces.any(piece => burst.span.length() == 0 or repair.overlaps(piece.span))

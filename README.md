@@ -27,6 +27,7 @@ and every stretch's heat input.
 
 | Option | Default | Meaning |
 |-|-|-|
+| `--repairs FILE` | none | The log of lengths that were gouged out |
 | `--overlap MM` | 20 | The longest overlap that's a restart and not a new layer |
 | `--stretch MM` | 100 | The longest stretch that heat input is averaged over |
 
@@ -39,12 +40,36 @@ if the output can't be written.
 They're held in memory: 380 MB of them took 3 seconds and 1.2 GB. A seam is assembled again
 without any bursts that lie on a higher pass. That's slow only if hundreds are found one at a time,
 because the weld runs on from each to the next: 300 took a second, and time grows with their cube.
+So it does for repairs of one place, where 300 took 0.2 s. A burst's samples are gone through once
+for each piece that's left of it: 3,000 repairs across two bursts of 300,000 samples took 13 s.
 
 The limits are CSV, with a row for each pass that a seam should have, in order from the root:
 
     seam,length_mm,pass,min_kj_mm,max_kj_mm
     101,400,1,0.8,1.2
     101,400,2,1.2,1.8
+
+## Logging a repair
+
+When a length is gouged out, add a row to a CSV file, and give that as `--repairs`, along with all of
+the seam's recordings, old and new:
+
+    seam,from_mm,to_mm,pass,time
+    101,105,165,2,2027-01-08T14:00:00Z
+
+This says that 105 to 165 mm, ends included, was removed from pass 2 and every higher pass at that
+time. Distances have at most one decimal. The time is in UTC, with optional milliseconds. By the
+machines' clocks, it has to be after the old weld was struck, and no later than the new weld was.
+Rows take effect in order of time, ties in the file's order, and a place may be repaired again.
+
+The length is then a gap in each of those passes until it's welded again. The new weld may run onto
+what's left by up to `--overlap` at each end. If several passes were removed, refill each with a
+burst that's longer than `--overlap`, since where a shorter one lies can't show its pass. A burst
+with nothing left is unassigned as "removed by a repair", and needs no review. A repair that takes no
+weld does, as "nothing to remove", since its time or place is probably wrong.
+
+**The log is trusted.** Nothing in the recordings shows that weld was really gouged out. A row that
+says more was removed than really was can clear a seam that still has bad weld in it.
 
 ## How it decides
 
@@ -56,6 +81,9 @@ pass of a longer one that stops or starts nearby.
 Those short bursts are still weld. If a burst would go in a pass below one that had already been
 welded, unbroken, over more than `--overlap` of it, counting them, it's unassigned as "lies on top of
 a higher pass". A false start and its restart still share a pass.
+
+Bursts that were struck before a repair stay in the passes where they were laid, and later ones are
+stacked on what's left. Gaps and heat input are those of what's left, together with the new weld.
 
 Each unbroken length of a pass is cut into the fewest equal stretches that `--stretch` allows. A
 stretch's heat input is all the energy that the pass put there (volts × amps × time), divided by the
@@ -74,6 +102,8 @@ without travel changes nothing.
   assume one must be divided by it first.
 - The options' defaults are guesses. A seam that's no longer than `--overlap` needs a smaller one.
 - Every bead is a layer, even one beside another, and so is a tack that's longer than `--overlap`.
+- A damaged copy whose head disagrees with the whole one lacks samples, even if only its time was
+  corrected, so the stretches there read "missing samples".
 - Clocks and distances are trusted. A slow clock can swap two passes without warning, and a jump in
   one sample is no gap, and is only averaged into its stretch.
 - An unassigned or lost burst keeps no layer, so the passes above it may be numbered too low, and
@@ -86,8 +116,9 @@ without travel changes nothing.
 
 ## What's proved, and what's tested
 
-These are proved for all bursts, once they've been read, with the `--overlap` and `--stretch` that
-were given:
+These are proved for all bursts, once they've been read, with the `--overlap`, `--stretch` and
+repairs that were given. The overlap of two bursts leaves out any length that a repair took from one
+of them before the other was struck.
 - Every burst is in exactly one pass of its own seam, or is unassigned for a true reason. No two
   copies of a burst are both used, even for different seams, and a duplicate has no sample that
   another copy lacks.
@@ -99,26 +130,34 @@ were given:
   unbroken length of more than `--overlap` of it. One that's unassigned for this would have been,
   with none, some or all of the others like it left out.
 - A shorter burst joins the pass that NOTES.md gives it. It's never in a pass below a finished burst
-  that ran across its place without stopping nearby, nor above such a burst that was yet to begin.
+  that ran across its place without stopping nearby, nor above such a burst that was yet to begin,
+  unless that one refills a repair that came after it.
 - If no two of a seam's bursts burned at once, they're stacked in order of time. Otherwise the order
   is only tested, though the search for one beneath another is proved not to give up early.
 - A burst covers the length between the furthest places that its recording shows, and no more. A
-  pass's gaps are exactly the parts of the seam that its bursts don't cover. All the rest is in the
-  fewest stretches that `--stretch` allows.
+  pass's gaps are exactly the parts of the seam where nothing is left of its bursts. All that's left
+  is in the fewest stretches that `--stretch` allows.
+- Removed weld is a gap in every pass that the limits call for, unless a later burst of that pass
+  covers it. A repair takes nothing outside its length, below its pass, or from a later burst.
+- A burst is "removed by a repair" exactly when nothing is left of it in its pass, or when it was too
+  short or lay on a higher pass and repairs from pass 1 took all of it. The passes that disappear are
+  just the empty ones at the top, beyond the limits.
+- A repair is held to have nothing to remove exactly when it takes no weld that those before it left.
 - A stretch is judged as missing samples, and never as within limits, exactly when it touches the
-  length between the known distances around a missing sample of its pass, or of an unassigned burst
-  of its seam that isn't a duplicate.
-- Any other stretch's energy is the volts × amps × time that its pass's samples put there. If a pass
-  lacks no samples, its stretches add up to all of their energy, to the microjoule.
+  length between the known distances around a missing sample of its pass, unless all of that was
+  removed, or of an unassigned burst of its seam that's neither a duplicate nor removed.
+- Any other stretch's energy is the volts × amps × time that its pass's samples put there, less
+  the share that was removed. If a pass lacks no samples, its stretches add up to all of the energy
+  that's left, to the microjoule.
 - A stretch that lacks no samples is judged as arc out, and never as within limits, exactly when its
-  pass's torch crossed some length of it during a sample of 0 A or 0 V.
-- Any other stretch is within limits exactly when its energy, divided by its length of bead, is
-  within those of its own pass.
+  pass's torch crossed some length of it during a sample of 0 A or 0 V, and that wasn't removed.
+- Any other stretch is within limits exactly when its energy, divided by the length of bead that's
+  left, is within those of its own pass.
 - A pass's table is made from a row for each stretch, which ends with its result by that pass's
   limits, and so says "within limits" just then.
 - A seam's report begins "complete and within limits", as does its entry in the summary, exactly when
-  it has no gaps, every stretch is within limits, its only unassigned bursts are duplicates, and no
-  damage was found that could hide a burst.
+  it has no gaps, every stretch is within limits, its only unassigned bursts are duplicates or were
+  removed, each repair took some weld, and no damage was found that could hide a burst.
 - A run that reaches its end exits with 0 if that's so of every seam, every burst has a listed seam
   and no damage was found, and otherwise with 1.
 - A seam's report ends with the section that's made from all of its unassigned bursts.
@@ -129,17 +168,20 @@ bursts account for the file's whole size and match the closing's count. The comp
 file is written but by saving the folder of reports.
 
 These are only tested:
-- Reading the numbers in recordings, limits and options, and that the checksums notice damage.
-  Gathering the bursts and the damage of several files.
+- Reading the numbers in recordings, limits, repairs and options, and that the checksums notice
+  damage. Gathering the bursts and the damage of several files, and putting the repairs in order.
+- That neither a repair nor its refill moves an earlier burst, and that a log with only its header
+  changes nothing. Passes, gaps and bead are also compared with a model that does each job in turn.
 - The order of bursts that burned at once, on drawn lines of welders with restarts, pauses and lost
   samples, fast and slow. When a burst ended or passed a place, and which is nearest in time to a
   short one.
-- That steady welding reads its own heat input, however its bursts overlap.
+- That steady welding reads its own heat input, however its bursts overlap or were cut.
 - That a burst isn't said to lie on a higher pass only because of an earlier one that does.
 - Which of two copies is used, that a further copy changes no pass, and that a length's stretches
   are equal.
-- The rest of the reports' text, including its figures, the lists of findings and laying out the
-  tables. That every burst appears once in them, and that each text goes to its own file.
+- The rest of the reports' text, including its figures, the lists of findings and repairs, and
+  laying out the tables. That every burst appears once in them, and that each text goes to its own
+  file.
 - Saving all of the reports or none despite a crash or a failing disk, and overwriting nothing.
 
 The proofs are about runs that finish. That the program doesn't crash is only tested: an index or a

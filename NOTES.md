@@ -1,19 +1,17 @@
 # Notes
 
 ## Open questions
-- **Is the edge of a repair an end that a later short burst can join?** It's taken to be, as if the
-  removed weld had never been laid. Otherwise a short repair couldn't be refilled by a short burst.
-- **Which later bursts are "the weld that refills" a repair?** They're taken to be the longer bursts
-  on its length, until each pass that it took from has been welded again beneath them, or all of them
-  if it cut no longer burst. Any other may take in an earlier false start, as with no repair.
+- **Should a tack's missing samples hold up its seam?** They do, by rule 3, since a tack is an
+  unassigned burst: every pass's stretches there read "missing samples". The ticket for tacks sets
+  aside only their energy and bead, and without its samples a burst may be longer than it seems.
 
 ## Rules that must always hold
 1. Every burst belongs to exactly one pass or is listed as unassigned.
 2. A short overlap at a restart never counts as a new layer.
 3. A stretch with missing samples is never reported as within limits, whether they're missing from a
-   burst of its own pass or from an unassigned burst of its seam. A damaged copy of a burst that was
-   also read whole lacks nothing, if their heads agree. Nor does a burst that's "removed by a
-   repair", or a length that was all removed from a burst in a pass.
+   burst of its own pass or from an unassigned burst of its seam, even a tack. A damaged copy of a
+   burst that was also read whole lacks nothing, if their heads agree. Nor does a burst that's
+   "removed by a repair", or a length that was all removed from a burst in a pass.
 4. A stretch that's too hot or too cold, however slightly, is never reported as within limits.
 5. Every part of a seam that a pass left unwelded is listed as a gap.
 6. Damage to a recording is never taken for good data, or passed over in silence. README.md's limits
@@ -27,6 +25,8 @@
     it's welded again.
 12. A repair takes nothing outside its length, below its pass, or from a later burst.
 13. With no repairs, `--repairs` changes no answer.
+14. A tack never makes a layer or fills a gap.
+15. Without `--tack`, no burst is taken for a tack.
 
 ## Other rules
 - A burst that's no longer than the restart overlap never makes a layer. It joins the pass of the
@@ -62,15 +62,31 @@
   One that was struck at that very time is later.
 - Neither a repair nor its refill moves an earlier burst. If that burst was still burning, and crossed
   the refill, it lies on it only where its own weld wasn't removed.
-- Later bursts are stacked on what's left. A short one can't join a burst by an end that was removed.
+- The refill is the longer bursts on a repair's length, until each pass that it took from has been
+  welded again beneath them, or all of them if it cut no longer burst. Any other may take in an
+  earlier false start, as with no repair.
+- Later bursts are stacked on what's left. A short one can't join a burst by an end that was removed,
+  but the edge of a repair is an end that it can join.
 - A partly removed burst is still long or short as it was recorded, and is timed as recorded.
 - A burst with nothing left is unassigned as "removed by a repair", and needs no review. So is an
-  earlier one that was too short or lay on a higher pass, if repairs from pass 1 took all of it.
+  earlier one that was a tack, was too short or lay on a higher pass, if repairs from pass 1 took all
+  of it.
 - A pass beyond the limits disappears once nothing is left of it, or of any above it.
 - A sample across a repair's edge keeps the share of its energy that lies outside, to the microjoule.
   A pause exactly on the edge is removed.
 - A missing sample stops counting only if all of the length between the known distances around it was
   removed from its burst, by one repair or several. Otherwise it spoils the new weld there too.
 - A repair has "nothing to remove" if it takes no length that earlier rows had left, and no burst that
-  has no length. Part of a burst that's too short or lies on a higher pass counts, from pass 1.
+  has no length. Part of a burst that's a tack, is too short or lies on a higher pass counts, from
+  pass 1.
 - A repair's time ends in `Z`, with at most three decimals. A time with an offset is refused.
+
+## Other rules for tacks
+- A tack is no longer than `--tack`, and was struck before every longer burst of its seam, of which
+  there has to be one. A burst that was struck at the very same time as the first isn't a tack.
+- Copies that aren't used, and bursts that run off the seam or name two seams, keep those reasons.
+  They count neither as tacks nor as the longer burst.
+- Tacks go by the bursts as they were recorded, whatever was repaired. A longer burst ends the tacking
+  even if it was later removed, so a seam that's gouged out and tacked again gets no new tacks. If a
+  refill is its seam's first longer burst, all of the bursts before it are tacks.
+- A tack has no pass, so the arc being out in it counts for none.

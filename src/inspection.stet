@@ -11,8 +11,13 @@ import ./removal
 import ./repair { Repair }
 import ./screening
 import ./span { Distance, Span }
+import ./tacks
 
-pub data Settings { restart_overlap: Distance, stretch_length: StretchLength }
+pub data Settings {
+  restart_overlap: Distance,
+  stretch_length: StretchLength,
+  longest_tack: Distance? = none,
+}
 
 // `band` is none for a pass beyond those that the limits call for.
 pub type CheckedPass {
@@ -169,9 +174,7 @@ fn lengths_in_doubt(unassigned: [Unassigned]) -> Coverage {
   }
 
   Coverage.of(
-    unassigned
-      .filter(entry => not entry.reason.is_harmless)
-      .flat_map(entry => entry.burst.blind_spans())
+    unassigned.filter(entry => entry.reason.can_spoil).flat_map(entry => entry.burst.blind_spans())
   )
 }
 
@@ -214,8 +217,12 @@ fn check_seam(
 
   overlap = settings.restart_overlap
   screened = screening.screen(bursts, allowed.length + overlap, disputed)
-  order = laying.bottom_up(screened.kept)
-  assembly = assemble_seam(order, allowed.bands.size, overlap, repairs)
+  separated = tacks.separate(screened.kept, settings.longest_tack)
+  order = laying.bottom_up(separated.others)
+  var assembly = assemble_seam(order, allowed.bands.size, overlap, repairs)
+
+  // The tacks are listed with the strays, so that repairs treat them alike.
+  assembly.unassigned += separated.tacks.map(burst => Unassigned { burst, reason: :tack })
   survivors = removal.survivors(assembly, allowed.bands.size, repairs)
   unassigned = copy screened.unassigned + copy survivors.unassigned
   in_doubt = lengths_in_doubt(unassigned)

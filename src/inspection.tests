@@ -3,13 +3,17 @@ import ./heat { Verdict }
 import ./passes { Reason }
 
 // Seam 7 is 100 mm long, and has a root of about 1 kJ/mm and a cap of about 1.5.
-fn inspected(bursts: [Burst], repairs: [Repair] = []) -> Inspection {
+fn inspected(
+  bursts: [Burst],
+  repairs: [Repair] = [],
+  longest_tack: Distance? = none,
+) -> Inspection {
   allowed = SeamLimits {
     length: 1000,
     bands: [Band { min: 0.8, max: 1.2 }, Band { min: 1.3, max: 1.7 }],
   }
 
-  settings = Settings { restart_overlap: 200, stretch_length: 500 }
+  settings = Settings { restart_overlap: 200, stretch_length: 500, longest_tack }
   inspect(bursts, Map.of_pairs([(u32(7), allowed)]), settings, repairs)
 }
 
@@ -284,5 +288,113 @@ test "passes, gaps and bead are what doing each job in turn would leave" (jobs: 
     expect pass.stretches.sum(stretch => stretch.bead)
       == model.passes[layer].sum(((_, spots)) => spots.size * 10)
     expect pass.stretches.all(stretch => stretch.heat_input(:half_even) == 1000)
+  }
+}
+
+// The seam, with tacks of up to 40 mm.
+fn tacked(bursts: [Burst], repairs: [Repair] = []) -> Seam {
+  inspected(bursts, repairs, 400).seams[0]
+}
+
+fn Seam.reasons(self) -> List<Reason> { @unassigned.map(entry => entry.reason) }
+
+fn Seam.verdicts(self) -> List<List<Verdict>> {
+  @passes.map(pass => pass.stretches.map(stretch => stretch.verdict(pass.band)))
+}
+
+fn later_root_and_cap() -> List<Burst> { [weld(0, 100, 600), weld(0, 100, 660, amps: 300)] }
+
+test "a tack makes no layer, and neither its heat nor its arc being out counts" {
+  tack = each(weld(0, 40, amps: 900), weld(0, 10, amps: 900), weld(60, 100, arc_out: [5]))
+  seam = tacked(later_root_and_cap() + [tack])
+  expect seam.passes == tacked(later_root_and_cap()).passes
+  expect seam.unassigned == [Unassigned { burst: tack, reason: :tack }]
+}
+
+test "a tack fills no gap, whether it's as short as a stutter or not" {
+  tack = each(weld(43, 57), weld(35, 65))
+  seam = tacked([tack, weld(0, 45, 60), weld(55, 100, 120)])
+  expect seam.passes[0].gaps == [Span.between(450, 550)]
+  expect seam.reasons() == [:tack]
+}
+
+test "a tack's missing samples count for every pass, unless it was all ground out" {
+  tack = each(weld(10, 40, missing: [5]), Burst(weld(10, 40).head, []))
+  bursts = later_root_and_cap() + [tack]
+  spoiled: List<Verdict> = [:missing_samples, :within]
+  expect tacked(bursts).verdicts() == [spoiled, spoiled]
+  expect tacked(bursts, [gouge(11, 40, 1, 100)]).verdicts() == [spoiled, spoiled]
+  expect tacked(bursts, [gouge(10, 40, 1, 100)]).verdicts()
+    == [[:within, :within], [:within, :within]]
+}
+
+test "an unused copy, or a burst off the seam, is no tack and doesn't end the tacking" {
+  (other, reason) = each(
+    (weld(0, 30), Reason.duplicate),
+    (Burst(weld(0, 100).head, []), Reason.conflicting),
+    (weld(100, 130, 30), Reason.off_seam),
+    (weld(0, 130, 30), Reason.off_seam),
+  )
+
+  bursts = later_root_and_cap() + [weld(0, 30), other, weld(70, 100, 60)]
+  expect tacked(bursts).reasons() == [reason, :tack, :tack]
+}
+
+test "a burst that names two seams is no tack, and doesn't end the tacking" {
+  to = each(30, 100)
+  bursts = [weld(0, to), weld(0, to, seam: 8), weld(70, 100, 60), weld(0, 100, 120)]
+  allowed = Map.of([u32(7), 8], number => (number, SeamLimits { length: 1000, bands: [] }))
+  settings = Settings { restart_overlap: 200, stretch_length: 500, longest_tack: 400 }
+  expect inspect(bursts, allowed, settings).seams.map(seam => seam.reasons())
+    == [[:two_seams, :tack], [:two_seams]]
+}
+
+test "a tack is weld to remove from pass 1, and is removed if later repairs took all of it" {
+  (repairs, reason, idle) = each<(List<Repair>, Reason, Int)>(
+    ([gouge(10, 40, 1, 100)], :removed, 0),
+    ([gouge(10, 20, 1, 100), gouge(20, 40, 1, 110)], :removed, 0),
+    ([gouge(10, 40, 1, 100), gouge(10, 40, 1, 110)], :removed, 1),
+    ([gouge(10, 40, 1, 900)], :removed, 0),
+    ([gouge(11, 40, 1, 100)], :tack, 0),
+    ([gouge(10, 40, 2, 100)], :tack, 1),
+    ([gouge(10, 40, 1, 0)], :tack, 1),
+  )
+
+  seam = tacked(later_root_and_cap() + [weld(10, 40)], repairs)
+  expect seam.reasons() == [reason]
+  expect seam.idle_repairs.size == idle
+}
+
+test "a longer burst ends the tacking, even if it's then removed" {
+  seam = tacked([weld(0, 100), weld(10, 40, 200), weld(35, 100, 300)], [gouge(0, 100, 1, 100)])
+  expect seam.reasons() == [:removed]
+  expect seam.passes[0].bursts.size == 2
+}
+
+// Bursts are struck within seconds of each other, so that many burn at once or are tied.
+data Strike { from: Place, length: CutLength, second: Second }
+type Second = Int where 0 <= it <= 20
+
+test "the passes are those of the other bursts, as if the tacks had never been recorded" (
+  strikes: List<Strike>,
+  cuts: List<(Strike, PassNumber)>,
+) {
+  var found = List<Burst>(), others = List<Burst>()
+  longer = strikes.filter(strike => strike.length > 40)
+  for at, strike in strikes {
+    burst = weld(strike.from, strike.from + strike.length, strike.second, machine: u16(at))
+    is_early = not longer.is_empty() and longer.all(other => strike.second < other.second)
+    if is_early { found.push(burst) } else { others.push(burst) }
+  }
+
+  repairs = cuts
+    .map(((cut, pass)) => gouge(cut.from, cut.from + cut.length, pass, cut.second))
+    .sorted_by(repair => repair.time)
+
+  (seam, plain) = (tacked(found + others, repairs), inspected(others, repairs).seams[0])
+  expect seam.passes == plain.passes
+  expect seam.unassigned.filter(entry => not found.has(entry.burst)) == plain.unassigned
+  for tack in found {
+    expect seam.unassigned.any(entry => entry.burst == tack and entry.reason is :tack | :removed)
   }
 }

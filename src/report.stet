@@ -53,7 +53,7 @@ fn pass_findings(pass: CheckedPass) -> List<Text> {
 spec fn is_sound(seam: Seam, damaged: [DamagedFile]) -> Bool {
   (every pass in seam.passes { is_sound_pass(pass) })
     and seam.idle_repairs.size == 0
-    and (every entry in seam.unassigned { entry.reason is :duplicate | :removed })
+    and (every entry in seam.unassigned { entry.reason is :duplicate | :removed | :tack })
     and (every file in damaged { file.damage is :lost_samples(_) })
 }
 
@@ -70,7 +70,7 @@ fn findings(seam: Seam, damaged: [DamagedFile]) -> List<Text> {
 
   lines += seam.idle_repairs.map(repair => "repair, {repair_extent(repair)}: nothing to remove")
 
-  unplaced = seam.unassigned.count(entry => not entry.reason.is_harmless)
+  unplaced = seam.unassigned.count(entry => not entry.reason.is_expected)
   if unplaced > 0 {
     lines.push("{unplaced.with_noun("burst", "bursts")} couldn't be placed in a pass")
   }

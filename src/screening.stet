@@ -33,7 +33,7 @@ pub spec fn is_fairly_set_aside(
     :conflicting => (any other in kept { disagree(burst, other) }) or any other in aside {
       other.reason is :off_seam | :two_seams and disagree(burst, other.burst)
     }
-    :stray | :too_low | :no_seam | :unknown_seam | :removed => false
+    :stray | :too_low | :no_seam | :unknown_seam | :removed | :tack => false
   }
 }
 

@@ -24,6 +24,7 @@ data Options {
   out: cli.File,               // a new or empty folder for the reports
   overlap: Overlap = 20,       // the longest overlap that's a restart and not a new layer
   stretch: Millimetres = 100,  // the longest stretch that heat input is averaged over
+  tack: Millimetres?,          // the longest tack, to set tack welds aside
   recordings: Recordings,
 }
 
@@ -36,6 +37,7 @@ Options is cli.Cli {
   out as "--out FOLDER",
   overlap as "--overlap MM",
   stretch as "--stretch MM",
+  tack as "--tack MM",
   recordings as "RECORDING"
 }
 
@@ -94,6 +96,7 @@ fn run(options: Options) -> Bool {
   claim before inspection.inspect(given, limits_used, used, repairs_used) {
     used.restart_overlap == options.overlap.units
       and used.stretch_length == options.stretch.units
+      and used.longest_tack == options.tack?.units
       and (last read_limits returned read and identical(read, limits_used))
       and (last read_repairs returned logged and logged == repairs_used)
       and (last read_recordings returned found and found.0 == given)
@@ -113,6 +116,7 @@ fn run(options: Options) -> Bool {
   settings = Settings {
     restart_overlap: options.overlap.units,
     stretch_length: options.stretch.units,
+    longest_tack: options.tack?.units,
   }
 
   allowed = read_limits(options.limits)

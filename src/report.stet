@@ -207,7 +207,9 @@ pub fn seam_report(seam: Seam, damaged: [DamagedFile], settings: Settings) -> Te
   var text = outcome(seam, damaged)
   text += "\nLength {millimetres(seam.length)} mm, "
   text += "restart overlaps up to {millimetres(settings.restart_overlap)} mm, "
-  text += "stretches up to {millimetres(settings.stretch_length)} mm\n"
+  text += "stretches up to {millimetres(settings.stretch_length)} mm"
+  if settings.longest_tack is some(longest) { text += ", tacks up to {millimetres(longest)} mm" }
+  text += "\n"
   for layer, pass in seam.passes { text += pass_section(layer + 1, pass) }
   text += section("Repairs", seam.repairs.map(repair_line))
   text + section("Unassigned bursts", seam.unassigned.map(unassigned_line))

@@ -98,7 +98,8 @@ pub fn CheckedPass.flagged(self) -> List<Stretch> {
   @stretches.filter(stretch => stretch.verdict(@band) != :within)
 }
 
-// `kept` has the bursts that weren't set aside. They were stacked in `order`, to make `assembly`.
+// `kept` has the bursts that weren't screened out. All but the tacks were stacked in `order`, to
+// make `assembly`, which lists the tacks as unassigned.
 pub data Seam {
   number: u32,
   length: Distance,
@@ -125,12 +126,43 @@ spec fn Seam.is_held_to(self, allowed: SeamLimits) -> Bool {
     }
 }
 
-// Whether each burst is in the pass that the rule gives it, and they were stacked in order of time,
-// if no two burned at once.
-spec fn Seam.is_layered(self, overlap: Distance) -> Bool {
+// Whether each burst but the tacks is in the pass that the rule gives it, and they were stacked in
+// order of time, if no two burned at once.
+spec fn Seam.is_layered(self, overlap: Distance, longest_tack: Distance?) -> Bool {
+  opaque
+
+  others = @kept.filter(burst => not tacks.is_tack(burst, @kept, longest_tack))
   @assembly.is_true_to(@order, overlap, @repairs)
-    and (every burst: Burst { @order.count_of(burst) == @kept.count_of(burst) })
-    and if laying.take_turns(@kept) { @order == @kept }
+    and (every burst: Burst { @order.count_of(burst) == others.count_of(burst) })
+    and if laying.take_turns(others) { @order == others }
+}
+
+// Whether the bursts that are listed as tacks are just those that repairs didn't take all of, and
+// the other tacks are listed as removed.
+spec fn Seam.lists_tacks(self, longest: Distance?) -> Bool {
+  opaque
+
+  found = @kept.filter(burst => tacks.is_tack(burst, @kept, longest))
+  (every entry in @unassigned {
+    if entry.reason == :tack {
+      found.has(entry.burst) and not removal.is_gone(entry.burst, 0, @repairs)
+    }
+  })
+    and every burst in found {
+      any entry in @unassigned {
+        entry.burst == burst
+          and entry.reason == if removal.is_gone(burst, 0, @repairs) { :removed } else { :tack }
+      }
+    }
+}
+
+// Whether no pass has a tack, or had one before it was repaired.
+spec fn Seam.has_no_tack_in_a_pass(self, longest: Distance?) -> Bool {
+  opaque
+
+  every pass in @assembly.passes {
+    every burst in pass.bursts { not tacks.is_tack(burst, @kept, longest) }
+  }
 }
 
 // Whether the passes are those of the assembly, and are measured on just what the repairs left.
@@ -146,7 +178,7 @@ spec fn Seam.is_fairly_screened(self, overlap: Distance) -> Bool {
     and (every burst: Burst { @assembly.times_listed(burst) == @kept.count_of(burst) })
     and removal.are_fairly_removed(@unassigned, @assembly, @repairs)
     and every entry in @unassigned {
-      entry.reason is :stray | :too_low | :removed
+      entry.reason is :stray | :too_low | :tack | :removed
         or screening.is_fairly_set_aside(entry, @kept, @unassigned, @length + overlap)
     }
 }
@@ -178,20 +210,36 @@ fn lengths_in_doubt(unassigned: [Unassigned]) -> Coverage {
   )
 }
 
-// The result has at least `pass_count` passes, even if nobody welded them.
+// The result has at least `pass_count` passes, even if nobody welded them. It lists the tacks with
+// the strays, so that repairs treat them alike.
 fn assemble_seam(
   bursts: [Burst],
+  tack_welds: [Burst],
   pass_count: Size,
   overlap: Distance,
   repairs: [Repair],
 ) -> Assembly {
-  claim every burst: Burst { result.times_listed(burst) == bursts.count_of(burst) }
+  proved require every burst in tack_welds { not bursts.has(burst) }
+  claim every burst: Burst {
+    result.times_listed(burst) == bursts.count_of(burst) + tack_welds.count_of(burst)
+  }
+
+  claim every pass in result.passes {
+    every burst in pass.bursts { bursts.has(burst) }
+  }
+
+  claim every burst in tack_welds { result.unassigned.has(Unassigned { burst, reason: :tack }) }
+  claim every entry in result.unassigned {
+    if entry.reason == :tack { tack_welds.has(entry.burst) }
+  }
+
   claim result.passes.size >= pass_count
   claim result.is_true_to(bursts, overlap, repairs)
     and layering.has_none_too_low(result.placed, overlap, repairs)
 
   var assembly = passes.assemble(bursts, overlap, repairs)
   while assembly.passes.size < pass_count { assembly.passes.push(Pass()) }
+  assembly.list_tacks(tack_welds)
 
   assembly
 }
@@ -206,11 +254,14 @@ fn check_seam(
 ) -> Seam {
   claim result.number == number and result.repairs == repairs
   claim every burst: Burst { result.times_listed(burst) == bursts.count_of(burst) }
+  claim every burst in result.kept { bursts.has(burst) }
   claim result.is_held_to(allowed) and result.has_what_is_left(allowed)
   claim removal.are_idle(result.idle_repairs, repairs, result.assembly)
   claim result.flags_missing_samples()
   claim every pass in result.passes { pass.is_divided(settings.stretch_length) }
-  claim result.is_layered(settings.restart_overlap)
+  claim result.is_layered(settings.restart_overlap, settings.longest_tack)
+  claim result.lists_tacks(settings.longest_tack)
+  claim result.has_no_tack_in_a_pass(settings.longest_tack)
   claim layering.has_none_too_low(result.assembly.placed, settings.restart_overlap, repairs)
   claim result.is_fairly_screened(settings.restart_overlap)
   claim screening.heeds_disputes(result.kept, result.unassigned, disputed)
@@ -219,12 +270,11 @@ fn check_seam(
   screened = screening.screen(bursts, allowed.length + overlap, disputed)
   separated = tacks.separate(screened.kept, settings.longest_tack)
   order = laying.bottom_up(separated.others)
-  var assembly = assemble_seam(order, allowed.bands.size, overlap, repairs)
-
-  // The tacks are listed with the strays, so that repairs treat them alike.
-  assembly.unassigned += separated.tacks.map(burst => Unassigned { burst, reason: :tack })
+  assembly = assemble_seam(order, separated.tacks, allowed.bands.size, overlap, repairs)
   survivors = removal.survivors(assembly, allowed.bands.size, repairs)
   unassigned = copy screened.unassigned + copy survivors.unassigned
+  prove screened.unassigned.filter(entry => entry.reason is :stray | :too_low | :tack).size == 0
+  prove removal.are_fairly_removed(unassigned, assembly, repairs)
   in_doubt = lengths_in_doubt(unassigned)
 
   var checked = List<CheckedPass>()
@@ -303,6 +353,24 @@ pub proof fn other_weld_stays(
   prove not removal.is_gone(burst, layer, seam.repairs)
 }
 
+// A tack never fills a gap. Wherever a pass has none, one of its bursts that's no tack was welded.
+// `inspect` claims what this requires too.
+pub proof fn tack_fills_no_gap(
+  seam: Seam,
+  allowed: SeamLimits,
+  longest: Distance?,
+  layer: Size,
+  spot: Int,
+) {
+  require seam.is_held_to(allowed), seam.has_what_is_left(allowed)
+  require seam.has_no_tack_in_a_pass(longest), layer < seam.passes.size, 0 <= spot < allowed.length
+
+  spec pass = seam.passes[layer]
+  claim (any gap in pass.gaps { gap.covers(spot) }) or any burst in pass.bursts {
+    burst.span.covers(spot) and not tacks.is_tack(burst, seam.kept, longest)
+  }
+}
+
 // `seamless` has the bursts that belong to none of the seams.
 pub data Inspection { seams: List<Seam>, seamless: List<Unassigned>, repairs: List<Repair> }
 
@@ -348,7 +416,13 @@ pub fn inspect(
   }
 
   // A short overlap at a restart never counts as a new layer, and a longer one always does.
-  claim every seam in result.seams { seam.is_layered(settings.restart_overlap) }
+  claim every seam in result.seams {
+    seam.is_layered(settings.restart_overlap, settings.longest_tack)
+  }
+
+  // A tack is in no pass, and is listed as a tack unless it was removed. No other burst is.
+  claim every seam in result.seams { seam.has_no_tack_in_a_pass(settings.longest_tack) }
+  claim every seam in result.seams { seam.lists_tacks(settings.longest_tack) }
 
   // A burst that lies on a higher pass by more than a restart would never fills a gap beneath it.
   claim every seam in result.seams {
@@ -390,10 +464,6 @@ pub fn inspect(
       repairs_by_seam.get(entry.key) else [],
     )
   )
-
-  prove every seam in seams {
-    every burst in seam.kept { seam.times_listed(burst) > 0 }
-  }
 
   prove every seam in seams {
     every entry in seam.unassigned { seam.times_listed(entry.burst) > 0 }

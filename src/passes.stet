@@ -91,7 +91,7 @@ spec fn would_be_too_low(
 }
 
 // Whether each burst has the very pass that the rule gives it, unless it's a stray or would be too
-// low.
+// low. A tack isn't one of these bursts.
 pub spec fn Assembly.is_true_to(
   self,
   bursts: [Burst],
@@ -103,6 +103,7 @@ pub spec fn Assembly.is_true_to(
     match entry.reason {
       :stray => layering.is_stray(entry.burst, @laid, overlap, repairs)
       :too_low => would_be_too_low(entry.burst, bursts, too_low, overlap, repairs)
+      :tack => not bursts.has(entry.burst)
       else => false
     }
   }
@@ -365,6 +366,22 @@ fn Assembly.place(edit self, burst: Burst, layer: Size) {
 
   if layer == @passes.size { @passes.push(Pass()) }
   @passes[layer].add(burst)
+}
+
+pub fn Assembly.list_tacks(edit self, tacks: [Burst]) {
+  claim every burst: Burst {
+    @times_listed(burst) == (old self).times_listed(burst) + tacks.count_of(burst)
+  }
+
+  claim every burst in tacks { @unassigned.has(Unassigned { burst, reason: :tack }) }
+  claim every entry in @unassigned {
+    (old @unassigned).has(entry) or (entry.reason == :tack and tacks.has(entry.burst))
+  }
+
+  claim @unassigned.filter(entry => entry.reason == :too_low)
+    == (old @unassigned).filter(entry => entry.reason == :too_low)
+
+  @unassigned += tacks.map(burst => Unassigned { burst, reason: :tack })
 }
 
 // Stacks up the bursts that are long enough to make layers, and leaves out the rest.

@@ -54,7 +54,7 @@ pub spec fn are_fairly_removed(
   assembly: Assembly,
   repairs: [Repair],
 ) -> Bool {
-  unassigned.filter(entry => entry.reason is :stray | :too_low)
+  unassigned.filter(entry => entry.reason is :stray | :too_low | :tack)
       == assembly.unassigned.filter(entry => not is_gone(entry.burst, 0, repairs))
     and every entry in unassigned {
       if entry.reason == :removed { was_removed(entry.burst, assembly, repairs) }
@@ -93,7 +93,7 @@ fn split(bursts: [Burst], layer: Size, repairs: [Repair]) -> (List<Burst>, List<
 // `pass_count` is how many passes the limits call for.
 pub fn survivors(assembly: Assembly, pass_count: Size, repairs: [Repair]) -> Survivors {
   proved require pass_count <= assembly.passes.size
-  proved require every entry in assembly.unassigned { entry.reason is :stray | :too_low }
+  proved require every entry in assembly.unassigned { entry.reason is :stray | :too_low | :tack }
   claim every burst: Burst {
     result.passes.sum(pass => pass.count_of(burst))
         + result.unassigned.count(entry => entry.burst == burst)
@@ -102,7 +102,12 @@ pub fn survivors(assembly: Assembly, pass_count: Size, repairs: [Repair]) -> Sur
 
   claim are_passes_left(result.passes, assembly, pass_count, repairs)
   claim are_fairly_removed(result.unassigned, assembly, repairs)
-  claim every entry in result.unassigned { entry.reason is :stray | :too_low | :removed }
+  claim every entry in assembly.unassigned {
+    reason = if is_gone(entry.burst, 0, repairs) { :removed } else { entry.reason }
+    result.unassigned.has(Unassigned { ..entry, reason })
+  }
+
+  claim every entry in result.unassigned { entry.reason is :stray | :too_low | :tack | :removed }
 
   var unassigned = assembly.unassigned.map(entry => {
     is_removed = has_nothing_left(entry.burst, 0, repairs)

@@ -28,6 +28,12 @@ pub fn separate(bursts: [Burst], longest: Distance?) -> Separated {
   limit = longest else return Separated { others: bursts }
   longer = bursts.filter(burst => burst.span.length() > limit)
   first = longer.min_by(burst => burst.head.started) else return Separated { others: bursts }
+
+  // No longer burst was struck before the first, so only the times need comparing.
+  prove every burst in bursts {
+    is_tack(burst, bursts, longest) == (burst.head.started < first.head.started)
+  }
+
   Separated {
     tacks: bursts.filter(burst => burst.head.started < first.head.started),
     others: bursts.filter(burst => burst.head.started >= first.head.started),

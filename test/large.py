@@ -1,6 +1,6 @@
 #!/usr/bin/env python3
 """Runs the built program, $PROGRAM, on about 170 hours of arc time from 20 machines, and again
-with 1,000 repairs.
+with 1,000 repairs, and then with 5,000 tacks as well.
 
 The recordings are written from FORMAT.md, with none of the program's code.
 """
@@ -92,3 +92,21 @@ result = run("--repairs", "repairs.csv", "--out", "repaired")
 assert (result.returncode, result.stderr) == (0, ""), result.stdout + result.stderr
 assert result.stdout.count("from pass 3") == len(repairs) - 1
 assert result.stdout.endswith(f"{SEAMS * PASSES * BURSTS} in passes, {len(refills)} unassigned\n")
+
+# Each seam had been tacked every 100 mm, far too hot. No repair went deep enough to reach a tack.
+tacks = []
+for seam in range(1, SEAMS + 1):
+    for start in range(0, BURSTS * BURST_MM * 10, 1000):
+        number += 1
+        head = struct.pack("<4sHIIQHIII", b"BRST", 0, number, seam, len(tacks), 100,
+                           start, start + 400, 400 // 5)
+        tacks.append(checked(head) + samples(start, start + 400, 600))
+
+names.append("tacks.wld")
+save("tacks.wld", tacks)
+result = run("--repairs", "repairs.csv", "--tack", "40", "--out", "tacked")
+assert (result.returncode, result.stderr) == (0, ""), result.stdout + result.stderr
+unassigned = len(refills) + len(tacks)
+assert result.stdout.endswith(f"{SEAMS * PASSES * BURSTS} in passes, {unassigned} unassigned\n")
+with open("tacked/seam-42.txt") as file:
+    assert file.read().count(": a tack weld\n") == len(tacks) // SEAMS

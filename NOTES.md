@@ -89,4 +89,4 @@
 - Tacks go by the bursts as they were recorded, whatever was repaired. A longer burst ends the tacking
   even if it was later removed, so a seam that's gouged out and tacked again gets no new tacks. If a
   refill is its seam's first longer burst, all of the bursts before it are tacks.
-- A tack has no pass, so the arc being out in it counts for none.
+- A tack has no pass. It joins none, however short it is, and the arc being out in it counts for none.

@@ -30,6 +30,7 @@ and every stretch's heat input.
 | `--repairs FILE` | none | The log of lengths that were gouged out |
 | `--overlap MM` | 20 | The longest overlap that's a restart and not a new layer |
 | `--stretch MM` | 100 | The longest stretch that heat input is averaged over |
+| `--tack MM` | none | The longest tack, to set tack welds aside |
 
 The exit code is 0 if all is well, 1 if something needs review, 2 if the input can't be used, and 3
 if the output can't be written.
@@ -71,6 +72,21 @@ weld does, as "nothing to remove", since its time or place is probably wrong.
 **The log is trusted.** Nothing in the recordings shows that weld was really gouged out. A row that
 says more was removed than really was can clear a seam that still has bad weld in it.
 
+## Setting tacks aside
+
+If the plates were tacked together before the root was welded, give the length of the longest tack,
+as in `--tack 50`. A burst is then a tack if it's no longer than that, and was struck before the
+first burst of its seam that's longer. A seam with no longer burst has no tacks.
+
+A tack is in no pass, has no part in where other bursts go, and its energy and bead count for no
+stretch. The seam's report lists it as unassigned, as "a tack weld", and it needs no review. But if
+it lacks samples, the stretches there read "missing samples", as for other unassigned bursts. One
+that's all ground out, and logged as a repair from pass 1, reads "removed by a repair".
+
+**A root that begins with a short burst will have it taken for a tack, which may leave a gap.** So
+keep `--tack` as small as the tacks allow. If all of a root's bursts are that short, they're all
+taken for tacks, and the next pass with a longer burst is taken for the root.
+
 ## How it decides
 
 Bursts stack up in the order that they were laid. Each goes in the pass just above the highest one
@@ -101,7 +117,8 @@ without travel changes nothing.
 - Heat input is the arc's whole energy, with no factor for the process's efficiency. Limits that
   assume one must be divided by it first.
 - The options' defaults are guesses. A seam that's no longer than `--overlap` needs a smaller one.
-- Every bead is a layer, even one beside another, and so is a tack that's longer than `--overlap`.
+- Every bead is a layer, even one beside another, and so is a tack that's longer than `--overlap`,
+  unless `--tack` sets it aside.
 - A damaged copy whose head disagrees with the whole one lacks samples, even if only its time was
   corrected, so the stretches there read "missing samples".
 - Clocks and distances are trusted. A slow clock can swap two passes without warning, and a jump in
@@ -116,12 +133,15 @@ without travel changes nothing.
 
 ## What's proved, and what's tested
 
-These are proved for all bursts, once they've been read, with the `--overlap`, `--stretch` and
-repairs that were given. The overlap of two bursts leaves out any length that a repair took from one
-of them before the other was struck.
+These are proved for all bursts, once they've been read, with the `--overlap`, `--stretch`, `--tack`
+and repairs that were given. The overlap of two bursts leaves out any length that a repair took from
+one of them before the other was struck.
 - Every burst is in exactly one pass of its own seam, or is unassigned for a true reason. No two
   copies of a burst are both used, even for different seams, and a duplicate has no sample that
   another copy lacks.
+- A burst is listed as a tack exactly when NOTES.md makes it one and repairs from pass 1 didn't take
+  all of it. Without `--tack`, none is. A tack is in no pass, so it never makes a layer or fills a
+  gap, and the next four rules hold of the other bursts alone.
 - A burst that's longer than `--overlap` is in the pass just above the highest one that it overlaps
   by more than that in one place, going by such bursts stacked before it, or else in the root, unless
   it's unassigned. So a short overlap never makes a layer or moves a burst up one, and a longer one
@@ -139,9 +159,9 @@ of them before the other was struck.
   is in the fewest stretches that `--stretch` allows.
 - Removed weld is a gap in every pass that the limits call for, unless a later burst of that pass
   covers it. A repair takes nothing outside its length, below its pass, or from a later burst.
-- A burst is "removed by a repair" exactly when nothing is left of it in its pass, or when it was too
-  short or lay on a higher pass and repairs from pass 1 took all of it. The passes that disappear are
-  just the empty ones at the top, beyond the limits.
+- A burst is "removed by a repair" exactly when nothing is left of it in its pass, or when it was a
+  tack, was too short or lay on a higher pass, and repairs from pass 1 took all of it. The passes that
+  disappear are just the empty ones at the top, beyond the limits.
 - A repair is held to have nothing to remove exactly when it takes no weld that those before it left.
 - A stretch is judged as missing samples, and never as within limits, exactly when it touches the
   length between the known distances around a missing sample of its pass, unless all of that was
@@ -156,8 +176,8 @@ of them before the other was struck.
 - A pass's table is made from a row for each stretch, which ends with its result by that pass's
   limits, and so says "within limits" just then.
 - A seam's report begins "complete and within limits", as does its entry in the summary, exactly when
-  it has no gaps, every stretch is within limits, its only unassigned bursts are duplicates or were
-  removed, each repair took some weld, and no damage was found that could hide a burst.
+  it has no gaps, every stretch is within limits, its only unassigned bursts are duplicates, tacks or
+  were removed, each repair took some weld, and no damage was found that could hide a burst.
 - A run that reaches its end exits with 0 if that's so of every seam, every burst has a listed seam
   and no damage was found, and otherwise with 1.
 - A seam's report ends with the section that's made from all of its unassigned bursts.
@@ -172,6 +192,8 @@ These are only tested:
   damage. Gathering the bursts and the damage of several files, and putting the repairs in order.
 - That neither a repair nor its refill moves an earlier burst, and that a log with only its header
   changes nothing. Passes, gaps and bead are also compared with a model that does each job in turn.
+- That the passes are just as if the tacks had never been recorded, if those lack no samples, even
+  when bursts burned at once.
 - The order of bursts that burned at once, on drawn lines of welders with restarts, pauses and lost
   samples, fast and slow. When a burst ended or passed a place, and which is nearest in time to a
   short one.

@@ -133,77 +133,85 @@ without travel changes nothing.
 
 ## What's proved, and what's tested
 
-These are proved for all bursts, once they've been read, with the `--overlap`, `--stretch`, `--tack`
-and repairs that were given. The overlap of two bursts leaves out any length that a repair took from
-one of them before the other was struck.
-- Every burst is in exactly one pass of its own seam, or is unassigned for a true reason. No two
-  copies of a burst are both used, even for different seams, and a duplicate has no sample that
-  another copy lacks.
-- A burst is listed as a tack exactly when NOTES.md makes it one and repairs from pass 1 didn't take
-  all of it. Without `--tack`, none is. A tack is in no pass, so it never makes a layer or fills a
-  gap, and the next four rules hold of the other bursts alone.
-- A burst that's longer than `--overlap` is in the pass just above the highest one that it overlaps
-  by more than that in one place, going by such bursts stacked before it, or else in the root, unless
-  it's unassigned. So a short overlap never makes a layer or moves a burst up one, and a longer one
-  with such bursts always does.
-- No burst is in a pass below one whose bursts, long or short, were stacked before it and cover an
-  unbroken length of more than `--overlap` of it. One that's unassigned for this would have been,
-  with none, some or all of the others like it left out.
-- A shorter burst joins the pass that NOTES.md gives it. It's never in a pass below a finished burst
-  that ran across its place without stopping nearby, nor above such a burst that was yet to begin,
-  unless that one refills a repair that came after it.
-- If no two of a seam's bursts burned at once, they're stacked in order of time. Otherwise the order
-  is only tested, though the search for one beneath another is proved not to give up early.
+These rules are proved for any bursts, limits, repairs and options, once they've been read. A *long*
+burst is one that's longer than `--overlap`, and any other is *short*.
+
+**Every burst is accounted for**
+- Each is in exactly one pass of its own seam, or is unassigned for a true reason.
+- No two copies of a burst are both used, even for different seams. A copy is dismissed as a
+  duplicate only if it adds nothing to another.
+- A burst is listed as a tack exactly when it's one, as described above, and wasn't all ground out.
+  Without `--tack`, none is. A tack is in no pass, so it never makes a layer or fills a gap.
+
+**Layers.** These rules leave out tacks, and weld that was gouged out before a burst was struck.
+- A long burst that's in a pass is just above the highest pass whose long bursts it overlaps by more
+  than `--overlap` in one place, or else in the root. So a short overlap never makes a layer.
+- No burst is in a pass below one that it lies on for an unbroken length of more than `--overlap`,
+  counting that pass's short bursts too.
+- A burst is unassigned as "lies on top of a higher pass" only if it would have broken that rule,
+  though perhaps only while other such bursts were still counted.
+- A short burst joins a pass by the rule in NOTES.md. If a long burst runs across its place, the
+  short one is never in a lower pass if it came after that ended, or in a higher one if it ended
+  before that began. This doesn't hold if the long one refills a later repair, or has an end within
+  `--overlap` of it. **So near a restart or a seam's end, short bursts on top of one pass can count
+  for a pass beneath, and hide a gap there.**
+- If no two of a seam's bursts burned at once, they're stacked in order of time.
+
+**Gaps and repairs**
 - A burst covers the length between the furthest places that its recording shows, and no more. A
-  pass's gaps are exactly the parts of the seam where nothing is left of its bursts. All that's left
-  is in the fewest stretches that `--stretch` allows.
+  pass's gaps are exactly the parts of the seam where nothing is left of its bursts.
 - Removed weld is a gap in every pass that the limits call for, unless a later burst of that pass
   covers it. A repair takes nothing outside its length, below its pass, or from a later burst.
-- A burst is "removed by a repair" exactly when nothing is left of it in its pass, or when it was a
-  tack, was too short or lay on a higher pass, and repairs from pass 1 took all of it. The passes that
-  disappear are just the empty ones at the top, beyond the limits.
-- A repair is held to have nothing to remove exactly when it takes no weld that those before it left.
-- A stretch is judged as missing samples, and never as within limits, exactly when it touches the
-  length between the known distances around a missing sample of its pass, unless all of that was
-  removed, or of an unassigned burst of its seam that's neither a duplicate nor removed.
-- Any other stretch's energy is the volts × amps × time that its pass's samples put there, less
-  the share that was removed. If a pass lacks no samples, its stretches add up to all of the energy
-  that's left, to the microjoule.
-- A stretch that lacks no samples is judged as arc out, and never as within limits, exactly when its
-  pass's torch crossed some length of it during a sample of 0 A or 0 V, and that wasn't removed.
-- Any other stretch is within limits exactly when its energy, divided by the length of bead that's
-  left, is within those of its own pass.
-- A pass's table is made from a row for each stretch, which ends with its result by that pass's
-  limits, and so says "within limits" just then.
-- A seam's report begins "complete and within limits", as does its entry in the summary, exactly when
-  it has no gaps, every stretch is within limits, its only unassigned bursts are duplicates, tacks or
+- A burst is "removed by a repair" exactly when repairs took all of it, and a repair has "nothing to
+  remove" exactly when it takes no weld that earlier ones left. But only a repair from pass 1 takes
+  a tack, or a burst that was too short or lay on a higher pass. None takes a copy that isn't used,
+  or a burst that runs off the seam or names two seams.
+- The only passes that disappear are the empty ones at the top, beyond the limits.
+
+**Heat input.** These rules are about the weld that repairs have left.
+- All of it is measured, in the fewest stretches that `--stretch` allows.
+- A stretch reads "missing samples" exactly when it touches the length between the known distances
+  around a missing sample. The sample may be its own pass's, unless all of that length was removed,
+  or an unassigned burst's of its seam, unless that burst is a duplicate or was removed.
+- Otherwise it reads "arc out" exactly when its pass's torch crossed some length of it at 0 A or 0 V.
+- Otherwise it's "within limits" exactly when its energy, divided by its length of bead, is within
+  its own pass's limits.
+- That energy is the volts × amps × time that the pass put there. If none of a pass's stretches lacks
+  samples, they add up to all of its energy, to the microjoule.
+
+**Reports**
+- A pass's table is made from a row for each stretch, which ends with that stretch's result.
+- A seam is called "complete and within limits", in its report and in the summary, exactly when it
+  has no gaps, every stretch is within limits, its only unassigned bursts are duplicates, tacks or
   were removed, each repair took some weld, and no damage was found that could hide a burst.
 - A run that reaches its end exits with 0 if that's so of every seam, every burst has a listed seam
   and no damage was found, and otherwise with 1.
-- A seam's report ends with the section that's made from all of its unassigned bursts.
+- A seam's report ends with a line for each of its unassigned bursts.
+- No file is written but by saving the folder of reports.
 
-Of reading a recording, it's proved that no burst has samples if a short count is the only damage.
-Otherwise each has all that its head counts, or is listed as damaged. If no damage is listed, its
-bursts account for the file's whole size and match the closing's count. The compiler checks that no
-file is written but by saving the folder of reports.
+**Damaged recordings**
+- If a recording's only damage is that it has fewer bursts than its closing counts, none of them
+  keeps its samples. Otherwise each has all the samples that its head counts, or is listed as damaged.
+- If no damage is listed, the bursts account for the file's whole size and match its closing's count.
 
 These are only tested:
-- Reading the numbers in recordings, limits, repairs and options, and that the checksums notice
-  damage. Gathering the bursts and the damage of several files, and putting the repairs in order.
+- Reading the recordings, limits, repairs and options. That includes telling which samples are
+  missing, noticing damage by the checksums, and not taking a sound recording for a damaged one.
+- Gathering the bursts and the damage of several files, and putting the repairs in order.
+- The order of bursts that burned at once, as when one welder follows another.
+- The times that the rules for layers go by: when a burst ended or passed a place, and which burst is
+  nearest in time to a short one.
 - That neither a repair nor its refill moves an earlier burst, and that a log with only its header
   changes nothing. Passes, gaps and bead are also compared with a model that does each job in turn.
 - That the passes are just as if the tacks had never been recorded, if those lack no samples, even
   when bursts burned at once.
-- The order of bursts that burned at once, on drawn lines of welders with restarts, pauses and lost
-  samples, fast and slow. When a burst ended or passed a place, and which is nearest in time to a
-  short one.
 - That steady welding reads its own heat input, however its bursts overlap or were cut.
 - That a burst isn't said to lie on a higher pass only because of an earlier one that does.
 - Which of two copies is used, that a further copy changes no pass, and that a length's stretches
   are equal.
-- The rest of the reports' text, including its figures, the lists of findings and repairs, and
-  laying out the tables. That every burst appears once in them, and that each text goes to its own
-  file.
+- The rest of the reports: their figures, whether a stretch is called too hot or too cold, the lists
+  of gaps, other findings and repairs, and the layout. That every pass and burst appears once in
+  them, and that each text goes to its own file.
 - Saving all of the reports or none despite a crash or a failing disk, and overwriting nothing.
 
 The proofs are about runs that finish. That the program doesn't crash is only tested: an index or a

@@ -1,9 +1,7 @@
 # Notes
 
 ## Open questions
-- **Should a tack's missing samples hold up its seam?** They do, by rule 3, since a tack is an
-  unassigned burst: every pass's stretches there read "missing samples". The ticket for tacks sets
-  aside only their energy and bead, and without its samples a burst may be longer than it seems.
+None.
 
 ## Rules that must always hold
 1. Every burst belongs to exactly one pass or is listed as unassigned.

@@ -781,3 +781,36 @@ test "the longest tack takes the same values as the longest stretch" with scenar
     expect read_file("reports/summary.txt") is none
   })
 }
+
+test "a log that's given first isn't dropped" with scenarios {
+  with_tool(() => {
+    write_file("a.csv", "seam,from_mm,to_mm,pass,time\n7,105,165,2,{nine}\n")
+    write_file("b.csv", "seam,from_mm,to_mm,pass,time\n")
+    result = run_with("--repairs a.csv --repairs b.csv", [weld(0, 290), weld(0, 290, 200)])
+    expect result.exit_code == 2 and result.stdout == ""
+    expect result.stderr.contains("--repairs was given twice")
+    expect read_file("reports/summary.txt") is none
+  })
+}
+
+test "no option may be given twice, however it's written, even if the values agree" with scenarios {
+  (option, value) = each(
+    ("--limits", "limits.csv"),
+    ("--repairs", "repairs.csv"),
+    ("--out", "reports"),
+    ("--overlap", "20"),
+    ("--stretch", "100"),
+    ("--tack", "30"),
+  )
+
+  again = "{option}{each(" ", "=")}{value}"
+  with_tool(() => {
+    write_file("repairs.csv", "seam,from_mm,to_mm,pass,time\n")
+    once = "{command} --repairs repairs.csv --overlap 20 --stretch 100 --tack 30 a.wld b.wld"
+    result = run_command("{once} {again}")
+    expect result.exit_code == 2 and result.stdout == ""
+    expect result.stderr.contains("{option} was given twice")
+    expect read_file("reports/summary.txt") is none
+    expect run_command(once).exit_code == 0
+  })
+}

@@ -25,6 +25,7 @@ None.
 13. With no repairs, `--repairs` changes no answer.
 14. A tack never makes a layer or fills a gap.
 15. Without `--tack`, no burst is taken for a tack.
+16. No file that's named in an option is silently ignored.
 
 ## Other rules
 - A burst that's no longer than the restart overlap never makes a layer. It joins the pass of the

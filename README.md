@@ -33,7 +33,8 @@ and every stretch's heat input.
 | `--tack MM` | none | The longest tack, to set tack welds aside |
 
 The exit code is 0 if all is well, 1 if something needs review, 2 if the input can't be used, and 3
-if the output can't be written.
+if the output can't be written. An option that's given twice is refused with 2, even if its values
+agree, so put all of the limits in one file, and all of the repairs in another.
 
 ## Its input
 

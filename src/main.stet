@@ -148,7 +148,7 @@ fn main() -> u8 {
   claim if run failed _ { result >= 2 }
   claim after cli.read(_, _, _, _, _) returned _ { run called }
 
-  options = cli.read<Options>("weldpass") catch e { return cli.report(e) }
+  options = cli.read<Options>("weldpass", reject_repeats: true) catch e { return cli.report(e) }
   is_all_clear = run(options) catch failure {
     return match failure {
       :bad_input(message) => report_error(2, message)

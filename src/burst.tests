@@ -31,3 +31,60 @@ test "the torch passes a point at the same time, whichever samples are missing" 
   (point, elapsed) = each((1000, 0s), (605, 7.9s), (0, 20s))
   expect burst.time_at(point) - burst.head.started == elapsed
 }
+
+// The torch moves by `step` in each of `count` samples, which may be missing.
+data Move { step: Step, count: Count, is_missing: Bool }
+type Step = Int where -3 <= it <= 3
+type Count = Int where 1 <= it <= 70
+type Moves = List<Move> where it.size <= 8
+
+// It's struck at 200 mm, and goes out `last_step` beyond its last sample.
+fn wandering(moves: Moves, last_step: Step) -> Burst {
+  var samples = List<Sample?>(), distance = 2000
+  for move in moves {
+    for _ in 0..move.count {
+      distance += move.step
+      samples.push(if move.is_missing { none } else { at(distance) })
+    }
+  }
+
+  head = Head { ..weld(200, 200).head, to: distance + last_step, sample_count: u32(samples.size) }
+  Burst(head, samples)
+}
+
+// The slow way, which follows the torch a tenth of a millimetre at a time. It gives the millisecond
+// in which each point was first reached, counted from when the arc was struck.
+fn first_visits(burst: Burst) -> Map<Int, Int> {
+  var stops = List<(Int, Int)>()
+  for i, sample in burst.samples.value {
+    if sample is some(known) { stops.push((known.distance, (i + 1) * 200)) }
+  }
+
+  stops.push((burst.head.to, burst.samples.size * 200))
+  var visits = Map<Int, Int>(), from: Int = burst.head.from, from_ms = 0
+  visits[from] = 0
+  for (to, to_ms) in stops {
+    length = (to - from).abs()
+    for gone in 1..=length {
+      point = from + gone * (to - from).sign()
+      if not visits.has(point) { visits[point] = from_ms + (to_ms - from_ms) * gone / length }
+    }
+
+    from = to
+    from_ms = to_ms
+  }
+
+  visits
+}
+
+test "a point is reached when the torch first gets there, however it weaves or is lost" (
+  moves: Moves,
+  last_step: Step,
+) {
+  burst = wandering(moves, last_step)
+  visits = first_visits(burst)
+  for point in burst.span.low - 1..=burst.span.high + 1 {
+    expect (burst.time_at(point) - burst.head.started).ms()
+      == (visits.get(point) else burst.samples.size * 200)
+  }
+}

@@ -23,12 +23,22 @@ pub type Interval = u16 where it > 0
 // The mean voltage and current over one interval, and where the torch was at its end.
 pub data Sample { centivolts: u16, deciamps: u16, distance: Distance }
 
+// Where the torch is known to have been, at the end of this many samples.
+data Waypoint { distance: Distance, sample_count: Size }
+
+// How far the torch had got by the end of a block of samples.
+data Progress { visited: Span, last_known: Waypoint }
+
+const block_samples = 64
+
 // A sample is none if it's missing. `span` is all of the seam that the torch is known to have
-// visited.
+// visited. `progress` has an entry for each whole block, so that a search can skip to the right
+// one.
 pub type Burst {
   pub readonly head: Head,
   pub readonly samples: Frozen<List<Sample?>>,
   pub readonly span: Span,
+  progress: Frozen<List<Progress>>,
 }
   claim @span.includes(@head.from) and @span.includes(@head.to)
   claim every sample in @samples.value {
@@ -47,14 +57,19 @@ spec fn was_visited(point: Int, head: Head, samples: [Sample?]) -> Bool {
 pub fn Burst.new(head: Head, take samples: List<Sample?>) -> Burst {
   claim result.head == head and result.samples.value == old samples
 
-  var span = Span.between(head.from, head.to)
-  for sample in samples {
+  var visited = Span.between(head.from, head.from), progress = List<Progress>()
+  var last_known = Waypoint { distance: head.from, sample_count: 0 }
+  for at, sample in samples {
     if sample is some(known) {
-      span = span.joined(Span.between(known.distance, known.distance))
+      visited = visited.joined(Span.between(known.distance, known.distance))
+      last_known = Waypoint { distance: known.distance, sample_count: at + 1 }
     }
+
+    if (at + 1) % block_samples == 0 { progress.push(Progress { visited, last_known }) }
   }
 
-  Burst { head, samples: Frozen.of(samples), span }
+  span = visited.joined(Span.between(head.to, head.to))
+  Burst { head, samples: Frozen.of(samples), span, progress: Frozen.of(progress) }
 }
 
 // When the last sample's interval ended.
@@ -186,31 +201,32 @@ pub fn Burst.arc_out_spans(self) -> List<Span> {
   spans
 }
 
-// Where the torch is known to have been, and when.
-data Waypoint { distance: Distance, time: Moment }
-
 // When a torch that moved steadily between two waypoints passed `point`, if it did.
-fn time_of_passing(point: Distance, from: Waypoint, to: Waypoint) -> Moment? {
+fn Burst.time_of_passing(self, point: Distance, from: Waypoint, to: Waypoint) -> Moment? {
   travel = Span.between(from.distance, to.distance)
   if not travel.includes(point) { return none }
-  if point == from.distance { return from.time }
-  elapsed_ms = i128((to.time - from.time).ms()) * (point - from.distance).abs() / travel.length()
-  from.time + Duration.from_ms(Int(elapsed_ms))
+  set_off = @time_after(from.sample_count)
+  if point == from.distance { return set_off }
+  travel_ms = i128((@time_after(to.sample_count) - set_off).ms())
+  set_off + Duration.from_ms(Int(travel_ms * (point - from.distance).abs() / travel.length()))
 }
 
 // When the torch first reached `point`, or when the burst ended if it never did. Where samples are
 // missing, it's taken to have moved steadily.
 pub fn Burst.time_at(self, point: Distance) -> Moment {
-  var last_known = Waypoint { distance: @head.from, time: @head.started }
-  for at, sample in @samples.value {
-    known = sample else continue
-    next = Waypoint { distance: known.distance, time: @time_after(at + 1) }
-    if time_of_passing(point, last_known, next) is some(time) { return time }
+  if point == @head.from { return @head.started }
+  skipped = @progress.partition_point(block => not block.visited.includes(point))
+  start = Waypoint { distance: @head.from, sample_count: 0 }
+  var last_known = if skipped == 0 { start } else { @progress[skipped - 1].last_known }
+  for at in skipped * block_samples..@samples.size {
+    known = @samples[at] else continue
+    next = Waypoint { distance: known.distance, sample_count: at + 1 }
+    if @time_of_passing(point, last_known, next) is some(time) { return time }
     last_known = next
   }
 
-  end = Waypoint { distance: @head.to, time: @ended() }
-  time_of_passing(point, last_known, end) else end.time
+  end = Waypoint { distance: @head.to, sample_count: @head.sample_count }
+  @time_of_passing(point, last_known, end) else @ended()
 }
 
 // Whether the torch had already been by when `later` was struck, at the place where it was struck.

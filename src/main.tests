@@ -814,3 +814,45 @@ test "no option may be given twice, however it's written, even if the values agr
     expect run_command(once).exit_code == 0
   })
 }
+
+// The cap stops at 128 mm just after the root's false start, and the root restarts a minute later.
+fn followed_root(false_start_amps: Int, cap_amps: Int, cap_restart: Int) -> List<Burst> {
+  root = [weld(0, 140), weld(128, 140, 72, false_start_amps), weld(128, 290, 135)]
+  root[..] + [weld(0, 128, 50, cap_amps, 2), weld(cap_restart, 290, 200, cap_amps, 2)]
+}
+
+test "the root's false start doesn't fill a gap in the cap" with scenarios {
+  with_tool(() => {
+    stdout = """
+      Seam 7: NEEDS REVIEW
+        pass 2, 128.0 to 140.0 mm: gap
+
+      Bursts: 5 in passes, 0 unassigned
+
+      """
+    expect run_with("", followed_root(200, 200, 140)) == CommandResult { exit_code: 1, stdout }
+  })
+}
+
+test "the heat of the root's false start counts for the root" with scenarios {
+  with_tool(() => {
+    stdout = """
+      Seam 7: NEEDS REVIEW
+        pass 1, 96.6 to 193.3 mm: too hot at 1.249 kJ/mm
+
+      Bursts: 5 in passes, 0 unassigned
+
+      """
+    expect run_with("", followed_root(700, 300, 128), "7,290,1,0.8,1.2\n7,290,2,1.2,1.8\n")
+      == CommandResult { exit_code: 1, stdout }
+  })
+}
+
+test "a stutter that closes the root leaves no gap, though the cap stops near it" with scenarios {
+  with_tool(() => {
+    root = [weld(0, 130), weld(128, 140, 72), weld(138, 290, 135)]
+    cap = [weld(0, 115, 53, machine: 2), weld(112, 290, 200, machine: 2)]
+    stdout = "Seam 7: complete and within limits\n\nBursts: 5 in passes, 0 unassigned\n"
+    expect run_with("", root[..] + cap) == CommandResult { stdout }
+  })
+}

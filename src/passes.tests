@@ -131,6 +131,41 @@ test "each welder's stutters stay in that welder's pass" (welders: List<Welder>)
   expect layers_of(bursts) == expected
 }
 
+// A section that may begin and end with a stutter, and the seconds of rest before each of its
+// bursts.
+data Halting { section: Section, rests: [Rest; 3] }
+type Rest = Int where 1 <= it <= 40
+type Line = List<[Halting; 3]> where it.size <= 4
+
+// Each welder rests, and also waits until the one in front is done with the next burst's length.
+fn halting_pass(sections: [Halting], in_front: [Burst], machine: u16) -> List<Burst> {
+  epoch = weld(0, 0).head.started
+  var pass = List<Burst>()
+  for at, halting in sections {
+    cuts = [0, halting.section.first, 20 - halting.section.last, 20]
+    for piece in 0..3 {
+      (from, to) = (at * 100 + cuts[piece] * 5, at * 100 + cuts[piece + 1] * 5)
+      if from == to { continue }
+      beneath = in_front.filter(burst => burst.span.overlap(weld(from, to).span) > 0)
+      free = (beneath + pass).map(burst => burst.ended()).max() else epoch
+      pass.push(weld(from, to, (free - epoch).seconds() + halting.rests[piece], machine: machine))
+    }
+  }
+
+  pass
+}
+
+test "a stutter stays in its welder's pass, whoever stops or starts near it" (line: Line) {
+  var bursts = List<Burst>(), expected = List<List<Int>>()
+  for machine, sections in line {
+    pass = halting_pass(sections, bursts, u16(machine))
+    expected.push(List.filled_by(pass.size, i => bursts.size + i))
+    bursts += pass
+  }
+
+  expect layers_of(bursts) == expected
+}
+
 test "a short burst is beneath a torch that has yet to reach it, and on top once that has passed" {
   // The cap passes 140 mm at 98 seconds, and is still burning at 110.
   long = [weld(0, 145, 0), weld(155, 300, 35), weld(0, 300, 70, machine: 2)]

@@ -31,6 +31,8 @@ None.
 - A burst that's no longer than the restart overlap never makes a layer. It joins the pass of the
   longer burst nearest in time, among those with an end within that distance, or else is unassigned.
   Another machine's burst is timed at its nearer end, since it may be burning further along.
+- But if it could join a longer burst of its own machine that's no more than five minutes from it,
+  before or after, it joins the nearest of those, and none of another machine's.
 - Such a short burst never skips a pass. If a burst runs across its place with no end that near, the
   short one can't be in a lower pass if it came later, or in a higher one if it came first.
 - A burst that lies on top of a higher pass has no part in where the others go. So its stutters

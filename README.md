@@ -93,7 +93,8 @@ taken for tacks, and the next pass with a longer burst is taken for the root.
 Bursts stack up in the order that they were laid. Each goes in the pass just above the highest one
 that it overlaps by more than `--overlap` in one place, or else in the root. Direction and machine
 don't matter. A burst that's no longer than `--overlap` has no part in the stacking, and joins the
-pass of a longer one that stops or starts nearby.
+pass of a longer one that stops or starts nearby. That's the nearest in time, but its own machine's
+come first, if they're within five minutes of it.
 
 Those short bursts are still weld. If a burst would go in a pass below one that had already been
 welded, unbroken, over more than `--overlap` of it, counting them, it's unassigned as "lies on top of

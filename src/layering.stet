@@ -182,7 +182,21 @@ pub spec fn could_join(
     and fits_in(short, entry.layer, laid, overlap, repairs)
 }
 
-// Whether `layer` has the burst that's nearest in time, of those that `short` could join.
+// Whether `long` is from the machine that made `short`, and no more than five minutes from it.
+spec fn is_own_and_recent(long: Burst, short: Burst) -> Bool {
+  long.head.machine == short.head.machine and short.time_apart(long) <= 5m
+}
+
+// Whether `short` would as soon join `first` as `second`.
+spec fn is_as_near(first: Burst, second: Burst, short: Burst) -> Bool {
+  if is_own_and_recent(first, short) == is_own_and_recent(second, short) {
+    short.time_apart(first) <= short.time_apart(second)
+  } else {
+    is_own_and_recent(first, short)
+  }
+}
+
+// Whether `layer` has the nearest burst of those that `short` could join.
 pub spec fn is_stutter_of(
   short: Burst,
   laid: [Placed],
@@ -195,7 +209,7 @@ pub spec fn is_stutter_of(
       and could_join(short, nearest, laid, overlap, repairs)
       and every other in laid {
         if could_join(short, other, laid, overlap, repairs) {
-          short.time_apart(nearest.burst) <= short.time_apart(other.burst)
+          is_as_near(nearest.burst, other.burst, short)
         }
       }
   }

@@ -323,8 +323,12 @@ fn layers_open_to(
   (lowest, highest)
 }
 
+// A machine's bursts that are no further apart than this are taken for one spell of work.
+const longest_rest = 5m
+
 // A short burst is a stutter at the start or the end of a longer one. Of those that have an end
-// within reach, in a layer that's open to it, it belongs with the nearest in time.
+// within reach, in a layer that's open to it, it belongs with the nearest in time. But those of its
+// own spell of work come first, since a welder who follows this one has to stop and start here too.
 fn layer_for_short(
   short: Burst,
   placed: [Placed],
@@ -347,7 +351,12 @@ fn layer_for_short(
       and contact(other, short, restart_overlap, repairs) == :stops_near
   })
 
-  neighbours.min_by(other => short.time_apart(other.burst))?.layer
+  nearest = neighbours.min_by(other => {
+    pause = short.time_apart(other.burst)
+    (other.burst.head.machine != short.head.machine or pause > longest_rest, pause)
+  })
+
+  nearest?.layer
 }
 
 fn Assembly.place(edit self, burst: Burst, layer: Size) {

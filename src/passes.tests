@@ -92,6 +92,22 @@ test "a stutter stays with its welder, though another's arc is burning further a
     == [[0], [1, 2]]
 }
 
+test "a stutter's own machine comes first for five minutes, before or after it, and no longer" {
+  // It lasts from 1000 to 1002 seconds, and each pass takes 20.
+  stutter = weld(100, 110, 1000)
+  (in_root, in_cap): (List<List<Int>>, List<List<Int>>) = ([[0, 2], [1]], [[0], [1, 2]])
+  (root, cap) = (weld(0, 100, 975, machine: 2), weld(100, 0, 1005, machine: 2))
+  expect layers_of([weld(0, 100, 680), cap, stutter]) == in_root
+  expect layers_of([weld(0, 100, 679), cap, stutter]) == in_cap
+  expect layers_of([root, weld(100, 0, 1302), stutter]) == in_cap
+  expect layers_of([root, weld(100, 0, 1303), stutter]) == in_root
+}
+
+test "of its own machine's bursts, a stutter joins the nearest in time" {
+  (second, expected) = each<(Int, List<List<Int>>)>((50, [[0, 2], [1]]), (70, [[0], [1, 2]]))
+  expect layers_of([weld(0, 100), weld(100, 0, 100), weld(100, 110, second)]) == expected
+}
+
 test "a welder who goes straight back to touch up the start of a pass stays in it" {
   expect layers_of([weld(10, 300, 0), weld(0, 12, 65), weld(0, 300, 100)]) == [[0, 1], [2]]
 }

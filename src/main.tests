@@ -856,3 +856,33 @@ test "a stutter that closes the root leaves no gap, though the cap stops near it
     expect run_with("", root[..] + cap) == CommandResult { stdout }
   })
 }
+
+test "touch-ups on the cap don't fill a gap in the root" with scenarios {
+  with_tool(() => {
+    root = [weld(0, 103), weld(135, 290, 66)]
+    cap = [weld(0, 115, 20, machine: 2), weld(112, 290, 85, machine: 2)]
+    touch_ups = [weld(103, 115, 3620), weld(115, 135, 3630)]
+    stdout = """
+      Seam 7: NEEDS REVIEW
+        pass 1, 103.0 to 135.0 mm: gap
+
+      Bursts: 6 in passes, 0 unassigned
+
+      """
+    expect run_with("", root[..] + cap + touch_ups) == CommandResult { exit_code: 1, stdout }
+  })
+}
+
+test "nor does one at the seam's end, while the cap is still burning" with scenarios {
+  with_tool(() => {
+    bursts = [weld(12, 290), weld(0, 290, 28, machine: 2), weld(0, 12, 75)]
+    stdout = """
+      Seam 7: NEEDS REVIEW
+        pass 1, 0.0 to 12.0 mm: gap
+
+      Bursts: 3 in passes, 0 unassigned
+
+      """
+    expect run_with("", bursts) == CommandResult { exit_code: 1, stdout }
+  })
+}

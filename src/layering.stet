@@ -325,3 +325,27 @@ pub proof fn short_burst_skips_no_pass(
   claim if across.burst.ended() < short.head.started { across.layer <= layer }
   claim if short.ended() < across.burst.head.started { layer <= across.layer }
 }
+
+// A short burst that lies wholly on what's left of a pass's finished long bursts never counts for a
+// pass beneath, however near their ends it is.
+pub proof fn short_burst_stays_on_top(
+  passes: [List<Burst>],
+  laid: [Placed],
+  overlap: Size,
+  repairs: [Repair],
+  layer: Size,
+  short: Burst,
+  beneath: Size,
+) {
+  require are_passes_of(passes, laid, overlap, repairs), layer < passes.size
+  require passes[layer].has(short), not is_long(short, overlap), short.span.low < short.span.high
+  require every spot in short.span.low..short.span.high {
+    any entry in laid {
+      entry.layer == beneath
+        and entry.burst.ended() <= short.head.started
+        and remnant.is_spot_left(spot, entry.burst, cuts_before(short, entry, repairs))
+    }
+  }
+
+  claim beneath <= layer
+}

@@ -400,3 +400,46 @@ test "neither a repair nor its refill moves an earlier burst" (
 test "a refill doesn't take in a stray, though that's all that the repair took from" {
   expect layers_of([weld(100, 110), weld(104, 200, 20)], [gouge(105, 120, 1, 10)]) == [[1]]
 }
+
+// A short burst near the restarts, by the root's machine or another.
+data TouchUp { from: BeadStart, length: Back, second: Second, machine: Machine }
+type Second = Int where 0 <= it <= 150
+type Machine = u16 where 1 <= it <= 3
+
+// Whether the torch of `long`, at its steady 5 mm/s, had been over all of `place` by `time`.
+fn had_crossed(long: Burst, place: Span, time: Moment) -> Bool {
+  furthest = max((place.low - long.head.from).abs(), (place.high - long.head.from).abs())
+  long.span.contains(place) and long.head.started + 20ms * furthest <= time
+}
+
+test "a short burst that lies wholly on a pass's long bursts never counts for a pass beneath" (
+  root: Holed,
+  cap: (Stop, Back, Lag, Bool),
+  touch_ups: List<TouchUp>,
+  redo: (BeadStart, BeadLength, RepairedPass, Second)?,
+) {
+  (stop, back, lag, is_reversed) = cap
+  (from, to) = if is_reversed { (300, stop - back) } else { (stop - back, 300) }
+  var bursts = List<Burst>(), repairs = List<Repair>()
+  bursts += [weld(0, root.stop), weld(root.stop + root.hole, 300, 25)]
+  bursts += [weld(0, stop, lag, machine: 2), weld(from, to, lag + 25, machine: 2)]
+  bursts += touch_ups.map(it => weld(it.from, it.from + it.length, it.second, machine: it.machine))
+  if redo is some((low, length, pass, second)) {
+    repairs.push(gouge(low, low + length, pass, second))
+  }
+
+  assembly = assemble(bursts, overlap, repairs)
+  for entry in assembly.placed {
+    short = entry.burst
+    is_gouged = repairs.any(repair => repair.touches(short.span) and repair.time <= short.ended())
+    if not is_short(short, overlap) or is_gouged { continue }
+    places = List.filled_by(max(short.span.length() / 10, 1), i => {
+      Span.between(short.span.low + i * 10, min(short.span.low + i * 10 + 10, short.span.high))
+    })
+
+    for higher in entry.layer + 1..assembly.passes.size {
+      long = assembly.laid.filter(other => other.layer == higher).map(other => other.burst)
+      expect not places.all(place => long.any(it => had_crossed(it, place, short.head.started)))
+    }
+  }
+}

@@ -26,6 +26,7 @@ None.
 14. A tack never makes a layer or fills a gap.
 15. Without `--tack`, no burst is taken for a tack.
 16. No file that's named in an option is silently ignored.
+17. A short burst that lies wholly on a pass's long bursts never counts for a pass beneath.
 
 ## Other rules
 - A burst that's no longer than the restart overlap never makes a layer. It joins the pass of the
@@ -35,6 +36,10 @@ None.
   before or after, it joins the nearest of those, and none of another machine's.
 - Such a short burst never skips a pass. If a burst runs across its place with no end that near, the
   short one can't be in a lower pass if it came later, or in a higher one if it came first.
+- Nor can it be in a lower pass than one whose longer bursts, alone or together, covered all of it
+  when it was struck. That comes before its own machine. A torch that was still burning covers what it
+  had reached by then, up to that very millisecond, and removed weld covers nothing. A burst with no
+  length is covered if its one point is.
 - A burst that lies on top of a higher pass has no part in where the others go. So its stutters
   don't join it, and a second bead at the same place is unassigned too.
 - When two machines weld the same length at once, the first to pass its middle is underneath,

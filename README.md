@@ -94,7 +94,8 @@ Bursts stack up in the order that they were laid. Each goes in the pass just abo
 that it overlaps by more than `--overlap` in one place, or else in the root. Direction and machine
 don't matter. A burst that's no longer than `--overlap` has no part in the stacking, and joins the
 pass of a longer one that stops or starts nearby. That's the nearest in time, but its own machine's
-come first, if they're within five minutes of it.
+come first, if they're within five minutes of it. It never joins a pass beneath one whose longer
+bursts already covered all of it, and with nothing else to join, it's unassigned.
 
 Those short bursts are still weld. If a burst would go in a pass below one that had already been
 welded, unbroken, over more than `--overlap` of it, counting them, it's unassigned as "lies on top of
@@ -121,6 +122,16 @@ without travel changes nothing.
 - The options' defaults are guesses. A seam that's no longer than `--overlap` needs a smaller one.
 - Every bead is a layer, even one beside another, and so is a tack that's longer than `--overlap`,
   unless `--tack` sets it aside.
+- **Near a restart or a seam's end, a short burst may still count for the wrong pass,** and hide a
+  gap or bad heat input, or give sound weld a gap. Unless a higher pass's longer bursts covered all
+  of it, only its machine and its time decide. So check a seam's short bursts in these cases:
+  - It's only partly on the cap, or on the cap's own short bursts. It can count for the root.
+  - One machine welds both passes. The root's crater fill can count for the cap if that follows
+    soon, and the cap's false start for the root if its welder then waits.
+  - Its machine has no longer burst there within five minutes. The root's false start can count for
+    a cap that stops nearby.
+  - Its machine has just welded another pass there. A false start for the cap can count for the root
+    that the same machine laid, though another machine then welds the cap.
 - A damaged copy whose head disagrees with the whole one lacks samples, even if only its time was
   corrected, so the stretches there read "missing samples".
 - Clocks and distances are trusted. A slow clock can swap two passes without warning, and a jump in
@@ -152,11 +163,13 @@ burst is one that's longer than `--overlap`, and any other is *short*.
   counting that pass's short bursts too.
 - A burst is unassigned as "lies on top of a higher pass" only if it would have broken that rule,
   though perhaps only while other such bursts were still counted.
-- A short burst joins a pass by the rule in NOTES.md. If a long burst runs across its place, the
-  short one is never in a lower pass if it came after that ended, or in a higher one if it ended
-  before that began. This doesn't hold if the long one refills a later repair, or has an end within
-  `--overlap` of it. **So near a restart or a seam's end, short bursts on top of one pass can count
-  for a pass beneath, and hide a gap there.**
+- A short burst joins a pass by the rule in NOTES.md, so it joins none of another machine's long
+  bursts if it could join one of its own within five minutes.
+- If what was left of a pass's long bursts covered all of a short one when that was struck, it's
+  never in a lower pass. How far a torch that was still burning had got is only tested.
+- If a long burst runs across a short one's place, the short one is never in a lower pass if it came
+  after that ended, or in a higher one if it ended before that began. This doesn't hold if the long
+  one refills a later repair, or has an end within `--overlap` of it.
 - If no two of a seam's bursts burned at once, they're stacked in order of time.
 
 **Gaps and repairs**

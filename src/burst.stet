@@ -229,6 +229,19 @@ pub fn Burst.time_at(self, point: Distance) -> Moment {
   @time_of_passing(point, last_known, end) else @ended()
 }
 
+// The part of the seam that the torch had visited by `time`, or none if it had yet to be struck.
+pub fn Burst.span_by(self, time: Moment) -> Span? {
+  claim if @ended() <= time { result == @span }
+  claim if result is some(visited) { @head.started <= time and @span.contains(visited) }
+
+  if time < @head.started { return none }
+  if @ended() <= time { return @span }
+  from = @head.from
+  back = (from - @span.low).partition_point(gone => @time_at(from - gone - 1) <= time)
+  on = (@span.high - from).partition_point(gone => @time_at(from + gone + 1) <= time)
+  Span { low: from - back, high: from + on }
+}
+
 // Whether the torch had already been by when `later` was struck, at the place where it was struck.
 pub fn Burst.passed_before(self, later: Burst) -> Bool {
   struck = later.head.started

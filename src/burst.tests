@@ -88,3 +88,17 @@ test "a point is reached when the torch first gets there, however it weaves or i
       == (visits.get(point) else burst.samples.size * 200)
   }
 }
+
+type Elapsed = Int where -1 <= it <= 120_000
+
+test "by any time, the torch has visited just the points that it had reached" (
+  moves: Moves,
+  last_step: Step,
+  elapsed_ms: Elapsed,
+) {
+  burst = wandering(moves, last_step)
+  points =
+    first_visits(burst).filter_map((point, ms) => if ms <= elapsed_ms { point } else { none })
+  visited = burst.span_by(burst.head.started + Duration.from_ms(elapsed_ms))
+  expect (visited?.low, visited?.high) == (points.min(), points.max())
+}

@@ -39,6 +39,26 @@ pub fn Coverage.touches(self, span: Span) -> Bool {
   @runs.get(@first_reaching(span.low)) is some(run) and run.touches(span)
 }
 
+// Whether all of `span` is covered. One with no length only has to be touched.
+pub fn Coverage.contains(self, span: Span) -> Bool {
+  claim result
+    == if span.low == span.high {
+      @reaches(span)
+    } else {
+      every spot in span.low..span.high { @covers(spot) }
+    }
+
+  // The spot after a run is never covered, so an unbroken length is all in one run.
+  prove every run in @runs { not @covers(run.high) }
+  prove if span.low < span.high and @covers(span.low) {
+    any run in @runs {
+      run.covers(span.low) and (run.contains(span) or span.covers(run.high))
+    }
+  }
+
+  @runs.any(run => run.contains(span))
+}
+
 pub fn Coverage.add(edit self, span: Span) {
   claim every spot: Int {
     @covers(spot) == ((old self).covers(spot) or span.covers(spot))

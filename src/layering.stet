@@ -155,7 +155,39 @@ pub spec fn runs_across(other: Placed, short: Burst, overlap: Int, repairs: [Rep
     and not is_at_end_of(short, other, overlap, repairs)
 }
 
-// Whether, in `layer`, `short` would be in order with each burst that runs across it.
+// Whether `other` had welded `spot` when `short` was struck, and that weld was still there.
+pub spec fn had_left_spot(other: Placed, spot: Int, short: Burst, repairs: [Repair]) -> Bool {
+  other.burst.span_by(short.head.started) is some(visited)
+    and visited.covers(spot)
+    and remnant.is_spot_left(spot, other.burst, cuts_before(short, other, repairs))
+}
+
+// The same for the point where `short` was struck, which is all that it covers if it has no length.
+pub spec fn had_left_point(other: Placed, short: Burst, repairs: [Repair]) -> Bool {
+  other.burst.span_by(short.head.started) is some(visited)
+    and visited.includes(short.span.low)
+    and remnant.is_point_left(short.span.low, other.burst, cuts_before(short, other, repairs))
+}
+
+// Whether the bursts of `layer`, alone or together, covered all of `short` when it was struck.
+pub spec fn lies_wholly_on(short: Burst, layer: Int, laid: [Placed], repairs: [Repair]) -> Bool {
+  opaque
+
+  if short.span.low == short.span.high {
+    any other in laid {
+      other.layer == layer and had_left_point(other, short, repairs)
+    }
+  } else {
+    every spot in short.span.low..short.span.high {
+      any other in laid {
+        other.layer == layer and had_left_spot(other, spot, short, repairs)
+      }
+    }
+  }
+}
+
+// Whether, in `layer`, `short` would be in order with each burst that runs across it, and not
+// beneath a pass that it lies wholly on.
 pub spec fn fits_in(
   short: Burst,
   layer: Int,
@@ -163,11 +195,14 @@ pub spec fn fits_in(
   overlap: Int,
   repairs: [Repair],
 ) -> Bool {
-  every other in laid {
+  (every other in laid {
     if runs_across(other, short, overlap, repairs) {
       if other.burst.passed_before(short) { other.layer <= layer } else { layer <= other.layer }
     }
-  }
+  })
+    and every beneath: Size {
+      if lies_wholly_on(short, beneath, laid, repairs) { beneath <= layer }
+    }
 }
 
 // Whether `short` is at an end of `entry`, and no other pass lies between them.

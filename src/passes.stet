@@ -297,8 +297,82 @@ inline fn contact(long: Placed, short: Burst, reach: Distance, repairs: [Repair]
   if long.burst.span.contains(short.span) { :runs_across } else { :apart }
 }
 
-// The lowest and the highest layer that a short burst can be in. It's on top of the bursts that had
-// run across its place by then, and beneath those that did so later.
+// The weld that `long` had laid at the place of `short`, and still had there, when that was struck.
+fn weld_left_for(short: Burst, long: Placed, repairs: [Repair]) -> List<Span> {
+  claim every spot in short.span.low..short.span.high {
+    (any span in result { span.covers(spot) }) == layering.had_left_spot(long, spot, short, repairs)
+  }
+
+  claim if short.span.length() == 0 {
+    (any span in result { span.touches(short.span) })
+      == layering.had_left_point(long, short, repairs)
+  }
+
+  visited = long.burst.span_by(short.head.started) else return []
+  cuts = repairs.filter(repair => repair.comes_between(long.burst, long.layer, short))
+  remnant.cut_out(long.burst, cuts)
+    .filter(piece => piece.keeps_some_of(short.span) and piece.span.touches(visited))
+    .map(piece => piece.span.clamped_to(visited))
+}
+
+// Takes the bursts of `layer` that touch the short one.
+fn covers_all_of(short: Burst, layer: Size, near: [Placed], repairs: [Repair]) -> Bool {
+  proved require every long in near { long.layer == layer }
+  claim result == layering.lies_wholly_on(short, layer, near, repairs)
+
+  welded = Coverage.of(near.flat_map(long => weld_left_for(short, long, repairs)))
+  welded.contains(short.span)
+}
+
+proof fn only_near_bursts_cover(
+  short: Burst,
+  layer: Size,
+  near: [Placed],
+  placed: [Placed],
+  repairs: [Repair],
+) {
+  require every long in near { placed.has(long) }
+  require every long in placed {
+    if long.layer == layer and long.burst.span.touches(short.span) { near.has(long) }
+  }
+
+  claim layering.lies_wholly_on(short, layer, placed, repairs)
+    == layering.lies_wholly_on(short, layer, near, repairs)
+}
+
+// The highest layer that covered all of a short burst when it was struck, or else the root.
+fn layer_under_short(short: Burst, placed: [Placed], repairs: [Repair]) -> Size {
+  claim result == 0 or layering.lies_wholly_on(short, result, placed, repairs)
+  claim every layer: Size {
+    if layering.lies_wholly_on(short, layer, placed, repairs) { layer <= result }
+  }
+
+  by_layer = placed.filter(long => long.burst.span.touches(short.span)).group_by(long => long.layer)
+  prove every layer: Size {
+    layering.lies_wholly_on(short, layer, placed, repairs)
+      == layering.lies_wholly_on(short, layer, by_layer.get(layer) else [], repairs)
+  } by {
+    only_near_bursts_cover(short, layer, by_layer.get(layer) else [], placed, repairs)
+  }
+
+  var highest: Size = 0
+  for layer, near in by_layer {
+    invariant highest == 0 or layering.lies_wholly_on(short, highest, placed, repairs)
+    invariant every done: Size {
+      if layering.lies_wholly_on(short, done, placed, repairs) {
+        done <= highest or _rest.has(done)
+      }
+    }
+
+    if layer > highest and covers_all_of(short, layer, near, repairs) { highest = layer }
+  }
+
+  highest
+}
+
+// The lowest and the highest layer that a short burst can be in. It's on top of the weld that it
+// lies wholly on, and of the bursts that had run across its place by then, and it's beneath those
+// that did so later.
 fn layers_open_to(
   short: Burst,
   placed: [Placed],
@@ -310,7 +384,7 @@ fn layers_open_to(
       == layering.fits_in(short, layer, placed, restart_overlap, repairs)
   }
 
-  var lowest: Size = 0, highest = Size.largest()
+  var lowest = layer_under_short(short, placed, repairs), highest = Size.largest()
   for other in placed {
     if contact(other, short, restart_overlap, repairs) != :runs_across { continue }
     if other.burst.passed_before(short) {

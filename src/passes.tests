@@ -1,3 +1,4 @@
+import ./burst { Head }
 import ./fixtures { gouge, weld }
 
 const overlap = 200  // 20 mm
@@ -276,9 +277,14 @@ test "a burst is only taken out if it would be too low, and the rest go as if it
 }
 
 test "a burst isn't too low because of the stutter of one that's taken out" {
-  welded = [(0, 100), (105, 300), (0, 100), (105, 300), (96, 126), (95, 117), (108, 128)]
-  expect layers(welded[..] + [(107, 128), (85, 96), (85, 106)])
-    == [[0, 1, 8, 9], [2, 3], [4], [5, 6]]
+  // If the cap reaches 100 mm, the stutter lies wholly on it, and so can't join the last burst.
+  (stop, expected) = each<(Int, List<List<Int>>)>(
+    (90, [[0, 1, 8, 9], [2, 3], [4], [5, 6]]),
+    (100, [[0, 1], [2, 3], [4], [5, 6, 8]]),
+  )
+
+  welded = [(0, 100), (105, 300), (0, stop), (105, 300), (96, 126), (95, 117), (108, 128)]
+  expect layers(welded[..] + [(107, 128), (85, 96), (85, 106)]) == expected
 }
 
 test "repairs at several places are all taken out" {
@@ -442,4 +448,42 @@ test "a short burst that lies wholly on a pass's long bursts never counts for a 
       expect not places.all(place => long.any(it => had_crossed(it, place, short.head.started)))
     }
   }
+}
+
+// A root that lacks 100 to 130 mm, and these bursts of the cap, by machine 2.
+fn capped(cap: [(Int, Int, Int)]) -> List<Burst> {
+  [weld(0, 100), weld(130, 300, 25)][..]
+    + cap.map(((from, to, second)) => weld(from, to, second, machine: 2))
+}
+
+test "a short burst is on top of bursts that cover it together, but not if they leave any of it" {
+  touch_up = weld(100, 120, 200)
+  expect layers_of(capped([(0, 110, 60), (110, 300, 90)]) + [touch_up]) == [[0, 1], [2, 3, 4]]
+  expect layers_of(capped([(0, 110, 60), (111, 300, 90)]) + [touch_up]) == [[0, 1, 4], [2, 3]]
+}
+
+test "a burning torch covers a short burst from when it reaches that one's far end" {
+  // The cap reaches 115 mm at 83 seconds.
+  welded = capped([(0, 125, 60)])
+  expect layers_of(welded + [weld(100, 115, 83)]) == [[0, 1], [2, 3]]
+  expect layers_of(welded + [weld(100, 116, 83)]) == [[0, 1, 3], [2]]
+}
+
+test "weld that was removed covers no short burst, even one with no length at the very edge" {
+  welded = capped([(0, 115, 60), (112, 300, 90)])
+  short = each(weld(100, 118, 200), weld(110, 110, 200))
+  expect layers_of(welded + [short], [gouge(110, 125, 2, 200)]) == [[0, 1, 4], [2, 3]]
+  expect layers_of(welded + [short], [gouge(110, 125, 2, 210)]) == [[0, 1], [2, 3, 4]]
+}
+
+test "a short burst is unassigned if it lies wholly on a pass that has no end near it" {
+  // The cap's two bursts weave out to 110 mm, and are struck and go out far from there.
+  weaving = [(0, 60, 60), (300, 160, 100)].map(((from, to, second)) => {
+    steady = weld(from, 110, second, machine: 2)
+    Burst(Head { ..steady.head, to: to * 10 }, steady.samples.value)
+  })
+
+  touch_up = weld(100, 120, 200)
+  expect assemble(capped([]) + weaving + [touch_up], overlap).unassigned
+    == [Unassigned { burst: touch_up, reason: :stray }]
 }

@@ -886,3 +886,43 @@ test "nor does one at the seam's end, while the cap is still burning" with scena
     expect run_with("", bursts) == CommandResult { exit_code: 1, stdout }
   })
 }
+
+// The cap is struck at 200 seconds and reaches 231 mm at 246. The root is gouged out there at 205,
+// and refilled at 210. `hot_amps` is the cap's current over that length.
+fn run_repaired_ahead(hot_amps: Int) -> CommandResult {
+  (cap, hot) = (weld(0, 290, 200, machine: 2), weld(0, 290, 200, hot_amps))
+  samples = cap.samples[..231] + hot.samples[231..262] + cap.samples[262..]
+  write_file("repairs.csv", "seam,from_mm,to_mm,pass,time\n7,231,262,1,2027-01-08T08:03:25Z")
+  run_with("--repairs repairs.csv", [weld(0, 290), Burst(cap.head, samples), weld(231, 262, 210)])
+}
+
+test "a repair ahead of a burning torch leaves no gap in its pass" with scenarios {
+  with_tool(() => {
+    stdout = """
+      Seam 7: complete and within limits
+
+      Repairs
+        seam 7, 231.0 to 262.0 mm, from pass 1, 2027-01-08T08:03:25.000Z
+
+      Bursts: 3 in passes, 0 unassigned
+
+      """
+    expect run_repaired_ahead(200) == CommandResult { stdout }
+  })
+}
+
+test "nor does it hide the hot weld that the torch then lays there" with scenarios {
+  with_tool(() => {
+    stdout = """
+      Seam 7: NEEDS REVIEW
+        pass 2, 193.3 to 290.0 mm: too hot at 1.642 kJ/mm
+
+      Repairs
+        seam 7, 231.0 to 262.0 mm, from pass 1, 2027-01-08T08:03:25.000Z
+
+      Bursts: 3 in passes, 0 unassigned
+
+      """
+    expect run_repaired_ahead(600) == CommandResult { exit_code: 1, stdout }
+  })
+}

@@ -328,7 +328,8 @@ pub proof fn removed_weld_is_a_gap(
   }
 }
 
-// A repair takes nothing outside its length, below its pass, or from a later burst.
+// A repair takes nothing outside its length, below its pass, or from a later burst, such as one
+// that hadn't yet reached it.
 pub proof fn other_weld_stays(
   seam: Seam,
   allowed: SeamLimits,
@@ -343,7 +344,7 @@ pub proof fn other_weld_stays(
     spot < repair.low
       or spot >= repair.high
       or layer + 1 < repair.pass
-      or repair.time <= burst.head.started
+      or remnant.is_later(burst, repair)
   }
 
   claim layer < seam.passes.size and seam.passes[layer].bursts.has(burst)

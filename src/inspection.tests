@@ -291,6 +291,44 @@ test "passes, gaps and bead are what doing each job in turn would leave" (jobs: 
   }
 }
 
+// A long burst, in either direction, that may have lost its samples.
+data Bead { from: Place, length: BeadLength, is_reversed: Bool, is_damaged: Bool }
+
+fn Bead.struck_at(self, second: Int) -> Burst {
+  (low, high) = (@from, @from + @length)
+  whole = if @is_reversed { weld(high, low, second) } else { weld(low, high, second) }
+  if @is_damaged { Burst(whole.head, []) } else { whole }
+}
+
+type Delay = Int where 1 <= it <= 12
+
+test "a repair during a burst is as if made before it, unless the torch had reached its length" (
+  before: List<Bead>,
+  burning: Bead,
+  after: List<Bead>,
+  cut: (Place, CutLength, PassNumber),
+  delay: Delay,
+) {
+  beads = before + [burning] + after
+  bursts = List.filled_by(beads.size, i => beads[i].struck_at(i * 60))
+  (struck, start) = (before.size * 60, bursts[before.size].head.from / 10)
+  (from, to, pass) = (cut.0, cut.0 + cut.1, cut.2)
+
+  // The torch goes 5 mm in a second.
+  has_reached = List
+    .filled_by(min(5 * delay, burning.length + 1), gone => {
+      if burning.is_reversed { start - gone } else { start + gone }
+    })
+    .any(point => from <= point <= to)
+
+  in_turn = gouge(from, to, pass, if has_reached { struck + 30 } else { struck })
+  expected = inspected(bursts, [in_turn]).seams[0]
+  seam = inspected(bursts, [gouge(from, to, pass, struck + delay)]).seams[0]
+  expect seam.passes.map(it => it.gaps) == expected.passes.map(it => it.gaps)
+  expect seam.passes == expected.passes and seam.unassigned == expected.unassigned
+  expect seam.idle_repairs.size == expected.idle_repairs.size
+}
+
 // The seam, with tacks of up to 40 mm.
 fn tacked(bursts: [Burst], repairs: [Repair] = []) -> Seam {
   inspected(bursts, repairs, 400).seams[0]

@@ -62,8 +62,17 @@ pub fn Piece.arc_out_spans(self) -> List<Span> {
     .map(travel => travel.clamped_to(@span))
 }
 
-// A repair takes nothing outside its length, below its pass, or from a later burst. The claims go
-// by the spec functions from here on, and the code shares none of them.
+// Whether `burst` was struck at the repair's time or after, or was burning but had yet to reach its
+// length. The claims go by the spec functions from here on, and the code shares none of them.
+pub spec fn is_later(burst: Burst, repair: Repair) -> Bool {
+  (from, time) = (burst.head.from, repair.time)
+  time <= burst.head.started
+    or (time <= burst.ended()
+      and ((from < repair.low <= burst.span.high and time <= burst.time_at(repair.low))
+        or (burst.span.low <= repair.high < from and time <= burst.time_at(repair.high))))
+}
+
+// A repair takes nothing outside its length, below its pass, or from a later burst.
 pub spec fn takes_from(repair: Repair, burst: Burst, layer: Int) -> Bool {
   burst.head.started < repair.time and layer + 1 >= repair.pass
 }

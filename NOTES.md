@@ -1,7 +1,10 @@
 # Notes
 
 ## Open questions
-None.
+- **Does a torch that was already burning "refill" a repair that it reaches later?** It's taken to
+  only if it goes no higher than a pass that the repair cut a longer burst from. Like any refill, it
+  then can't take in a short burst that's earlier than the repair, even its own false start, and the
+  seam may need review. Otherwise it keeps those, so a repair of the root doesn't move the cap's.
 
 ## Rules that must always hold
 1. Every burst belongs to exactly one pass or is listed as unassigned.
@@ -21,7 +24,8 @@ None.
 10. A stretch crossed with the arc out is never within limits, unless that travel was removed.
 11. Removed weld never counts for its seam: in every pass that the limits call for, it's a gap until
     it's welded again.
-12. A repair takes nothing outside its length, below its pass, or from a later burst.
+12. A repair takes nothing outside its length, below its pass, or from a later burst, such as one
+    that hadn't yet reached it.
 13. With no repairs, `--repairs` changes no answer.
 14. A tack never makes a layer or fills a gap.
 15. Without `--tack`, no burst is taken for a tack.
@@ -64,13 +68,14 @@ None.
 - A heat input outside its limits is printed rounded away from them.
 
 ## Other rules for repairs
-- A burst is earlier than a repair if it was struck before its time, even if it was still burning.
-  One that was struck at that very time is later.
+- A burst is later than a repair if it was struck, or first reached the repair's length, at that very
+  time or afterwards. Where samples are missing, the torch moves steadily. Any other is earlier, even
+  if it was still burning. One that never touches the length goes by when it was struck.
 - Neither a repair nor its refill moves an earlier burst. If that burst was still burning, and crossed
   the refill, it lies on it only where its own weld wasn't removed.
 - The refill is the longer bursts on a repair's length, until each pass that it took from has been
   welded again beneath them, or all of them if it cut no longer burst. Any other may take in an
-  earlier false start, as with no repair.
+  earlier false start, as with no repair. The open question has the rule for one that was burning.
 - Later bursts are stacked on what's left. A short one can't join a burst by an end that was removed,
   but the edge of a repair is an end that it can join.
 - A partly removed burst is still long or short as it was recorded, and is timed as recorded.

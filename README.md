@@ -61,8 +61,13 @@ the seam's recordings, old and new:
 
 This says that 105 to 165 mm, ends included, was removed from pass 2 and every higher pass at that
 time. Distances have at most one decimal. The time is in UTC, with optional milliseconds. By the
-machines' clocks, it has to be after the old weld was struck, and no later than the new weld was.
-Rows take effect in order of time, ties in the file's order, and a place may be repaired again.
+machines' clocks, it has to be after the old weld's torch reached that length, and no later than the
+new weld's did. Rows take effect in order of time, ties in the file's order, and a place may be
+repaired again.
+
+Welding may go on meanwhile. A burst that's already burning, but has yet to reach the length, is a
+*later* burst, like one that's struck afterwards, and loses nothing. **A torch that had reached any
+of the length, ends included, loses all of it,** even the part that it welded after the repair.
 
 The length is then a gap in each of those passes until it's welded again. The new weld may run onto
 what's left by up to `--overlap` at each end. If several passes were removed, refill each with a
@@ -101,7 +106,7 @@ Those short bursts are still weld. If a burst would go in a pass below one that 
 welded, unbroken, over more than `--overlap` of it, counting them, it's unassigned as "lies on top of
 a higher pass". A false start and its restart still share a pass.
 
-Bursts that were struck before a repair stay in the passes where they were laid, and later ones are
+Bursts that are earlier than a repair stay in the passes where they were laid, and later ones are
 stacked on what's left. Gaps and heat input are those of what's left, together with the new weld.
 
 Each unbroken length of a pass is cut into the fewest equal stretches that `--stretch` allows. A
@@ -156,7 +161,7 @@ burst is one that's longer than `--overlap`, and any other is *short*.
 - A burst is listed as a tack exactly when it's one, as described above, and wasn't all ground out.
   Without `--tack`, none is. A tack is in no pass, so it never makes a layer or fills a gap.
 
-**Layers.** These rules leave out tacks, and weld that was gouged out before a burst was struck.
+**Layers.** These rules leave out tacks, and weld that was gouged out before a burst came to it.
 - A long burst that's in a pass is just above the highest pass whose long bursts it overlaps by more
   than `--overlap` in one place, or else in the root. So a short overlap never makes a layer.
 - No burst is in a pass below one that it lies on for an unbroken length of more than `--overlap`,
@@ -176,7 +181,8 @@ burst is one that's longer than `--overlap`, and any other is *short*.
 - A burst covers the length between the furthest places that its recording shows, and no more. A
   pass's gaps are exactly the parts of the seam where nothing is left of its bursts.
 - Removed weld is a gap in every pass that the limits call for, unless a later burst of that pass
-  covers it. A repair takes nothing outside its length, below its pass, or from a later burst.
+  covers it. A repair takes nothing outside its length, below its pass, or from a later burst, such
+  as one that hadn't yet reached it. When a torch reached it is only tested.
 - A burst is "removed by a repair" exactly when repairs took all of it, and a repair has "nothing to
   remove" exactly when it takes no weld that earlier ones left. But only a repair from pass 1 takes
   a tack, or a burst that was too short or lay on a higher pass. None takes a copy that isn't used,
@@ -211,11 +217,13 @@ burst is one that's longer than `--overlap`, and any other is *short*.
 
 These are only tested:
 - Reading the recordings, limits, repairs and options. That includes telling which samples are
-  missing, noticing damage by the checksums, and not taking a sound recording for a damaged one.
+  missing, noticing damage by the checksums, not taking a sound recording for a damaged one, and
+  refusing an option that's given twice.
 - Gathering the bursts and the damage of several files, and putting the repairs in order.
 - The order of bursts that burned at once, as when one welder follows another.
-- The times that the rules for layers go by: when a burst ended or passed a place, and which burst is
-  nearest in time to a short one.
+- The times that the rules for layers and repairs go by: when a burst ended or reached a place, and
+  how long the pause is between a short burst and another.
+- That a line of welders takes about as long as welders who take turns.
 - That neither a repair nor its refill moves an earlier burst, and that a log with only its header
   changes nothing. Passes, gaps and bead are also compared with a model that does each job in turn.
 - That the passes are just as if the tacks had never been recorded, if those lack no samples, even

@@ -214,6 +214,8 @@ fn Burst.time_of_passing(self, point: Distance, from: Waypoint, to: Waypoint) ->
 // When the torch first reached `point`, or when the burst ended if it never did. Where samples are
 // missing, it's taken to have moved steadily.
 pub fn Burst.time_at(self, point: Distance) -> Moment {
+  claim if point == @head.from { result == @head.started }
+
   if point == @head.from { return @head.started }
   skipped = @progress.partition_point(block => not block.visited.includes(point))
   start = Waypoint { distance: @head.from, sample_count: 0 }

@@ -323,9 +323,8 @@ pub proof fn removed_weld_is_a_gap(
   require repair.low <= spot < min(repair.high, allowed.length)
 
   spec pass = seam.passes[layer]
-  claim (any gap in pass.gaps { gap.covers(spot) }) or any burst in pass.bursts {
-    burst.head.started >= repair.time and burst.span.covers(spot)
-  }
+  claim (any gap in pass.gaps { gap.covers(spot) })
+    or any burst in pass.bursts { remnant.is_later(burst, repair) and burst.span.covers(spot) }
 }
 
 // A repair takes nothing outside its length, below its pass, or from a later burst, such as one

@@ -16,13 +16,13 @@ pub spec fn was_welded(laid: [Placed], layer: Int, spot: Int) -> Bool {
   any entry in laid { entry.layer == layer and entry.burst.span.covers(spot) }
 }
 
-// Whether `repair` took from `first`, in `layer`, by the time that `second` was struck.
+// Whether `repair` took from `first`, in `layer`, and `second` is a later burst.
 pub spec fn is_between(repair: Repair, first: Burst, layer: Int, second: Burst) -> Bool {
-  remnant.takes_from(repair, first, layer) and repair.time <= second.head.started
+  remnant.takes_from(repair, first, layer) and remnant.is_later(second, repair)
 }
 
-// Two bursts don't meet where one was removed before the other was struck. That's usually `lower`,
-// but a slow `upper` may still have been burning, and have crossed the weld that refills it.
+// Two bursts don't meet where one was removed before the other came. That's usually `lower`, but a
+// slow `upper` may still have been burning there, and have crossed the weld that refills it.
 spec fn meet_at(spot: Int, lower: Placed, upper: Burst, own: Int, repairs: [Repair]) -> Bool {
   every repair in repairs {
     if repair.covers(spot) {
@@ -93,13 +93,14 @@ pub spec fn was_cut(entry: Placed, repair: Repair) -> Bool {
 pub spec fn is_welded_again(layer: Int, laid: [Placed], repair: Repair) -> Bool {
   any entry in laid {
     entry.layer == layer
-      and repair.time <= entry.burst.head.started
+      and remnant.is_later(entry.burst, repair)
       and repair.overlaps(entry.burst.span)
   }
 }
 
 // A later burst on the length of `repair` refills it, unless that took from long bursts, and each
-// of their passes has been welded again beneath `layer`.
+// of their passes has been welded again beneath `layer`. One that was already burning does so only
+// if it goes no higher than one of those.
 pub spec fn is_refill(burst: Burst, layer: Int, earlier: [Placed], repair: Repair) -> Bool {
   opaque
 
@@ -109,7 +110,13 @@ pub spec fn is_refill(burst: Burst, layer: Int, earlier: [Placed], repair: Repai
     }
   }
 
-  repair.time <= burst.head.started and repair.overlaps(burst.span) and not is_refilled
+  remnant.is_later(burst, repair)
+    and repair.overlaps(burst.span)
+    and if burst.head.started < repair.time {
+      any entry in earlier { was_cut(entry, repair) and layer <= entry.layer }
+    } else {
+      not is_refilled
+    }
 }
 
 // Whether each burst is in the layer that the ones before it call for, and lists what it refills.
@@ -122,12 +129,21 @@ pub spec fn is_layered(laid: [Placed], overlap: Int, repairs: [Repair]) -> Bool 
   }
 }
 
-// Whether `other` refills a repair that came after `short`, and so has no part in where it goes.
-spec fn refills_after(other: Placed, short: Burst) -> Bool {
-  any repair in other.refills { short.head.started < repair.time }
+pub proof fn stays_layered(laid: [Placed], next: Placed, overlap: Size, repairs: [Repair]) {
+  require is_layered(laid, overlap, repairs)
+  require is_long(next.burst, overlap), is_on_top(next, laid, overlap, repairs)
+  require next.refills == repairs.filter(repair => is_refill(next.burst, next.layer, laid, repair))
+  claim is_layered(laid + [next], overlap, repairs)
+
+  prove every at in 0..laid.size + 1 { (laid + [next])[..at] == laid[..at] }
 }
 
-// The repairs that had taken from `other` by the time that `short` was struck.
+// Whether `other` refills a repair that came after `short`, and so has no part in where it goes.
+spec fn refills_after(other: Placed, short: Burst) -> Bool {
+  any repair in other.refills { not remnant.is_later(short, repair) }
+}
+
+// The repairs that had taken from `other` by the time that `short` came.
 spec fn cuts_before(short: Burst, other: Placed, repairs: [Repair]) -> [Repair] {
   repairs.filter(repair => is_between(repair, other.burst, other.layer, short))
 }

@@ -490,7 +490,7 @@ test "missing samples and the arc being out go with the weld that had them" with
   })
 }
 
-test "a repair takes only the bursts that were struck before its time" with scenarios {
+test "a repair takes only the bursts that had reached it before its time" with scenarios {
   with_tool(() => {
     bursts = [
       weld(0, 290, 200),
@@ -499,6 +499,8 @@ test "a repair takes only the bursts that were struck before its time" with scen
       weld(103, 166, 4200, seam: 8),
       weld(0, 290, 600, seam: 9),
       weld(103, 166, 4400, seam: 9),
+      weld(0, 290, 800, seam: 10),
+      weld(103, 166, 4600, seam: 10),
     ]
 
     stdout = """
@@ -508,7 +510,8 @@ test "a repair takes only the bursts that were struck before its time" with scen
         pass 2, 103.0 to 166.0 mm: no limits at 1.000 kJ/mm
         repair, 105.0 to 165.0 mm: nothing to remove
       Seam 8: complete and within limits
-      Seam 9: NEEDS REVIEW
+      Seam 9: complete and within limits
+      Seam 10: NEEDS REVIEW
         pass 1, 105.0 to 165.0 mm: gap
         pass 2, 0.0 to 103.0 mm: gap
         pass 2, 105.0 to 165.0 mm: gap
@@ -520,17 +523,19 @@ test "a repair takes only the bursts that were struck before its time" with scen
         seam 7, 105.0 to 165.0 mm, from pass 1, 2027-01-08T08:00:00.000Z
         seam 8, 105.0 to 165.0 mm, from pass 1, 2027-01-08T09:10:00.000Z
         seam 9, 105.0 to 165.0 mm, from pass 1, 2027-01-08T09:13:20.001Z
+        seam 10, 105.0 to 165.0 mm, from pass 1, 2027-01-08T09:16:40.401Z
 
-      Bursts: 6 in passes, 0 unassigned
+      Bursts: 8 in passes, 0 unassigned
 
       """
     repairs: List<Text> = [
       "7,105,165,1,2027-01-08T08:00:00.000Z",
       "8,105,165,1,2027-01-08T09:10:00.000Z",
       "9,105,165,1,2027-01-08T09:13:20.001Z",
+      "10,105,165,1,2027-01-08T09:16:40.401Z",  // A millisecond after the torch got to 105 mm.
     ]
 
-    expect run_repaired(9, false, repairs, bursts) == CommandResult { exit_code: 1, stdout }
+    expect run_repaired(10, false, repairs, bursts) == CommandResult { exit_code: 1, stdout }
   })
 }
 

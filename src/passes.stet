@@ -259,7 +259,7 @@ fn refilled_by(burst: Burst, layer: Size, laid: [Placed], repairs: [Repair]) -> 
 fn refills(burst: Burst, layer: Size, laid: [Placed], repair: Repair) -> Bool {
   claim result == layering.is_refill(burst, layer, laid, repair)
 
-  if burst.head.started < repair.time or not repair.overlaps(burst.span) { return false }
+  if not repair.overlaps(burst.span) or repair.comes_after(burst) { return false }
   var cut = Set<Size>(), welded_again = Set<Size>()
   for at, entry in laid {
     invariant every below: Size {
@@ -273,9 +273,11 @@ fn refills(burst: Burst, layer: Size, laid: [Placed], repair: Repair) -> Bool {
 
     if not repair.overlaps(entry.burst.span) { continue }
     if repair.applies_to(entry.burst, entry.layer) { cut.add(entry.layer) }
-    if repair.time <= entry.burst.head.started { welded_again.add(entry.layer) }
+    if not repair.comes_after(entry.burst) { welded_again.add(entry.layer) }
   }
 
+  // A torch that was already burning keeps its own false start, unless it does go in the hole.
+  if burst.head.started < repair.time { return cut.any(below => below >= layer) }
   cut.is_empty() or cut.any(below => below >= layer or not welded_again.has(below))
 }
 
@@ -290,7 +292,7 @@ inline fn contact(long: Placed, short: Burst, reach: Distance, repairs: [Repair]
 
   around = short.span.widened(reach)
   if not long.burst.span.touches(around) { return :apart }
-  if long.refills.any(repair => short.head.started < repair.time) { return :apart }
+  if long.refills.any(repair => repair.comes_after(short)) { return :apart }
   cuts = repairs.filter(repair => repair.comes_between(long.burst, long.layer, short))
   if remnant.has_end_in(around, long.burst, cuts) { return :stops_near }
   if cuts.any(cut => cut.touches(short.span)) { return :apart }
@@ -507,8 +509,10 @@ fn stack(bursts: [Burst], restart_overlap: Distance, repairs: [Repair]) -> Assem
     if is_short(burst, restart_overlap) { continue }
     layer = assembly.layer_for(burst, restart_overlap, repairs)
     refilled = refilled_by(burst, layer, assembly.laid, repairs)
+    next = Placed { burst, layer, refills: refilled }
+    proof layering.stays_layered(assembly.laid, next, restart_overlap, repairs)
     assembly.place(burst, layer)
-    assembly.laid.push(Placed { burst, layer, refills: refilled })
+    assembly.laid.push(next)
   }
 
   assembly

@@ -341,10 +341,15 @@ test "a removed stutter doesn't make a refill too low, and one that's left does"
 
 test "a burst that was still burning isn't moved by crossing the refill" {
   bursts = [weld(198, 262, 10, machine: 2), weld(0, 300)]
-  expect layers_of(bursts, [gouge(200, 260, 1, 5)]) == [[0, 1]]
+  expect layers_of(bursts, [gouge(20, 260, 1, 5)]) == [[0, 1]]
 }
 
-test "but it doesn't fill a gap beneath the refill" {
+test "a burst that had yet to reach a repair lies on its refill" {
+  bursts = [weld(198, 262, 10, machine: 2), weld(0, 300)]
+  expect layers_of(bursts, [gouge(200, 260, 1, 5)]) == [[0], [1]]
+}
+
+test "a burst that was still burning doesn't fill a gap beneath the refill" {
   root = [weld(0, 150), weld(200, 300, 40)]
   bursts = root[..] + [weld(120, 230, 110, machine: 2), weld(190, 151, 100)]
   expect layers_of(bursts, [gouge(120, 230, 2, 105)]) == [[0, 1], [2]]
@@ -395,16 +400,38 @@ test "neither a repair nor its refill moves an earlier burst" (
   redo: Redo,
 ) {
   earlier = worked_over(root, cap, further)
-  second = earlier.max_by(burst => burst.head.started)?.head.number else 0
+  last = earlier.max_by(burst => burst.head.started) else panic("there's a root")
   (from, to) = (redo.from, redo.from + redo.length)
-  refill = weld(from - redo.overrun, to + redo.overrun, Int(second) + 2)
-  after = assemble(earlier + [refill], overlap, [gouge(from, to, redo.pass, Int(second) + 1)])
+
+  // The repair comes within a second of when the last burst reaches it, or else is struck.
+  to_go = if last.span.includes(from * 10) { from - last.span.low / 10 } else { 0 }
+  second = Int(last.head.number) + to_go / 5 + 1
+  refill = weld(from - redo.overrun, to + redo.overrun, second + 1)
+  after = assemble(earlier + [refill], overlap, [gouge(from, to, redo.pass, second)])
   expect after.placed.filter(entry => entry.burst != refill).map(entry => entry.layer)
     == assemble(earlier, overlap).placed.map(entry => entry.layer)
 }
 
 test "a refill doesn't take in a stray, though that's all that the repair took from" {
   expect layers_of([weld(100, 110), weld(104, 200, 20)], [gouge(105, 120, 1, 10)]) == [[1]]
+}
+
+test "a repair ahead of the cap's torch moves neither its false start nor a touch-up on it" {
+  cap = [weld(0, 12, 95, machine: 2), weld(10, 300, 100, machine: 2)]
+  bursts = [weld(0, 300)][..] + cap + [weld(10, 20, 105)]
+  repairs = [gouge(200, 215, each(1, 2), 110)]
+  expect layers_of(bursts, repairs) == [[0], [1, 2, 3]]
+  expect layers_of(bursts + [weld(198, 217, 115)], repairs)[1][..3] == [1, 2, 3]
+}
+
+test "a refill that was struck just before the repair's time takes in no earlier stray" {
+  bursts = [weld(0, 300), weld(70, 85, 990), weld(95, 170, 999)]
+  expect layers_of(bursts, [gouge(105, 165, 1, 1000)]) == [[0, 2]]
+}
+
+test "a short burst that had yet to reach a repair goes by what's left, and may join its refill" {
+  bursts = [weld(0, 300), weld(0, 300, 100), weld(95, 112, 999), weld(110, 170, 1010)]
+  expect layers_of(bursts, [gouge(105, 165, 1, 1000)]) == [[0, 2, 3], [1]]
 }
 
 // A short burst near the restarts, by the root's machine or another.

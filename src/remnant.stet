@@ -65,6 +65,8 @@ pub fn Piece.arc_out_spans(self) -> List<Span> {
 // Whether `burst` was struck at the repair's time or after, or was burning but had yet to reach its
 // length. The claims go by the spec functions from here on, and the code shares none of them.
 pub spec fn is_later(burst: Burst, repair: Repair) -> Bool {
+  opaque
+
   (from, time) = (burst.head.from, repair.time)
   time <= burst.head.started
     or (time <= burst.ended()
@@ -74,7 +76,7 @@ pub spec fn is_later(burst: Burst, repair: Repair) -> Bool {
 
 // A repair takes nothing outside its length, below its pass, or from a later burst.
 pub spec fn takes_from(repair: Repair, burst: Burst, layer: Int) -> Bool {
-  burst.head.started < repair.time and layer + 1 >= repair.pass
+  not is_later(burst, repair) and layer + 1 >= repair.pass
 }
 
 pub spec fn cuts_in(burst: Burst, layer: Int, repairs: [Repair]) -> [Repair] {

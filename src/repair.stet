@@ -3,6 +3,7 @@ import csv
 import time
 import ./burst { Burst }
 import ./limits { SeamLimits }
+import ./remnant
 import ./span { Span }
 
 // `low` to `high`, ends included, was removed from `pass` and every higher one. They're in tenths
@@ -24,14 +25,24 @@ pub fn Repair.touches(self, span: Span) -> Bool { @low <= span.high and span.low
 // Whether they share some length.
 pub fn Repair.overlaps(self, span: Span) -> Bool { max(@low, span.low) < min(@high, span.high) }
 
-// Whether the repair takes whatever `burst` has within its length. The root is layer 0.
-pub fn Repair.applies_to(self, burst: Burst, layer: Size) -> Bool {
-  burst.head.started < @time and @pass <= layer + 1
+// Whether `burst` is an earlier one. It was struck before the repair's time, and if its torch came
+// to any of the repair's length, it had first done so by then.
+pub inline fn Repair.comes_after(self, burst: Burst) -> Bool {
+  claim result == not remnant.is_later(burst, self)
+
+  if @time <= burst.head.started { return false }
+  if burst.ended() < @time or not @touches(burst.span) { return true }
+  burst.time_at(Int(burst.head.from).clamp(@low, @high)) < @time
 }
 
-// Whether the repair applies to `first`, and was made by the time that `second` was struck.
+// Whether the repair takes whatever `burst` has within its length. The root is layer 0.
+pub fn Repair.applies_to(self, burst: Burst, layer: Size) -> Bool {
+  @pass <= layer + 1 and @comes_after(burst)
+}
+
+// Whether the repair applies to `first`, and `second` is a later burst.
 pub fn Repair.comes_between(self, first: Burst, layer: Size, second: Burst) -> Bool {
-  @applies_to(first, layer) and @time <= second.head.started
+  @applies_to(first, layer) and not @comes_after(second)
 }
 
 pub type InvalidLog { pub message: Text }

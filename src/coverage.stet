@@ -50,11 +50,6 @@ pub fn Coverage.contains(self, span: Span) -> Bool {
 
   // The spot after a run is never covered, so an unbroken length is all in one run.
   prove every run in @runs { not @covers(run.high) }
-  prove if span.low < span.high and @covers(span.low) {
-    any run in @runs {
-      run.covers(span.low) and (run.contains(span) or span.covers(run.high))
-    }
-  }
 
   @runs.any(run => run.contains(span))
 }

@@ -134,8 +134,6 @@ pub proof fn stays_layered(laid: [Placed], next: Placed, overlap: Size, repairs:
   require is_long(next.burst, overlap), is_on_top(next, laid, overlap, repairs)
   require next.refills == repairs.filter(repair => is_refill(next.burst, next.layer, laid, repair))
   claim is_layered(laid + [next], overlap, repairs)
-
-  prove every at in 0..laid.size + 1 { (laid + [next])[..at] == laid[..at] }
 }
 
 // Whether `other` refills a repair that came after `short`, and so has no part in where it goes.

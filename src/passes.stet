@@ -359,7 +359,6 @@ fn layer_under_short(short: Burst, placed: [Placed], repairs: [Repair]) -> Size 
 
   var highest: Size = 0
   for layer, near in by_layer {
-    invariant highest == 0 or layering.lies_wholly_on(short, highest, placed, repairs)
     invariant every done: Size {
       if layering.lies_wholly_on(short, done, placed, repairs) {
         done <= highest or _rest.has(done)

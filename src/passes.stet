@@ -563,6 +563,8 @@ fn arrange(bursts: [Burst], restart_overlap: Distance, repairs: [Repair]) -> Ass
       assembly.placed.push(assembly.laid[next_long])
       next_long += 1
     } else if layer_for_short(burst, assembly.laid, restart_overlap, repairs) is some(layer) {
+      // Saying this first makes the proof of what `placed` holds steadier.
+      prove not layering.is_stray(burst, laid, restart_overlap, repairs)
       assembly.place(burst, layer)
       assembly.placed.push(Placed { burst, layer })
     } else {

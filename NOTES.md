@@ -1,10 +1,10 @@
 # Notes
 
 ## Open questions
-- **Does a torch that was already burning "refill" a repair that it reaches later?** It's taken to
-  only if it goes no higher than a pass that the repair cut a longer burst from. Like any refill, it
-  then can't take in a short burst that's earlier than the repair, even its own false start, and the
-  seam may need review. Otherwise it keeps those, so a repair of the root doesn't move the cap's.
+- **Does a torch that was already burning "refill" a repair that it reaches later?** It counts as the
+  refill only if it goes no higher than a pass where the repair cut a longer burst. Like any refill,
+  it then can't take in a short burst that's earlier than the repair, even its own false start, and
+  the seam may need review. Otherwise it can, so gouging the root doesn't move the cap's false start.
 
 ## Rules that must always hold
 1. Every burst belongs to exactly one pass or is listed as unassigned.

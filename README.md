@@ -128,8 +128,8 @@ without travel changes nothing.
 - Every bead is a layer, even one beside another, and so is a tack that's longer than `--overlap`,
   unless `--tack` sets it aside.
 - **Near a restart or a seam's end, a short burst may still count for the wrong pass,** and hide a
-  gap or bad heat input, or give sound weld a gap. Unless a higher pass's longer bursts covered all
-  of it, only its machine and its time decide. So check a seam's short bursts in these cases:
+  gap or bad heat input, or give sound weld a gap. Where it could be in either of two passes, its
+  machine and its time decide. So check a seam's short bursts in these cases:
   - It's only partly on the cap, or on the cap's own short bursts. It can count for the root.
   - One machine welds both passes. The root's crater fill can count for the cap if that follows
     soon, and the cap's false start for the root if its welder then waits.

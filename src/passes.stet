@@ -559,12 +559,18 @@ fn arrange(bursts: [Burst], restart_overlap: Distance, repairs: [Repair]) -> Ass
         }
     }
 
+    // These steps make the proof of what `placed` holds steadier.
+    spec before = assembly.placed.map(entry => entry.burst)
+    spec is_stray = layering.is_stray(burst, laid, restart_overlap, repairs)
+    prove bursts[..at + 1].filter(
+      done => not layering.is_stray(done, laid, restart_overlap, repairs)
+    ) == if is_stray { before } else { before + [burst] }
+
     if not is_short(burst, restart_overlap) {
+      prove laid[next_long].burst == burst
       assembly.placed.push(assembly.laid[next_long])
       next_long += 1
     } else if layer_for_short(burst, assembly.laid, restart_overlap, repairs) is some(layer) {
-      // Saying this first makes the proof of what `placed` holds steadier.
-      prove not layering.is_stray(burst, laid, restart_overlap, repairs)
       assembly.place(burst, layer)
       assembly.placed.push(Placed { burst, layer })
     } else {

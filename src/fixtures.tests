@@ -39,6 +39,11 @@ pub fn weld(
   Burst(head, samples)
 }
 
+// The same burst, struck this much later.
+pub fn delayed(burst: Burst, delay: Duration) -> Burst {
+  Burst(Head { ..burst.head, started: burst.head.started + delay }, burst.samples.value)
+}
+
 // A repair, with the same units and clock as `weld`.
 pub fn gouge(from: Int, to: Int, pass: Int, second: Int, seam: u32 = 7) -> Repair {
   time = Moment.from_seconds(first_second + second)

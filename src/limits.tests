@@ -23,6 +23,7 @@ test "limits that contradict themselves are refused" {
   expect refusal("7,300,2,1,2") == "expected pass 1 of seam 7, on line 2"
   expect refusal("7,300,1,1,2\n7,300,1,1,3") == "expected pass 2 of seam 7, on line 3"
   expect refusal("7,300,1,1,2\n7,301,2,1,2") == "seam 7 has two different lengths, on line 3"
+  expect refusal("7,80,1,1,2\n7,79.9,2,1,2") == "seam 7 has two different lengths, on line 3"
   expect refusal("7,300,1,2,1") == "min_kj_mm is above max_kj_mm, on line 2"
 }
 

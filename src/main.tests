@@ -3,7 +3,7 @@ import server/scenarios {
   CommandResult, check_all_or_nothing, check_concurrent, read_file, run_command, write_file,
 }
 import ./burst { Head, Sample }
-import ./fixtures { recorded, weld }
+import ./fixtures { delayed, recorded, weld }
 
 // Between them, a.wld and b.wld hold both passes of seam 7, and the one of seam 8.
 fn with_tool(scene: fn()) {
@@ -285,7 +285,7 @@ test "travel with the arc out needs review, and a pause with it out doesn't" wit
 test "a burst that's exported again with a corrected time isn't a second pass" with scenarios {
   with_tool(() => {
     burst = weld(0, 80)
-    corrected = Burst(Head { ..burst.head, started: burst.head.started + 1h }, burst.samples.value)
+    corrected = delayed(burst, 1h)
     stdout = """
       Seam 7: NEEDS REVIEW
         pass 2, 0.0 to 80.0 mm: gap
@@ -889,6 +889,41 @@ test "nor does one at the seam's end, while the cap is still burning" with scena
 
       """
     expect run_with("", bursts) == CommandResult { exit_code: 1, stdout }
+  })
+}
+
+test "a backwards cap covers a touch-up from the millisecond it reaches the far end"
+    with scenarios {
+  with_tool(() => {
+    // The cap comes down from 290 mm, and reaches 138 mm at 160.4 seconds.
+    var bursts = List<Burst>()
+    for (seam, start, past_160) in [(u32(7), 0, 400ms), (u32(8), 1000, 399ms)] {
+      bursts += [weld(0, 128, start, seam: seam), weld(154, 290, start + 66, seam: seam)]
+      bursts.push(weld(290, 128, start + 130, machine: 2, seam: seam))
+      bursts.push(delayed(weld(154, 138, start + 160, seam: seam), past_160))
+      bursts.push(weld(130, 0, start + 330, machine: 2, seam: seam))
+    }
+
+    stdout = """
+      Seam 7: NEEDS REVIEW
+        pass 1, 128.0 to 154.0 mm: gap
+      Seam 8: NEEDS REVIEW
+        pass 1, 128.0 to 138.0 mm: gap
+
+      Bursts: 10 in passes, 0 unassigned
+
+      """
+    expect run_with("", bursts, "{two_passes}8,290,1,0.8,1.2\n8,290,2,0.8,1.2\n")
+      == CommandResult { exit_code: 1, stdout }
+  })
+}
+
+test "a later row of the limits can't give a seam a shorter length" with scenarios {
+  with_tool(() => {
+    stderr = "weldpass: limits.csv: seam 7 has two different lengths, on line 3\n"
+    expect run_with("", [weld(0, 80)], "7,80,1,0.8,1.2\n7,79.9,2,0.8,1.2\n")
+      == CommandResult { exit_code: 2, stderr }
+    expect read_file("reports/summary.txt") is none
   })
 }
 

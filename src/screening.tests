@@ -1,8 +1,4 @@
-import ./fixtures { weld }
-
-fn an_hour_later(burst: Burst) -> Burst {
-  Burst(Head { ..burst.head, started: burst.head.started + 1h }, burst.samples.value)
-}
+import ./fixtures { delayed, weld }
 
 fn keeps_one(kept: Burst, burst: Burst, reason: Reason) -> Screened {
   Screened { kept: [kept], unassigned: [Unassigned { burst, reason }] }
@@ -26,13 +22,13 @@ test "a whole copy is preferred to a damaged one" {
 }
 
 test "copies that disagree aren't passed off as duplicates" {
-  other = each(weld(0, 50, amps: 300), weld(0, 40), an_hour_later(weld(0, 50)))
+  other = each(weld(0, 50, amps: 300), weld(0, 40), delayed(weld(0, 50), 1h))
   expect screen([weld(0, 50), other], 3000, Set()) == keeps_one(weld(0, 50), other, :conflicting)
 }
 
 test "of copies with different times, the fullest is used, or else the first given" {
   (early, between) = (weld(0, 50), weld(50, 90, 60))
-  late = an_hour_later(early)
+  late = delayed(early, 1h)
   expect screen([late, between, early], 3000, Set()) == Screened {
     kept: [between, late],
     unassigned: [Unassigned { burst: early, reason: :conflicting }],
@@ -54,7 +50,7 @@ test "a burst that goes too far is off the seam" {
 
 test "a burst is disputed if its copies name different seams, and its further copies are duplicates" {
   (burst, other) = (weld(0, 50), weld(0, 50, 60))
-  elsewhere = each(weld(0, 50, seam: 8), an_hour_later(weld(0, 50, seam: 8)))
+  elsewhere = each(weld(0, 50, seam: 8), delayed(weld(0, 50, seam: 8), 1h))
   disputed = disputed_among([burst, other, other, elsewhere])
   screened = screen([burst, other, burst], 3000, disputed)
   expect screened.kept == [other]

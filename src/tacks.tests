@@ -1,5 +1,5 @@
 import ./burst { Head }
-import ./fixtures { weld }
+import ./fixtures { delayed, weld }
 
 test "the tacks are the short bursts before the first longer one, in any order" {
   tacks = [weld(0, 30), weld(290, 260, 60), weld(140, 140, 120)]
@@ -16,7 +16,7 @@ test "there are no tacks without a longest tack, or without a longer burst" {
 
 test "a tack may still be burning, but can't be struck at the same time as the longer burst" {
   (root, tied) = (weld(0, 290, 60, machine: 2), weld(260, 290, 60))
-  earlier = Burst(Head { ..tied.head, started: tied.head.started - 1ms }, tied.samples.value)
+  earlier = delayed(tied, -1ms)
   expect separate([tied, root], 300) == Separated { others: [tied, root] }
   expect separate([earlier, root], 300) == Separated { tacks: [earlier], others: [root] }
 }

@@ -2,8 +2,8 @@
 import ./burst { Burst, BurstId }
 import ./coverage { Coverage }
 import ./heat { Stretch, StretchLength }
-import ./layering
-import ./laying
+import ./layer_rules
+import ./weld_order
 import ./limits { Band, SeamLimits }
 import ./passes { Assembly, Pass, Unassigned }
 import ./remnant { Remains }
@@ -134,7 +134,7 @@ spec fn Seam.is_layered(self, overlap: Distance, longest_tack: Distance?) -> Boo
   others = @kept.filter(burst => not tacks.is_tack(burst, @kept, longest_tack))
   @assembly.is_true_to(@order, overlap, @repairs)
     and (every burst: Burst { @order.count_of(burst) == others.count_of(burst) })
-    and if laying.take_turns(others) { @order == others }
+    and if weld_order.take_turns(others) { @order == others }
 }
 
 // Whether the bursts that are listed as tacks are just those that repairs didn't take all of, and
@@ -235,7 +235,7 @@ fn assemble_seam(
 
   claim result.passes.size >= pass_count
   claim result.is_true_to(bursts, overlap, repairs)
-    and layering.has_none_too_low(result.placed, overlap, repairs)
+    and layer_rules.has_none_too_low(result.placed, overlap, repairs)
 
   var assembly = passes.assemble(bursts, overlap, repairs)
   while assembly.passes.size < pass_count { assembly.passes.push(Pass()) }
@@ -262,14 +262,14 @@ fn check_seam(
   claim result.is_layered(settings.restart_overlap, settings.longest_tack)
   claim result.lists_tacks(settings.longest_tack)
   claim result.has_no_tack_in_a_pass(settings.longest_tack)
-  claim layering.has_none_too_low(result.assembly.placed, settings.restart_overlap, repairs)
+  claim layer_rules.has_none_too_low(result.assembly.placed, settings.restart_overlap, repairs)
   claim result.is_fairly_screened(settings.restart_overlap)
   claim screening.heeds_disputes(result.kept, result.unassigned, disputed)
 
   overlap = settings.restart_overlap
   screened = screening.screen(bursts, allowed.length + overlap, disputed)
   separated = tacks.separate(screened.kept, settings.longest_tack)
-  order = laying.bottom_up(separated.others)
+  order = weld_order.bottom_up(separated.others)
   assembly = assemble_seam(order, separated.tacks, allowed.bands.size, overlap, repairs)
   survivors = removal.survivors(assembly, allowed.bands.size, repairs)
   unassigned = copy screened.unassigned + copy survivors.unassigned
@@ -426,7 +426,7 @@ pub fn inspect(
 
   // A burst that lies on a higher pass by more than a restart would never fills a gap beneath it.
   claim every seam in result.seams {
-    layering.has_none_too_low(seam.assembly.placed, settings.restart_overlap, seam.repairs)
+    layer_rules.has_none_too_low(seam.assembly.placed, settings.restart_overlap, seam.repairs)
   }
 
   // No burst is left out of the passes without cause.

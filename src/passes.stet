@@ -1,7 +1,7 @@
 // Assembles one seam's bursts into layered passes.
 import ./burst { Burst }
 import ./coverage { Coverage }
-import ./layering { Placed }
+import ./layer_rules { Placed }
 import ./remnant
 import ./repair { Repair }
 import ./span { Distance, Span }
@@ -57,15 +57,15 @@ pub data Assembly {
 }
 
 spec fn Assembly.is_layered(self, overlap: Distance, repairs: [Repair]) -> Bool {
-  layering.is_layered(@laid, overlap, repairs)
-    and layering.are_passes_of(@passes.map(pass => pass.bursts), @laid, overlap, repairs)
+  layer_rules.is_layered(@laid, overlap, repairs)
+    and layer_rules.are_passes_of(@passes.map(pass => pass.bursts), @laid, overlap, repairs)
 }
 
 // Whether the bursts, taken in this order, each have the pass that the rule for layers gives them.
 spec fn Assembly.is_made_from(self, bursts: [Burst], overlap: Distance, repairs: [Repair]) -> Bool {
   @is_layered(overlap, repairs)
-    and layering.lists_passes(@placed, @passes.map(pass => pass.bursts))
-    and layering.keeps_order(@placed, @laid, bursts, overlap, repairs)
+    and layer_rules.lists_passes(@placed, @passes.map(pass => pass.bursts))
+    and layer_rules.keeps_order(@placed, @laid, bursts, overlap, repairs)
 }
 
 spec fn without(bursts: [Burst], left_out: [Burst]) -> [Burst] {
@@ -85,7 +85,7 @@ spec fn would_be_too_low(
   any left_out: List<Burst> {
     (every other in left_out { others.has(other) }) and any trial: Assembly {
       trial.is_made_from(without(bursts, left_out), overlap, repairs)
-        and layering.has_too_low(trial.placed, burst, overlap, repairs)
+        and layer_rules.has_too_low(trial.placed, burst, overlap, repairs)
     }
   }
 }
@@ -101,7 +101,7 @@ pub spec fn Assembly.is_true_to(
   too_low = @unassigned.filter(entry => entry.reason == :too_low).map(entry => entry.burst)
   @is_made_from(without(bursts, too_low), overlap, repairs) and every entry in @unassigned {
     match entry.reason {
-      :stray => layering.is_stray(entry.burst, @laid, overlap, repairs)
+      :stray => layer_rules.is_stray(entry.burst, @laid, overlap, repairs)
       :too_low => would_be_too_low(entry.burst, bursts, too_low, overlap, repairs)
       :tack => not bursts.has(entry.burst)
       else => false
@@ -149,11 +149,11 @@ proof fn long_run_means_lies_on(
   spec span = burst.span
 
   require every spot in span.low..span.high {
-    welded.covers(spot) == layering.finds_weld(burst, own, laid, layer, spot, repairs)
+    welded.covers(spot) == layer_rules.finds_weld(burst, own, laid, layer, spot, repairs)
   }
 
   spec has_long_run = any run in welded.runs { run.overlap(span) > overlap }
-  spec lies_on = layering.lies_on(burst, own, laid, layer, overlap, repairs)
+  spec lies_on = layer_rules.lies_on(burst, own, laid, layer, overlap, repairs)
   claim has_long_run == lies_on
 
   prove every run in welded.runs {
@@ -161,11 +161,11 @@ proof fn long_run_means_lies_on(
   } by {
     spec start = max(run.low, span.low)
 
-    prove layering.finds_weld_along(burst, own, laid, layer, start, overlap + 1, repairs)
+    prove layer_rules.finds_weld_along(burst, own, laid, layer, start, overlap + 1, repairs)
   }
 
   prove every start in span.low..span.high - overlap {
-    if layering.finds_weld_along(burst, own, laid, layer, start, overlap + 1, repairs) {
+    if layer_rules.finds_weld_along(burst, own, laid, layer, start, overlap + 1, repairs) {
       has_long_run
     }
   } by {
@@ -180,14 +180,14 @@ proof fn long_run_means_lies_on(
 // The weld of `layer` that's left for `burst` to lie on, if that's in the layer `own`.
 fn weld_under(burst: Burst, own: Size, laid: [Placed], layer: Size, repairs: [Repair]) -> Coverage {
   claim every spot in burst.span.low..burst.span.high {
-    result.covers(spot) == layering.finds_weld(burst, own, laid, layer, spot, repairs)
+    result.covers(spot) == layer_rules.finds_weld(burst, own, laid, layer, spot, repairs)
   }
 
   var spans = List<Span>()
   for at, entry in laid {
     invariant every spot in burst.span.low..burst.span.high {
       (any span in spans { span.covers(spot) })
-        == layering.finds_weld(burst, own, laid[..at], layer, spot, repairs)
+        == layer_rules.finds_weld(burst, own, laid[..at], layer, spot, repairs)
     }
 
     lower = entry.burst
@@ -213,10 +213,10 @@ fn Pass.still_lies_under(
   repairs: [Repair],
 ) -> Bool {
   proved require every spot: Int {
-    @coverage.covers(spot) == layering.was_welded(laid, layer, spot)
+    @coverage.covers(spot) == layer_rules.was_welded(laid, layer, spot)
   }
 
-  claim result == layering.lies_on(burst, own, laid, layer, restart_overlap, repairs)
+  claim result == layer_rules.lies_on(burst, own, laid, layer, restart_overlap, repairs)
   claim if result { @lies_under(burst.span, restart_overlap) }
 
   // With no repairs, the burst would find all of the pass, and with some it can only find less.
@@ -235,10 +235,10 @@ fn Pass.still_lies_under(
 
 // The layer just above the highest pass that lies under `burst`.
 fn Assembly.layer_for(self, burst: Burst, restart_overlap: Distance, repairs: [Repair]) -> Size {
-  proved require layering.lists_passes(@laid, @passes.map(pass => pass.bursts))
+  proved require layer_rules.lists_passes(@laid, @passes.map(pass => pass.bursts))
   claim result <= @passes.size
   claim result == 0 or @passes[result - 1].lies_under(burst.span, restart_overlap)
-  claim layering.is_on_top(Placed { burst, layer: result }, @laid, restart_overlap, repairs)
+  claim layer_rules.is_on_top(Placed { burst, layer: result }, @laid, restart_overlap, repairs)
 
   for layer, pass in reverse @passes {
     if pass.still_lies_under(burst, layer, @laid, layer, restart_overlap, repairs) {
@@ -251,24 +251,24 @@ fn Assembly.layer_for(self, burst: Burst, restart_overlap: Distance, repairs: [R
 
 // The repairs that a long burst refills, if it goes in `layer`.
 fn refilled_by(burst: Burst, layer: Size, laid: [Placed], repairs: [Repair]) -> List<Repair> {
-  claim result == repairs.filter(repair => layering.is_refill(burst, layer, laid, repair))
+  claim result == repairs.filter(repair => layer_rules.is_refill(burst, layer, laid, repair))
 
   repairs.filter(repair => refills(burst, layer, laid, repair))
 }
 
 fn refills(burst: Burst, layer: Size, laid: [Placed], repair: Repair) -> Bool {
-  claim result == layering.is_refill(burst, layer, laid, repair)
+  claim result == layer_rules.is_refill(burst, layer, laid, repair)
 
   if not repair.overlaps(burst.span) or repair.comes_after(burst) { return false }
   var cut = Set<Size>(), welded_again = Set<Size>()
   for at, entry in laid {
     invariant every below: Size {
       cut.has(below)
-        == any done in laid[..at] { done.layer == below and layering.was_cut(done, repair) }
+        == any done in laid[..at] { done.layer == below and layer_rules.was_cut(done, repair) }
     }
 
     invariant every below: Size {
-      welded_again.has(below) == layering.is_welded_again(below, laid[..at], repair)
+      welded_again.has(below) == layer_rules.is_welded_again(below, laid[..at], repair)
     }
 
     if not repair.overlaps(entry.burst.span) { continue }
@@ -287,8 +287,8 @@ type Contact = apart | stops_near | runs_across
 // A short burst goes by what was left when it was struck, and the refill of a later repair can't
 // move it. This is asked of every pair of them, and nearly all are far apart.
 inline fn contact(long: Placed, short: Burst, reach: Distance, repairs: [Repair]) -> Contact {
-  claim (result == :stops_near) == layering.is_at_end_of(short, long, reach, repairs)
-  claim (result == :runs_across) == layering.runs_across(long, short, reach, repairs)
+  claim (result == :stops_near) == layer_rules.is_at_end_of(short, long, reach, repairs)
+  claim (result == :runs_across) == layer_rules.runs_across(long, short, reach, repairs)
 
   around = short.span.widened(reach)
   if not long.burst.span.touches(around) { return :apart }
@@ -302,12 +302,13 @@ inline fn contact(long: Placed, short: Burst, reach: Distance, repairs: [Repair]
 // The weld that `long` had laid at the place of `short`, and still had there, when that was struck.
 fn weld_left_for(short: Burst, long: Placed, repairs: [Repair]) -> List<Span> {
   claim every spot in short.span.low..short.span.high {
-    (any span in result { span.covers(spot) }) == layering.had_left_spot(long, spot, short, repairs)
+    (any span in result { span.covers(spot) })
+      == layer_rules.had_left_spot(long, spot, short, repairs)
   }
 
   claim if short.span.length() == 0 {
     (any span in result { span.touches(short.span) })
-      == layering.had_left_point(long, short, repairs)
+      == layer_rules.had_left_point(long, short, repairs)
   }
 
   visited = long.burst.span_by(short.head.started) else return []
@@ -320,7 +321,7 @@ fn weld_left_for(short: Burst, long: Placed, repairs: [Repair]) -> List<Span> {
 // Takes the bursts of `layer` that touch the short one.
 fn covers_all_of(short: Burst, layer: Size, near: [Placed], repairs: [Repair]) -> Bool {
   proved require every long in near { long.layer == layer }
-  claim result == layering.lies_wholly_on(short, layer, near, repairs)
+  claim result == layer_rules.lies_wholly_on(short, layer, near, repairs)
 
   welded = Coverage.of(near.flat_map(long => weld_left_for(short, long, repairs)))
   welded.contains(short.span)
@@ -338,21 +339,21 @@ proof fn only_near_bursts_cover(
     if long.layer == layer and long.burst.span.touches(short.span) { near.has(long) }
   }
 
-  claim layering.lies_wholly_on(short, layer, placed, repairs)
-    == layering.lies_wholly_on(short, layer, near, repairs)
+  claim layer_rules.lies_wholly_on(short, layer, placed, repairs)
+    == layer_rules.lies_wholly_on(short, layer, near, repairs)
 }
 
 // The highest layer that covered all of a short burst when it was struck, or else the root.
 fn layer_under_short(short: Burst, placed: [Placed], repairs: [Repair]) -> Size {
-  claim result == 0 or layering.lies_wholly_on(short, result, placed, repairs)
+  claim result == 0 or layer_rules.lies_wholly_on(short, result, placed, repairs)
   claim every layer: Size {
-    if layering.lies_wholly_on(short, layer, placed, repairs) { layer <= result }
+    if layer_rules.lies_wholly_on(short, layer, placed, repairs) { layer <= result }
   }
 
   by_layer = placed.filter(long => long.burst.span.touches(short.span)).group_by(long => long.layer)
   prove every layer: Size {
-    layering.lies_wholly_on(short, layer, placed, repairs)
-      == layering.lies_wholly_on(short, layer, by_layer.get(layer) else [], repairs)
+    layer_rules.lies_wholly_on(short, layer, placed, repairs)
+      == layer_rules.lies_wholly_on(short, layer, by_layer.get(layer) else [], repairs)
   } by {
     only_near_bursts_cover(short, layer, by_layer.get(layer) else [], placed, repairs)
   }
@@ -360,7 +361,7 @@ fn layer_under_short(short: Burst, placed: [Placed], repairs: [Repair]) -> Size 
   var highest: Size = 0
   for layer, near in by_layer {
     invariant every done: Size {
-      if layering.lies_wholly_on(short, done, placed, repairs) {
+      if layer_rules.lies_wholly_on(short, done, placed, repairs) {
         done <= highest or _rest.has(done)
       }
     }
@@ -382,7 +383,7 @@ fn layers_open_to(
 ) -> (Size, Size) {
   claim every layer: Size {
     (result.0 <= layer <= result.1)
-      == layering.fits_in(short, layer, placed, restart_overlap, repairs)
+      == layer_rules.fits_in(short, layer, placed, restart_overlap, repairs)
   }
 
   var lowest = layer_under_short(short, placed, repairs), highest = Size.largest()
@@ -411,12 +412,12 @@ fn layer_for_short(
   repairs: [Repair],
 ) -> Size? {
   claim if result is some(layer) {
-    layering.is_stutter_of(short, placed, layer, restart_overlap, repairs)
+    layer_rules.is_stutter_of(short, placed, layer, restart_overlap, repairs)
   }
 
   claim if result is none {
     every other in placed {
-      not layering.could_join(short, other, placed, restart_overlap, repairs)
+      not layer_rules.could_join(short, other, placed, restart_overlap, repairs)
     }
   }
 
@@ -471,7 +472,7 @@ pub fn Assembly.list_tacks(edit self, tacks: [Burst]) {
 // Stacks up the bursts that are long enough to make layers, and leaves out the rest.
 fn stack(bursts: [Burst], restart_overlap: Distance, repairs: [Repair]) -> Assembly {
   claim result.laid.map(entry => entry.burst)
-    == bursts.filter(burst => layering.is_long(burst, restart_overlap))
+    == bursts.filter(burst => layer_rules.is_long(burst, restart_overlap))
   claim result.is_layered(restart_overlap, repairs) and result.unassigned.is_empty()
   claim result.is_stacked(restart_overlap)
   claim if are_restarts(bursts, restart_overlap) { result.passes.size <= 1 }
@@ -483,7 +484,7 @@ fn stack(bursts: [Burst], restart_overlap: Distance, repairs: [Repair]) -> Assem
   var assembly = Assembly {}
   for at, burst in bursts {
     // Each burst so far is where the rule puts it. The next two tie `laid` to the passes.
-    invariant layering.is_layered(assembly.laid, restart_overlap, repairs)
+    invariant layer_rules.is_layered(assembly.laid, restart_overlap, repairs)
     invariant every entry in assembly.laid {
       entry.layer < assembly.passes.size and assembly.passes[entry.layer].bursts.has(entry.burst)
     }
@@ -509,7 +510,7 @@ fn stack(bursts: [Burst], restart_overlap: Distance, repairs: [Repair]) -> Assem
     layer = assembly.layer_for(burst, restart_overlap, repairs)
     refilled = refilled_by(burst, layer, assembly.laid, repairs)
     next = Placed { burst, layer, refills: refilled }
-    proof layering.stays_layered(assembly.laid, next, restart_overlap, repairs)
+    proof layer_rules.stays_layered(assembly.laid, next, restart_overlap, repairs)
     assembly.place(burst, layer)
     assembly.laid.push(next)
   }
@@ -524,28 +525,29 @@ fn arrange(bursts: [Burst], restart_overlap: Distance, repairs: [Repair]) -> Ass
   claim if are_restarts(bursts, restart_overlap) { result.passes.size <= 1 }
   claim result.is_made_from(bursts, restart_overlap, repairs)
   claim every entry in result.unassigned {
-    entry.reason == :stray and layering.is_stray(entry.burst, result.laid, restart_overlap, repairs)
+    entry.reason == :stray
+      and layer_rules.is_stray(entry.burst, result.laid, restart_overlap, repairs)
   }
 
   var assembly = stack(bursts, restart_overlap, repairs), next_long = 0
   spec laid = assembly.laid
   for at, burst in bursts {
     invariant assembly.laid == laid
-    invariant next_long == bursts[..at].count(done => layering.is_long(done, restart_overlap))
+    invariant next_long == bursts[..at].count(done => layer_rules.is_long(done, restart_overlap))
     invariant assembly.placed.map(entry => entry.burst)
-      == bursts[..at].filter(done => not layering.is_stray(done, laid, restart_overlap, repairs))
-    invariant layering.lists_passes(
+      == bursts[..at].filter(done => not layer_rules.is_stray(done, laid, restart_overlap, repairs))
+    invariant layer_rules.lists_passes(
       assembly.placed + laid[next_long..],
       assembly.passes.map(pass => pass.bursts),
     )
-    invariant layering.are_passes_of(
+    invariant layer_rules.are_passes_of(
       assembly.passes.map(pass => pass.bursts),
       laid,
       restart_overlap,
       repairs,
     )
     invariant every entry in assembly.unassigned {
-      entry.reason == :stray and layering.is_stray(entry.burst, laid, restart_overlap, repairs)
+      entry.reason == :stray and layer_rules.is_stray(entry.burst, laid, restart_overlap, repairs)
     }
 
     invariant assembly.is_stacked(restart_overlap)
@@ -561,9 +563,9 @@ fn arrange(bursts: [Burst], restart_overlap: Distance, repairs: [Repair]) -> Ass
 
     // These steps make the proof of what `placed` holds steadier.
     spec before = assembly.placed.map(entry => entry.burst)
-    spec is_stray = layering.is_stray(burst, laid, restart_overlap, repairs)
+    spec is_stray = layer_rules.is_stray(burst, laid, restart_overlap, repairs)
     prove bursts[..at + 1].filter(
-      done => not layering.is_stray(done, laid, restart_overlap, repairs)
+      done => not layer_rules.is_stray(done, laid, restart_overlap, repairs)
     ) == if is_stray { before } else { before + [burst] }
 
     if not is_short(burst, restart_overlap) {
@@ -589,8 +591,8 @@ fn lies_on_higher(
   restart_overlap: Distance,
   repairs: [Repair],
 ) -> Bool {
-  proved require layering.lists_passes(earlier, welded.map(pass => pass.bursts))
-  claim result == layering.is_too_low(entry, earlier, restart_overlap, repairs)
+  proved require layer_rules.lists_passes(earlier, welded.map(pass => pass.bursts))
+  claim result == layer_rules.is_too_low(entry, earlier, restart_overlap, repairs)
 
   (burst, own) = (entry.burst, entry.layer)
   for layer in own + 1..welded.size {
@@ -606,21 +608,23 @@ fn lies_on_higher(
 // one of them is unsettled, since it may change passes once that one has gone, and so isn't judged.
 fn find_too_low(placed: [Placed], restart_overlap: Distance, repairs: [Repair]) -> List<Burst> {
   claim every burst in result {
-    layering.has_too_low(placed, burst, restart_overlap, repairs)
+    layer_rules.has_too_low(placed, burst, restart_overlap, repairs)
   }
 
-  claim if result.is_empty() { layering.has_none_too_low(placed, restart_overlap, repairs) }
+  claim if result.is_empty() {
+    layer_rules.has_none_too_low(placed, restart_overlap, repairs)
+  }
 
   var found = List<Burst>(), welded = List<Pass>(), unsettled = Coverage()
   for at, entry in placed {
-    invariant layering.lists_passes(placed[..at], welded.map(pass => pass.bursts))
+    invariant layer_rules.lists_passes(placed[..at], welded.map(pass => pass.bursts))
     invariant every burst in found {
-      layering.has_too_low(placed, burst, restart_overlap, repairs)
+      layer_rules.has_too_low(placed, burst, restart_overlap, repairs)
     }
 
     invariant if found.is_empty() {
       unsettled.runs.is_empty() and every i in 0..at {
-        not layering.is_too_low(placed[i], placed[..i], restart_overlap, repairs)
+        not layer_rules.is_too_low(placed[i], placed[..i], restart_overlap, repairs)
       }
     }
 
@@ -654,7 +658,7 @@ proof fn stays_too_low(
   require every other in before { after.has(other) }
   require trial.is_made_from(without(bursts, before), overlap, repairs)
   require would_be_too_low(burst, bursts, before, overlap, repairs)
-    or layering.has_too_low(trial.placed, burst, overlap, repairs)
+    or layer_rules.has_too_low(trial.placed, burst, overlap, repairs)
   claim would_be_too_low(burst, bursts, after, overlap, repairs)
 }
 
@@ -682,7 +686,7 @@ pub fn assemble(bursts: [Burst], restart_overlap: Distance, repairs: [Repair] = 
   claim if are_restarts(bursts, restart_overlap) { result.passes.size <= 1 }
 
   // A burst that lies on a higher pass never fills a gap beneath it.
-  claim layering.has_none_too_low(result.placed, restart_overlap, repairs)
+  claim layer_rules.has_none_too_low(result.placed, restart_overlap, repairs)
   claim result.is_true_to(bursts, restart_overlap, repairs)
 
   var too_low = List<Burst>()

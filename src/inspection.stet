@@ -3,15 +3,17 @@ import ./burst { Burst, BurstId }
 import ./coverage { Coverage }
 import ./heat { Stretch, StretchLength }
 import ./layer_rules
-import ./weld_order
 import ./limits { Band, SeamLimits }
-import ./passes { Assembly, Pass, Unassigned }
+import ./pass { Pass }
+import ./passes { Assembly }
 import ./remnant { Remains }
 import ./removal
 import ./repair { Repair }
 import ./screening
 import ./span { Distance, Span }
 import ./tacks
+import ./unassigned { Unassigned }
+import ./weld_order
 
 pub data Settings {
   restart_overlap: Distance,

@@ -1,6 +1,6 @@
 import ./fixtures { gouge, weld }
 import ./heat { Verdict }
-import ./passes { Reason }
+import ./unassigned { Reason }
 
 // Seam 7 is 100 mm long, and has a root of about 1 kJ/mm and a cap of about 1.5.
 fn inspected(

@@ -2,50 +2,11 @@
 import ./burst { Burst }
 import ./coverage { Coverage }
 import ./layer_rules { Placed }
+import ./pass { Pass }
 import ./remnant
 import ./repair { Repair }
 import ./span { Distance, Span }
-
-pub type Pass { pub readonly bursts: List<Burst>, pub readonly coverage: Coverage }
-  claim every spot: Int {
-    @coverage.covers(spot) == (any burst in @bursts { burst.span.covers(spot) })
-  }
-  claim every run in @coverage.runs {
-    any burst in @bursts { burst.span.low == run.low }
-  }
-  claim every run in @coverage.runs {
-    any burst in @bursts { burst.span.high == run.high }
-  }
-
-pub fn Pass.new() -> Pass { Pass { bursts: [], coverage: Coverage() } }
-
-pub fn Pass.add(edit self, burst: Burst) {
-  @coverage.add(burst.span)
-  @bursts.push(burst)
-}
-
-// Whether `span` overlaps the pass by more than a restart would. Each run is measured by itself,
-// since a burst that closes a gap has a short overlap at both of its ends.
-fn Pass.lies_under(self, span: Span, restart_overlap: Distance) -> Bool {
-  @coverage.runs.any(run => run.overlap(span) > restart_overlap)
-}
-
-// Why a burst is in no pass. An expected one needs no review. `can_spoil` is whether its missing
-// samples count for the stretches there.
-pub table Reason | is_expected: Bool | can_spoil: Bool | description: Str {
-  stray          | false             | true            | "too short to be a layer, and not at a restart"
-  too_low        | false             | true            | "lies on top of a higher pass"
-  no_seam        | false             | true            | "no seam number was entered"
-  unknown_seam   | false             | true            | "its seam isn't in the limits"
-  off_seam       | false             | true            | "runs past the end of the seam"
-  two_seams      | false             | true            | "a copy of it names another seam"
-  duplicate      | true              | false           | "a copy of another burst"
-  conflicting    | false             | true            | "differs from another copy of the same burst"
-  removed        | true              | false           | "removed by a repair"
-  tack           | true              | true            | "a tack weld"
-}
-
-pub data Unassigned { burst: Burst, reason: Reason }
+import ./unassigned { Unassigned }
 
 // The first pass is the root. `placed` has the passes' bursts in the order that they were laid, and
 // `laid` has those of them that make layers.
@@ -134,103 +95,6 @@ spec fn are_restarts(bursts: [Burst], overlap: Distance) -> Bool {
 // show which layer it's in.
 fn is_short(burst: Burst, restart_overlap: Distance) -> Bool {
   burst.span.length() <= restart_overlap
-}
-
-// An unbroken welded length is always in one run, since the spot after a run is never welded.
-proof fn long_run_means_lies_on(
-  welded: Coverage,
-  burst: Burst,
-  own: Int,
-  laid: [Placed],
-  layer: Int,
-  overlap: Distance,
-  repairs: [Repair],
-) {
-  spec span = burst.span
-
-  require every spot in span.low..span.high {
-    welded.covers(spot) == layer_rules.finds_weld(burst, own, laid, layer, spot, repairs)
-  }
-
-  spec has_long_run = any run in welded.runs { run.overlap(span) > overlap }
-  spec lies_on = layer_rules.lies_on(burst, own, laid, layer, overlap, repairs)
-  claim has_long_run == lies_on
-
-  prove every run in welded.runs {
-    if run.overlap(span) > overlap { lies_on }
-  } by {
-    spec start = max(run.low, span.low)
-
-    prove layer_rules.finds_weld_along(burst, own, laid, layer, start, overlap + 1, repairs)
-  }
-
-  prove every start in span.low..span.high - overlap {
-    if layer_rules.finds_weld_along(burst, own, laid, layer, start, overlap + 1, repairs) {
-      has_long_run
-    }
-  } by {
-    prove every run in welded.runs {
-      if run.covers(start) { run.overlap(span) > overlap }
-    } by {
-      prove not welded.covers(run.high)
-    }
-  }
-}
-
-// The weld of `layer` that's left for `burst` to lie on, if that's in the layer `own`.
-fn weld_under(burst: Burst, own: Size, laid: [Placed], layer: Size, repairs: [Repair]) -> Coverage {
-  claim every spot in burst.span.low..burst.span.high {
-    result.covers(spot) == layer_rules.finds_weld(burst, own, laid, layer, spot, repairs)
-  }
-
-  var spans = List<Span>()
-  for at, entry in laid {
-    invariant every spot in burst.span.low..burst.span.high {
-      (any span in spans { span.covers(spot) })
-        == layer_rules.finds_weld(burst, own, laid[..at], layer, spot, repairs)
-    }
-
-    lower = entry.burst
-    if entry.layer != layer or not lower.span.touches(burst.span) { continue }
-    cuts = repairs.filter(repair => {
-      repair.comes_between(lower, layer, burst) or repair.comes_between(burst, own, lower)
-    })
-
-    spans += remnant.cut_out(lower, cuts).map(piece => piece.span)
-  }
-
-  Coverage.of(spans)
-}
-
-// Like `lies_under`, but only by what repairs have left. The pass has the bursts of `layer`.
-fn Pass.still_lies_under(
-  self,
-  burst: Burst,
-  own: Size,
-  laid: [Placed],
-  layer: Size,
-  restart_overlap: Distance,
-  repairs: [Repair],
-) -> Bool {
-  proved require every spot: Int {
-    @coverage.covers(spot) == layer_rules.was_welded(laid, layer, spot)
-  }
-
-  claim result == layer_rules.lies_on(burst, own, laid, layer, restart_overlap, repairs)
-  claim if result { @lies_under(burst.span, restart_overlap) }
-
-  // With no repairs, the burst would find all of the pass, and with some it can only find less.
-  proof long_run_means_lies_on(@coverage, burst, own, laid, layer, restart_overlap, [])
-  if not @lies_under(burst.span, restart_overlap) { return false }
-  near = repairs.filter(repair => repair.touches(burst.span))
-  if near.is_empty() {
-    proof long_run_means_lies_on(@coverage, burst, own, laid, layer, restart_overlap, repairs)
-    return true
-  }
-
-  left = weld_under(burst, own, laid, layer, near)
-  proof long_run_means_lies_on(left, burst, own, laid, layer, restart_overlap, repairs)
-  left.runs.any(run => run.overlap(burst.span) > restart_overlap)
 }
 
 // The layer just above the highest pass that lies under `burst`.

@@ -1,8 +1,9 @@
 // What repairs do to an assembly: which bursts they remove, and which of them find nothing to take.
 import ./burst { Burst }
-import ./passes { Assembly, Unassigned }
+import ./passes { Assembly }
 import ./remnant
 import ./repair { Repair }
+import ./unassigned { Unassigned }
 
 // Whether repairs took all of a burst in this layer. An unassigned burst may be in any layer, so it
 // counts as being in the lowest.

@@ -5,10 +5,10 @@ import ./burst { Burst }
 import ./heat { Stretch, Verdict }
 import ./inspection { CheckedPass, Inspection, Seam, Settings }
 import ./limits { Band }
-import ./passes { Unassigned }
 import ./recording { Damage }
 import ./repair { Repair }
 import ./span { Span }
+import ./unassigned { Unassigned }
 
 pub data DamagedFile { name: Text, damage: Damage }
 

@@ -1,6 +1,6 @@
 import ./fixtures { gouge, weld }
 import ./limits { SeamLimits }
-import ./passes { Reason }
+import ./unassigned { Reason }
 
 const settings = Settings { restart_overlap: 200, stretch_length: 500 }
 

@@ -1,7 +1,7 @@
 // Sets aside the bursts that would only make false layers: copies, and those that aren't on the
 // seam, or may not be.
 import ./burst { Burst, BurstId, Head }
-import ./passes { Reason, Unassigned }
+import ./unassigned { Reason, Unassigned }
 
 // Both are in order of starting time.
 pub data Screened { kept: List<Burst> = [], unassigned: List<Unassigned> = [] }

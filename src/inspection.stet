@@ -237,7 +237,7 @@ fn assemble_seam(
 
   claim result.passes.size >= pass_count
   claim result.is_true_to(bursts, overlap, repairs)
-    and layer_rules.has_none_too_low(result.placed, overlap, repairs)
+    and layer_rules.has_none_too_low(result.all_in_order, overlap, repairs)
 
   var assembly = passes.assemble(bursts, overlap, repairs)
   while assembly.passes.size < pass_count { assembly.passes.push(Pass()) }
@@ -264,7 +264,9 @@ fn check_seam(
   claim result.is_layered(settings.restart_overlap, settings.longest_tack)
   claim result.lists_tacks(settings.longest_tack)
   claim result.has_no_tack_in_a_pass(settings.longest_tack)
-  claim layer_rules.has_none_too_low(result.assembly.placed, settings.restart_overlap, repairs)
+  claim layer_rules.has_none_too_low(
+    result.assembly.all_in_order, settings.restart_overlap, repairs,
+  )
   claim result.is_fairly_screened(settings.restart_overlap)
   claim screening.heeds_disputes(result.kept, result.unassigned, disputed)
 
@@ -428,7 +430,7 @@ pub fn inspect(
 
   // A burst that lies on a higher pass by more than a restart would never fills a gap beneath it.
   claim every seam in result.seams {
-    layer_rules.has_none_too_low(seam.assembly.placed, settings.restart_overlap, seam.repairs)
+    layer_rules.has_none_too_low(seam.assembly.all_in_order, settings.restart_overlap, seam.repairs)
   }
 
   // No burst is left out of the passes without cause.

@@ -1,5 +1,5 @@
 // The rule for layers, as the claims state it. It speaks only of bursts and the spots that they
-// cover, so that it shares no mistake with the code in passes.stet.
+// cover, so that it shares no mistake with the code that places them.
 import ./burst { Burst }
 import ./remnant
 import ./repair { Repair }
@@ -12,8 +12,8 @@ pub spec fn is_long(burst: Burst, overlap: Int) -> Bool {
 }
 
 // Whether a burst of `layer` was recorded at `spot`, though it may since have been removed.
-pub spec fn was_welded(laid: [Placed], layer: Int, spot: Int) -> Bool {
-  any entry in laid { entry.layer == layer and entry.burst.span.covers(spot) }
+pub spec fn was_welded(earlier: [Placed], layer: Int, spot: Int) -> Bool {
+  any entry in earlier { entry.layer == layer and entry.burst.span.covers(spot) }
 }
 
 // Whether `repair` took from `first`, in `layer`, and `second` is a later burst.
@@ -36,12 +36,12 @@ spec fn meet_at(spot: Int, lower: Placed, upper: Burst, own: Int, repairs: [Repa
 pub spec fn finds_weld(
   burst: Burst,
   own: Int,
-  laid: [Placed],
+  earlier: [Placed],
   layer: Int,
   spot: Int,
   repairs: [Repair],
 ) -> Bool {
-  any entry in laid {
+  any entry in earlier {
     entry.layer == layer
       and entry.burst.span.covers(spot)
       and meet_at(spot, entry, burst, own, repairs)
@@ -51,20 +51,20 @@ pub spec fn finds_weld(
 pub spec fn finds_weld_along(
   burst: Burst,
   own: Int,
-  laid: [Placed],
+  earlier: [Placed],
   layer: Int,
   start: Int,
   length: Int,
   repairs: [Repair],
 ) -> Bool {
-  every spot in start..start + length { finds_weld(burst, own, laid, layer, spot, repairs) }
+  every spot in start..start + length { finds_weld(burst, own, earlier, layer, spot, repairs) }
 }
 
 // Whether `burst` finds weld of `layer` along an unbroken length of more than `overlap`.
 pub spec fn lies_on(
   burst: Burst,
   own: Int,
-  laid: [Placed],
+  earlier: [Placed],
   layer: Int,
   overlap: Int,
   repairs: [Repair],
@@ -72,7 +72,7 @@ pub spec fn lies_on(
   opaque
 
   any start in burst.span.low..burst.span.high - overlap {
-    finds_weld_along(burst, own, laid, layer, start, overlap + 1, repairs)
+    finds_weld_along(burst, own, earlier, layer, start, overlap + 1, repairs)
   }
 }
 
@@ -90,8 +90,8 @@ pub spec fn was_cut(entry: Placed, repair: Repair) -> Bool {
   remnant.takes_from(repair, entry.burst, entry.layer) and repair.overlaps(entry.burst.span)
 }
 
-pub spec fn is_welded_again(layer: Int, laid: [Placed], repair: Repair) -> Bool {
-  any entry in laid {
+pub spec fn is_welded_again(layer: Int, earlier: [Placed], repair: Repair) -> Bool {
+  any entry in earlier {
     entry.layer == layer
       and remnant.is_later(entry.burst, repair)
       and repair.overlaps(entry.burst.span)
@@ -120,20 +120,21 @@ pub spec fn is_refill(burst: Burst, layer: Int, earlier: [Placed], repair: Repai
 }
 
 // Whether each burst is in the layer that the ones before it call for, and lists what it refills.
-pub spec fn is_layered(laid: [Placed], overlap: Int, repairs: [Repair]) -> Bool {
-  every at, entry in laid {
+pub spec fn is_layered(long_bursts: [Placed], overlap: Int, repairs: [Repair]) -> Bool {
+  every at, entry in long_bursts {
     is_long(entry.burst, overlap)
-      and is_on_top(entry, laid[..at], overlap, repairs)
+      and is_on_top(entry, long_bursts[..at], overlap, repairs)
       and entry.refills
-        == repairs.filter(repair => is_refill(entry.burst, entry.layer, laid[..at], repair))
+        == repairs.filter(repair => is_refill(entry.burst, entry.layer, long_bursts[..at], repair))
   }
 }
 
-pub proof fn stays_layered(laid: [Placed], next: Placed, overlap: Size, repairs: [Repair]) {
-  require is_layered(laid, overlap, repairs)
-  require is_long(next.burst, overlap), is_on_top(next, laid, overlap, repairs)
-  require next.refills == repairs.filter(repair => is_refill(next.burst, next.layer, laid, repair))
-  claim is_layered(laid + [next], overlap, repairs)
+pub proof fn stays_layered(long_bursts: [Placed], next: Placed, overlap: Size, repairs: [Repair]) {
+  require is_layered(long_bursts, overlap, repairs)
+  require is_long(next.burst, overlap), is_on_top(next, long_bursts, overlap, repairs)
+  require next.refills
+    == repairs.filter(repair => is_refill(next.burst, next.layer, long_bursts, repair))
+  claim is_layered(long_bursts + [next], overlap, repairs)
 }
 
 // Whether `other` refills a repair that came after `short`, and so has no part in where it goes.
@@ -184,16 +185,21 @@ pub spec fn had_left_point(other: Placed, short: Burst, repairs: [Repair]) -> Bo
 }
 
 // Whether the bursts of `layer`, alone or together, covered all of `short` when it was struck.
-pub spec fn lies_wholly_on(short: Burst, layer: Int, laid: [Placed], repairs: [Repair]) -> Bool {
+pub spec fn lies_wholly_on(
+  short: Burst,
+  layer: Int,
+  long_bursts: [Placed],
+  repairs: [Repair],
+) -> Bool {
   opaque
 
   if short.span.low == short.span.high {
-    any other in laid {
+    any other in long_bursts {
       other.layer == layer and had_left_point(other, short, repairs)
     }
   } else {
     every spot in short.span.low..short.span.high {
-      any other in laid {
+      any other in long_bursts {
         other.layer == layer and had_left_spot(other, spot, short, repairs)
       }
     }
@@ -205,17 +211,17 @@ pub spec fn lies_wholly_on(short: Burst, layer: Int, laid: [Placed], repairs: [R
 pub spec fn fits_in(
   short: Burst,
   layer: Int,
-  laid: [Placed],
+  long_bursts: [Placed],
   overlap: Int,
   repairs: [Repair],
 ) -> Bool {
-  (every other in laid {
+  (every other in long_bursts {
     if runs_across(other, short, overlap, repairs) {
       if other.burst.passed_before(short) { other.layer <= layer } else { layer <= other.layer }
     }
   })
     and every beneath: Size {
-      if lies_wholly_on(short, beneath, laid, repairs) { beneath <= layer }
+      if lies_wholly_on(short, beneath, long_bursts, repairs) { beneath <= layer }
     }
 }
 
@@ -223,12 +229,12 @@ pub spec fn fits_in(
 pub spec fn could_join(
   short: Burst,
   entry: Placed,
-  laid: [Placed],
+  long_bursts: [Placed],
   overlap: Int,
   repairs: [Repair],
 ) -> Bool {
   is_at_end_of(short, entry, overlap, repairs)
-    and fits_in(short, entry.layer, laid, overlap, repairs)
+    and fits_in(short, entry.layer, long_bursts, overlap, repairs)
 }
 
 // Whether `long` is from the machine that made `short`, and no more than five minutes from it.
@@ -248,16 +254,16 @@ spec fn is_as_near(first: Burst, second: Burst, short: Burst) -> Bool {
 // Whether `layer` has the nearest burst of those that `short` could join.
 pub spec fn is_stutter_of(
   short: Burst,
-  laid: [Placed],
+  long_bursts: [Placed],
   layer: Int,
   overlap: Int,
   repairs: [Repair],
 ) -> Bool {
-  any nearest in laid {
+  any nearest in long_bursts {
     nearest.layer == layer
-      and could_join(short, nearest, laid, overlap, repairs)
-      and every other in laid {
-        if could_join(short, other, laid, overlap, repairs) {
+      and could_join(short, nearest, long_bursts, overlap, repairs)
+      and every other in long_bursts {
+        if could_join(short, other, long_bursts, overlap, repairs) {
           is_as_near(nearest.burst, other.burst, short)
         }
       }
@@ -265,27 +271,28 @@ pub spec fn is_stutter_of(
 }
 
 // Whether `burst` is too short to be a layer, and could join no burst that is one.
-pub spec fn is_stray(burst: Burst, laid: [Placed], overlap: Int, repairs: [Repair]) -> Bool {
+pub spec fn is_stray(burst: Burst, long_bursts: [Placed], overlap: Int, repairs: [Repair]) -> Bool {
   not is_long(burst, overlap)
-    and every other in laid { not could_join(burst, other, laid, overlap, repairs) }
+    and every other in long_bursts { not could_join(burst, other, long_bursts, overlap, repairs) }
 }
 
-// Whether the passes hold the bursts of `laid`, each in its layer, and otherwise only stutters.
+// Whether the passes hold the bursts of `long_bursts`, each in its layer, and otherwise only
+// stutters.
 pub spec fn are_passes_of(
   passes: [List<Burst>],
-  laid: [Placed],
+  long_bursts: [Placed],
   overlap: Int,
   repairs: [Repair],
 ) -> Bool {
-  (every entry in laid {
+  (every entry in long_bursts {
     entry.layer < passes.size and passes[entry.layer].has(entry.burst)
   })
     and every layer, pass in passes {
       every burst in pass {
         if is_long(burst, overlap) {
-          any entry in laid { entry.layer == layer and entry.burst == burst }
+          any entry in long_bursts { entry.layer == layer and entry.burst == burst }
         } else {
-          is_stutter_of(burst, laid, layer, overlap, repairs)
+          is_stutter_of(burst, long_bursts, layer, overlap, repairs)
         }
       }
     }
@@ -303,17 +310,18 @@ pub spec fn lists_passes(placed: [Placed], passes: [List<Burst>]) -> Bool {
     }
 }
 
-// Whether `placed` has all of the bursts but the strays, and `laid` the long ones, in their order.
+// Whether `placed` has all of the bursts but the strays, and `long_bursts` the long ones, in their
+// order.
 pub spec fn keeps_order(
   placed: [Placed],
-  laid: [Placed],
+  long_bursts: [Placed],
   bursts: [Burst],
   overlap: Int,
   repairs: [Repair],
 ) -> Bool {
   placed.map(entry => entry.burst)
-      == bursts.filter(burst => not is_stray(burst, laid, overlap, repairs))
-    and laid.map(entry => entry.burst) == bursts.filter(burst => is_long(burst, overlap))
+      == bursts.filter(burst => not is_stray(burst, long_bursts, overlap, repairs))
+    and long_bursts.map(entry => entry.burst) == bursts.filter(burst => is_long(burst, overlap))
 }
 
 // Whether `entry` lies on a pass above its own. Here `earlier` has the short bursts too.
@@ -337,38 +345,46 @@ pub spec fn has_none_too_low(placed: [Placed], overlap: Int, repairs: [Repair]) 
 // Weld that's laid over weld is never taken for one pass, or for a pass beneath it, unless a repair
 // came between them there.
 pub proof fn rewelding_is_higher(
-  laid: [Placed],
+  long_bursts: [Placed],
   overlap: Size,
   repairs: [Repair],
   first: Size,
   second: Size,
   start: Int,
 ) {
-  require is_layered(laid, overlap, repairs), first < second < laid.size
+  require is_layered(long_bursts, overlap, repairs), first < second < long_bursts.size
   require every spot in start..start + overlap + 1 {
-    laid[first].burst.span.covers(spot)
-      and laid[second].burst.span.covers(spot)
-      and meet_at(spot, laid[first], laid[second].burst, laid[first].layer, repairs)
+    long_bursts[first].burst.span.covers(spot)
+      and long_bursts[second].burst.span.covers(spot)
+      and meet_at(
+        spot,
+        long_bursts[first],
+        long_bursts[second].burst,
+        long_bursts[first].layer,
+        repairs,
+      )
   }
 
-  claim laid[first].layer < laid[second].layer
+  claim long_bursts[first].layer < long_bursts[second].layer
 
-  spec (upper, layer) = (laid[second].burst, laid[first].layer)
-  prove finds_weld_along(upper, layer, laid[..second], layer, start, overlap + 1, repairs)
+  spec (upper, layer) = (long_bursts[second].burst, long_bursts[first].layer)
+  prove finds_weld_along(upper, layer, long_bursts[..second], layer, start, overlap + 1, repairs)
 }
 
 // A short burst never counts for a pass that was already buried, or for one above weld that was yet
 // to be laid, so it can't hide a gap there.
 pub proof fn short_burst_skips_no_pass(
   passes: [List<Burst>],
-  laid: [Placed],
+  long_bursts: [Placed],
   overlap: Size,
   repairs: [Repair],
   layer: Size,
   short: Burst,
   across: Placed,
 ) {
-  require are_passes_of(passes, laid, overlap, repairs), layer < passes.size, laid.has(across)
+  require are_passes_of(passes, long_bursts, overlap, repairs),
+    layer < passes.size,
+    long_bursts.has(across)
   require passes[layer].has(short), not is_long(short, overlap)
   require runs_across(across, short, overlap, repairs)
   claim if across.burst.ended() < short.head.started { across.layer <= layer }
@@ -379,17 +395,17 @@ pub proof fn short_burst_skips_no_pass(
 // pass beneath, however near their ends it is.
 pub proof fn short_burst_stays_on_top(
   passes: [List<Burst>],
-  laid: [Placed],
+  long_bursts: [Placed],
   overlap: Size,
   repairs: [Repair],
   layer: Size,
   short: Burst,
   beneath: Size,
 ) {
-  require are_passes_of(passes, laid, overlap, repairs), layer < passes.size
+  require are_passes_of(passes, long_bursts, overlap, repairs), layer < passes.size
   require passes[layer].has(short), not is_long(short, overlap), short.span.low < short.span.high
   require every spot in short.span.low..short.span.high {
-    any entry in laid {
+    any entry in long_bursts {
       entry.layer == beneath
         and entry.burst.ended() <= short.head.started
         and remnant.is_spot_left(spot, entry.burst, cuts_before(short, entry, repairs))

@@ -35,7 +35,7 @@ proof fn long_run_means_lies_on(
   welded: Coverage,
   burst: Burst,
   own: Int,
-  laid: [Placed],
+  earlier: [Placed],
   layer: Int,
   overlap: Distance,
   repairs: [Repair],
@@ -43,11 +43,11 @@ proof fn long_run_means_lies_on(
   spec span = burst.span
 
   require every spot in span.low..span.high {
-    welded.covers(spot) == layer_rules.finds_weld(burst, own, laid, layer, spot, repairs)
+    welded.covers(spot) == layer_rules.finds_weld(burst, own, earlier, layer, spot, repairs)
   }
 
   spec has_long_run = any run in welded.runs { run.overlap(span) > overlap }
-  spec lies_on = layer_rules.lies_on(burst, own, laid, layer, overlap, repairs)
+  spec lies_on = layer_rules.lies_on(burst, own, earlier, layer, overlap, repairs)
   claim has_long_run == lies_on
 
   prove every run in welded.runs {
@@ -55,11 +55,11 @@ proof fn long_run_means_lies_on(
   } by {
     spec start = max(run.low, span.low)
 
-    prove layer_rules.finds_weld_along(burst, own, laid, layer, start, overlap + 1, repairs)
+    prove layer_rules.finds_weld_along(burst, own, earlier, layer, start, overlap + 1, repairs)
   }
 
   prove every start in span.low..span.high - overlap {
-    if layer_rules.finds_weld_along(burst, own, laid, layer, start, overlap + 1, repairs) {
+    if layer_rules.finds_weld_along(burst, own, earlier, layer, start, overlap + 1, repairs) {
       has_long_run
     }
   } by {
@@ -72,16 +72,22 @@ proof fn long_run_means_lies_on(
 }
 
 // The weld of `layer` that's left for `burst` to lie on, if that's in the layer `own`.
-fn weld_under(burst: Burst, own: Size, laid: [Placed], layer: Size, repairs: [Repair]) -> Coverage {
+fn weld_under(
+  burst: Burst,
+  own: Size,
+  earlier: [Placed],
+  layer: Size,
+  repairs: [Repair],
+) -> Coverage {
   claim every spot in burst.span.low..burst.span.high {
-    result.covers(spot) == layer_rules.finds_weld(burst, own, laid, layer, spot, repairs)
+    result.covers(spot) == layer_rules.finds_weld(burst, own, earlier, layer, spot, repairs)
   }
 
   var spans = List<Span>()
-  for at, entry in laid {
+  for at, entry in earlier {
     invariant every spot in burst.span.low..burst.span.high {
       (any span in spans { span.covers(spot) })
-        == layer_rules.finds_weld(burst, own, laid[..at], layer, spot, repairs)
+        == layer_rules.finds_weld(burst, own, earlier[..at], layer, spot, repairs)
     }
 
     lower = entry.burst
@@ -101,28 +107,28 @@ pub fn Pass.still_lies_under(
   self,
   burst: Burst,
   own: Size,
-  laid: [Placed],
+  earlier: [Placed],
   layer: Size,
   restart_overlap: Distance,
   repairs: [Repair],
 ) -> Bool {
   proved require every spot: Int {
-    @coverage.covers(spot) == layer_rules.was_welded(laid, layer, spot)
+    @coverage.covers(spot) == layer_rules.was_welded(earlier, layer, spot)
   }
 
-  claim result == layer_rules.lies_on(burst, own, laid, layer, restart_overlap, repairs)
+  claim result == layer_rules.lies_on(burst, own, earlier, layer, restart_overlap, repairs)
   claim if result { @lies_under(burst.span, restart_overlap) }
 
   // With no repairs, the burst would find all of the pass, and with some it can only find less.
-  proof long_run_means_lies_on(@coverage, burst, own, laid, layer, restart_overlap, [])
+  proof long_run_means_lies_on(@coverage, burst, own, earlier, layer, restart_overlap, [])
   if not @lies_under(burst.span, restart_overlap) { return false }
   near = repairs.filter(repair => repair.touches(burst.span))
   if near.is_empty() {
-    proof long_run_means_lies_on(@coverage, burst, own, laid, layer, restart_overlap, repairs)
+    proof long_run_means_lies_on(@coverage, burst, own, earlier, layer, restart_overlap, repairs)
     return true
   }
 
-  left = weld_under(burst, own, laid, layer, near)
-  proof long_run_means_lies_on(left, burst, own, laid, layer, restart_overlap, repairs)
+  left = weld_under(burst, own, earlier, layer, near)
+  proof long_run_means_lies_on(left, burst, own, earlier, layer, restart_overlap, repairs)
   left.runs.any(run => run.overlap(burst.span) > restart_overlap)
 }

@@ -9,25 +9,29 @@ import ./span { Distance, Span }
 import ./too_low { find_too_low }
 import ./unassigned { Unassigned }
 
-// The first pass is the root. `placed` has the passes' bursts in the order that they were laid, and
-// `laid` has those of them that make layers.
+// A seam's bursts, as they were welded. The order is the one in which they were laid.
 pub data Assembly {
-  passes: List<Pass> = [],
+  passes: List<Pass> = [],           // the bursts by pass, starting with the root
+  all_in_order: List<Placed> = [],   // the same bursts in one list, each with its layer
+  long_in_order: List<Placed> = [],  // just the long ones, which make the layers
   unassigned: List<Unassigned> = [],
-  placed: List<Placed> = [],
-  laid: List<Placed> = [],
 }
 
 spec fn Assembly.is_layered(self, overlap: Distance, repairs: [Repair]) -> Bool {
-  layer_rules.is_layered(@laid, overlap, repairs)
-    and layer_rules.are_passes_of(@passes.map(pass => pass.bursts), @laid, overlap, repairs)
+  layer_rules.is_layered(@long_in_order, overlap, repairs)
+    and layer_rules.are_passes_of(
+      @passes.map(pass => pass.bursts),
+      @long_in_order,
+      overlap,
+      repairs,
+    )
 }
 
 // Whether the bursts, taken in this order, each have the pass that the rule for layers gives them.
 spec fn Assembly.is_made_from(self, bursts: [Burst], overlap: Distance, repairs: [Repair]) -> Bool {
   @is_layered(overlap, repairs)
-    and layer_rules.lists_passes(@placed, @passes.map(pass => pass.bursts))
-    and layer_rules.keeps_order(@placed, @laid, bursts, overlap, repairs)
+    and layer_rules.lists_passes(@all_in_order, @passes.map(pass => pass.bursts))
+    and layer_rules.keeps_order(@all_in_order, @long_in_order, bursts, overlap, repairs)
 }
 
 spec fn without(bursts: [Burst], left_out: [Burst]) -> [Burst] {
@@ -47,7 +51,7 @@ spec fn would_be_too_low(
   any left_out: List<Burst> {
     (every other in left_out { others.has(other) }) and any trial: Assembly {
       trial.is_made_from(without(bursts, left_out), overlap, repairs)
-        and layer_rules.has_too_low(trial.placed, burst, overlap, repairs)
+        and layer_rules.has_too_low(trial.all_in_order, burst, overlap, repairs)
     }
   }
 }
@@ -63,7 +67,7 @@ pub spec fn Assembly.is_true_to(
   too_low = @unassigned.filter(entry => entry.reason == :too_low).map(entry => entry.burst)
   @is_made_from(without(bursts, too_low), overlap, repairs) and every entry in @unassigned {
     match entry.reason {
-      :stray => layer_rules.is_stray(entry.burst, @laid, overlap, repairs)
+      :stray => layer_rules.is_stray(entry.burst, @long_in_order, overlap, repairs)
       :too_low => would_be_too_low(entry.burst, bursts, too_low, overlap, repairs)
       :tack => not bursts.has(entry.burst)
       else => false
@@ -100,13 +104,18 @@ fn is_short(burst: Burst, restart_overlap: Distance) -> Bool {
 
 // The layer just above the highest pass that lies under `burst`.
 fn Assembly.layer_for(self, burst: Burst, restart_overlap: Distance, repairs: [Repair]) -> Size {
-  proved require layer_rules.lists_passes(@laid, @passes.map(pass => pass.bursts))
+  proved require layer_rules.lists_passes(@long_in_order, @passes.map(pass => pass.bursts))
   claim result <= @passes.size
   claim result == 0 or @passes[result - 1].lies_under(burst.span, restart_overlap)
-  claim layer_rules.is_on_top(Placed { burst, layer: result }, @laid, restart_overlap, repairs)
+  claim layer_rules.is_on_top(
+    Placed { burst, layer: result },
+    @long_in_order,
+    restart_overlap,
+    repairs,
+  )
 
   for layer, pass in reverse @passes {
-    if pass.still_lies_under(burst, layer, @laid, layer, restart_overlap, repairs) {
+    if pass.still_lies_under(burst, layer, @long_in_order, layer, restart_overlap, repairs) {
       return layer + 1
     }
   }
@@ -150,7 +159,7 @@ pub fn Assembly.list_tacks(edit self, tacks: [Burst]) {
 
 // Stacks up the bursts that are long enough to make layers, and leaves out the rest.
 fn stack(bursts: [Burst], restart_overlap: Distance, repairs: [Repair]) -> Assembly {
-  claim result.laid.map(entry => entry.burst)
+  claim result.long_in_order.map(entry => entry.burst)
     == bursts.filter(burst => layer_rules.is_long(burst, restart_overlap))
   claim result.is_layered(restart_overlap, repairs) and result.unassigned.is_empty()
   claim result.is_stacked(restart_overlap)
@@ -162,22 +171,22 @@ fn stack(bursts: [Burst], restart_overlap: Distance, repairs: [Repair]) -> Assem
 
   var assembly = Assembly {}
   for at, burst in bursts {
-    // Each burst so far is where the rule puts it. The next two tie `laid` to the passes.
-    invariant layer_rules.is_layered(assembly.laid, restart_overlap, repairs)
-    invariant every entry in assembly.laid {
+    // Each burst so far is where the rule puts it. The next two tie that list to the passes.
+    invariant layer_rules.is_layered(assembly.long_in_order, restart_overlap, repairs)
+    invariant every entry in assembly.long_in_order {
       entry.layer < assembly.passes.size and assembly.passes[entry.layer].bursts.has(entry.burst)
     }
 
     invariant every layer, pass in assembly.passes {
       every done in pass.bursts {
-        any entry in assembly.laid { entry.layer == layer and entry.burst == done }
+        any entry in assembly.long_in_order { entry.layer == layer and entry.burst == done }
       }
     }
 
     invariant assembly.is_stacked(restart_overlap)
     invariant if are_restarts(bursts, restart_overlap) { assembly.passes.size <= 1 }
     invariant every pass in assembly.passes {
-      every laid in pass.bursts { bursts[..at].has(laid) }
+      every done in pass.bursts { bursts[..at].has(done) }
     }
 
     invariant every other: Burst {
@@ -187,11 +196,11 @@ fn stack(bursts: [Burst], restart_overlap: Distance, repairs: [Repair]) -> Assem
 
     if is_short(burst, restart_overlap) { continue }
     layer = assembly.layer_for(burst, restart_overlap, repairs)
-    refilled = refill.refilled_by(burst, layer, assembly.laid, repairs)
+    refilled = refill.refilled_by(burst, layer, assembly.long_in_order, repairs)
     next = Placed { burst, layer, refills: refilled }
-    proof layer_rules.stays_layered(assembly.laid, next, restart_overlap, repairs)
+    proof layer_rules.stays_layered(assembly.long_in_order, next, restart_overlap, repairs)
     assembly.place(burst, layer)
-    assembly.laid.push(next)
+    assembly.long_in_order.push(next)
   }
 
   assembly
@@ -205,28 +214,30 @@ fn arrange(bursts: [Burst], restart_overlap: Distance, repairs: [Repair]) -> Ass
   claim result.is_made_from(bursts, restart_overlap, repairs)
   claim every entry in result.unassigned {
     entry.reason == :stray
-      and layer_rules.is_stray(entry.burst, result.laid, restart_overlap, repairs)
+      and layer_rules.is_stray(entry.burst, result.long_in_order, restart_overlap, repairs)
   }
 
   var assembly = stack(bursts, restart_overlap, repairs), next_long = 0
-  spec laid = assembly.laid
+  spec long_bursts = assembly.long_in_order
   for at, burst in bursts {
-    invariant assembly.laid == laid
+    invariant assembly.long_in_order == long_bursts
     invariant next_long == bursts[..at].count(done => layer_rules.is_long(done, restart_overlap))
-    invariant assembly.placed.map(entry => entry.burst)
-      == bursts[..at].filter(done => not layer_rules.is_stray(done, laid, restart_overlap, repairs))
+    invariant assembly.all_in_order.map(entry => entry.burst) == bursts[..at].filter(
+      done => not layer_rules.is_stray(done, long_bursts, restart_overlap, repairs)
+    )
     invariant layer_rules.lists_passes(
-      assembly.placed + laid[next_long..],
+      assembly.all_in_order + long_bursts[next_long..],
       assembly.passes.map(pass => pass.bursts),
     )
     invariant layer_rules.are_passes_of(
       assembly.passes.map(pass => pass.bursts),
-      laid,
+      long_bursts,
       restart_overlap,
       repairs,
     )
     invariant every entry in assembly.unassigned {
-      entry.reason == :stray and layer_rules.is_stray(entry.burst, laid, restart_overlap, repairs)
+      entry.reason == :stray
+        and layer_rules.is_stray(entry.burst, long_bursts, restart_overlap, repairs)
     }
 
     invariant assembly.is_stacked(restart_overlap)
@@ -240,20 +251,21 @@ fn arrange(bursts: [Burst], restart_overlap: Distance, repairs: [Repair]) -> Ass
         }
     }
 
-    // These steps make the proof of what `placed` holds steadier.
-    spec before = assembly.placed.map(entry => entry.burst)
-    spec is_stray = layer_rules.is_stray(burst, laid, restart_overlap, repairs)
+    // These steps make the proof of what `all_in_order` holds steadier.
+    spec before = assembly.all_in_order.map(entry => entry.burst)
+    spec is_stray = layer_rules.is_stray(burst, long_bursts, restart_overlap, repairs)
     prove bursts[..at + 1].filter(
-      done => not layer_rules.is_stray(done, laid, restart_overlap, repairs)
+      done => not layer_rules.is_stray(done, long_bursts, restart_overlap, repairs)
     ) == if is_stray { before } else { before + [burst] }
 
     if not is_short(burst, restart_overlap) {
-      prove laid[next_long].burst == burst
-      assembly.placed.push(assembly.laid[next_long])
+      prove long_bursts[next_long].burst == burst
+      assembly.all_in_order.push(assembly.long_in_order[next_long])
       next_long += 1
-    } else if layer_for_short(burst, assembly.laid, restart_overlap, repairs) is some(layer) {
+    } else if layer_for_short(burst, assembly.long_in_order, restart_overlap, repairs)
+        is some(layer) {
       assembly.place(burst, layer)
-      assembly.placed.push(Placed { burst, layer })
+      assembly.all_in_order.push(Placed { burst, layer })
     } else {
       assembly.unassigned.push(Unassigned { burst, reason: :stray })
     }
@@ -275,7 +287,7 @@ proof fn stays_too_low(
   require every other in before { after.has(other) }
   require trial.is_made_from(without(bursts, before), overlap, repairs)
   require would_be_too_low(burst, bursts, before, overlap, repairs)
-    or layer_rules.has_too_low(trial.placed, burst, overlap, repairs)
+    or layer_rules.has_too_low(trial.all_in_order, burst, overlap, repairs)
   claim would_be_too_low(burst, bursts, after, overlap, repairs)
 }
 
@@ -303,7 +315,7 @@ pub fn assemble(bursts: [Burst], restart_overlap: Distance, repairs: [Repair] = 
   claim if are_restarts(bursts, restart_overlap) { result.passes.size <= 1 }
 
   // A burst that lies on a higher pass never fills a gap beneath it.
-  claim layer_rules.has_none_too_low(result.placed, restart_overlap, repairs)
+  claim layer_rules.has_none_too_low(result.all_in_order, restart_overlap, repairs)
   claim result.is_true_to(bursts, restart_overlap, repairs)
 
   var too_low = List<Burst>()
@@ -315,7 +327,7 @@ pub fn assemble(bursts: [Burst], restart_overlap: Distance, repairs: [Repair] = 
 
     rest = bursts.filter(burst => not too_low.has(burst))
     var assembly = arrange(rest, restart_overlap, repairs)
-    found = find_too_low(assembly.placed, restart_overlap, repairs)
+    found = find_too_low(assembly.all_in_order, restart_overlap, repairs)
     if found.is_empty() {
       proof listing_loses_none(assembly.unassigned, too_low)
       assembly.unassigned += too_low.map(burst => Unassigned { burst, reason: :too_low })

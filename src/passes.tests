@@ -408,8 +408,8 @@ test "neither a repair nor its refill moves an earlier burst" (
   second = Int(last.head.number) + to_go / 5 + 1
   refill = weld(from - redo.overrun, to + redo.overrun, second + 1)
   after = assemble(earlier + [refill], overlap, [gouge(from, to, redo.pass, second)])
-  expect after.placed.filter(entry => entry.burst != refill).map(entry => entry.layer)
-    == assemble(earlier, overlap).placed.map(entry => entry.layer)
+  expect after.all_in_order.filter(entry => entry.burst != refill).map(entry => entry.layer)
+    == assemble(earlier, overlap).all_in_order.map(entry => entry.layer)
 }
 
 test "a refill doesn't take in a stray, though that's all that the repair took from" {
@@ -462,7 +462,7 @@ test "a short burst that lies wholly on a pass's long bursts never counts for a 
   }
 
   assembly = assemble(bursts, overlap, repairs)
-  for entry in assembly.placed {
+  for entry in assembly.all_in_order {
     short = entry.burst
     is_gouged = repairs.any(repair => repair.touches(short.span) and repair.time <= short.ended())
     if not is_short(short, overlap) or is_gouged { continue }
@@ -471,7 +471,7 @@ test "a short burst that lies wholly on a pass's long bursts never counts for a 
     })
 
     for higher in entry.layer + 1..assembly.passes.size {
-      long = assembly.laid.filter(other => other.layer == higher).map(other => other.burst)
+      long = assembly.long_in_order.filter(other => other.layer == higher).map(other => other.burst)
       expect not places.all(place => long.any(it => had_crossed(it, place, short.head.started)))
     }
   }

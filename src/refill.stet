@@ -4,25 +4,30 @@ import ./layer_rules { Placed }
 import ./repair { Repair }
 
 // The repairs that a long burst refills, if it goes in `layer`.
-pub fn refilled_by(burst: Burst, layer: Size, laid: [Placed], repairs: [Repair]) -> List<Repair> {
-  claim result == repairs.filter(repair => layer_rules.is_refill(burst, layer, laid, repair))
+pub fn refilled_by(
+  burst: Burst,
+  layer: Size,
+  earlier: [Placed],
+  repairs: [Repair],
+) -> List<Repair> {
+  claim result == repairs.filter(repair => layer_rules.is_refill(burst, layer, earlier, repair))
 
-  repairs.filter(repair => refills(burst, layer, laid, repair))
+  repairs.filter(repair => refills(burst, layer, earlier, repair))
 }
 
-fn refills(burst: Burst, layer: Size, laid: [Placed], repair: Repair) -> Bool {
-  claim result == layer_rules.is_refill(burst, layer, laid, repair)
+fn refills(burst: Burst, layer: Size, earlier: [Placed], repair: Repair) -> Bool {
+  claim result == layer_rules.is_refill(burst, layer, earlier, repair)
 
   if not repair.overlaps(burst.span) or repair.comes_after(burst) { return false }
   var cut = Set<Size>(), welded_again = Set<Size>()
-  for at, entry in laid {
+  for at, entry in earlier {
     invariant every below: Size {
       cut.has(below)
-        == any done in laid[..at] { done.layer == below and layer_rules.was_cut(done, repair) }
+        == any done in earlier[..at] { done.layer == below and layer_rules.was_cut(done, repair) }
     }
 
     invariant every below: Size {
-      welded_again.has(below) == layer_rules.is_welded_again(below, laid[..at], repair)
+      welded_again.has(below) == layer_rules.is_welded_again(below, earlier[..at], repair)
     }
 
     if not repair.overlaps(entry.burst.span) { continue }

@@ -169,14 +169,14 @@ fn finds_some_of(repair: Repair, earlier: [Repair], burst: Burst, layer: Size) -
 
 // Whether `repair` takes weld from any burst of the assembly, even an unassigned one.
 pub spec fn takes_weld(repair: Repair, earlier: [Repair], assembly: Assembly) -> Bool {
-  (any entry in assembly.placed { takes_some_of(repair, earlier, entry.burst, entry.layer) })
+  (any entry in assembly.all_in_order { takes_some_of(repair, earlier, entry.burst, entry.layer) })
     or any entry in assembly.unassigned { takes_some_of(repair, earlier, entry.burst, 0) }
 }
 
 fn finds_weld(repair: Repair, earlier: [Repair], assembly: Assembly) -> Bool {
   claim result == takes_weld(repair, earlier, assembly)
 
-  assembly.placed.any(entry => finds_some_of(repair, earlier, entry.burst, entry.layer))
+  assembly.all_in_order.any(entry => finds_some_of(repair, earlier, entry.burst, entry.layer))
     or assembly.unassigned.any(entry => finds_some_of(repair, earlier, entry.burst, 0))
 }
 

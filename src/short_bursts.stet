@@ -56,37 +56,38 @@ proof fn only_near_bursts_cover(
   short: Burst,
   layer: Size,
   near: [Placed],
-  placed: [Placed],
+  long_bursts: [Placed],
   repairs: [Repair],
 ) {
-  require every long in near { placed.has(long) }
-  require every long in placed {
+  require every long in near { long_bursts.has(long) }
+  require every long in long_bursts {
     if long.layer == layer and long.burst.span.touches(short.span) { near.has(long) }
   }
 
-  claim layer_rules.lies_wholly_on(short, layer, placed, repairs)
+  claim layer_rules.lies_wholly_on(short, layer, long_bursts, repairs)
     == layer_rules.lies_wholly_on(short, layer, near, repairs)
 }
 
 // The highest layer that covered all of a short burst when it was struck, or else the root.
-fn layer_under_short(short: Burst, placed: [Placed], repairs: [Repair]) -> Size {
-  claim result == 0 or layer_rules.lies_wholly_on(short, result, placed, repairs)
+fn layer_under_short(short: Burst, long_bursts: [Placed], repairs: [Repair]) -> Size {
+  claim result == 0 or layer_rules.lies_wholly_on(short, result, long_bursts, repairs)
   claim every layer: Size {
-    if layer_rules.lies_wholly_on(short, layer, placed, repairs) { layer <= result }
+    if layer_rules.lies_wholly_on(short, layer, long_bursts, repairs) { layer <= result }
   }
 
-  by_layer = placed.filter(long => long.burst.span.touches(short.span)).group_by(long => long.layer)
+  by_layer =
+    long_bursts.filter(long => long.burst.span.touches(short.span)).group_by(long => long.layer)
   prove every layer: Size {
-    layer_rules.lies_wholly_on(short, layer, placed, repairs)
+    layer_rules.lies_wholly_on(short, layer, long_bursts, repairs)
       == layer_rules.lies_wholly_on(short, layer, by_layer.get(layer) else [], repairs)
   } by {
-    only_near_bursts_cover(short, layer, by_layer.get(layer) else [], placed, repairs)
+    only_near_bursts_cover(short, layer, by_layer.get(layer) else [], long_bursts, repairs)
   }
 
   var highest: Size = 0
   for layer, near in by_layer {
     invariant every done: Size {
-      if layer_rules.lies_wholly_on(short, done, placed, repairs) {
+      if layer_rules.lies_wholly_on(short, done, long_bursts, repairs) {
         done <= highest or _rest.has(done)
       }
     }
@@ -102,17 +103,17 @@ fn layer_under_short(short: Burst, placed: [Placed], repairs: [Repair]) -> Size 
 // that did so later.
 fn layers_open_to(
   short: Burst,
-  placed: [Placed],
+  long_bursts: [Placed],
   restart_overlap: Distance,
   repairs: [Repair],
 ) -> (Size, Size) {
   claim every layer: Size {
     (result.0 <= layer <= result.1)
-      == layer_rules.fits_in(short, layer, placed, restart_overlap, repairs)
+      == layer_rules.fits_in(short, layer, long_bursts, restart_overlap, repairs)
   }
 
-  var lowest = layer_under_short(short, placed, repairs), highest = Size.largest()
-  for other in placed {
+  var lowest = layer_under_short(short, long_bursts, repairs), highest = Size.largest()
+  for other in long_bursts {
     if contact(other, short, restart_overlap, repairs) != :runs_across { continue }
     if other.burst.passed_before(short) {
       lowest = max(lowest, other.layer)
@@ -132,22 +133,22 @@ const longest_rest = 5m
 // own spell of work come first, since a welder who follows this one has to stop and start here too.
 pub fn layer_for_short(
   short: Burst,
-  placed: [Placed],
+  long_bursts: [Placed],
   restart_overlap: Distance,
   repairs: [Repair],
 ) -> Size? {
   claim if result is some(layer) {
-    layer_rules.is_stutter_of(short, placed, layer, restart_overlap, repairs)
+    layer_rules.is_stutter_of(short, long_bursts, layer, restart_overlap, repairs)
   }
 
   claim if result is none {
-    every other in placed {
-      not layer_rules.could_join(short, other, placed, restart_overlap, repairs)
+    every other in long_bursts {
+      not layer_rules.could_join(short, other, long_bursts, restart_overlap, repairs)
     }
   }
 
-  (lowest, highest) = layers_open_to(short, placed, restart_overlap, repairs)
-  neighbours = placed.filter(other => {
+  (lowest, highest) = layers_open_to(short, long_bursts, restart_overlap, repairs)
+  neighbours = long_bursts.filter(other => {
     lowest <= other.layer <= highest
       and contact(other, short, restart_overlap, repairs) == :stops_near
   })

@@ -4,7 +4,6 @@ import ./coverage { Coverage }
 import ./heat { Stretch, StretchLength }
 import ./layer_rules
 import ./limits { Band, SeamLimits }
-import ./pass { Pass }
 import ./passes { Assembly }
 import ./remnant { Remains }
 import ./removal
@@ -212,12 +211,10 @@ fn lengths_in_doubt(unassigned: [Unassigned]) -> Coverage {
   )
 }
 
-// The result has at least `pass_count` passes, even if nobody welded them. It lists the tacks with
-// the strays, so that repairs treat them alike.
+// Lists the tacks with the strays, so that repairs treat them alike.
 fn assemble_seam(
   bursts: [Burst],
   tack_welds: [Burst],
-  pass_count: Size,
   overlap: Distance,
   repairs: [Repair],
 ) -> Assembly {
@@ -235,12 +232,10 @@ fn assemble_seam(
     if entry.reason == :tack { tack_welds.has(entry.burst) }
   }
 
-  claim result.passes.size >= pass_count
   claim result.is_true_to(bursts, overlap, repairs)
     and layer_rules.has_none_too_low(result.all_in_order, overlap, repairs)
 
   var assembly = passes.assemble(bursts, overlap, repairs)
-  while assembly.passes.size < pass_count { assembly.passes.push(Pass()) }
   assembly.list_tacks(tack_welds)
 
   assembly
@@ -274,7 +269,7 @@ fn check_seam(
   screened = screening.screen(bursts, allowed.length + overlap, disputed)
   separated = tacks.separate(screened.kept, settings.longest_tack)
   order = weld_order.bottom_up(separated.others)
-  assembly = assemble_seam(order, separated.tacks, allowed.bands.size, overlap, repairs)
+  assembly = assemble_seam(order, separated.tacks, overlap, repairs)
   survivors = removal.survivors(assembly, allowed.bands.size, repairs)
   unassigned = copy screened.unassigned + copy survivors.unassigned
   prove screened.unassigned.filter(entry => entry.reason is :stray | :too_low | :tack).size == 0

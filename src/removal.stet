@@ -33,14 +33,16 @@ fn has_nothing_left(burst: Burst, layer: Size, repairs: [Repair]) -> Bool {
 pub data Survivors { passes: List<List<Burst>>, unassigned: List<Unassigned> }
 
 // Whether each pass has just its bursts that have something left. The only passes to go are empty
-// ones at the top, beyond the first `pass_count`.
+// ones at the top, beyond the first `pass_count`, and any that are added to make up that count are
+// empty.
 pub spec fn are_passes_left(
   passes: [List<Burst>],
   assembly: Assembly,
   pass_count: Int,
   repairs: [Repair],
 ) -> Bool {
-  pass_count <= passes.size <= assembly.passes.size
+  pass_count <= passes.size <= max(assembly.passes.size, pass_count)
+    and (every layer in assembly.passes.size..passes.size { passes[layer].size == 0 })
     and (passes.size == pass_count or passes.last() is some(top) and top.size > 0)
     and every layer, pass in assembly.passes {
       left = pass.bursts.filter(burst => not is_gone(burst, layer, repairs))
@@ -91,9 +93,9 @@ fn split(bursts: [Burst], layer: Size, repairs: [Repair]) -> (List<Burst>, List<
   (left, removed)
 }
 
-// `pass_count` is how many passes the limits call for.
+// The result has at least the `pass_count` passes that the limits call for, even if nobody welded
+// them.
 pub fn survivors(assembly: Assembly, pass_count: Size, repairs: [Repair]) -> Survivors {
-  proved require pass_count <= assembly.passes.size
   proved require every entry in assembly.unassigned { entry.reason is :stray | :too_low | :tack }
   claim every burst: Burst {
     result.passes.sum(pass => pass.count_of(burst))
@@ -134,6 +136,7 @@ pub fn survivors(assembly: Assembly, pass_count: Size, repairs: [Repair]) -> Sur
   }
 
   while passes.size > pass_count and passes[passes.size - 1].is_empty() { _ = passes.pop() }
+  passes.grow_to(pass_count, [])
 
   Survivors { passes, unassigned }
 }

@@ -277,7 +277,7 @@ pub spec fn is_stray(burst: Burst, long_bursts: [Placed], overlap: Int, repairs:
 }
 
 // Whether the passes hold the bursts of `long_bursts`, each in its layer, and otherwise only
-// stutters.
+// stutters. None of them is empty.
 pub spec fn are_passes_of(
   passes: [List<Burst>],
   long_bursts: [Placed],
@@ -288,7 +288,7 @@ pub spec fn are_passes_of(
     entry.layer < passes.size and passes[entry.layer].has(entry.burst)
   })
     and every layer, pass in passes {
-      every burst in pass {
+      pass.size > 0 and every burst in pass {
         if is_long(burst, overlap) {
           any entry in long_bursts { entry.layer == layer and entry.burst == burst }
         } else {

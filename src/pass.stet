@@ -71,6 +71,26 @@ proof fn long_run_means_lies_on(
   }
 }
 
+// Repairs only take weld away, so a burst that lies on what's left of a pass overlaps the whole.
+pub proof fn lying_on_means_overlap(
+  pass: Pass,
+  burst: Burst,
+  earlier: [Placed],
+  layer: Int,
+  overlap: Distance,
+  repairs: [Repair],
+) {
+  require layer_rules.lies_on(burst, layer, earlier, layer, overlap, repairs)
+  require every entry in earlier {
+    if entry.layer == layer { pass.bursts.has(entry.burst) }
+  }
+
+  claim pass.lies_under(burst.span, overlap)
+
+  spec whole = pass.bursts.map(done => Placed { burst: done, layer: 0 })
+  long_run_means_lies_on(pass.coverage, burst, 0, whole, 0, overlap, [])
+}
+
 // The weld of `layer` that's left for `burst` to lie on, if that's in the layer `own`.
 fn weld_under(
   burst: Burst,

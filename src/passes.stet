@@ -1,7 +1,7 @@
 // Assembles one seam's bursts into layered passes.
 import ./burst { Burst }
 import ./layer_rules { Placed }
-import ./pass { Pass }
+import ./pass { Pass, lying_on_means_overlap }
 import ./refill
 import ./repair { Repair }
 import ./short_bursts { layer_for_short }
@@ -80,13 +80,6 @@ pub spec fn Assembly.times_listed(self, burst: Burst) -> Int {
     + @unassigned.count(entry => entry.burst == burst)
 }
 
-// Whether each pass after the root has a burst that overlaps the pass below by more than `overlap`.
-spec fn Assembly.is_stacked(self, overlap: Distance) -> Bool {
-  every layer in 1..@passes.size {
-    any burst in @passes[layer].bursts { @passes[layer - 1].lies_under(burst.span, overlap) }
-  }
-}
-
 // Whether each burst carries the weld on at one end or the other, going back over no more than
 // `overlap` of it.
 spec fn are_restarts(bursts: [Burst], overlap: Distance) -> Bool {
@@ -128,15 +121,6 @@ fn Assembly.place(edit self, burst: Burst, layer: Size) {
     @times_listed(other) == (old self).times_listed(other) + if other == burst { 1 } else { 0 }
   }
 
-  // Weld that's added takes nothing from under the passes above it.
-  claim every i in 0..(old @passes).size {
-    every span: Span {
-      every overlap: Distance {
-        if (old @passes)[i].lies_under(span, overlap) { @passes[i].lies_under(span, overlap) }
-      }
-    }
-  }
-
   if layer == @passes.size { @passes.push(Pass()) }
   @passes[layer].add(burst)
 }
@@ -162,7 +146,6 @@ fn stack(bursts: [Burst], restart_overlap: Distance, repairs: [Repair]) -> Assem
   claim result.long_in_order.map(entry => entry.burst)
     == bursts.filter(burst => layer_rules.is_long(burst, restart_overlap))
   claim result.is_layered(restart_overlap, repairs) and result.unassigned.is_empty()
-  claim result.is_stacked(restart_overlap)
   claim if are_restarts(bursts, restart_overlap) { result.passes.size <= 1 }
   claim every burst: Burst {
     result.times_listed(burst)
@@ -178,12 +161,11 @@ fn stack(bursts: [Burst], restart_overlap: Distance, repairs: [Repair]) -> Assem
     }
 
     invariant every layer, pass in assembly.passes {
-      every done in pass.bursts {
+      pass.bursts.size > 0 and every done in pass.bursts {
         any entry in assembly.long_in_order { entry.layer == layer and entry.burst == done }
       }
     }
 
-    invariant assembly.is_stacked(restart_overlap)
     invariant if are_restarts(bursts, restart_overlap) { assembly.passes.size <= 1 }
     invariant every pass in assembly.passes {
       every done in pass.bursts { bursts[..at].has(done) }
@@ -209,7 +191,6 @@ fn stack(bursts: [Burst], restart_overlap: Distance, repairs: [Repair]) -> Assem
 // Stacks up the long bursts, and then has the short ones join them.
 fn arrange(bursts: [Burst], restart_overlap: Distance, repairs: [Repair]) -> Assembly {
   claim every burst: Burst { result.times_listed(burst) == bursts.count_of(burst) }
-  claim result.is_stacked(restart_overlap)
   claim if are_restarts(bursts, restart_overlap) { result.passes.size <= 1 }
   claim result.is_made_from(bursts, restart_overlap, repairs)
   claim every entry in result.unassigned {
@@ -240,7 +221,6 @@ fn arrange(bursts: [Burst], restart_overlap: Distance, repairs: [Repair]) -> Ass
         and layer_rules.is_stray(entry.burst, long_bursts, restart_overlap, repairs)
     }
 
-    invariant assembly.is_stacked(restart_overlap)
     invariant if are_restarts(bursts, restart_overlap) { assembly.passes.size <= 1 }
     invariant every other: Burst {
       assembly.times_listed(other)
@@ -311,7 +291,6 @@ pub fn assemble(bursts: [Burst], restart_overlap: Distance, repairs: [Repair] = 
   claim every burst: Burst { result.times_listed(burst) == bursts.count_of(burst) }
 
   // A short overlap at a restart never counts as a new layer.
-  claim result.is_stacked(restart_overlap)
   claim if are_restarts(bursts, restart_overlap) { result.passes.size <= 1 }
 
   // A burst that lies on a higher pass never fills a gap beneath it.
@@ -341,5 +320,36 @@ pub fn assemble(bursts: [Burst], restart_overlap: Distance, repairs: [Repair] = 
     } by {
       stays_too_low(burst, bursts, before, too_low, assembly, restart_overlap, repairs)
     }
+  }
+}
+
+// Each pass after the root has a burst that overlaps the pass below by more than a restart would.
+// `assemble` claims what this requires.
+pub proof fn each_pass_lies_on_the_last(
+  assembly: Assembly,
+  bursts: [Burst],
+  overlap: Distance,
+  repairs: [Repair],
+  layer: Size,
+) {
+  require assembly.is_true_to(bursts, overlap, repairs), 0 < layer < assembly.passes.size
+  claim any burst in assembly.passes[layer].bursts {
+    assembly.passes[layer - 1].lies_under(burst.span, overlap)
+  }
+
+  spec (long_bursts, below) = (assembly.long_in_order, layer - 1)
+  prove assembly.passes[layer].bursts.has(assembly.passes[layer].bursts[0])
+  prove any entry in long_bursts { entry.layer == layer }
+  prove every at, entry in long_bursts {
+    if entry.layer == layer { assembly.passes[below].lies_under(entry.burst.span, overlap) }
+  } by {
+    lying_on_means_overlap(
+      assembly.passes[below],
+      entry.burst,
+      long_bursts[..at],
+      below,
+      overlap,
+      repairs,
+    )
   }
 }

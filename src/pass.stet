@@ -24,6 +24,20 @@ pub fn Pass.add(edit self, burst: Burst) {
   @bursts.push(burst)
 }
 
+pub spec fn times_in(passes: [Pass], burst: Burst) -> Int {
+  passes.sum(pass => pass.bursts.count_of(burst))
+}
+
+// Begins a new pass if `layer` is just above the top one.
+pub fn add_to_layer(edit passes: List<Pass>, burst: Burst, layer: Size) {
+  claim every other: Burst {
+    times_in(passes, other) == times_in(old passes, other) + if other == burst { 1 } else { 0 }
+  }
+
+  if layer == passes.size { passes.push(Pass()) }
+  passes[layer].add(burst)
+}
+
 // Whether `span` overlaps the pass by more than a restart would. Each run is measured by itself,
 // since a burst that closes a gap has a short overlap at both of its ends.
 pub fn Pass.lies_under(self, span: Span, restart_overlap: Distance) -> Bool {

@@ -1,11 +1,11 @@
 // Assembles one seam's bursts into layered passes.
 import ./burst { Burst }
 import ./layer_rules { Placed }
-import ./pass { Pass, lying_on_means_overlap }
-import ./refill
+import ./pass { Pass, add_to_layer, lying_on_means_overlap, times_in }
 import ./repair { Repair }
 import ./short_bursts { layer_for_short }
 import ./span { Distance, Span }
+import ./stacking { Stack, are_restarts, is_short, stack }
 import ./too_low { find_too_low }
 import ./unassigned { Unassigned }
 
@@ -17,20 +17,12 @@ pub data Assembly {
   unassigned: List<Unassigned> = [],
 }
 
-spec fn Assembly.is_layered(self, overlap: Distance, repairs: [Repair]) -> Bool {
-  layer_rules.is_layered(@long_in_order, overlap, repairs)
-    and layer_rules.are_passes_of(
-      @passes.map(pass => pass.bursts),
-      @long_in_order,
-      overlap,
-      repairs,
-    )
-}
-
 // Whether the bursts, taken in this order, each have the pass that the rule for layers gives them.
 spec fn Assembly.is_made_from(self, bursts: [Burst], overlap: Distance, repairs: [Repair]) -> Bool {
-  @is_layered(overlap, repairs)
-    and layer_rules.lists_passes(@all_in_order, @passes.map(pass => pass.bursts))
+  passes = @passes.map(pass => pass.bursts)
+  layer_rules.is_layered(@long_in_order, overlap, repairs)
+    and layer_rules.are_passes_of(passes, @long_in_order, overlap, repairs)
+    and layer_rules.lists_passes(@all_in_order, passes)
     and layer_rules.keeps_order(@all_in_order, @long_in_order, bursts, overlap, repairs)
 }
 
@@ -76,53 +68,7 @@ pub spec fn Assembly.is_true_to(
 }
 
 pub spec fn Assembly.times_listed(self, burst: Burst) -> Int {
-  @passes.sum(pass => pass.bursts.count_of(burst))
-    + @unassigned.count(entry => entry.burst == burst)
-}
-
-// Whether each burst carries the weld on at one end or the other, going back over no more than
-// `overlap` of it.
-spec fn are_restarts(bursts: [Burst], overlap: Distance) -> Bool {
-  every at, next in bursts {
-    (every earlier in bursts[..at] { earlier.span.high - next.span.low <= overlap })
-      or (every earlier in bursts[..at] { next.span.high - earlier.span.low <= overlap })
-  }
-}
-
-// A burst this short overlaps everything by no more than a restart would, so where it lies can't
-// show which layer it's in.
-fn is_short(burst: Burst, restart_overlap: Distance) -> Bool {
-  burst.span.length() <= restart_overlap
-}
-
-// The layer just above the highest pass that lies under `burst`.
-fn Assembly.layer_for(self, burst: Burst, restart_overlap: Distance, repairs: [Repair]) -> Size {
-  proved require layer_rules.lists_passes(@long_in_order, @passes.map(pass => pass.bursts))
-  claim result <= @passes.size
-  claim result == 0 or @passes[result - 1].lies_under(burst.span, restart_overlap)
-  claim layer_rules.is_on_top(
-    Placed { burst, layer: result },
-    @long_in_order,
-    restart_overlap,
-    repairs,
-  )
-
-  for layer, pass in reverse @passes {
-    if pass.still_lies_under(burst, layer, @long_in_order, layer, restart_overlap, repairs) {
-      return layer + 1
-    }
-  }
-
-  0
-}
-
-fn Assembly.place(edit self, burst: Burst, layer: Size) {
-  claim every other: Burst {
-    @times_listed(other) == (old self).times_listed(other) + if other == burst { 1 } else { 0 }
-  }
-
-  if layer == @passes.size { @passes.push(Pass()) }
-  @passes[layer].add(burst)
+  times_in(@passes, burst) + @unassigned.count(entry => entry.burst == burst)
 }
 
 pub fn Assembly.list_tacks(edit self, tacks: [Burst]) {
@@ -141,53 +87,6 @@ pub fn Assembly.list_tacks(edit self, tacks: [Burst]) {
   @unassigned += tacks.map(burst => Unassigned { burst, reason: :tack })
 }
 
-// Stacks up the bursts that are long enough to make layers, and leaves out the rest.
-fn stack(bursts: [Burst], restart_overlap: Distance, repairs: [Repair]) -> Assembly {
-  claim result.long_in_order.map(entry => entry.burst)
-    == bursts.filter(burst => layer_rules.is_long(burst, restart_overlap))
-  claim result.is_layered(restart_overlap, repairs) and result.unassigned.is_empty()
-  claim if are_restarts(bursts, restart_overlap) { result.passes.size <= 1 }
-  claim every burst: Burst {
-    result.times_listed(burst)
-      == if is_short(burst, restart_overlap) { 0 } else { bursts.count_of(burst) }
-  }
-
-  var assembly = Assembly {}
-  for at, burst in bursts {
-    // Each burst so far is where the rule puts it. The next two tie that list to the passes.
-    invariant layer_rules.is_layered(assembly.long_in_order, restart_overlap, repairs)
-    invariant every entry in assembly.long_in_order {
-      entry.layer < assembly.passes.size and assembly.passes[entry.layer].bursts.has(entry.burst)
-    }
-
-    invariant every layer, pass in assembly.passes {
-      pass.bursts.size > 0 and every done in pass.bursts {
-        any entry in assembly.long_in_order { entry.layer == layer and entry.burst == done }
-      }
-    }
-
-    invariant if are_restarts(bursts, restart_overlap) { assembly.passes.size <= 1 }
-    invariant every pass in assembly.passes {
-      every done in pass.bursts { bursts[..at].has(done) }
-    }
-
-    invariant every other: Burst {
-      assembly.times_listed(other)
-        == if is_short(other, restart_overlap) { 0 } else { bursts[..at].count_of(other) }
-    }
-
-    if is_short(burst, restart_overlap) { continue }
-    layer = assembly.layer_for(burst, restart_overlap, repairs)
-    refilled = refill.refilled_by(burst, layer, assembly.long_in_order, repairs)
-    next = Placed { burst, layer, refills: refilled }
-    proof layer_rules.stays_layered(assembly.long_in_order, next, restart_overlap, repairs)
-    assembly.place(burst, layer)
-    assembly.long_in_order.push(next)
-  }
-
-  assembly
-}
-
 // Stacks up the long bursts, and then has the short ones join them.
 fn arrange(bursts: [Burst], restart_overlap: Distance, repairs: [Repair]) -> Assembly {
   claim every burst: Burst { result.times_listed(burst) == bursts.count_of(burst) }
@@ -198,7 +97,8 @@ fn arrange(bursts: [Burst], restart_overlap: Distance, repairs: [Repair]) -> Ass
       and layer_rules.is_stray(entry.burst, result.long_in_order, restart_overlap, repairs)
   }
 
-  var assembly = stack(bursts, restart_overlap, repairs), next_long = 0
+  Stack { passes, long_in_order } = take stack(bursts, restart_overlap, repairs)
+  var assembly = Assembly { passes, long_in_order }, next_long = 0
   spec long_bursts = assembly.long_in_order
   for at, burst in bursts {
     invariant assembly.long_in_order == long_bursts
@@ -244,7 +144,7 @@ fn arrange(bursts: [Burst], restart_overlap: Distance, repairs: [Repair]) -> Ass
       next_long += 1
     } else if layer_for_short(burst, assembly.long_in_order, restart_overlap, repairs)
         is some(layer) {
-      assembly.place(burst, layer)
+      add_to_layer(edit assembly.passes, burst, layer)
       assembly.all_in_order.push(Placed { burst, layer })
     } else {
       assembly.unassigned.push(Unassigned { burst, reason: :stray })

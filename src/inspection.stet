@@ -1,10 +1,10 @@
 // Checks every seam in the limits against the bursts that were recorded.
+import ./assembly { Assembly, assemble }
 import ./burst { Burst, BurstId }
 import ./coverage { Coverage }
 import ./heat { Stretch, StretchLength }
 import ./layer_rules
 import ./limits { Band, SeamLimits }
-import ./passes { Assembly }
 import ./remnant { Remains }
 import ./removal
 import ./repair { Repair }
@@ -235,7 +235,7 @@ fn assemble_seam(
   claim result.is_true_to(bursts, overlap, repairs)
     and layer_rules.has_none_too_low(result.all_in_order, overlap, repairs)
 
-  var assembly = passes.assemble(bursts, overlap, repairs)
+  var assembly = assemble(bursts, overlap, repairs)
   assembly.list_tacks(tack_welds)
 
   assembly

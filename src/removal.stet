@@ -1,6 +1,6 @@
 // What repairs do to an assembly: which bursts they remove, and which of them find nothing to take.
+import ./assembly { Assembly }
 import ./burst { Burst }
-import ./passes { Assembly }
 import ./remnant
 import ./repair { Repair }
 import ./unassigned { Unassigned }

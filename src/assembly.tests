@@ -1,5 +1,6 @@
 import ./burst { Head }
 import ./fixtures { gouge, weld }
+import ./span { Span }
 
 const overlap = 200  // 20 mm
 

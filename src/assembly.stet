@@ -1,10 +1,11 @@
-// Assembles one seam's bursts into layered passes.
+// Assembles one seam's bursts into layered passes. The long ones are stacked, the short ones join
+// them, and that's done again without any that turn out to be too low.
 import ./burst { Burst }
 import ./layer_rules { Placed }
 import ./pass { Pass, add_to_layer, lying_on_means_overlap, times_in }
 import ./repair { Repair }
 import ./short_bursts { layer_for_short }
-import ./span { Distance, Span }
+import ./span { Distance }
 import ./stacking { Stack, are_restarts, is_short, stack }
 import ./too_low { find_too_low }
 import ./unassigned { Unassigned }

@@ -72,22 +72,6 @@ pub spec fn Assembly.times_listed(self, burst: Burst) -> Int {
   times_in(@passes, burst) + @unassigned.count(entry => entry.burst == burst)
 }
 
-pub fn Assembly.list_tacks(edit self, tacks: [Burst]) {
-  claim every burst: Burst {
-    @times_listed(burst) == (old self).times_listed(burst) + tacks.count_of(burst)
-  }
-
-  claim every burst in tacks { @unassigned.has(Unassigned { burst, reason: :tack }) }
-  claim every entry in @unassigned {
-    (old @unassigned).has(entry) or (entry.reason == :tack and tacks.has(entry.burst))
-  }
-
-  claim @unassigned.filter(entry => entry.reason == :too_low)
-    == (old @unassigned).filter(entry => entry.reason == :too_low)
-
-  @unassigned += tacks.map(burst => Unassigned { burst, reason: :tack })
-}
-
 // Stacks up the long bursts, and then has the short ones join them.
 fn arrange(bursts: [Burst], restart_overlap: Distance, repairs: [Repair]) -> Assembly {
   claim every burst: Burst { result.times_listed(burst) == bursts.count_of(burst) }
@@ -172,24 +156,56 @@ proof fn stays_too_low(
   claim would_be_too_low(burst, bursts, after, overlap, repairs)
 }
 
-// Once they're listed after the strays, the bursts that are too low can be told from them.
-proof fn listing_loses_none(strays: [Unassigned], too_low: [Burst]) {
-  require every entry in strays { entry.reason == :stray }
-
-  spec listed = too_low.map(burst => Unassigned { burst, reason: :too_low })
-  claim (strays + listed).filter(entry => entry.reason == :too_low).map(entry => entry.burst)
-    == too_low
-  claim every burst: Burst {
-    listed.count(entry => entry.burst == burst) == too_low.count_of(burst)
+// Lists the bursts that are in no pass, so that each can still be told by its reason.
+fn list_loose(strays: [Unassigned], too_low: [Burst], tacks: [Burst]) -> List<Unassigned> {
+  proved require every entry in strays { entry.reason == :stray }
+  claim result.filter(entry => entry.reason == :too_low).map(entry => entry.burst) == too_low
+  claim every burst in tacks { result.has(Unassigned { burst, reason: :tack }) }
+  claim every entry in result {
+    match entry.reason {
+      :too_low => too_low.has(entry.burst)
+      :tack => tacks.has(entry.burst)
+      else => strays.has(entry)
+    }
   }
+
+  claim every burst: Burst {
+    result.count(entry => entry.burst == burst)
+      == strays.count(entry => entry.burst == burst)
+        + too_low.count_of(burst)
+        + tacks.count_of(burst)
+  }
+
+  strays
+    + too_low.map(burst => Unassigned { burst, reason: :too_low })
+    + tacks.map(burst => Unassigned { burst, reason: :tack })
 }
 
 // Takes the bursts in the order that they were laid. One that's too low can have no part in where
 // the others go, so they're arranged again without it. Removed weld has no part in where later ones
-// go, but the passes still hold it.
-pub fn assemble(bursts: [Burst], restart_overlap: Distance, repairs: [Repair] = []) -> Assembly {
+// go, but the passes still hold it. Tacks have no part in where any burst goes.
+pub fn assemble(
+  bursts: [Burst],
+  restart_overlap: Distance,
+  repairs: [Repair] = [],
+  tacks: [Burst] = [],
+) -> Assembly {
+  proved require every burst in tacks { not bursts.has(burst) }
+
   // Every burst belongs to exactly one pass or is listed as unassigned.
-  claim every burst: Burst { result.times_listed(burst) == bursts.count_of(burst) }
+  claim every burst: Burst {
+    result.times_listed(burst) == bursts.count_of(burst) + tacks.count_of(burst)
+  }
+
+  // A tack is in no pass, and is listed as one. No other burst is.
+  claim every pass in result.passes {
+    every burst in pass.bursts { bursts.has(burst) }
+  }
+
+  claim every burst in tacks { result.unassigned.has(Unassigned { burst, reason: :tack }) }
+  claim every entry in result.unassigned {
+    if entry.reason == :tack { tacks.has(entry.burst) }
+  }
 
   // A short overlap at a restart never counts as a new layer.
   claim if are_restarts(bursts, restart_overlap) { result.passes.size <= 1 }
@@ -206,12 +222,10 @@ pub fn assemble(bursts: [Burst], restart_overlap: Distance, repairs: [Repair] = 
     }
 
     rest = bursts.filter(burst => not too_low.has(burst))
-    var assembly = arrange(rest, restart_overlap, repairs)
+    assembly = arrange(rest, restart_overlap, repairs)
     found = find_too_low(assembly.all_in_order, restart_overlap, repairs)
     if found.is_empty() {
-      proof listing_loses_none(assembly.unassigned, too_low)
-      assembly.unassigned += too_low.map(burst => Unassigned { burst, reason: :too_low })
-      return assembly
+      return Assembly { ..assembly, unassigned: list_loose(assembly.unassigned, too_low, tacks) }
     }
 
     spec before = too_low

@@ -211,36 +211,6 @@ fn lengths_in_doubt(unassigned: [Unassigned]) -> Coverage {
   )
 }
 
-// Lists the tacks with the strays, so that repairs treat them alike.
-fn assemble_seam(
-  bursts: [Burst],
-  tack_welds: [Burst],
-  overlap: Distance,
-  repairs: [Repair],
-) -> Assembly {
-  proved require every burst in tack_welds { not bursts.has(burst) }
-  claim every burst: Burst {
-    result.times_listed(burst) == bursts.count_of(burst) + tack_welds.count_of(burst)
-  }
-
-  claim every pass in result.passes {
-    every burst in pass.bursts { bursts.has(burst) }
-  }
-
-  claim every burst in tack_welds { result.unassigned.has(Unassigned { burst, reason: :tack }) }
-  claim every entry in result.unassigned {
-    if entry.reason == :tack { tack_welds.has(entry.burst) }
-  }
-
-  claim result.is_true_to(bursts, overlap, repairs)
-    and layer_rules.has_none_too_low(result.all_in_order, overlap, repairs)
-
-  var assembly = assemble(bursts, overlap, repairs)
-  assembly.list_tacks(tack_welds)
-
-  assembly
-}
-
 fn check_seam(
   number: u32,
   bursts: [Burst],
@@ -269,7 +239,7 @@ fn check_seam(
   screened = screening.screen(bursts, allowed.length + overlap, disputed)
   separated = tacks.separate(screened.kept, settings.longest_tack)
   order = weld_order.bottom_up(separated.others)
-  assembly = assemble_seam(order, separated.tacks, overlap, repairs)
+  assembly = assemble(order, overlap, repairs, separated.tacks)
   survivors = removal.survivors(assembly, allowed.bands.size, repairs)
   unassigned = copy screened.unassigned + copy survivors.unassigned
   prove screened.unassigned.filter(entry => entry.reason is :stray | :too_low | :tack).size == 0

@@ -11,7 +11,7 @@ import ./repair { Repair }
 import ./screening
 import ./span { Distance, Span }
 import ./tacks
-import ./unassigned { Unassigned }
+import ./unassigned { Unassigned, loose_layer }
 import ./weld_order
 
 pub data Settings {
@@ -146,13 +146,14 @@ spec fn Seam.lists_tacks(self, longest: Distance?) -> Bool {
   found = @kept.filter(burst => tacks.is_tack(burst, @kept, longest))
   (every entry in @unassigned {
     if entry.reason == :tack {
-      found.has(entry.burst) and not removal.is_gone(entry.burst, 0, @repairs)
+      found.has(entry.burst) and not removal.is_gone(entry.burst, loose_layer, @repairs)
     }
   })
     and every burst in found {
       any entry in @unassigned {
         entry.burst == burst
-          and entry.reason == if removal.is_gone(burst, 0, @repairs) { :removed } else { :tack }
+          and entry.reason
+            == if removal.is_gone(burst, loose_layer, @repairs) { :removed } else { :tack }
       }
     }
 }
@@ -179,7 +180,8 @@ spec fn Seam.is_fairly_screened(self, overlap: Distance) -> Bool {
     and (every burst: Burst { @assembly.times_listed(burst) == @kept.count_of(burst) })
     and removal.are_fairly_removed(@unassigned, @assembly, @repairs)
     and every entry in @unassigned {
-      entry.reason is :stray | :too_low | :tack | :removed
+      entry.is_loose()
+        or entry.reason == :removed
         or screening.is_fairly_set_aside(entry, @kept, @unassigned, @length + overlap)
     }
 }
@@ -242,7 +244,7 @@ fn check_seam(
   assembly = assemble(order, overlap, repairs, separated.tacks)
   survivors = removal.survivors(assembly, allowed.bands.size, repairs)
   unassigned = copy screened.unassigned + copy survivors.unassigned
-  prove screened.unassigned.filter(entry => entry.reason is :stray | :too_low | :tack).size == 0
+  prove screened.unassigned.filter(entry => entry.is_loose()).size == 0
   prove removal.are_fairly_removed(unassigned, assembly, repairs)
   in_doubt = lengths_in_doubt(unassigned)
 

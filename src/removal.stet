@@ -3,10 +3,15 @@ import ./assembly { Assembly }
 import ./burst { Burst }
 import ./remnant
 import ./repair { Repair }
-import ./unassigned { Unassigned }
+import ./unassigned { Unassigned, loose_layer }
 
-// Whether repairs took all of a burst in this layer. An unassigned burst may be in any layer, so it
-// counts as being in the lowest.
+// The code and its claims share `loose_layer`, so this says what it has to mean.
+pub proof fn only_pass_1_takes_a_loose_burst(repair: Repair, burst: Burst) {
+  claim remnant.takes_from(repair, burst, loose_layer)
+    == (repair.pass == 1 and not remnant.is_later(burst, repair))
+}
+
+// Whether repairs took all of a burst in this layer.
 pub spec fn is_gone(burst: Burst, layer: Int, repairs: [Repair]) -> Bool {
   opaque
 
@@ -50,15 +55,15 @@ pub spec fn are_passes_left(
     }
 }
 
-// Whether a burst is listed as removed only if it's gone, and the other unassigned ones are as they
+// Whether a burst is listed as removed only if it's gone, and the other loose ones are as they
 // were.
 pub spec fn are_fairly_removed(
   unassigned: [Unassigned],
   assembly: Assembly,
   repairs: [Repair],
 ) -> Bool {
-  unassigned.filter(entry => entry.reason is :stray | :too_low | :tack)
-      == assembly.unassigned.filter(entry => not is_gone(entry.burst, 0, repairs))
+  unassigned.filter(entry => entry.is_loose())
+      == assembly.unassigned.filter(entry => not is_gone(entry.burst, loose_layer, repairs))
     and every entry in unassigned {
       if entry.reason == :removed { was_removed(entry.burst, assembly, repairs) }
     }
@@ -66,7 +71,9 @@ pub spec fn are_fairly_removed(
 
 spec fn was_removed(burst: Burst, assembly: Assembly, repairs: [Repair]) -> Bool {
   (any layer, pass in assembly.passes { pass.bursts.has(burst) and is_gone(burst, layer, repairs) })
-    or any entry in assembly.unassigned { entry.burst == burst and is_gone(burst, 0, repairs) }
+    or any entry in assembly.unassigned {
+      entry.burst == burst and is_gone(burst, loose_layer, repairs)
+    }
 }
 
 // The bursts of a layer that have something left, and the others.
@@ -96,7 +103,7 @@ fn split(bursts: [Burst], layer: Size, repairs: [Repair]) -> (List<Burst>, List<
 // The result has at least the `pass_count` passes that the limits call for, even if nobody welded
 // them.
 pub fn survivors(assembly: Assembly, pass_count: Size, repairs: [Repair]) -> Survivors {
-  proved require every entry in assembly.unassigned { entry.reason is :stray | :too_low | :tack }
+  proved require every entry in assembly.unassigned { entry.is_loose() }
   claim every burst: Burst {
     result.passes.sum(pass => pass.count_of(burst))
         + result.unassigned.count(entry => entry.burst == burst)
@@ -106,14 +113,14 @@ pub fn survivors(assembly: Assembly, pass_count: Size, repairs: [Repair]) -> Sur
   claim are_passes_left(result.passes, assembly, pass_count, repairs)
   claim are_fairly_removed(result.unassigned, assembly, repairs)
   claim every entry in assembly.unassigned {
-    reason = if is_gone(entry.burst, 0, repairs) { :removed } else { entry.reason }
+    reason = if is_gone(entry.burst, loose_layer, repairs) { :removed } else { entry.reason }
     result.unassigned.has(Unassigned { ..entry, reason })
   }
 
-  claim every entry in result.unassigned { entry.reason is :stray | :too_low | :tack | :removed }
+  claim every entry in result.unassigned { entry.is_loose() or entry.reason == :removed }
 
   var unassigned = assembly.unassigned.map(entry => {
-    is_removed = has_nothing_left(entry.burst, 0, repairs)
+    is_removed = has_nothing_left(entry.burst, loose_layer, repairs)
     if is_removed { Unassigned { ..entry, reason: :removed } } else { entry }
   })
 
@@ -170,17 +177,17 @@ fn finds_some_of(repair: Repair, earlier: [Repair], burst: Burst, layer: Size) -
   pieces.any(piece => burst.span.length() == 0 or repair.overlaps(piece.span))
 }
 
-// Whether `repair` takes weld from any burst of the assembly, even an unassigned one.
+// Whether `repair` takes weld from any burst of the assembly, even a loose one.
 pub spec fn takes_weld(repair: Repair, earlier: [Repair], assembly: Assembly) -> Bool {
   (any entry in assembly.all_in_order { takes_some_of(repair, earlier, entry.burst, entry.layer) })
-    or any entry in assembly.unassigned { takes_some_of(repair, earlier, entry.burst, 0) }
+    or any entry in assembly.unassigned { takes_some_of(repair, earlier, entry.burst, loose_layer) }
 }
 
 fn finds_weld(repair: Repair, earlier: [Repair], assembly: Assembly) -> Bool {
   claim result == takes_weld(repair, earlier, assembly)
 
   assembly.all_in_order.any(entry => finds_some_of(repair, earlier, entry.burst, entry.layer))
-    or assembly.unassigned.any(entry => finds_some_of(repair, earlier, entry.burst, 0))
+    or assembly.unassigned.any(entry => finds_some_of(repair, earlier, entry.burst, loose_layer))
 }
 
 // Whether `idle` has just the repairs that take no weld, in their order.

@@ -17,3 +17,10 @@ pub table Reason | is_expected: Bool | can_spoil: Bool | description: Str {
 }
 
 pub data Unassigned { burst: Burst, reason: Reason }
+
+// A loose burst is weld on its seam that belongs to no pass. Repairs can take it, but not one that
+// was screened out, such as a copy.
+pub spec fn Unassigned.is_loose(self) -> Bool { @reason is :stray | :too_low | :tack }
+
+// A loose burst may lie at any depth, so for repairs it counts as being in the lowest layer.
+pub const loose_layer = 0

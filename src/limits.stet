@@ -1,5 +1,6 @@
 // The department's limits: each seam's length, and the heat input allowed in each of its passes.
 import csv
+import ./csv_rows { InvalidCsv, invalid }
 import ./span { Distance }
 
 pub type Millimetres = Decimal(1) where 0 < it <= 429_496_729.4, "must be from 0.1 to 429496729.4"
@@ -12,8 +13,6 @@ pub data Band { min: HeatInput, max: HeatInput } where min <= max
 // `bands` has one for each pass, starting with the root.
 pub data SeamLimits { length: Distance, bands: List<Band> }
 
-pub type InvalidLimits { pub message: Text }
-
 type SeamNumber = u32 where it > 0, "must be at least 1"
 
 data Row {
@@ -25,10 +24,6 @@ data Row {
 }
 
 Row is csv.Csv
-
-fn invalid(line: Size, message: Str) -> InvalidLimits {
-  InvalidLimits { message: "{message}, on line {line}" }
-}
 
 fn add_row(edit seams: Map<u32, SeamLimits>, row: Row, line: Size) {
   length = row.length_mm.units
@@ -49,19 +44,7 @@ fn add_row(edit seams: Map<u32, SeamLimits>, row: Row, line: Size) {
 // Reads CSV with a row for each pass, and returns the limits by seam number.
 pub fn parse(text: Str) -> Map<u32, SeamLimits> {
   var seams = Map<u32, SeamLimits>()
-  {
-    var reader = csv.named_reader(text, ',')
-    while reader.next() {
-      add_row(edit seams, reader.decode<Row>(csv.RecordOptions { trim_cells: true }), reader.line)
-    }
-  } catch e {
-    fail match e {
-      InvalidLimits(problem) => problem
-      csv.ParseError(problem) => InvalidLimits { message: "{problem}" }
-      csv.RecordError(problem) => InvalidLimits { message: "{problem}" }
-    }
-  }
-
-  if seams.is_empty() { fail InvalidLimits { message: "no seams are listed" } }
+  csv_rows.for_each_row<Row>(text, (row, line) => add_row(edit seams, row, line))
+  if seams.is_empty() { fail InvalidCsv { message: "no seams are listed" } }
   seams
 }

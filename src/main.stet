@@ -8,6 +8,7 @@ import ./inspection { Inspection, Settings }
 import ./limits { Millimetres, SeamLimits }
 import ./recording
 import ./repair { Repair }
+import ./repair_log
 import ./report { DamagedFile }
 
 // Nothing is written but the one folder of reports.
@@ -52,7 +53,7 @@ fn read_limits(file: cli.File) -> Map<u32, SeamLimits> {
 fn read_repairs(log: cli.File?, allowed: Map<u32, SeamLimits>) -> List<Repair> {
   file = log else return []
   text = io.read_text(file.path()) catch e { fail Failure.bad_input(e.unquoted()) }
-  repair.parse(text, allowed) catch e { fail Failure.bad_input("{file.text()}: {e.message}") }
+  repair_log.parse(text, allowed) catch e { fail Failure.bad_input("{file.text()}: {e.message}") }
 }
 
 fn read_recordings(files: [cli.File]) -> (List<Burst>, List<DamagedFile>) {

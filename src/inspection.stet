@@ -7,7 +7,7 @@ import ./layer_rules
 import ./limits { Band, SeamLimits }
 import ./remnant { Remains }
 import ./removal
-import ./repair { Repair }
+import ./repair { Repair, is_later }
 import ./screening
 import ./span { Distance, Span }
 import ./tacks
@@ -295,7 +295,7 @@ pub proof fn removed_weld_is_a_gap(
 
   spec pass = seam.passes[layer]
   claim (any gap in pass.gaps { gap.covers(spot) })
-    or any burst in pass.bursts { remnant.is_later(burst, repair) and burst.span.covers(spot) }
+    or any burst in pass.bursts { is_later(burst, repair) and burst.span.covers(spot) }
 }
 
 // A repair takes nothing outside its length, below its pass, or from a later burst, such as one
@@ -311,10 +311,7 @@ pub proof fn other_weld_stays(
   require layer < seam.assembly.passes.size, seam.assembly.passes[layer].bursts.has(burst)
   require burst.span.covers(spot)
   require every repair in seam.repairs {
-    spot < repair.low
-      or spot >= repair.high
-      or layer + 1 < repair.pass
-      or remnant.is_later(burst, repair)
+    spot < repair.low or spot >= repair.high or layer + 1 < repair.pass or is_later(burst, repair)
   }
 
   claim layer < seam.passes.size and seam.passes[layer].bursts.has(burst)

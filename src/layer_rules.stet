@@ -2,7 +2,7 @@
 // cover, so that it shares no mistake with the code that places them.
 import ./burst { Burst }
 import ./remnant
-import ./repair { Repair }
+import ./repair { Repair, is_later, takes_from }
 
 // A burst and its pass. The root is layer 0. Only a long burst lists the repairs that it refills.
 pub data Placed { burst: Burst, layer: Size, refills: List<Repair> = [] }
@@ -18,7 +18,7 @@ pub spec fn was_welded(earlier: [Placed], layer: Int, spot: Int) -> Bool {
 
 // Whether `repair` took from `first`, in `layer`, and `second` is a later burst.
 pub spec fn is_between(repair: Repair, first: Burst, layer: Int, second: Burst) -> Bool {
-  remnant.takes_from(repair, first, layer) and remnant.is_later(second, repair)
+  takes_from(repair, first, layer) and is_later(second, repair)
 }
 
 // Two bursts don't meet where one was removed before the other came. That's usually `lower`, but a
@@ -87,14 +87,12 @@ pub spec fn is_on_top(entry: Placed, earlier: [Placed], overlap: Int, repairs: [
 }
 
 pub spec fn was_cut(entry: Placed, repair: Repair) -> Bool {
-  remnant.takes_from(repair, entry.burst, entry.layer) and repair.overlaps(entry.burst.span)
+  takes_from(repair, entry.burst, entry.layer) and repair.overlaps(entry.burst.span)
 }
 
 pub spec fn is_welded_again(layer: Int, earlier: [Placed], repair: Repair) -> Bool {
   any entry in earlier {
-    entry.layer == layer
-      and remnant.is_later(entry.burst, repair)
-      and repair.overlaps(entry.burst.span)
+    entry.layer == layer and is_later(entry.burst, repair) and repair.overlaps(entry.burst.span)
   }
 }
 
@@ -110,7 +108,7 @@ pub spec fn is_refill(burst: Burst, layer: Int, earlier: [Placed], repair: Repai
     }
   }
 
-  remnant.is_later(burst, repair)
+  is_later(burst, repair)
     and repair.overlaps(burst.span)
     and if burst.head.started < repair.time {
       any entry in earlier { was_cut(entry, repair) and layer <= entry.layer }
@@ -139,7 +137,7 @@ pub proof fn stays_layered(long_bursts: [Placed], next: Placed, overlap: Size, r
 
 // Whether `other` refills a repair that came after `short`, and so has no part in where it goes.
 spec fn refills_after(other: Placed, short: Burst) -> Bool {
-  any repair in other.refills { not remnant.is_later(short, repair) }
+  any repair in other.refills { not is_later(short, repair) }
 }
 
 // The repairs that had taken from `other` by the time that `short` came.

@@ -1,7 +1,7 @@
 // What repairs have left of a burst.
 import ./burst { Burst }
 import ./coverage { Coverage }
-import ./repair { Repair }
+import ./repair { Repair, takes_from }
 import ./span { Span }
 
 // An unbroken length of a burst. Where a repair cut it, the very point at that end was removed too.
@@ -62,23 +62,7 @@ pub fn Piece.arc_out_spans(self) -> List<Span> {
     .map(travel => travel.clamped_to(@span))
 }
 
-// Whether `burst` was struck at the repair's time or after, or was burning but had yet to reach its
-// length. The claims go by the spec functions from here on, and the code shares none of them.
-pub spec fn is_later(burst: Burst, repair: Repair) -> Bool {
-  opaque
-
-  (from, time) = (burst.head.from, repair.time)
-  time <= burst.head.started
-    or (time <= burst.ended()
-      and ((from < repair.low <= burst.span.high and time <= burst.time_at(repair.low))
-        or (burst.span.low <= repair.high < from and time <= burst.time_at(repair.high))))
-}
-
-// A repair takes nothing outside its length, below its pass, or from a later burst.
-pub spec fn takes_from(repair: Repair, burst: Burst, layer: Int) -> Bool {
-  not is_later(burst, repair) and layer + 1 >= repair.pass
-}
-
+// The claims go by the spec functions from here on, and the code shares none of them.
 pub spec fn cuts_in(burst: Burst, layer: Int, repairs: [Repair]) -> [Repair] {
   repairs.filter(repair => takes_from(repair, burst, layer))
 }

@@ -2,13 +2,12 @@
 import ./assembly { Assembly }
 import ./burst { Burst }
 import ./remnant
-import ./repair { Repair }
+import ./repair { Repair, is_later, takes_from }
 import ./unassigned { Unassigned, loose_layer }
 
 // The code and its claims share `loose_layer`, so this says what it has to mean.
 pub proof fn only_pass_1_takes_a_loose_burst(repair: Repair, burst: Burst) {
-  claim remnant.takes_from(repair, burst, loose_layer)
-    == (repair.pass == 1 and not remnant.is_later(burst, repair))
+  claim takes_from(repair, burst, loose_layer) == (repair.pass == 1 and not is_later(burst, repair))
 }
 
 // Whether repairs took all of a burst in this layer.
@@ -154,7 +153,7 @@ spec fn takes_some_of(repair: Repair, earlier: [Repair], burst: Burst, layer: In
   opaque
 
   cuts = remnant.cuts_in(burst, layer, earlier)
-  remnant.takes_from(repair, burst, layer)
+  takes_from(repair, burst, layer)
     and if burst.span.length() == 0 {
       repair.includes(burst.span.low) and remnant.is_point_left(burst.span.low, burst, cuts)
     } else {

@@ -1,6 +1,5 @@
 // A length that was gouged out of a seam, and which bursts were earlier or later than that.
 import ./burst { Burst }
-import ./remnant
 import ./span { Span }
 
 // `low` to `high`, ends included, was removed from `pass` and every higher one. They're in tenths
@@ -22,10 +21,27 @@ pub fn Repair.touches(self, span: Span) -> Bool { @low <= span.high and span.low
 // Whether they share some length.
 pub fn Repair.overlaps(self, span: Span) -> Bool { max(@low, span.low) < min(@high, span.high) }
 
+// Whether `burst` was struck at the repair's time or after, or was burning but had yet to reach its
+// length. The claims go by this and `takes_from`, and the code below shares neither.
+pub spec fn is_later(burst: Burst, repair: Repair) -> Bool {
+  opaque
+
+  (from, time) = (burst.head.from, repair.time)
+  time <= burst.head.started
+    or (time <= burst.ended()
+      and ((from < repair.low <= burst.span.high and time <= burst.time_at(repair.low))
+        or (burst.span.low <= repair.high < from and time <= burst.time_at(repair.high))))
+}
+
+// A repair takes nothing outside its length, below its pass, or from a later burst.
+pub spec fn takes_from(repair: Repair, burst: Burst, layer: Int) -> Bool {
+  not is_later(burst, repair) and layer + 1 >= repair.pass
+}
+
 // Whether `burst` is an earlier one. It was struck before the repair's time, and if its torch came
 // to any of the repair's length, it had first done so by then.
 pub inline fn Repair.comes_after(self, burst: Burst) -> Bool {
-  claim result == not remnant.is_later(burst, self)
+  claim result == not is_later(burst, self)
 
   if @time <= burst.head.started { return false }
   if burst.ended() < @time or not @touches(burst.span) { return true }

@@ -1,6 +1,6 @@
 // Where the arc's energy goes, as the claims state it. The code in heat.stet shares none of this.
 // Energies are in microjoules.
-import ./remnant { Piece }
+import ./remaining_weld { Piece }
 import ./span { Span }
 
 // How much of `energy` lands at or before `point`, if it's spread evenly between `from` and `to`.

@@ -2,7 +2,7 @@
 import ./arc_energy { end_before, spread_up_to }
 import ./coverage { Coverage }
 import ./limits { Band }
-import ./remnant { Piece, Remains }
+import ./remaining_weld { Piece, Remains }
 import ./span { Distance, Span }
 
 pub type StretchLength = Distance where it > 0

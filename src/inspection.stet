@@ -3,10 +3,11 @@ import ./assembly { Assembly, assemble }
 import ./burst { Burst, BurstId }
 import ./coverage { Coverage }
 import ./heat { Stretch, StretchLength }
+import ./idle_repairs
 import ./layer_rules
 import ./limits { Band, SeamLimits }
-import ./remnant { Remains }
-import ./removal
+import ./remaining_weld { Remains }
+import ./removed_bursts
 import ./repair { Repair, is_later }
 import ./screening
 import ./span { Distance, Span }
@@ -146,14 +147,14 @@ spec fn Seam.lists_tacks(self, longest: Distance?) -> Bool {
   found = @kept.filter(burst => tacks.is_tack(burst, @kept, longest))
   (every entry in @unassigned {
     if entry.reason == :tack {
-      found.has(entry.burst) and not removal.is_gone(entry.burst, loose_layer, @repairs)
+      found.has(entry.burst) and not removed_bursts.is_gone(entry.burst, loose_layer, @repairs)
     }
   })
     and every burst in found {
       any entry in @unassigned {
         entry.burst == burst
           and entry.reason
-            == if removal.is_gone(burst, loose_layer, @repairs) { :removed } else { :tack }
+            == if removed_bursts.is_gone(burst, loose_layer, @repairs) { :removed } else { :tack }
       }
     }
 }
@@ -169,8 +170,12 @@ spec fn Seam.has_no_tack_in_a_pass(self, longest: Distance?) -> Bool {
 
 // Whether the passes are those of the assembly, and are measured on just what the repairs left.
 spec fn Seam.has_what_is_left(self, allowed: SeamLimits) -> Bool {
-  removal.are_passes_left(@passes.map(pass => pass.bursts), @assembly, allowed.bands.size, @repairs)
-    and every layer, pass in @passes { pass.remains.is_left_of(pass.bursts, layer, @repairs) }
+  removed_bursts.are_passes_left(
+    @passes.map(pass => pass.bursts),
+    @assembly,
+    allowed.bands.size,
+    @repairs,
+  ) and every layer, pass in @passes { pass.remains.is_left_of(pass.bursts, layer, @repairs) }
 }
 
 // Whether the bursts that were kept are those of the assembly, and each that was set aside has a
@@ -178,7 +183,7 @@ spec fn Seam.has_what_is_left(self, allowed: SeamLimits) -> Bool {
 spec fn Seam.is_fairly_screened(self, overlap: Distance) -> Bool {
   screening.are_screened(@kept, @length + overlap)
     and (every burst: Burst { @assembly.times_listed(burst) == @kept.count_of(burst) })
-    and removal.are_fairly_removed(@unassigned, @assembly, @repairs)
+    and removed_bursts.are_fairly_removed(@unassigned, @assembly, @repairs)
     and every entry in @unassigned {
       entry.is_loose()
         or entry.reason == :removed
@@ -225,7 +230,7 @@ fn check_seam(
   claim every burst: Burst { result.times_listed(burst) == bursts.count_of(burst) }
   claim every burst in result.kept { bursts.has(burst) }
   claim result.is_held_to(allowed) and result.has_what_is_left(allowed)
-  claim removal.are_idle(result.idle_repairs, repairs, result.assembly)
+  claim idle_repairs.are_idle(result.idle_repairs, repairs, result.assembly)
   claim result.flags_missing_samples()
   claim every pass in result.passes { pass.is_divided(settings.stretch_length) }
   claim result.is_layered(settings.restart_overlap, settings.longest_tack)
@@ -242,10 +247,10 @@ fn check_seam(
   separated = tacks.separate(screened.kept, settings.longest_tack)
   order = weld_order.bottom_up(separated.others)
   assembly = assemble(order, overlap, repairs, separated.tacks)
-  survivors = removal.survivors(assembly, allowed.bands.size, repairs)
+  survivors = removed_bursts.survivors(assembly, allowed.bands.size, repairs)
   unassigned = copy screened.unassigned + copy survivors.unassigned
   prove screened.unassigned.filter(entry => entry.is_loose()).size == 0
-  prove removal.are_fairly_removed(unassigned, assembly, repairs)
+  prove removed_bursts.are_fairly_removed(unassigned, assembly, repairs)
   in_doubt = lengths_in_doubt(unassigned)
 
   var checked = List<CheckedPass>()
@@ -264,7 +269,7 @@ fn check_seam(
     passes: checked,
     unassigned,
     repairs,
-    idle_repairs: removal.idle_repairs(assembly, repairs),
+    idle_repairs: idle_repairs.find(assembly, repairs),
     kept: proof_only(screened.kept),
     order: proof_only(order),
     assembly: proof_only(assembly),
@@ -317,8 +322,8 @@ pub proof fn other_weld_stays(
   claim layer < seam.passes.size and seam.passes[layer].bursts.has(burst)
   claim every gap in seam.passes[layer].gaps { not gap.covers(spot) }
 
-  prove remnant.is_spot_left(spot, burst, remnant.cuts_in(burst, layer, seam.repairs))
-  prove not removal.is_gone(burst, layer, seam.repairs)
+  prove remaining_weld.is_spot_left(spot, burst, remaining_weld.cuts_in(burst, layer, seam.repairs))
+  prove not removed_bursts.is_gone(burst, layer, seam.repairs)
 }
 
 // A tack never fills a gap. Wherever a pass has none, one of its bursts that's no tack was welded.
@@ -380,7 +385,7 @@ pub fn inspect(
 
   // A repair is listed as having nothing to remove exactly when it takes no weld.
   claim every seam in result.seams {
-    removal.are_idle(seam.idle_repairs, seam.repairs, seam.assembly)
+    idle_repairs.are_idle(seam.idle_repairs, seam.repairs, seam.assembly)
   }
 
   // A short overlap at a restart never counts as a new layer, and a longer one always does.

@@ -1,7 +1,7 @@
 // The rule for layers, as the claims state it. It speaks only of bursts and the spots that they
 // cover, so that it shares no mistake with the code that places them.
 import ./burst { Burst }
-import ./remnant
+import ./remaining_weld
 import ./repair { Repair, is_later, takes_from }
 
 // A burst and its pass. The root is layer 0. Only a long burst lists the repairs that it refills.
@@ -151,7 +151,7 @@ pub spec fn is_at_end_of(short: Burst, other: Placed, overlap: Int, repairs: [Re
 
   not refills_after(other, short)
     and any point in short.span.low - overlap..short.span.high + overlap + 1 {
-      remnant.is_end(point, other.burst, cuts_before(short, other, repairs))
+      remaining_weld.is_end(point, other.burst, cuts_before(short, other, repairs))
     }
 }
 
@@ -172,14 +172,18 @@ pub spec fn runs_across(other: Placed, short: Burst, overlap: Int, repairs: [Rep
 pub spec fn had_left_spot(other: Placed, spot: Int, short: Burst, repairs: [Repair]) -> Bool {
   other.burst.span_by(short.head.started) is some(visited)
     and visited.covers(spot)
-    and remnant.is_spot_left(spot, other.burst, cuts_before(short, other, repairs))
+    and remaining_weld.is_spot_left(spot, other.burst, cuts_before(short, other, repairs))
 }
 
 // The same for the point where `short` was struck, which is all that it covers if it has no length.
 pub spec fn had_left_point(other: Placed, short: Burst, repairs: [Repair]) -> Bool {
   other.burst.span_by(short.head.started) is some(visited)
     and visited.includes(short.span.low)
-    and remnant.is_point_left(short.span.low, other.burst, cuts_before(short, other, repairs))
+    and remaining_weld.is_point_left(
+      short.span.low,
+      other.burst,
+      cuts_before(short, other, repairs),
+    )
 }
 
 // Whether the bursts of `layer`, alone or together, covered all of `short` when it was struck.
@@ -406,7 +410,7 @@ pub proof fn short_burst_stays_on_top(
     any entry in long_bursts {
       entry.layer == beneath
         and entry.burst.ended() <= short.head.started
-        and remnant.is_spot_left(spot, entry.burst, cuts_before(short, entry, repairs))
+        and remaining_weld.is_spot_left(spot, entry.burst, cuts_before(short, entry, repairs))
     }
   }
 

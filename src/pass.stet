@@ -2,7 +2,7 @@
 import ./burst { Burst }
 import ./coverage { Coverage }
 import ./layer_rules { Placed }
-import ./remnant
+import ./remaining_weld
 import ./repair { Repair }
 import ./span { Distance, Span }
 
@@ -130,7 +130,7 @@ fn weld_under(
       repair.comes_between(lower, layer, burst) or repair.comes_between(burst, own, lower)
     })
 
-    spans += remnant.cut_out(lower, cuts).map(piece => piece.span)
+    spans += remaining_weld.cut_out(lower, cuts).map(piece => piece.span)
   }
 
   Coverage.of(spans)

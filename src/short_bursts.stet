@@ -2,7 +2,7 @@
 import ./burst { Burst }
 import ./coverage { Coverage }
 import ./layer_rules { Placed }
-import ./remnant
+import ./remaining_weld
 import ./repair { Repair }
 import ./span { Distance, Span }
 
@@ -19,7 +19,7 @@ inline fn contact(long: Placed, short: Burst, reach: Distance, repairs: [Repair]
   if not long.burst.span.touches(around) { return :apart }
   if long.refills.any(repair => repair.comes_after(short)) { return :apart }
   cuts = repairs.filter(repair => repair.comes_between(long.burst, long.layer, short))
-  if remnant.has_end_in(around, long.burst, cuts) { return :stops_near }
+  if remaining_weld.has_end_in(around, long.burst, cuts) { return :stops_near }
   if cuts.any(cut => cut.touches(short.span)) { return :apart }
   if long.burst.span.contains(short.span) { :runs_across } else { :apart }
 }
@@ -38,7 +38,7 @@ fn weld_left_for(short: Burst, long: Placed, repairs: [Repair]) -> List<Span> {
 
   visited = long.burst.span_by(short.head.started) else return []
   cuts = repairs.filter(repair => repair.comes_between(long.burst, long.layer, short))
-  remnant.cut_out(long.burst, cuts)
+  remaining_weld.cut_out(long.burst, cuts)
     .filter(piece => piece.keeps_some_of(short.span) and piece.span.touches(visited))
     .map(piece => piece.span.clamped_to(visited))
 }

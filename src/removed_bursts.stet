@@ -1,7 +1,7 @@
-// What repairs do to an assembly: which bursts they remove, and which of them find nothing to take.
+// Takes the bursts that repairs have left nothing of out of an assembly, and lists them as removed.
 import ./assembly { Assembly }
 import ./burst { Burst }
-import ./remnant
+import ./remaining_weld
 import ./repair { Repair, is_later, takes_from }
 import ./unassigned { Unassigned, loose_layer }
 
@@ -14,20 +14,21 @@ pub proof fn only_pass_1_takes_a_loose_burst(repair: Repair, burst: Burst) {
 pub spec fn is_gone(burst: Burst, layer: Int, repairs: [Repair]) -> Bool {
   opaque
 
-  cuts = remnant.cuts_in(burst, layer, repairs)
+  cuts = remaining_weld.cuts_in(burst, layer, repairs)
   every at in burst.span.low..burst.span.high + 1 {
-    not remnant.is_spot_left(at, burst, cuts) and not remnant.is_point_left(at, burst, cuts)
+    not remaining_weld.is_spot_left(at, burst, cuts)
+      and not remaining_weld.is_point_left(at, burst, cuts)
   }
 }
 
 fn has_nothing_left(burst: Burst, layer: Size, repairs: [Repair]) -> Bool {
   claim result == is_gone(burst, layer, repairs)
 
-  pieces = remnant.pieces_left(burst, layer, repairs)
-  spec cuts = remnant.cuts_in(burst, layer, repairs)
+  pieces = remaining_weld.pieces_left(burst, layer, repairs)
+  spec cuts = remaining_weld.cuts_in(burst, layer, repairs)
   prove every piece in pieces {
-    remnant.is_spot_left(piece.span.low, burst, cuts)
-      or remnant.is_point_left(piece.span.low, burst, cuts)
+    remaining_weld.is_spot_left(piece.span.low, burst, cuts)
+      or remaining_weld.is_point_left(piece.span.low, burst, cuts)
   }
 
   pieces.is_empty()
@@ -145,66 +146,4 @@ pub fn survivors(assembly: Assembly, pass_count: Size, repairs: [Repair]) -> Sur
   passes.grow_to(pass_count, [])
 
   Survivors { passes, unassigned }
-}
-
-// Whether `repair` takes some length of the burst that the `earlier` repairs had left, or the whole
-// of a burst that has no length.
-spec fn takes_some_of(repair: Repair, earlier: [Repair], burst: Burst, layer: Int) -> Bool {
-  opaque
-
-  cuts = remnant.cuts_in(burst, layer, earlier)
-  takes_from(repair, burst, layer)
-    and if burst.span.length() == 0 {
-      repair.includes(burst.span.low) and remnant.is_point_left(burst.span.low, burst, cuts)
-    } else {
-      any spot in repair.low..repair.high { remnant.is_spot_left(spot, burst, cuts) }
-    }
-}
-
-fn finds_some_of(repair: Repair, earlier: [Repair], burst: Burst, layer: Size) -> Bool {
-  claim result == takes_some_of(repair, earlier, burst, layer)
-
-  if not repair.touches(burst.span) or not repair.applies_to(burst, layer) { return false }
-  pieces = remnant.pieces_left(burst, layer, earlier)
-  spec cuts = remnant.cuts_in(burst, layer, earlier)
-  prove every piece in pieces {
-    if repair.overlaps(piece.span) {
-      remnant.is_spot_left(max(repair.low, piece.span.low), burst, cuts)
-    }
-  }
-
-  pieces.any(piece => burst.span.length() == 0 or repair.overlaps(piece.span))
-}
-
-// Whether `repair` takes weld from any burst of the assembly, even a loose one.
-pub spec fn takes_weld(repair: Repair, earlier: [Repair], assembly: Assembly) -> Bool {
-  (any entry in assembly.all_in_order { takes_some_of(repair, earlier, entry.burst, entry.layer) })
-    or any entry in assembly.unassigned { takes_some_of(repair, earlier, entry.burst, loose_layer) }
-}
-
-fn finds_weld(repair: Repair, earlier: [Repair], assembly: Assembly) -> Bool {
-  claim result == takes_weld(repair, earlier, assembly)
-
-  assembly.all_in_order.any(entry => finds_some_of(repair, earlier, entry.burst, entry.layer))
-    or assembly.unassigned.any(entry => finds_some_of(repair, earlier, entry.burst, loose_layer))
-}
-
-// Whether `idle` has just the repairs that take no weld, in their order.
-pub spec fn are_idle(idle: [Repair], repairs: [Repair], assembly: Assembly) -> Bool {
-  idle
-    == range_list(0, repairs.size)
-      .filter(at => not takes_weld(repairs[at], repairs[..at], assembly))
-      .map(at => repairs[at])
-}
-
-// The repairs that have nothing to remove. Takes them in the order that they take effect.
-pub fn idle_repairs(assembly: Assembly, repairs: [Repair]) -> List<Repair> {
-  claim are_idle(result, repairs, assembly)
-
-  var idle = List<Repair>()
-  for at, repair in repairs {
-    if not finds_weld(repair, repairs[..at], assembly) { idle.push(repair) }
-  }
-
-  idle
 }

@@ -1,4 +1,4 @@
-// What repairs have left of a burst.
+// The pieces of weld that repairs have left of a burst, or of a pass.
 import ./burst { Burst }
 import ./coverage { Coverage }
 import ./repair { Repair, takes_from }

@@ -166,6 +166,7 @@ pub fn Burst.blind_spans(self) -> List<Span> {
     last_known = known.distance
   }
 
+  // The outer `some` says that there's a last sample, and the inner one that it isn't missing.
   is_sampled_to_end = @samples.last() is some(some(_)) and last_known == @head.to
   if not is_sampled_to_end { spans.push(Span.between(last_known, @head.to)) }
   spans
@@ -207,6 +208,8 @@ fn Burst.time_of_passing(self, point: Distance, from: Waypoint, to: Waypoint) ->
   if not travel.includes(point) { return none }
   set_off = @time_after(from.sample_count)
   if point == from.distance { return set_off }
+
+  // Milliseconds times a distance can be too large for an Int.
   travel_ms = i128((@time_after(to.sample_count) - set_off).ms())
   set_off + Duration.from_ms(Int(travel_ms * (point - from.distance).abs() / travel.length()))
 }
@@ -217,6 +220,8 @@ pub fn Burst.time_at(self, point: Distance) -> Moment {
   claim if point == @head.from { result == @head.started }
 
   if point == @head.from { return @head.started }
+
+  // What's been visited only grows, so the blocks that end before `point` is reached come first.
   skipped = @progress.partition_point(block => not block.visited.includes(point))
   start = Waypoint { distance: @head.from, sample_count: 0 }
   var last_known = if skipped == 0 { start } else { @progress[skipped - 1].last_known }
@@ -232,19 +237,27 @@ pub fn Burst.time_at(self, point: Distance) -> Moment {
 }
 
 // The part of the seam that the torch had visited by `time`, or none if it had yet to be struck.
+// Unlike `passed_before`, this counts a point that's reached in that very millisecond, so a torch
+// covers a short burst that's struck just as the torch gets to its far end.
 pub fn Burst.span_by(self, time: Moment) -> Span? {
   claim if @ended() <= time { result == @span }
   claim if result is some(visited) { @head.started <= time and @span.contains(visited) }
 
   if time < @head.started { return none }
   if @ended() <= time { return @span }
+
+  // However the torch weaves, it first reaches the points on each side of where it was struck in
+  // order of their distance. So a binary search on each side counts those that it has reached. It
+  // tries the point that has `nearer` others between it and `from`.
   from = @head.from
-  back = (from - @span.low).partition_point(gone => @time_at(from - gone - 1) <= time)
-  on = (@span.high - from).partition_point(gone => @time_at(from + gone + 1) <= time)
-  Span { low: from - back, high: from + on }
+  reached_below = (from - @span.low).partition_point(nearer => @time_at(from - nearer - 1) <= time)
+  reached_above = (@span.high - from).partition_point(nearer => @time_at(from + nearer + 1) <= time)
+  Span { low: from - reached_below, high: from + reached_above }
 }
 
 // Whether the torch had already been by when `later` was struck, at the place where it was struck.
+// Unlike in `span_by`, getting there in that very millisecond doesn't count, so `later` is then
+// taken to have come first.
 pub fn Burst.passed_before(self, later: Burst) -> Bool {
   struck = later.head.started
   @ended() < struck or (@head.started < struck and @time_at(later.head.from) < struck)

@@ -1,4 +1,4 @@
-import ./fixtures { weld }
+import ./fixtures { delayed, weld }
 
 fn at(distance: Distance) -> Sample? { Sample { centivolts: 2500, deciamps: 2000, distance } }
 
@@ -101,4 +101,12 @@ test "by any time, the torch has visited just the points that it had reached" (
     first_visits(burst).filter_map((point, ms) => if ms <= elapsed_ms { point } else { none })
   visited = burst.span_by(burst.head.started + Duration.from_ms(elapsed_ms))
   expect (visited?.low, visited?.high) == (points.min(), points.max())
+}
+
+test "a point that's reached in the very millisecond has been visited, but not passed before" {
+  // The torch reaches 50 mm at 10 seconds.
+  (burst, later) = (weld(0, 100), weld(50, 60, 10))
+  expect burst.span_by(later.head.started) == Span.between(0, 500)
+  expect not burst.passed_before(later)
+  expect burst.passed_before(delayed(later, 1ms))
 }

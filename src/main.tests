@@ -5,13 +5,67 @@ import server/scenarios {
 import ./burst { Head, Sample }
 import ./fixtures { delayed, recorded, weld }
 
-// Between them, a.wld and b.wld hold both passes of seam 7, and the one of seam 8.
-fn with_tool(scene: fn()) {
-  scenarios.run(main, autostart: false, () => {
-    write_file(
-      "limits.csv",
-      "seam,length_mm,pass,min_kj_mm,max_kj_mm\n7,200,1,0.8,1.2\n7,200,2,1.3,1.7\n8,50,1,0.8,1.2\n",
-    )
+// Runs `scene` on a machine that has the tool, and no files.
+fn with_tool(scene: fn()) { scenarios.run(main, autostart: false, scene) }
+
+// The least and the most kJ/mm of each pass. A made-up weld has 1 at 200 A, and 1.5 at 300 A.
+const one_pass: List<Text> = ["0.8,1.2"]
+const two_equal_passes: List<Text> = ["0.8,1.2", "0.8,1.2"]
+const root_and_hotter_cap: List<Text> = ["0.8,1.2", "1.2,1.8"]
+
+// The rows of limits that give each of these seams these passes.
+fn limits_for(seams: [Int], passes: [Text], length_mm: Int = 290) -> Text {
+  var rows = ""
+  for seam in seams {
+    for layer, band in passes { rows += "{seam},{length_mm},{layer + 1},{band}\n" }
+  }
+
+  rows
+}
+
+// What most tests are run on.
+const two_pass_seam = limits_for([7], two_equal_passes)
+
+fn write_limits(rows: Str) {
+  write_file("limits.csv", "seam,length_mm,pass,min_kj_mm,max_kj_mm\n{rows}")
+}
+
+fn write_log(name: Str, rows: [Text]) {
+  write_file(name, "seam,from_mm,to_mm,pass,time\n{rows.join("\n")}")
+}
+
+// Second 3600, by the clock of the made-up welds.
+const nine = "2027-01-08T09:00:00Z"
+
+// Saves the input and runs the tool on it. The recordings are 1.wld, 2.wld and so on, and it's only
+// given a log if there's a list of `repairs`.
+fn run_on(
+  limit_rows: Str,
+  recordings: [List<u8>],
+  repairs: [Text]? = none,
+  options: Str = "",
+  out: Str = "reports",
+) -> CommandResult {
+  write_limits(limit_rows)
+  var arguments = "--limits limits.csv --out {out} {options}"
+  if repairs is some(rows) {
+    write_log("repairs.csv", rows)
+    arguments += " --repairs repairs.csv"
+  }
+
+  for at, bytes in recordings {
+    write_file("{at + 1}.wld", bytes)
+    arguments += " {at + 1}.wld"
+  }
+
+  run_command(arguments)
+}
+
+// For tests of the command line. Between them, a.wld and b.wld hold both passes of seam 7, and the
+// one of seam 8.
+fn with_two_seams(scene: fn()) {
+  with_tool(() => {
+    write_limits("7,200,1,0.8,1.2\n7,200,2,1.3,1.7\n8,50,1,0.8,1.2\n")
     write_file("a.wld", recorded([weld(0, 120), weld(200, 0, 600, amps: 300)]))
     write_file("b.wld", recorded([
       weld(110, 200, 60, machine: 2),
@@ -24,7 +78,7 @@ fn with_tool(scene: fn()) {
 const command = "--limits limits.csv --out reports"
 
 test "a pass is assembled across machines, and each seam gets a file" with scenarios {
-  with_tool(() => {
+  with_two_seams(() => {
     summary = """
       Seam 7: complete and within limits
       Seam 8: complete and within limits
@@ -40,7 +94,7 @@ test "a pass is assembled across machines, and each seam gets a file" with scena
 }
 
 test "a recording that's left out shows as gaps" with scenarios {
-  with_tool(() => {
+  with_two_seams(() => {
     summary = """
       Seam 7: NEEDS REVIEW
         pass 1, 120.0 to 200.0 mm: gap
@@ -56,7 +110,7 @@ test "a recording that's left out shows as gaps" with scenarios {
 
 test "damage to any recording is listed, and needs review" with scenarios {
   files = each("a.wld b.wld c.wld", "c.wld a.wld b.wld")
-  with_tool(() => {
+  with_two_seams(() => {
     // This copy of a burst of a.wld has lost its samples, so no seam is the worse for it.
     var bytes = recorded([weld(0, 120)])
     bytes[50] ^= 1
@@ -76,7 +130,7 @@ test "damage to any recording is listed, and needs review" with scenarios {
 }
 
 test "a recording that's cut off puts every seam's own report in doubt" with scenarios {
-  with_tool(() => {
+  with_two_seams(() => {
     write_file("c.wld", recorded([])[..5])
     expect run_command("{command} a.wld c.wld b.wld").exit_code == 1
     for seam in [7, 8] {
@@ -92,7 +146,7 @@ test "the overlap and the stretch can be chosen" with scenarios {
     ("--overlap 9.9", "pass 3, 0.0 to 100.0 mm: no limits at 1.500 kJ/mm"),
   )
 
-  with_tool(() => {
+  with_two_seams(() => {
     _ = run_command("{command} {option} a.wld b.wld")
     expect read_file("reports/seam-7.txt")?.contains(line) == true
   })
@@ -105,7 +159,7 @@ test "input that can't be used stops the run before it writes" with scenarios {
     ("--limits empty.csv --out reports a.wld", "empty.csv: no seams are listed"),
   )
 
-  with_tool(() => {
+  with_two_seams(() => {
     write_file("empty.csv", "")
     expect run_command(arguments) == CommandResult { exit_code: 2, stderr: "weldpass: {message}\n" }
     expect read_file("reports/summary.txt") is none
@@ -113,7 +167,7 @@ test "input that can't be used stops the run before it writes" with scenarios {
 }
 
 test "earlier reports are never overwritten" with scenarios {
-  with_tool(() => {
+  with_two_seams(() => {
     first = run_command("{command} a.wld b.wld")
     stderr = "weldpass: can't save the reports in reports: it has to be a new or empty folder\n"
     expect run_command("{command} a.wld") == CommandResult { exit_code: 3, stderr }
@@ -123,7 +177,7 @@ test "earlier reports are never overwritten" with scenarios {
 
 test "a file that's named as the folder, or is in it, is left alone" with scenarios {
   out = each("kept", "kept/notes.txt")
-  with_tool(() => {
+  with_two_seams(() => {
     write_file("kept/notes.txt", "mine")
     expect run_command("--limits limits.csv --out {out} a.wld").exit_code == 3
     expect read_file("kept/notes.txt") == "mine"
@@ -132,11 +186,11 @@ test "a file that's named as the folder, or is in it, is left alone" with scenar
 }
 
 test "whatever fails, all of the reports are written or none" with scenarios {
-  with_tool(() => check_all_or_nothing("{command} a.wld b.wld"))
+  with_two_seams(() => check_all_or_nothing("{command} a.wld b.wld"))
 }
 
 test "two runs at once don't mix their reports" with scenarios {
-  with_tool(() => check_concurrent("{command} a.wld b.wld", "{command} a.wld", busy: [
+  with_two_seams(() => check_concurrent("{command} a.wld b.wld", "{command} a.wld", busy: [
     "busy", "in progress",
   ]))
 }
@@ -185,9 +239,7 @@ test "the README's example" with scenarios {
 
 test "a burst that's recorded under two seams completes neither" with scenarios {
   with_tool(() => {
-    write_file("limits.csv", "seam,length_mm,pass,min_kj_mm,max_kj_mm\n7,50,1,1,1\n8,50,1,1,1\n")
-    write_file("c.wld", recorded([weld(0, 50, 90, machine: 2, seam: 7)]))
-    write_file("d.wld", recorded([weld(0, 50, 90, machine: 2, seam: 8)]))
+    copies = [u32(7), 8].map(seam => recorded([weld(0, 50, 90, machine: 2, seam: seam)]))
     stdout = """
       Seam 7: NEEDS REVIEW
         pass 1, 0.0 to 50.0 mm: gap
@@ -199,21 +251,14 @@ test "a burst that's recorded under two seams completes neither" with scenarios 
       Bursts: 0 in passes, 2 unassigned
 
       """
-    expect run_command("{command} c.wld d.wld") == CommandResult { exit_code: 1, stdout }
+    expect run_on(limits_for([7, 8], ["1,1"], length_mm: 50), copies)
+      == CommandResult { exit_code: 1, stdout }
     for seam in [7, 8] {
       name = "machine 2 burst 90 (seam {seam}, 0.0 to 50.0 mm, 2027-01-08T08:01:30.000Z)"
       line = "  {name}: a copy of it names another seam\n"
       expect read_file("reports/seam-{seam}.txt")?.ends_with(line) == true
     }
   })
-}
-
-// Runs the tool on these rows of limits, with a file for each recording.
-fn run_on(rows: Str, recordings: [List<u8>]) -> CommandResult {
-  write_file("limits.csv", "seam,length_mm,pass,min_kj_mm,max_kj_mm\n{rows}")
-  names = List.filled_by(recordings.size, i => "{i + 1}.wld")
-  for i, name in names { write_file(name, recordings[i]) }
-  run_command("{command} {names.join(" ")}")
 }
 
 test "a repair across a stutter in the cap doesn't hide the root's gap" with scenarios {
@@ -236,7 +281,7 @@ test "a repair across a stutter in the cap doesn't hide the root's gap" with sce
       Bursts: 8 in passes, 1 unassigned
 
       """
-    rows = "7,290,1,0.8,1.2\n7,290,2,0.8,1.2\n8,290,1,0.8,1.4\n"
+    rows = limits_for([7], two_equal_passes) + limits_for([8], ["0.8,1.4"])
     expect run_on(rows, [recorded(root[..] + cap + [repair] + false_start)])
       == CommandResult { exit_code: 1, stdout }
     expect read_file("reports/seam-7.txt")?.ends_with("): lies on top of a higher pass\n") == true
@@ -255,7 +300,7 @@ test "a restart neither warms a cold weld nor overheats a sound one" with scenar
       Bursts: 4 in passes, 0 unassigned
 
       """
-    expect run_on("7,80,1,0.8,1.2\n8,80,1,0.8,1.2\n", [recorded(cold[..] + sound)])
+    expect run_on(limits_for([7, 8], one_pass, length_mm: 80), [recorded(cold[..] + sound)])
       == CommandResult { exit_code: 1, stdout }
     expect read_file("reports/seam-8.txt")?.contains("80.0  1.100  within limits") == true
   })
@@ -276,8 +321,8 @@ test "travel with the arc out needs review, and a pause with it out doesn't" wit
 
       """
     bytes = recorded([crossing, Burst(steady.head, samples)])
-    expect run_on("7,290,1,0.8,1.2\n8,80,1,0.8,1.2\n", [bytes])
-      == CommandResult { exit_code: 1, stdout }
+    rows = limits_for([7], one_pass) + limits_for([8], one_pass, length_mm: 80)
+    expect run_on(rows, [bytes]) == CommandResult { exit_code: 1, stdout }
     expect read_file("reports/seam-7.txt")?.contains("96.6  193.3      ?  arc out\n") == true
   })
 }
@@ -294,7 +339,8 @@ test "a burst that's exported again with a corrected time isn't a second pass" w
       Bursts: 1 in passes, 1 unassigned
 
       """
-    expect run_on("7,80,1,0.8,1.2\n7,80,2,0.8,1.2\n", [recorded([burst]), recorded([corrected])])
+    rows = limits_for([7], two_equal_passes, length_mm: 80)
+    expect run_on(rows, [recorded([burst]), recorded([corrected])])
       == CommandResult { exit_code: 1, stdout }
   })
 }
@@ -316,7 +362,7 @@ test "a burst isn't judged by the next one's samples" with scenarios {
       Bursts: 1 in passes, 0 unassigned
 
       """
-    expect run_on("7,80,1,0.8,1.2\n7,80,2,0.8,1.2\n", [bytes])
+    expect run_on(limits_for([7], two_equal_passes, length_mm: 80), [bytes])
       == CommandResult { exit_code: 1, stdout }
   })
 }
@@ -330,7 +376,7 @@ test "a cold stretch is too cold in the summary and in its row" with scenarios {
       Bursts: 1 in passes, 0 unassigned
 
       """
-    expect run_on("7,80,1,0.8,1.2\n", [recorded([weld(0, 80, amps: 100)])])
+    expect run_on(limits_for([7], one_pass, length_mm: 80), [recorded([weld(0, 80, amps: 100)])])
       == CommandResult { exit_code: 1, stdout }
     expect read_file("reports/seam-7.txt")?.ends_with("0.0   80.0  0.500  too cold\n") == true
   })
@@ -344,28 +390,10 @@ test "a leader who restarts long after the follower struck is still underneath" 
     quick = weld(0, 290, 20, amps: 75, machine: 2)
     follower = Burst(Head { ..quick.head, interval_ms: 800 }, quick.samples.value)
     stdout = "Seam 7: complete and within limits\n\nBursts: 3 in passes, 0 unassigned\n"
-    expect run_on("7,290,1,0.8,1.2\n7,290,2,1.2,1.8\n", [recorded(leader), recorded([follower])])
+    expect run_on(limits_for([7], root_and_hotter_cap), [recorded(leader), recorded([follower])])
       == CommandResult { stdout }
   })
 }
-
-// Runs the tool on seams 7 to `last_seam`, which are 290 mm long. A root should be 0.8 to 1.2
-// kJ/mm, and a cap 1.2 to 1.8. The repairs' times are on the day of the welds, where 09:00 is
-// second 3600.
-fn run_repaired(last_seam: Int, has_cap: Bool, repairs: [Text], bursts: [Burst]) -> CommandResult {
-  var rows = "seam,length_mm,pass,min_kj_mm,max_kj_mm\n"
-  for seam in 7..=last_seam {
-    rows += "{seam},290,1,0.8,1.2\n"
-    if has_cap { rows += "{seam},290,2,1.2,1.8\n" }
-  }
-
-  write_file("limits.csv", rows)
-  write_file("repairs.csv", "seam,from_mm,to_mm,pass,time\n{repairs.join("\n")}")
-  write_file("a.wld", recorded(bursts))
-  run_command("{command} --repairs repairs.csv a.wld")
-}
-
-const nine = "2027-01-08T09:00:00Z"
 
 test "a repaired cap is judged by its new weld" with scenarios {
   with_tool(() => {
@@ -390,7 +418,8 @@ test "a repaired cap is judged by its new weld" with scenarios {
 
       """
     repairs: List<Text> = ["7,105,165,2,{nine}", "8,105,165,2,{nine}"]
-    expect run_repaired(8, true, repairs, hot_middle[..] + repaired + cold_refill)
+    bytes = recorded(hot_middle[..] + repaired + cold_refill)
+    expect run_on(limits_for([7, 8], root_and_hotter_cap), [bytes], repairs)
       == CommandResult { exit_code: 1, stdout }
   })
 }
@@ -409,7 +438,8 @@ test "a repair clears a buried gap, with the stutter and the bead on it" with sc
       Bursts: 6 in passes, 2 unassigned
 
       """
-    expect run_repaired(7, true, ["7,88,155,1,{nine}"], root[..] + cap + further)
+    bytes = recorded(root[..] + cap + further)
+    expect run_on(limits_for([7], root_and_hotter_cap), [bytes], repairs: ["7,88,155,1,{nine}"])
       == CommandResult { stdout }
     expect read_file("reports/seam-7.txt")?.ends_with("""
       within limits
@@ -451,7 +481,8 @@ test "a pass that's not refilled has a gap, and one below a repair keeps its fau
 
       """
     repairs: List<Text> = ["7,105,165,1,{nine}", "8,90,180,2,2027-01-08T09:01:40Z"]
-    expect run_repaired(8, true, repairs, bare_cap[..] + cold_root)
+    bytes = recorded(bare_cap[..] + cold_root)
+    expect run_on(limits_for([7, 8], root_and_hotter_cap), [bytes], repairs)
       == CommandResult { exit_code: 1, stdout }
     expect read_file("reports/seam-8.txt")?.ends_with(
       "\nRepairs\n  seam 8, 90.0 to 180.0 mm, from pass 2, 2027-01-08T09:01:40.000Z\n"
@@ -486,7 +517,8 @@ test "missing samples and the arc being out go with the weld that had them" with
 
       """
     repairs: List<Text> = ["7,235,290,1,{nine}", "8,260,290,1,{nine}", "9,110,135,1,{nine}"]
-    expect run_repaired(9, false, repairs, bursts) == CommandResult { exit_code: 1, stdout }
+    expect run_on(limits_for([7, 8, 9], one_pass), [recorded(bursts)], repairs)
+      == CommandResult { exit_code: 1, stdout }
   })
 }
 
@@ -535,7 +567,8 @@ test "a repair takes only the bursts that had reached it before its time" with s
       "10,105,165,1,2027-01-08T09:16:40.401Z",  // A millisecond after the torch got to 105 mm.
     ]
 
-    expect run_repaired(10, false, repairs, bursts) == CommandResult { exit_code: 1, stdout }
+    expect run_on(limits_for([7, 8, 9, 10], one_pass), [recorded(bursts)], repairs)
+      == CommandResult { exit_code: 1, stdout }
   })
 }
 
@@ -556,7 +589,8 @@ test "a place can be repaired again, whatever the order of the rows" with scenar
 
       """
     repairs: List<Text> = ["7,60,210,1,2027-01-08T10:00:00Z", "7,80,190,1,{nine}"]
-    expect run_repaired(7, true, repairs, bursts) == CommandResult { stdout }
+    expect run_on(limits_for([7], root_and_hotter_cap), [recorded(bursts)], repairs)
+      == CommandResult { stdout }
   })
 }
 
@@ -582,22 +616,22 @@ test "an extra pass is cleared only if all of it is removed" with scenarios {
       Bursts: 3 in passes, 1 unassigned
 
       """
-    expect run_repaired(8, false, ["7,100,170,2,{nine}", "8,100,160,2,{nine}"], bursts)
+    repairs: List<Text> = ["7,100,170,2,{nine}", "8,100,160,2,{nine}"]
+    expect run_on(limits_for([7, 8], one_pass), [recorded(bursts)], repairs)
       == CommandResult { exit_code: 1, stdout }
   })
 }
 
 test "damage to a burst that was removed is still reported" with scenarios {
   with_tool(() => {
-    _ = run_repaired(7, false, ["7,0,290,1,{nine}"], [weld(0, 290, 4000)])
-    var bytes = recorded([weld(0, 290)])
-    bytes[50] ^= 1
-    write_file("c.wld", bytes)
+    var damaged = recorded([weld(0, 290)])
+    damaged[50] ^= 1
+    refill = recorded([weld(0, 290, 4000)])
     stdout = """
       Seam 7: complete and within limits
 
       Damaged recordings
-        c.wld: the samples of burst 0 can't be read
+        2.wld: the samples of burst 0 can't be read
 
       Repairs
         seam 7, 0.0 to 290.0 mm, from pass 1, 2027-01-08T09:00:00.000Z
@@ -605,37 +639,30 @@ test "damage to a burst that was removed is still reported" with scenarios {
       Bursts: 1 in passes, 1 unassigned
 
       """
-    expect run_command("--limits limits.csv --repairs repairs.csv --out again a.wld c.wld")
+    expect run_on(limits_for([7], one_pass), [refill, damaged], repairs: ["7,0,290,1,{nine}"])
       == CommandResult { exit_code: 1, stdout }
   })
 }
 
 test "a log with only its header changes nothing" with scenarios {
   with_tool(() => {
-    expect run_repaired(7, true, [], [weld(0, 290), weld(103, 166, 200)])
-      == run_command("--limits limits.csv --out plain a.wld")
+    rows = limits_for([7], root_and_hotter_cap)
+    bytes = recorded([weld(0, 290), weld(103, 166, 200)])
+    expect run_on(rows, [bytes], repairs: []) == run_on(rows, [bytes], out: "plain")
     expect read_file("reports/seam-7.txt") == read_file("plain/seam-7.txt")
   })
 }
 
 test "a log that can't be used stops the run before it writes" with scenarios {
   with_tool(() => {
-    expect run_command("{command} --repairs lost.csv a.wld")
+    (rows, bytes) = (limits_for([7], one_pass), recorded([weld(0, 290)]))
+    expect run_on(rows, [bytes], options: "--repairs lost.csv")
       == CommandResult { exit_code: 2, stderr: "weldpass: lost.csv: no such file or folder\n" }
     stderr = "weldpass: repairs.csv: seam 9 isn't in the limits, on line 3\n"
-    expect run_repaired(7, false, ["7,105,165,1,{nine}", "9,105,165,1,{nine}"], [weld(0, 290)])
+    expect run_on(rows, [bytes], repairs: ["7,105,165,1,{nine}", "9,105,165,1,{nine}"])
       == CommandResult { exit_code: 2, stderr }
     expect read_file("reports/summary.txt") is none
   })
-}
-
-const two_passes = "7,290,1,0.8,1.2\n7,290,2,0.8,1.2\n"
-
-// Runs the tool with these options, on seams whose limits are these rows.
-fn run_with(options: Str, bursts: [Burst], rows: Str = two_passes) -> CommandResult {
-  write_file("limits.csv", "seam,length_mm,pass,min_kj_mm,max_kj_mm\n{rows}")
-  write_file("a.wld", recorded(bursts))
-  run_command("{command} {options} a.wld")
 }
 
 // The middle tack is too hot for a root.
@@ -647,7 +674,8 @@ fn tacked_seam() -> List<Burst> {
 test "a sound seam with tacks is complete, and its report lists them" with scenarios {
   with_tool(() => {
     stdout = "Seam 7: complete and within limits\n\nBursts: 2 in passes, 3 unassigned\n"
-    expect run_with("--tack 30", tacked_seam()) == CommandResult { stdout }
+    expect run_on(two_pass_seam, [recorded(tacked_seam())], options: "--tack 30")
+      == CommandResult { stdout }
 
     text = read_file("reports/seam-7.txt") else panic("the report was saved")
     expect text.contains(" stretches up to 100.0 mm, tacks up to 30.0 mm\n\nPass 1 ")
@@ -676,7 +704,8 @@ test "without the option, or if they're longer than it, tacks are the root" with
       Bursts: 5 in passes, 0 unassigned
 
       """
-    expect run_with(option, tacked_seam()) == CommandResult { exit_code: 1, stdout }
+    expect run_on(two_pass_seam, [recorded(tacked_seam())], options: option)
+      == CommandResult { exit_code: 1, stdout }
   })
 }
 
@@ -690,7 +719,8 @@ test "a root that stops either side of a tack has a gap" with scenarios {
       Bursts: 3 in passes, 1 unassigned
 
       """
-    expect run_with("--tack 50", bursts) == CommandResult { exit_code: 1, stdout }
+    expect run_on(two_pass_seam, [recorded(bursts)], options: "--tack 50")
+      == CommandResult { exit_code: 1, stdout }
   })
 }
 
@@ -699,7 +729,8 @@ test "a tack can be shorter than a restart, and a short burst in the root is non
     root = [weld(0, 130, 2000), weld(128, 160, 2400), weld(156, 290, 2800)]
     bursts = [weld(52, 82), weld(207, 217, 200)][..] + root + [weld(0, 290, 4000)]
     stdout = "Seam 7: complete and within limits\n\nBursts: 4 in passes, 2 unassigned\n"
-    expect run_with("--tack 50", bursts) == CommandResult { stdout }
+    expect run_on(two_pass_seam, [recorded(bursts)], options: "--tack 50")
+      == CommandResult { stdout }
   })
 }
 
@@ -723,8 +754,8 @@ test "each seam has its own tacks, and one with no longer burst has none" with s
       Bursts: 6 in passes, 1 unassigned
 
       """
-    rows = "{two_passes}8,290,1,0.8,1.2\n8,290,2,0.8,1.2\n9,35,1,0.8,1.2\n9,35,2,0.8,1.2\n"
-    expect run_with("--tack 50", bursts, rows) == CommandResult { stdout }
+    rows = limits_for([7, 8], two_equal_passes) + limits_for([9], two_equal_passes, length_mm: 35)
+    expect run_on(rows, [recorded(bursts)], options: "--tack 50") == CommandResult { stdout }
   })
 }
 
@@ -732,13 +763,13 @@ test "a burst that's just longer than a tack begins the root" with scenarios {
   with_tool(() => {
     bursts = [weld(260, 290), weld(0, 31, 200), weld(30, 290, 2000), weld(0, 290, 3000)]
     stdout = "Seam 7: complete and within limits\n\nBursts: 3 in passes, 1 unassigned\n"
-    expect run_with("--tack 30", bursts) == CommandResult { stdout }
+    expect run_on(two_pass_seam, [recorded(bursts)], options: "--tack 30")
+      == CommandResult { stdout }
   })
 }
 
 test "a tack that's ground out and logged is removed by a repair" with scenarios {
   with_tool(() => {
-    write_file("repairs.csv", "seam,from_mm,to_mm,pass,time\n7,125,165,1,2027-01-08T08:10:00Z")
     tacks = [weld(0, 30), weld(130, 160, 200), weld(130, 160, 1200)]
     bursts = tacks[..] + [weld(0, 290, 2000), weld(0, 290, 3000)]
     stdout = """
@@ -750,7 +781,9 @@ test "a tack that's ground out and logged is removed by a repair" with scenarios
       Bursts: 2 in passes, 3 unassigned
 
       """
-    expect run_with("--repairs repairs.csv --tack 50", bursts) == CommandResult { stdout }
+    repairs: List<Text> = ["7,125,165,1,2027-01-08T08:10:00Z"]
+    expect run_on(two_pass_seam, [recorded(bursts)], repairs, options: "--tack 50")
+      == CommandResult { stdout }
     expect read_file("reports/seam-7.txt")?.ends_with("""
       Unassigned bursts
         machine 1 burst 0 (seam 7, 0.0 to 30.0 mm, 2027-01-08T08:00:00.000Z): a tack weld
@@ -773,25 +806,29 @@ test "a tack's missing samples need review, though the tack itself doesn't" with
       Bursts: 2 in passes, 1 unassigned
 
       """
-    expect run_with("--tack 50", bursts) == CommandResult { exit_code: 1, stdout }
+    expect run_on(two_pass_seam, [recorded(bursts)], options: "--tack 50")
+      == CommandResult { exit_code: 1, stdout }
   })
 }
 
 test "the longest tack takes the same values as the longest stretch" with scenarios {
   value = each("0", "-1", "0.05", "429496729.5", "long")
   with_tool(() => {
-    stderr = run_with("--stretch {value}", tacked_seam()).stderr.replace("--stretch", "--tack")
+    refused = run_on(two_pass_seam, [recorded(tacked_seam())], options: "--stretch {value}")
+    stderr = refused.stderr.replace("--stretch", "--tack")
     expect stderr.contains("--tack")
-    expect run_with("--tack {value}", tacked_seam()) == CommandResult { exit_code: 2, stderr }
+    expect run_on(two_pass_seam, [recorded(tacked_seam())], options: "--tack {value}")
+      == CommandResult { exit_code: 2, stderr }
     expect read_file("reports/summary.txt") is none
   })
 }
 
 test "a log that's given first isn't dropped" with scenarios {
   with_tool(() => {
-    write_file("a.csv", "seam,from_mm,to_mm,pass,time\n7,105,165,2,{nine}\n")
-    write_file("b.csv", "seam,from_mm,to_mm,pass,time\n")
-    result = run_with("--repairs a.csv --repairs b.csv", [weld(0, 290), weld(0, 290, 200)])
+    write_log("a.csv", ["7,105,165,2,{nine}"])
+    write_log("b.csv", [])
+    bytes = recorded([weld(0, 290), weld(0, 290, 200)])
+    result = run_on(two_pass_seam, [bytes], options: "--repairs a.csv --repairs b.csv")
     expect result.exit_code == 2 and result.stdout == ""
     expect result.stderr.contains("--repairs was given twice")
     expect read_file("reports/summary.txt") is none
@@ -809,8 +846,8 @@ test "no option may be given twice, however it's written, even if the values agr
   )
 
   again = "{option}{each(" ", "=")}{value}"
-  with_tool(() => {
-    write_file("repairs.csv", "seam,from_mm,to_mm,pass,time\n")
+  with_two_seams(() => {
+    write_log("repairs.csv", [])
     once = "{command} --repairs repairs.csv --overlap 20 --stretch 100 --tack 30 a.wld b.wld"
     result = run_command("{once} {again}")
     expect result.exit_code == 2 and result.stdout == ""
@@ -835,7 +872,8 @@ test "the root's false start doesn't fill a gap in the cap" with scenarios {
       Bursts: 5 in passes, 0 unassigned
 
       """
-    expect run_with("", followed_root(200, 200, 140)) == CommandResult { exit_code: 1, stdout }
+    expect run_on(two_pass_seam, [recorded(followed_root(200, 200, 140))])
+      == CommandResult { exit_code: 1, stdout }
   })
 }
 
@@ -848,7 +886,7 @@ test "the heat of the root's false start counts for the root" with scenarios {
       Bursts: 5 in passes, 0 unassigned
 
       """
-    expect run_with("", followed_root(700, 300, 128), "7,290,1,0.8,1.2\n7,290,2,1.2,1.8\n")
+    expect run_on(limits_for([7], root_and_hotter_cap), [recorded(followed_root(700, 300, 128))])
       == CommandResult { exit_code: 1, stdout }
   })
 }
@@ -858,7 +896,7 @@ test "a stutter that closes the root leaves no gap, though the cap stops near it
     root = [weld(0, 130), weld(128, 140, 72), weld(138, 290, 135)]
     cap = [weld(0, 115, 53, machine: 2), weld(112, 290, 200, machine: 2)]
     stdout = "Seam 7: complete and within limits\n\nBursts: 5 in passes, 0 unassigned\n"
-    expect run_with("", root[..] + cap) == CommandResult { stdout }
+    expect run_on(two_pass_seam, [recorded(root[..] + cap)]) == CommandResult { stdout }
   })
 }
 
@@ -874,7 +912,8 @@ test "touch-ups on the cap don't fill a gap in the root" with scenarios {
       Bursts: 6 in passes, 0 unassigned
 
       """
-    expect run_with("", root[..] + cap + touch_ups) == CommandResult { exit_code: 1, stdout }
+    expect run_on(two_pass_seam, [recorded(root[..] + cap + touch_ups)])
+      == CommandResult { exit_code: 1, stdout }
   })
 }
 
@@ -888,7 +927,7 @@ test "nor does one at the seam's end, while the cap is still burning" with scena
       Bursts: 3 in passes, 0 unassigned
 
       """
-    expect run_with("", bursts) == CommandResult { exit_code: 1, stdout }
+    expect run_on(two_pass_seam, [recorded(bursts)]) == CommandResult { exit_code: 1, stdout }
   })
 }
 
@@ -913,7 +952,7 @@ test "a backwards cap covers a touch-up from the millisecond it reaches the far 
       Bursts: 10 in passes, 0 unassigned
 
       """
-    expect run_with("", bursts, "{two_passes}8,290,1,0.8,1.2\n8,290,2,0.8,1.2\n")
+    expect run_on(limits_for([7, 8], two_equal_passes), [recorded(bursts)])
       == CommandResult { exit_code: 1, stdout }
   })
 }
@@ -921,7 +960,7 @@ test "a backwards cap covers a touch-up from the millisecond it reaches the far 
 test "a later row of the limits can't give a seam a shorter length" with scenarios {
   with_tool(() => {
     stderr = "weldpass: limits.csv: seam 7 has two different lengths, on line 3\n"
-    expect run_with("", [weld(0, 80)], "7,80,1,0.8,1.2\n7,79.9,2,0.8,1.2\n")
+    expect run_on("7,80,1,0.8,1.2\n7,79.9,2,0.8,1.2\n", [recorded([weld(0, 80)])])
       == CommandResult { exit_code: 2, stderr }
     expect read_file("reports/summary.txt") is none
   })
@@ -932,8 +971,8 @@ test "a later row of the limits can't give a seam a shorter length" with scenari
 fn run_repaired_ahead(hot_amps: Int) -> CommandResult {
   (cap, hot) = (weld(0, 290, 200, machine: 2), weld(0, 290, 200, hot_amps))
   samples = cap.samples[..231] + hot.samples[231..262] + cap.samples[262..]
-  write_file("repairs.csv", "seam,from_mm,to_mm,pass,time\n7,231,262,1,2027-01-08T08:03:25Z")
-  run_with("--repairs repairs.csv", [weld(0, 290), Burst(cap.head, samples), weld(231, 262, 210)])
+  bytes = recorded([weld(0, 290), Burst(cap.head, samples), weld(231, 262, 210)])
+  run_on(two_pass_seam, [bytes], repairs: ["7,231,262,1,2027-01-08T08:03:25Z"])
 }
 
 test "a repair ahead of a burning torch leaves no gap in its pass" with scenarios {

@@ -1,5 +1,5 @@
 import ./burst { Head }
-import ./fixtures { gouge, weld }
+import ./fixtures { gouge, second_of, weld }
 import ./span { Span }
 
 const overlap = 200  // 20 mm
@@ -119,6 +119,13 @@ test "a welder who goes straight back to touch up the start of a pass stays in i
 data Section { first: Stutter, last: Stutter }
 type Stutter = Int where 0 <= it <= 4
 
+// The ends of the first stutter, the long burst and the last stutter, if this is section `at` of
+// its pass. A stutter with no length isn't welded.
+fn Section.parts(self, at: Int) -> List<(Int, Int)> {
+  cuts = [0, @first, 20 - @last, 20].map(second => at * 100 + second * 5)
+  List.filled_by(3, part => (cuts[part], cuts[part + 1]))
+}
+
 // `lag` is how many seconds behind the last welder this one is. Under 80 or so, both burn at once.
 data Welder { lag: Lag, sections: [Section; 3] }
 type Lag = Int where 25 <= it <= 120
@@ -126,11 +133,10 @@ type Lag = Int where 25 <= it <= 120
 fn stuttering_pass(sections: [Section], start: Int, machine: u16) -> List<Burst> {
   var pass = List<Burst>()
   for at, section in sections {
-    cuts = [0, section.first, 20 - section.last, 20]
-    for piece in 0..3 {
-      (from, to) = (at * 100 + cuts[piece] * 5, at * 100 + cuts[piece + 1] * 5)
-      second = start + at * 30 + cuts[piece] + piece * 2
+    var second = start + at * 30
+    for (from, to) in section.parts(at) {
       if from < to { pass.push(weld(from, to, second, machine: machine)) }
+      second += (to - from) / 5 + 2
     }
   }
 
@@ -157,16 +163,13 @@ type Line = List<[Halting; 3]> where it.size <= 4
 
 // Each welder rests, and also waits until the one in front is done with the next burst's length.
 fn halting_pass(sections: [Halting], in_front: [Burst], machine: u16) -> List<Burst> {
-  epoch = weld(0, 0).head.started
   var pass = List<Burst>()
   for at, halting in sections {
-    cuts = [0, halting.section.first, 20 - halting.section.last, 20]
-    for piece in 0..3 {
-      (from, to) = (at * 100 + cuts[piece] * 5, at * 100 + cuts[piece + 1] * 5)
+    for part, (from, to) in halting.section.parts(at) {
       if from == to { continue }
       beneath = in_front.filter(burst => burst.span.overlap(weld(from, to).span) > 0)
-      free = (beneath + pass).map(burst => burst.ended()).max() else epoch
-      pass.push(weld(from, to, (free - epoch).seconds() + halting.rests[piece], machine: machine))
+      free = (beneath + pass).map(burst => second_of(burst.ended())).max() else 0
+      pass.push(weld(from, to, free + halting.rests[part], machine: machine))
     }
   }
 
@@ -288,24 +291,24 @@ test "a burst isn't too low because of the stutter of one that's taken out" {
   expect layers(welded[..] + [(107, 128), (85, 96), (85, 106)]) == expected
 }
 
-test "repairs at several places are all taken out" {
+test "beads that are too low at several places are all taken out" {
   root = [(0, 110), (135, 410), (435, 600)]
   cap = [(0, 115), (112, 130), (128, 415), (412, 430), (428, 600)]
   expect layers(root[..] + cap + [(105, 140), (405, 440)]) == [[0, 1, 2], [3, 4, 5, 6, 7]]
 }
 
-test "a repair may lie on a stutter in the cap by the allowed overlap, and no further" {
+test "a bead in the root may lie on the cap's stutter by the allowed overlap, and no further" {
   welded = [(0, 110), (135, 300), (0, 115), (112, 130)]
   expect layers(welded[..] + [(110, 140)]) == [[0, 1, 4], [2, 3]]
   expect layers(welded[..] + [(109, 140)]) == [[0, 1], [2, 3]]
 }
 
-test "a repair that came before the cap's stutter is beneath it" {
+test "a bead that came before the cap's stutter is beneath it" {
   long = [weld(0, 110), weld(135, 300, 60), weld(0, 115, 300), weld(105, 140, 400)]
   expect layers_of(long[..] + [weld(112, 130, 900), weld(128, 300, 910)]) == [[0, 1, 3], [2, 4, 5]]
 }
 
-test "neither its own stutter nor a second repair fills the gap under a repair" {
+test "neither its own stutter nor a second bead fills the gap under a bead that's too low" {
   welded = [weld(0, 110), weld(135, 300, 60), weld(0, 115, 300), weld(112, 130, 330)]
   further = each(weld(120, 138, 910), weld(105, 140, 910))
   assembly = assemble(welded[..] + [weld(128, 300, 340), weld(105, 140, 900), further], overlap)
@@ -406,7 +409,7 @@ test "neither a repair nor its refill moves an earlier burst" (
 
   // The repair comes within a second of when the last burst reaches it, or else is struck.
   to_go = if last.span.includes(from * 10) { from - last.span.low / 10 } else { 0 }
-  second = Int(last.head.number) + to_go / 5 + 1
+  second = second_of(last.head.started) + to_go / 5 + 1
   refill = weld(from - redo.overrun, to + redo.overrun, second + 1)
   after = assemble(earlier + [refill], overlap, [gouge(from, to, redo.pass, second)])
   expect after.all_in_order.filter(entry => entry.burst != refill).map(entry => entry.layer)

@@ -5,8 +5,12 @@ import ./repair { Repair }
 
 const first_second = 1_799_395_200
 
+// The second that `time` falls in, by the clock of these welds.
+pub fn second_of(time: Moment) -> Int { time.seconds() - first_second }
+
 // A steady burst at 5 mm/s, with a sample for each millimetre. Distances are in millimetres. At
-// 25 V and 200 A, its heat input is 1 kJ/mm. `missing` and `arc_out` list samples by position.
+// 25 V and 200 A, its heat input is 1 kJ/mm. `missing` and `arc_out` list samples by position. Its
+// number is its second, so two that one machine strikes in the same second are copies.
 pub fn weld(
   from: Int,
   to: Int,

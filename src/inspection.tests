@@ -17,25 +17,30 @@ fn inspected(
   inspect(bursts, Map.of_pairs([(u32(7), allowed)]), settings, repairs)
 }
 
-fn verdicts(bursts: [Burst], repairs: [Repair] = []) -> List<List<Verdict>> {
-  inspected(bursts, repairs).seams[0].passes
-    .map(pass => pass.stretches.map(stretch => stretch.verdict(pass.band)))
+fn seam_of(bursts: [Burst], repairs: [Repair] = [], longest_tack: Distance? = none) -> Seam {
+  inspected(bursts, repairs, longest_tack).seams[0]
+}
+
+fn Seam.reasons(self) -> List<Reason> { @unassigned.map(entry => entry.reason) }
+
+fn Seam.verdicts(self) -> List<List<Verdict>> {
+  @passes.map(pass => pass.stretches.map(stretch => stretch.verdict(pass.band)))
 }
 
 test "each pass is held to its own limits, and an extra pass has none" {
-  expect verdicts([weld(0, 100, 60, amps: 300), weld(0, 100)])
+  expect seam_of([weld(0, 100, 60, amps: 300), weld(0, 100)]).verdicts()
     == [[:within, :within], [:within, :within]]
-  expect verdicts([weld(0, 100, amps: 300), weld(0, 100, 60), weld(0, 50, 120)])
+  expect seam_of([weld(0, 100, amps: 300), weld(0, 100, 60), weld(0, 50, 120)]).verdicts()
     == [[:too_hot, :too_hot], [:too_cold, :too_cold], [:no_limits]]
 }
 
 test "a pass that nobody welded is one long gap" {
-  expect inspected([weld(0, 60)]).seams[0].passes.map(pass => pass.gaps)
+  expect seam_of([weld(0, 60)]).passes.map(pass => pass.gaps)
     == [[Span.between(600, 1000)], [Span.between(0, 1000)]]
 }
 
 test "a root that lost its samples is still the root" {
-  expect verdicts([Burst(weld(0, 100).head, []), weld(0, 100, 60, amps: 300)])
+  expect seam_of([Burst(weld(0, 100).head, []), weld(0, 100, 60, amps: 300)]).verdicts()
     == [[:missing_samples, :missing_samples], [:within, :within]]
 }
 
@@ -47,23 +52,25 @@ test "the missing samples of an unassigned burst count for every pass" {
     (weld(0, 100, missing: [70]), Reason.conflicting),
   )
 
-  expect inspected(sound + [burst]).seams[0].unassigned == [Unassigned { burst, reason }]
-  expect verdicts(sound + [burst]) == [[:within, :missing_samples], [:within, :missing_samples]]
+  expect seam_of(sound + [burst]).unassigned == [Unassigned { burst, reason }]
+  expect seam_of(sound + [burst]).verdicts()
+    == [[:within, :missing_samples], [:within, :missing_samples]]
 }
 
 test "a damaged copy of a whole burst, or an unassigned burst with all its samples, spoils nothing" {
   other = each(Burst(weld(0, 100).head, []), weld(60, 70, 120))
-  expect verdicts([weld(0, 100), other]) == [[:within, :within], []]
+  expect seam_of([weld(0, 100), other]).verdicts() == [[:within, :within], []]
 }
 
 test "a welder who follows another lays the second pass" {
-  expect verdicts([weld(0, 50), weld(0, 100, 8, amps: 300, machine: 2), weld(50, 100, 12)])
+  expect seam_of([weld(0, 50), weld(0, 100, 8, amps: 300, machine: 2), weld(50, 100, 12)])
+      .verdicts()
     == [[:within, :within], [:within, :within]]
 }
 
 test "a burst may run off the end of the seam by as much as a restart overlaps" {
-  expect inspected([weld(0, 120)]).seams[0].unassigned.is_empty()
-  expect inspected([weld(0, 121)]).seams[0].unassigned[0].reason == :off_seam
+  expect seam_of([weld(0, 120)]).unassigned.is_empty()
+  expect seam_of([weld(0, 121)]).unassigned[0].reason == :off_seam
 }
 
 test "bursts with no seam or an unknown one are unassigned" {
@@ -80,19 +87,19 @@ test "neither the order of the recordings nor a second copy changes a pass" (
     weld(ends[i].0, ends[i].1, i / 2 * 30, machine: u16(i % 2), missing: [ends[i].2])
   })
 
-  expect inspected(bursts.reversed() + bursts).seams[0].passes == inspected(bursts).seams[0].passes
+  expect seam_of(bursts.reversed() + bursts).passes == seam_of(bursts).passes
 }
 
 test "a short burst on the cap doesn't fill a gap in the root" {
   touch_up = weld(43, 57, 900)
-  seam = inspected([weld(0, 45), weld(55, 100, 15), weld(0, 100, 300), touch_up]).seams[0]
+  seam = seam_of([weld(0, 45), weld(55, 100, 15), weld(0, 100, 300), touch_up])
   expect seam.passes.map(pass => pass.gaps) == [[Span.between(450, 550)], []]
   expect seam.unassigned == [Unassigned { burst: touch_up, reason: :stray }]
 }
 
 test "a tack under the root doesn't fill a gap in the cap" {
   tack = weld(43, 57)
-  seam = inspected([tack, weld(0, 100, 60), weld(0, 45, 300), weld(55, 100, 315)]).seams[0]
+  seam = seam_of([tack, weld(0, 100, 60), weld(0, 45, 300), weld(55, 100, 315)])
   expect seam.passes.map(pass => pass.gaps) == [[], [Span.between(450, 550)]]
   expect seam.unassigned == [Unassigned { burst: tack, reason: :stray }]
 }
@@ -103,15 +110,15 @@ test "a short burst between two passes fills a gap in either" {
     (weld(0, 100), [weld(0, 45, 300), weld(55, 100, 315)]),
   )
 
-  seam = inspected([whole, halves[0], halves[1], weld(43, 57, 150)]).seams[0]
+  seam = seam_of([whole, halves[0], halves[1], weld(43, 57, 150)])
   expect seam.passes.map(pass => pass.gaps) == [[], []]
 }
 
 test "a damaged copy of a burst that's off the seam spoils nothing" {
   whole = weld(0, 130, 60)
   bursts = [weld(0, 100), whole, Burst(whole.head, [])]
-  expect verdicts(bursts) == [[:within, :within], []]
-  expect inspected(bursts).seams[0].unassigned.map(entry => entry.reason) == [:off_seam, :duplicate]
+  expect seam_of(bursts).verdicts() == [[:within, :within], []]
+  expect seam_of(bursts).unassigned.map(entry => entry.reason) == [:off_seam, :duplicate]
 }
 
 // Bursts with the same `minute` are copies of each other, which may disagree.
@@ -126,7 +133,7 @@ test "a further copy of any burst, whole or damaged, only adds a duplicate" (
     if exports[i].is_copy_damaged { Burst(bursts[i].head, []) } else { bursts[i] }
   })
 
-  (alone, copied) = (inspected(bursts).seams[0], inspected(bursts + copies).seams[0])
+  (alone, copied) = (seam_of(bursts), seam_of(bursts + copies))
   expect copied.passes == alone.passes
   expect copied.unassigned.filter(entry => entry.reason != :duplicate)
     == alone.unassigned.filter(entry => entry.reason != :duplicate)
@@ -137,23 +144,22 @@ fn root_and_cap() -> List<Burst> { [weld(0, 100), weld(0, 100, 60, amps: 300)] }
 test "removed weld is a gap in its pass and those above, and its burst stays as recorded" {
   hole = [Span.between(300, 600)]
   (pass, gaps) = each<(Int, List<List<Span>>)>((1, [hole, hole]), (2, [[], hole]))
-  seam = inspected(root_and_cap(), [gouge(30, 60, pass, 100)]).seams[0]
+  seam = seam_of(root_and_cap(), [gouge(30, 60, pass, 100)])
   expect seam.passes.map(checked => checked.gaps) == gaps
   expect seam.passes.flat_map(checked => checked.bursts) == root_and_cap()
 }
 
 test "a repair takes nothing from another seam" {
-  expect inspected(root_and_cap(), [gouge(30, 60, 1, 100, seam: 8)]).seams[0].passes
-    == inspected(root_and_cap()).seams[0].passes
+  expect seam_of(root_and_cap(), [gouge(30, 60, 1, 100, seam: 8)]).passes
+    == seam_of(root_and_cap()).passes
 }
 
 test "a burst with nothing left is unassigned, and its missing samples spoil nothing" {
   damaged = Burst(weld(0, 100, 60).head, [])
   bursts = [weld(0, 100), damaged, weld(0, 100, 200, amps: 300)]
   repairs = [gouge(0, 100, 2, 100)]
-  expect inspected(bursts, repairs).seams[0].unassigned
-    == [Unassigned { burst: damaged, reason: :removed }]
-  expect verdicts(bursts, repairs) == [[:within, :within], [:within, :within]]
+  expect seam_of(bursts, repairs).unassigned == [Unassigned { burst: damaged, reason: :removed }]
+  expect seam_of(bursts, repairs).verdicts() == [[:within, :within], [:within, :within]]
 }
 
 test "a stray is removed only if later repairs from pass 1 took all of it" {
@@ -166,12 +172,12 @@ test "a stray is removed only if later repairs from pass 1 took all of it" {
   )
 
   bursts = root_and_cap() + [stray, weld(35, 60, 200)]
-  expect inspected(bursts, repairs).seams[0].unassigned == [Unassigned { burst: stray, reason }]
-  expect verdicts(bursts, repairs)[0] == [verdict, verdict]
+  expect seam_of(bursts, repairs).unassigned == [Unassigned { burst: stray, reason }]
+  expect seam_of(bursts, repairs).verdicts()[0] == [verdict, verdict]
 }
 
 test "a burst that's off the seam counts as before, though a repair covers it" {
-  seam = inspected([weld(90, 130)], [gouge(0, 200, 1, 100)]).seams[0]
+  seam = seam_of([weld(90, 130)], [gouge(0, 200, 1, 100)])
   expect seam.unassigned.map(entry => entry.reason) == [:off_seam]
 }
 
@@ -183,7 +189,7 @@ test "a pass beyond the limits disappears once nothing is left of it, or of any 
     (gouge(0, 100, 1, 200), [0, 0]),
   )
 
-  expect inspected(bursts, [repair]).seams[0].passes.map(pass => pass.bursts.size) == counts
+  expect seam_of(bursts, [repair]).passes.map(pass => pass.bursts.size) == counts
 }
 
 test "a repair has nothing to remove at a wrong time, place or pass, or where another has been" {
@@ -197,19 +203,19 @@ test "a repair has nothing to remove at a wrong time, place or pass, or where an
   )
 
   repairs = [first, second].sorted_by(repair => repair.time)
-  expect inspected(root_and_cap(), repairs).seams[0].idle_repairs == [second]
+  expect seam_of(root_and_cap(), repairs).idle_repairs == [second]
 }
 
 test "of two repairs at one time, the first in the file takes the weld" {
   (narrow, wide) = (gouge(40, 50, 1, 100), gouge(30, 60, 1, 100))
-  expect inspected(root_and_cap(), [narrow, wide]).seams[0].idle_repairs.is_empty()
-  expect inspected(root_and_cap(), [wide, narrow]).seams[0].idle_repairs == [narrow]
+  expect seam_of(root_and_cap(), [narrow, wide]).idle_repairs.is_empty()
+  expect seam_of(root_and_cap(), [wide, narrow]).idle_repairs == [narrow]
 }
 
 test "a stray is weld to remove, even if it has no length" {
   stray = each(weld(40, 50), weld(30, 30))
-  expect inspected([stray], [gouge(30, 60, 1, 100)]).seams[0].idle_repairs.is_empty()
-  expect inspected([stray], [gouge(30, 60, 2, 100)]).seams[0].idle_repairs.size == 1
+  expect seam_of([stray], [gouge(30, 60, 1, 100)]).idle_repairs.is_empty()
+  expect seam_of([stray], [gouge(30, 60, 2, 100)]).idle_repairs.size == 1
 }
 
 // A job is a burst that's too long to be a stutter, or a repair. Both are in whole millimetres.
@@ -274,7 +280,7 @@ test "passes, gaps and bead are what doing each job in turn would leave" (jobs: 
     }
   }
 
-  seam = inspected(bursts, repairs).seams[0]
+  seam = seam_of(bursts, repairs)
   expect seam.passes.map(pass => pass.bursts.map(burst => Int(burst.head.number)))
     == model.passes.map(pass => pass.map(((number, _)) => number))
   expect seam.unassigned.map(entry => entry.reason)
@@ -322,23 +328,15 @@ test "a repair during a burst is as if made before it, unless the torch had reac
     .any(point => from <= point <= to)
 
   in_turn = gouge(from, to, pass, if has_reached { struck + 30 } else { struck })
-  expected = inspected(bursts, [in_turn]).seams[0]
-  seam = inspected(bursts, [gouge(from, to, pass, struck + delay)]).seams[0]
+  expected = seam_of(bursts, [in_turn])
+  seam = seam_of(bursts, [gouge(from, to, pass, struck + delay)])
   expect seam.passes.map(it => it.gaps) == expected.passes.map(it => it.gaps)
   expect seam.passes == expected.passes and seam.unassigned == expected.unassigned
   expect seam.idle_repairs.size == expected.idle_repairs.size
 }
 
 // The seam, with tacks of up to 40 mm.
-fn tacked(bursts: [Burst], repairs: [Repair] = []) -> Seam {
-  inspected(bursts, repairs, 400).seams[0]
-}
-
-fn Seam.reasons(self) -> List<Reason> { @unassigned.map(entry => entry.reason) }
-
-fn Seam.verdicts(self) -> List<List<Verdict>> {
-  @passes.map(pass => pass.stretches.map(stretch => stretch.verdict(pass.band)))
-}
+fn tacked(bursts: [Burst], repairs: [Repair] = []) -> Seam { seam_of(bursts, repairs, 400) }
 
 fn later_root_and_cap() -> List<Burst> { [weld(0, 100, 600), weld(0, 100, 660, amps: 300)] }
 
@@ -429,7 +427,7 @@ test "the passes are those of the other bursts, as if the tacks had never been r
     .map(((cut, pass)) => gouge(cut.from, cut.from + cut.length, pass, cut.second))
     .sorted_by(repair => repair.time)
 
-  (seam, plain) = (tacked(found + others, repairs), inspected(others, repairs).seams[0])
+  (seam, plain) = (tacked(found + others, repairs), seam_of(others, repairs))
   expect seam.passes == plain.passes
   expect seam.unassigned.filter(entry => not found.has(entry.burst)) == plain.unassigned
   for tack in found {

@@ -1,34 +1,29 @@
 #!/usr/bin/env python3
 """Runs the built program, $PROGRAM, on about 170 hours of arc time from 20 machines, and again
 with 1,000 repairs, and then with 5,000 tacks as well.
-
-The recordings are written from FORMAT.md, with none of the program's code.
 """
 import functools
 import os
-import struct
 import subprocess
-import zlib
+
+from recordings import SAMPLE, pack_burst, save
 
 SEAMS, PASSES, BURSTS, MACHINES = 100, 6, 20, 20
 BURST_MM, OVERLAP_MM = 250, 5
 HOT = (42, 3, 7)  # The seam, pass and burst that ran at 400 A and not 200.
 
 
-def checked(data):
-    return data + struct.pack("<I", zlib.crc32(data))
-
-
 @functools.cache
 def samples(start, stop, amps):
     """25 V at 5 mm/s, sampled ten times a second."""
     distances = range(start + 5, stop + 1, 5)
-    return checked(b"".join(struct.pack("<HHI", 2500, amps * 10, at) for at in distances))
+    return b"".join(SAMPLE.pack(2500, amps * 10, at) for at in distances)
 
 
-def save(name, bursts):
-    with open(name, "wb") as file:
-        file.write(b"WELD\1" + b"".join(bursts) + b"DONE" + struct.pack("<I", len(bursts)))
+def weld(machine, number, seam, started_ms, start_mm, stop_mm, amps):
+    start, stop = start_mm * 10, stop_mm * 10
+    return pack_burst(machine, number, seam, started_ms, 100, start, stop,
+                      samples(start, stop, amps))
 
 
 recordings = [[] for _ in range(MACHINES)]
@@ -40,12 +35,10 @@ for seam in range(1, SEAMS + 1):
         for burst in range(BURSTS):
             number += 1
             machine = number % MACHINES
-            start = max(burst * BURST_MM - OVERLAP_MM, 0) * 10
-            stop = (burst + 1) * BURST_MM * 10
-            head = struct.pack("<4sHIIQHIII", b"BRST", machine, number, seam, number * 60_000, 100,
-                               start, stop, (stop - start) // 5)
+            start, stop = max(burst * BURST_MM - OVERLAP_MM, 0), (burst + 1) * BURST_MM
             amps = 400 if (seam, layer, burst) == HOT else 200
-            recordings[machine].append(checked(head) + samples(start, stop, amps))
+            recordings[machine].append(
+                weld(machine, number, seam, number * 60_000, start, stop, amps))
 
 names = [f"{machine}.wld" for machine in range(MACHINES)]
 for name, bursts in zip(names, recordings):
@@ -79,9 +72,7 @@ for seam in range(1, SEAMS + 1):
         repairs.append(f"{seam},{start},{stop},3,1980-01-01T00:00:00Z")
         for layer in range(3, PASSES + 1):
             number += 1
-            head = struct.pack("<4sHIIQHIII", b"BRST", 0, number, seam, 10**12 + number * 60_000,
-                               100, start * 10, stop * 10, (stop - start) * 2)
-            refills.append(checked(head) + samples(start * 10, stop * 10, 200))
+            refills.append(weld(0, number, seam, 10**12 + number * 60_000, start, stop, 200))
 
 names.append("refills.wld")
 save("refills.wld", refills)
@@ -96,11 +87,9 @@ assert result.stdout.endswith(f"{SEAMS * PASSES * BURSTS} in passes, {len(refill
 # Each seam had been tacked every 100 mm, far too hot. No repair went deep enough to reach a tack.
 tacks = []
 for seam in range(1, SEAMS + 1):
-    for start in range(0, BURSTS * BURST_MM * 10, 1000):
+    for start in range(0, BURSTS * BURST_MM, 100):
         number += 1
-        head = struct.pack("<4sHIIQHIII", b"BRST", 0, number, seam, len(tacks), 100,
-                           start, start + 400, 400 // 5)
-        tacks.append(checked(head) + samples(start, start + 400, 600))
+        tacks.append(weld(0, number, seam, len(tacks), start, start + 40, 600))
 
 names.append("tacks.wld")
 save("tacks.wld", tacks)

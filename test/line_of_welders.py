@@ -2,23 +2,17 @@
 """Runs the built program, $PROGRAM, on a seam of 20 m with four passes, sampled every millisecond.
 It should take about as long when the welders follow one another as when they take turns, in either
 direction, whether or not they stutter, and whether or not the longest burst has its readings.
-
-The recordings are written from FORMAT.md, with none of the program's code.
 """
 import functools
 import itertools
 import os
 import resource
-import struct
 import subprocess
 import tempfile
-import zlib
+
+from recordings import SAMPLE, pack_burst, save
 
 SEAM = 200_000  # Distances are in tenths of a millimetre.
-
-
-def checked(data):
-    return data + struct.pack("<I", zlib.crc32(data))
 
 
 @functools.cache
@@ -26,8 +20,8 @@ def samples(start, stop, speed, is_blind):
     """1 kJ/mm, at `speed` mm/s."""
     step = 1 if start < stop else -1
     centivolts = 0xFFFF if is_blind else 2500
-    return checked(b"".join(struct.pack("<HHI", centivolts, 400 * speed, at) * (100 // speed)
-                            for at in range(start + step, stop + step, step)))
+    return b"".join(SAMPLE.pack(centivolts, 400 * speed, at) * (100 // speed)
+                    for at in range(start + step, stop + step, step))
 
 
 def restarting(machine, second, has_stutters):
@@ -53,14 +47,10 @@ def seconds_for(bursts, is_blind=False):
         with open(f"{folder}/limits.csv", "w") as file:
             file.write("seam,length_mm,pass,min_kj_mm,max_kj_mm\n")
             file.writelines(f"1,{SEAM // 10},{layer},0.99,1.01\n" for layer in range(1, 5))
-        with open(f"{folder}/all.wld", "wb") as file:
-            file.write(b"WELD\1")
-            for number, (machine, second, start, stop, speed) in enumerate(bursts):
-                data = samples(start, stop, speed, is_blind and machine == 2)
-                file.write(checked(struct.pack("<4sHIIQHIII", b"BRST", machine, number, 1,
-                                               second * 1000, 1, start, stop, len(data) // 8)))
-                file.write(data)
-            file.write(b"DONE" + struct.pack("<I", len(bursts)))
+        save(f"{folder}/all.wld", [
+            pack_burst(machine, number, 1, second * 1000, 1, start, stop,
+                       samples(start, stop, speed, is_blind and machine == 2))
+            for number, (machine, second, start, stop, speed) in enumerate(bursts)])
 
         command = [os.environ["PROGRAM"], "--limits", "limits.csv", "--out", "out", "all.wld"]
         before = resource.getrusage(resource.RUSAGE_CHILDREN).ru_utime

@@ -29,7 +29,6 @@
   does. If that one is off the seam, no other takes its place.
 - If a burst's copies name different seams in the limits, it's used for none, and each of them needs
   review. A copy with no seam, or an unlisted one, doesn't count for this.
-- A burst with no seam, or one that isn't in the limits, is listed in the summary alone.
 - A burst may run past its seam's end by as much as `--overlap`. Beyond that it's unassigned.
 
 ### Layers
@@ -50,7 +49,6 @@
   join it, and a second bead at the same place is unassigned too.
 
 ### Gaps and heat input
-- Samples also count as missing if they stop short of where the arc went out.
 - A gap is listed however short it is. A pass in the limits that nobody welded is one long gap, and a
   pass beyond them has no limits, and needs review.
 - Limits are inclusive, and a heat input outside them is printed rounded away from them.

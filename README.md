@@ -75,8 +75,7 @@ burst that's longer than `--overlap`, since where a shorter one lies can't show 
 with nothing left is unassigned as "removed by a repair", and needs no review. A repair that takes no
 weld does, as "nothing to remove", since its time or place is probably wrong.
 
-**The log is trusted.** Nothing in the recordings shows that weld was really gouged out. A row that
-says more was removed than really was can clear a seam that still has bad weld in it.
+Nothing in the recordings shows that weld was really gouged out, so check the log with care.
 
 ## Setting tacks aside
 
@@ -122,32 +121,69 @@ without travel changes nothing.
 
 ## Its limits
 
-- Heat input is the arc's whole energy, with no factor for the process's efficiency. Limits that
-  assume one must be divided by it first.
-- The options' defaults are guesses. A seam that's no longer than `--overlap` needs a smaller one.
-- Every bead is a layer, even one beside another, and so is a tack that's longer than `--overlap`,
-  unless `--tack` sets it aside.
-- **Near a restart or a seam's end, a short burst may still count for the wrong pass,** and hide a
-  gap or bad heat input, or give sound weld a gap. Where it could be in either of two passes, its
-  machine and its time decide. So check a seam's short bursts in these cases:
+### Bad weld can read as sound
+
+A seam may be called "complete and within limits" in any of these cases.
+
+- **The log of repairs is trusted.** A row that says more was removed than really was can clear a
+  seam that still has bad weld in it.
+- **A gouge that's wider at the top needs a row for each pass.** With only the root's row, the rest of
+  the hole in the cap goes unseen. With only the widest length, the root gets gaps that it hasn't got.
+- **Unknown columns, such as `efficiency`, are ignored.** Heat input is the arc's whole energy, so
+  limits that assume an efficiency must be divided by it first. If a log's header ends with an unknown
+  column and no line ending, a row that's appended to it is taken for more columns, and is dropped.
+- **A burst's seam number can't be corrected.** A burst with the wrong number counts for that seam,
+  and a corrected copy beside it makes it count for neither. One with no seam, or an unlisted one,
+  holds up no seam, however hot it was. Only the summary and the exit code tell of it.
+- **A burst that lies wholly in a gap of the root goes in the root,** even if it was part of the cap.
+  The gap is then listed for the cap, and one more bead there clears it.
+- **A hot root can be taken for tacks,** since nothing limits their heat or how much they cover.
+- **Clocks and distances are trusted.** A slow clock can swap two passes without warning. A jump in
+  one sample is no gap, and is only averaged into its stretch.
+- **Hot and cold weld cancel out** if they're in the same stretch.
+- **Almost no current isn't "arc out".** A sensor that reads 0.1 A for zero never shows the arc out.
+- **Near a restart or a seam's end, a short burst may count for the wrong pass.** That can hide a gap
+  or bad heat input, or give sound weld a gap. Where it could be in either of two passes, its machine
+  and its time decide. So check a seam's short bursts in these cases:
   - It's only partly on the cap, or on the cap's own short bursts. It can count for the root.
   - One machine welds both passes. The root's crater fill can count for the cap if that follows
     soon, and the cap's false start for the root if its welder then waits.
-  - Its machine has no longer burst there within five minutes. The root's false start can count for
-    a cap that stops nearby.
+  - Its machine has no long burst there within five minutes. The root's false start can count for a
+    cap that stops nearby.
   - Its machine has just welded another pass there. A false start for the cap can count for the root
     that the same machine laid, though another machine then welds the cap.
-- A damaged copy whose head disagrees with the whole one lacks samples, even if only its time was
-  corrected, so the stretches there read "missing samples".
-- Clocks and distances are trusted. A slow clock can swap two passes without warning, and a jump in
-  one sample is no gap, and is only averaged into its stretch.
-- An unassigned or lost burst keeps no layer, so the passes above it may be numbered too low, and
-  judged by the wrong limits. Its seam needs review, as every seam does if a burst may be lost, but
-  each stretch keeps the result that the remaining bursts give.
-- An unassigned burst's missing samples count for every pass there, which hides those stretches'
-  figures. Its energy counts for none.
-- A cut that gives a burst the next one's samples may go unseen in a file that has other damage, and
+
+### A stretch can get the wrong result, though its seam needs review
+
+- If a file has other damage too, a cut that gives a burst the next one's samples may go unseen, and
   that burst's stretches may then read "within limits".
+- An unassigned or lost burst keeps no layer, so the passes above it may be numbered too low, and
+  judged by the wrong limits. That happens to the cap if the root runs too far past the seam's end.
+  If a burst may be lost, every seam needs review.
+- An unassigned burst's energy counts for no pass, and its missing samples count for every pass
+  there, which hides those stretches' figures. One missing sample in a tack is enough.
+
+### Sound weld can need review
+
+- The options' defaults are guesses. A seam that's no longer than `--overlap` needs a smaller one.
+- Every bead is a layer, even one beside another. So is a long tack, unless `--tack` sets it aside,
+  which it can't do once the root has been begun, even if that's then gouged out.
+- One `--tack` serves all of a run's seams, so a seam that's shorter than it can lose its passes.
+- The middle of a long chain of short bursts is unassigned, since each has to be near a long one.
+- A burst of the cap that lies mostly over the root's stutters can go in the root, and leave a gap.
+- A short refill can count for the next pass, if that follows soon.
+- No repair takes a burst that ran off the seam. A stray strike on the cap is only cleared by a
+  repair from pass 1.
+- A restart that overlapped too far starts a new pass, and repairing the overlap doesn't undo that.
+- A burst lacks samples if it has none, or if its last is even 0.1 mm short of where the arc went
+  out. So does a damaged copy whose head disagrees with the whole one, even only in its time.
+- Steady weld at exactly its limit can fail if samples are fast, since distances are in tenths of a
+  millimetre.
+
+### Saving
+
+An empty `--out` folder is replaced by a new one, so it loses its group and its permissions. To share
+the reports, name a new folder inside the shared one.
 
 ## What's proved, and what's tested
 

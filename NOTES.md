@@ -4,21 +4,22 @@
 1. Every burst belongs to exactly one pass or is listed as unassigned.
 2. A short overlap at a restart never counts as a new layer.
 3. A stretch with missing samples is never reported as within limits, whether they're missing from a
-   burst of its own pass or from an unassigned burst of its seam, even a tack. Samples don't count as
-   missing from a burst that's "removed by a repair", from a length that was all removed from a burst
-   in a pass, or from a damaged copy of a burst that was also read whole, if their heads agree.
+   burst of its own pass or from an unassigned burst of its seam, even a tack. Samples don't count
+   as missing from a burst that's "removed by a repair", from a length that was all removed from a
+   burst in a pass, or from a damaged copy of a burst that was also read whole, if their heads
+   agree.
 4. A stretch is never reported as within limits if it's too hot or too cold, however slightly, or if
    it was crossed with the arc out and that travel wasn't removed.
 5. Every part of a seam that a pass left unwelded is listed as a gap. Removed weld never counts for
    its seam, so in every pass that the limits call for, it's a gap until it's welded again.
-6. A burst never counts for a pass beneath one that it lies on. That is, it overlaps what's left of
-   the higher pass by more than `--overlap`, or it's short and lies wholly on that pass's long bursts.
+6. A burst never counts for a pass beneath one that it lies on, if it lies on more than `--overlap`
+   of what's left of that pass, or is short and lies wholly on its long bursts.
 7. Steady welding reads its own heat input, however its restarts overlap.
-8. A repair takes nothing outside its length, below its pass, or from a later burst, such as one that
-   hadn't yet reached it.
+8. A repair takes nothing outside its length, below its pass, or from a later burst, such as one
+   that hadn't yet reached it.
 9. A tack never makes a layer or fills a gap.
-10. No input is passed over in silence, be it a file that's named in an option or damage to a
-    recording. Nor is damage ever taken for good data, but for the one cut in README.md's limits.
+10. Neither damage to a recording nor a file that's named in an option is passed over in silence.
+    Damage is never taken for good data, except for the one kind of cut in README.md's limits.
 11. A run writes all of its reports or none, and never overwrites a file.
 
 ## Other rules
@@ -32,40 +33,41 @@
 - A burst may run past its seam's end by as much as `--overlap`. Beyond that it's unassigned.
 
 ### Layers
-- When two machines weld the same length at once, the first to pass its middle is underneath, however
-  short that length is.
-- Where samples are missing or lost, a torch is taken to have moved steadily, for as long as its head
-  says. That goes for when it reached a repair too.
-- A short burst can join a long one that has an end within `--overlap` of it. Another machine's burst
-  is timed at its nearer end, since it may be burning further along. The five minutes for its own
-  machine's bursts count both before and after it.
+- When two machines weld the same length at once, the first to pass its middle is underneath,
+  however short that length is.
+- Where samples are missing or lost, a torch is taken to have moved steadily, for as long as its
+  head says. That goes for when it reached a repair too.
+- A short burst can join a long one that has an end within `--overlap` of it. Another machine's
+  burst is timed at its nearer end, since it may be burning further along. The five minutes for its
+  own machine's bursts count both before and after it.
 - A short burst never skips a pass, even to join its own machine's work. If a long burst runs across
   its place with no end that near, it can't be in a lower pass if it came later, or in a higher one
   if it came first.
 - Long bursts cover a short one alone or together, as they were when it was struck. A torch that was
   still burning covers what it had reached, up to that very millisecond, and removed weld covers
   nothing. A burst with no length is covered if its one point is.
-- A burst that lies on top of a higher pass has no part in where the others go. So its stutters don't
-  join it, and a second bead at the same place is unassigned too.
+- A burst that lies on top of a higher pass has no part in where the others go. So its stutters
+  don't join it, and a second bead at the same place is unassigned too.
 
 ### Gaps and heat input
-- A gap is listed however short it is. A pass in the limits that nobody welded is one long gap, and a
-  pass beyond them has no limits, and needs review.
+- A gap is listed however short it is. A pass in the limits that nobody welded is one long gap, and
+  a pass beyond them has no limits, and needs review.
 - Limits are inclusive, and a heat input outside them is printed rounded away from them.
 - A sample's energy is spread evenly along the torch's travel, to the microjoule, so one across a
   repair's edge keeps the share that lies outside. A pause exactly on that edge is removed, and one
   exactly between two stretches counts for the one nearer the seam's start.
-- A missing sample that repairs didn't take all of, alone or together, spoils the new weld there too.
+- A missing sample spoils a refill too, unless one or more repairs took all of the length between
+  the known distances around it.
 - The arc being out counts only for the burst's own pass, even where a restart welds over it. In a
   tack, it counts for none.
 - A spot of a pass with no length has no heat input, and needs review as "no travel".
 
 ### Repairs
 - A repair's time ends in `Z`, with at most three decimals. A time with an offset is refused.
-- A burst is later than a repair if it was struck, or first reached the repair's length, at that very
-  time or afterwards. One that never touches the length goes by when it was struck.
-- Neither a repair nor its refill moves an earlier burst. If that burst was still burning, and crossed
-  the refill, it lies on it only where its own weld wasn't removed.
+- A burst is later than a repair if it was struck, or first reached the repair's length, at that
+  very time or afterwards. One that never touches the length goes by when it was struck.
+- Neither a repair nor its refill moves an earlier burst. If that burst was still burning, and
+  crossed the refill, it lies on it only where its own weld wasn't removed.
 - A later long burst on a repair's length is its refill if it goes no higher than a pass where the
   repair cut a long burst. One that was struck at the repair's time or afterwards is the refill in
   any pass, until each of those has been welded again, or always if the repair cut no long burst.
@@ -75,14 +77,14 @@
 - A later short burst can't join a long one by an end that was removed, but the edge of a repair is
   an end that it can join.
 - A partly removed burst is still long or short as it was recorded, and is timed as recorded.
-- A repair has "nothing to remove" if it takes no length that earlier rows had left, and no burst that
-  has no length. Part of a burst that's a tack, is too short or lies on a higher pass counts, from
-  pass 1.
+- A repair has "nothing to remove" if it takes no length that earlier rows had left, and no burst
+  that has no length. Part of a burst that's a tack, is too short or lies on a higher pass counts,
+  from pass 1.
 
 ### Tacks
 - A burst that was struck at the very same time as its seam's first longer burst isn't a tack.
-- Copies that aren't used, and bursts that run off the seam or name two seams, count neither as tacks
-  nor as the longer burst.
+- Copies that aren't used, and bursts that run off the seam or name two seams, count neither as
+  tacks nor as the longer burst.
 - Tacks go by the bursts as they were recorded, whatever was repaired. So a longer burst ends the
   tacking even if it was later removed, and if a refill is its seam's first longer burst, all of the
   bursts before it are tacks.

@@ -129,7 +129,23 @@ fn arrange(bursts: [Burst], restart_overlap: Distance, repairs: [Repair]) -> Ass
       next_long += 1
     } else if layer_for_short(burst, assembly.long_in_order, restart_overlap, repairs)
         is some(layer) {
+      spec had = assembly.passes.map(pass => pass.bursts)
       add_to_layer(edit assembly.passes, burst, layer)
+      proof layer_rules.stay_passes_of(
+        had,
+        assembly.passes.map(pass => pass.bursts),
+        Placed { burst, layer },
+        long_bursts,
+        restart_overlap,
+        repairs,
+      )
+      proof layer_rules.stay_listed(
+        had,
+        assembly.passes.map(pass => pass.bursts),
+        Placed { burst, layer },
+        assembly.all_in_order,
+        long_bursts[next_long..],
+      )
       assembly.all_in_order.push(Placed { burst, layer })
     } else {
       assembly.unassigned.push(Unassigned { burst, reason: :stray })

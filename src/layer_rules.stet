@@ -312,6 +312,38 @@ pub spec fn lists_passes(placed: [Placed], passes: [List<Burst>]) -> Bool {
     }
 }
 
+// Whether `after` has the passes of `before`, with the burst of `next` added to its layer.
+spec fn is_joined(before: [List<Burst>], after: [List<Burst>], next: Placed) -> Bool {
+  next.layer < before.size and after.size == before.size and every layer, pass in after {
+    pass == if layer == next.layer { before[layer] + [next.burst] } else { before[layer] }
+  }
+}
+
+pub proof fn stay_passes_of(
+  before: [List<Burst>],
+  after: [List<Burst>],
+  next: Placed,
+  long_bursts: [Placed],
+  overlap: Size,
+  repairs: [Repair],
+) {
+  require is_joined(before, after, next), are_passes_of(before, long_bursts, overlap, repairs)
+  require not is_long(next.burst, overlap)
+  require is_stutter_of(next.burst, long_bursts, next.layer, overlap, repairs)
+  claim are_passes_of(after, long_bursts, overlap, repairs)
+}
+
+pub proof fn stay_listed(
+  before: [List<Burst>],
+  after: [List<Burst>],
+  next: Placed,
+  done: [Placed],
+  rest: [Placed],
+) {
+  require is_joined(before, after, next), lists_passes(done + rest, before)
+  claim lists_passes(done + [next] + rest, after)
+}
+
 // Whether `placed` has all of the bursts but the strays, and `long_bursts` the long ones, in their
 // order.
 pub spec fn keeps_order(

@@ -165,8 +165,7 @@ A seam may be called "complete and within limits" in any of these cases.
 - **The log of repairs is trusted.** A row that says more was removed than really was can clear a
   seam that still has bad weld in it.
 - **A gouge that's wider at the top needs a row for each pass.** With only the root's row, the rest
-  of the hole in the cap goes unseen. With only the widest length, the root gets gaps that it hasn't
-  got.
+  of the hole in the cap goes unseen. With only the widest length, sound root is listed as gaps.
 - **Unknown columns, such as `efficiency`, are ignored.** Heat input is the arc's whole energy, so
   limits that assume an efficiency must be divided by it first. If a log's header ends with an
   unknown column and no line ending, a row that's appended to it is taken for more columns, and is
@@ -274,8 +273,8 @@ to it.
 - A stretch reads "missing samples" exactly when it touches the length between the known distances
   around a missing sample. The sample may be its own pass's, unless all of that length was removed,
   or an unassigned burst's of its seam, unless that burst is a duplicate or was removed.
-- Otherwise it reads "arc out" exactly when its pass's torch crossed some length of it at 0 A or 0
-  V.
+- Otherwise it reads "arc out" exactly when its pass's torch crossed some length of it at
+  0 A or 0 V.
 - Otherwise it's "within limits" exactly when its energy, divided by its length of bead, is within
   its own pass's limits.
 - That energy is the volts × amps × time that the pass put there. If none of a pass's stretches

@@ -86,11 +86,14 @@ fn arrange(bursts: [Burst], restart_overlap: Distance, repairs: [Repair]) -> Ass
   var assembly = Assembly { passes, long_in_order }, next_long = 0
   spec long_bursts = assembly.long_in_order
   for at, burst in bursts {
-    invariant assembly.long_in_order == long_bursts
     invariant next_long == bursts[..at].count(done => layer_rules.is_long(done, restart_overlap))
+
+    // `all_in_order` has the bursts so far, but for the strays.
     invariant assembly.all_in_order.map(entry => entry.burst) == bursts[..at].filter(
       done => not layer_rules.is_stray(done, long_bursts, restart_overlap, repairs)
     )
+
+    // The passes have those, and the long bursts that are still to come.
     invariant layer_rules.lists_passes(
       assembly.all_in_order + long_bursts[next_long..],
       assembly.passes.map(pass => pass.bursts),

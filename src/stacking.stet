@@ -76,11 +76,13 @@ pub fn stack(bursts: [Burst], restart_overlap: Distance, repairs: [Repair]) -> S
       }
     }
 
+    // A restart lies on none of the bursts before it, so it stays in the root.
     invariant if are_restarts(bursts, restart_overlap) { stacked.passes.size <= 1 }
     invariant every pass in stacked.passes {
       every done in pass.bursts { bursts[..at].has(done) }
     }
 
+    // Each long burst so far is in exactly one pass.
     invariant every other: Burst {
       times_in(stacked.passes, other)
         == if is_short(other, restart_overlap) { 0 } else { bursts[..at].count_of(other) }
